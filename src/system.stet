@@ -1,0 +1,50 @@
+// Equations that have a solution in common, kept solved by Gauss-Jordan elimination.
+import ./equation { Equation }
+import ./fraction { Fraction }
+
+// The pivot is the last unknown that the equation mentions, and no other row mentions it. An
+// unknown that's no row's pivot is *free*, so each row gives its pivot in terms of earlier free
+// unknowns.
+pub data Row { pivot: Size, equation: Equation }
+
+pub type System { pub readonly unknown_count: Size, pub readonly rows: List<Row> = [] }
+
+pub fn System.new(unknown_count: Size) -> System { System { unknown_count } }
+
+// Returns false, and changes nothing, if the equation contradicts the others.
+pub fn System.add(edit self, take equation: Equation) -> Bool {
+  require equation.factors.size == @unknown_count
+
+  rest = @without_pivots(equation)
+  pivot =
+    rest.factors.find_last_where(factor => not factor.is_zero()) else return rest.constant.is_zero()
+
+  for edit row in @rows {
+    if row.equation.mentions(pivot) { row.equation = row.equation.eliminate(pivot, rest) }
+  }
+
+  @rows.push(Row { pivot, equation: rest })
+  true
+}
+
+fn System.without_pivots(self, take equation: Equation) -> Equation {
+  var rest = equation
+  for row in @rows {
+    if rest.mentions(row.pivot) { rest = rest.eliminate(row.pivot, row.equation) }
+  }
+
+  rest
+}
+
+// Returns the unknown's value, if that's the same in every solution.
+pub fn System.value(self, unknown: Size) -> Fraction? {
+  row = try @rows.first_where(each => each.pivot == unknown)
+  for other, factor in row.equation.factors {
+    if other != unknown and not factor.is_zero() { return none }
+  }
+
+  Fraction(row.equation.constant, row.equation.factors[unknown])
+}
+
+// Returns how many more unknowns can be chosen freely.
+pub fn System.freedom(self) -> Size { @unknown_count - @rows.size }
