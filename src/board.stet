@@ -1,0 +1,30 @@
+// The places that hold a number.
+
+// Eight rows are as many as fit on a terminal of 24 lines.
+pub type Side = Int where 3 <= it <= 8
+
+// The cells are numbered from 0 in reading order, and the shared total comes after the last one.
+pub type Spot = Size
+
+// Cells that have to add up to the total.
+pub type Group = List<Spot>
+
+pub data Board { side: Side }
+
+pub fn Board.cell(self, row: Size, column: Size) -> Spot { row * @side + column }
+
+pub fn Board.cell_count(self) -> Size { @side * @side }
+
+pub fn Board.total(self) -> Spot { @cell_count() }
+
+pub fn Board.spot_count(self) -> Size { @cell_count() + 1 }
+
+pub fn column_name(column: Size) -> Str { "ABCDEFGH"[column..column + 1] }
+
+// Cells are named as in a spreadsheet.
+pub fn Board.name(self, spot: Spot) -> Text {
+  if spot == @total() { "Total" } else { "{column_name(spot % @side)}{spot / @side + 1}" }
+}
+
+expect [0, 1, 4, 15, 16].map(spot => Board { side: 4 }.name(spot))
+  == ["A1", "B1", "A2", "D4", "Total"]

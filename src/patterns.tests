@@ -1,0 +1,26 @@
+import ./board { Side }
+
+fn described(side: Side, name: Str) -> Text {
+  board = Board { side }
+  pattern = built_in(board).first_where(each => each.name == name) else panic("no such pattern")
+  pattern.groups.map(group => group.map(cell => board.name(cell)).join(" ")).join(", ")
+}
+
+test "each pattern has the cells that its name says" {
+  expect described(3, "Rows") == "A1 B1 C1, A2 B2 C2, A3 B3 C3"
+  expect described(3, "Columns") == "A1 A2 A3, B1 B2 B3, C1 C2 C3"
+  expect described(4, "Diagonals") == "A1 B2 C3 D4, D1 C2 B3 A4"
+  expect described(3, "Broken diagonals") == "B1 C2 A3, B1 A2 C3, C1 A2 B3, A1 C2 B3"
+  expect described(5, "Corners") == "A1 E1 A5 E5"
+  expect described(6, "Center") == "C3 D3 C4 D4"
+  expect described(5, "Center") == "C2 B3 C3 D3 C4"
+  expect described(5, "Corner blocks") == "A1 B1 A2 B2, D1 E1 D2 E2, A4 B4 A5 B5, D4 E4 D5 E5"
+  expect described(3, "Every 2×2 block") == "A1 B1 A2 B2, B1 C1 B2 C2, A2 B2 A3 B3, B2 C2 B3 C3"
+}
+
+test "every group is on the board, and names no cell twice" {
+  board = Board { side: each(3..=8) }
+  for group in built_in(board).flat_map(pattern => pattern.groups) {
+    expect group.all(cell => cell < board.cell_count()) and Set.of(group).size == group.size
+  }
+}
