@@ -1,0 +1,51 @@
+// A plain account of a puzzle, which shares no arithmetic with the program. It answers every
+// question by the rank of a matrix, modulo a prime that's far larger than these tests' minors.
+import ./board { Board, Group, Spot }
+import ./puzzle { Entry }
+
+const prime: i128 = (1 << 61) - 1
+
+// Each row has a factor for each spot, and then a constant.
+pub type Model { spot_count: Size, rows: List<List<Int>> }
+
+pub fn Model.new(board: Board, groups: [Group], entries: [Entry]) -> Model {
+  var model = Model { spot_count: board.side * board.side + 1, rows: [] }
+  for group in groups {
+    var row = List.filled(model.spot_count + 1, 0)
+    for cell in group { row[cell] = 1 }
+    row[model.spot_count - 1] = -1
+    model.rows.push(row)
+  }
+
+  for entry in entries { model = model.fixing(entry.spot, entry.value) }
+  model
+}
+
+pub fn Model.fixing(self, spot: Spot, numerator: Int, denominator: Int = 1) -> Model {
+  var row = List.filled(@spot_count + 1, 0)
+  row[spot] = denominator
+  row[@spot_count] = numerator
+  Model { ..self, rows: @rows + [row] }
+}
+
+fn Model.rank(self, column_count: Size) -> Size {
+  var rows = @rows.map(row => row.map(number => i128(number))), rank = 0
+  for column in 0..column_count {
+    pivot = rows.swap_remove(rows.find_where(row => row[column] != 0) else continue)
+    rank += 1
+    for edit row in rows {
+      factor = row[column]
+      for i in 0..column_count {
+        row[i] = (row[i] * pivot[column] - pivot[i] * factor) % prime
+      }
+    }
+  }
+
+  rank
+}
+
+pub fn Model.is_possible(self) -> Bool { @rank(@spot_count) == @rank(@spot_count + 1) }
+
+pub fn Model.freedom(self) -> Size { @spot_count - @rank(@spot_count) }
+
+pub fn Model.is_forced(self, spot: Spot) -> Bool { @fixing(spot, 0).freedom() == @freedom() }

@@ -1,0 +1,89 @@
+import ./model { Model }
+import ./samples { Recipe, entries, ramanujan_birthday, sample }
+
+fn Puzzle.shown(self) -> Text {
+  List
+    .filled_by(@board.spot_count(), spot => if @value(spot) is some(value) {
+      "{value}"
+    } else {
+      "."
+    })
+    .join(" ")
+}
+
+test "a blank magic square has the freedom that the textbooks give" {
+  side = each(3..=8)
+  expect Puzzle.blank(Board { side }).freedom() == side * side - 2 * side
+}
+
+test "three numbers fill a 3×3 square" {
+  expect sample(3, "B2=5").shown() == ". . . . 5 . . . . 15"
+  expect sample(3, "B2=5 A1=2").shown() == "2 . . . 5 . . . 8 15"
+  expect sample(3, "B2=5 A1=2 B1=7").shown() == "2 7 6 9 5 1 4 3 8 15"
+}
+
+test "a forced number can be a fraction" {
+  expect sample(3, "Total=16").shown() == ". . . . 16/3 . . . . 16"
+}
+
+test "a birthday and three more numbers give Ramanujan's square" {
+  puzzle = sample(4, "{ramanujan_birthday} A2=88 C2=9 A3=10", ["Corners", "Corner blocks"])
+  expect puzzle.shown() == "22 12 18 87 88 17 9 25 10 24 89 16 19 86 23 11 139"
+}
+
+test "a conflict leaves out the entries that have no part in it" {
+  puzzle = sample(3, "A1=2 B1=7 B2=5")
+  expect puzzle.with_entry(Entry { spot: 8, value: 9 }) fails Conflict {
+    entries: [Entry { spot: 0, .. }, Entry { spot: 4, .. }, Entry { spot: 8, .. }],
+  }
+}
+
+test "typing over an entry replaces it, and erasing one opens what it forced" {
+  puzzle = sample(3, "B2=5 A1=2")
+  expect puzzle.with_entry(Entry { spot: 0, value: 4 }).shown() == "4 . . . 5 . . . 6 15"
+  expect puzzle.without_entry(4).shown() == "2 . . . . . . . . ."
+}
+
+test "an entry that agrees with a forced number is kept" {
+  expect sample(3, "B2=5 Total=15").without_entry(4).entries
+    == entries(Board { side: 3 }, "Total=15")
+}
+
+fn expect_as_modeled(puzzle: Puzzle) {
+  model = Model(puzzle.board, puzzle.groups(), puzzle.entries)
+  expect model.is_possible() and puzzle.freedom() == model.freedom()
+  for spot in 0..puzzle.board.spot_count() {
+    expect (puzzle.value(spot) is not none) == model.is_forced(spot)
+    value = puzzle.value(spot) else continue
+    (some(numerator), some(denominator)) = (
+      value.numerator.to_int(),
+      value.denominator.to_int(),
+    ) else {
+      panic("these numbers are small")
+    }
+
+    expect model.fixing(spot, numerator, denominator).is_possible()
+  }
+}
+
+test "entries are filled in and refused as the model says" (recipe: Recipe) {
+  var puzzle = recipe.blank()
+  board = puzzle.board
+  groups = puzzle.groups()
+  for entry in recipe.entries(board) {
+    puzzle = puzzle.with_entry(entry) catch conflict {
+      blamed = conflict.entries
+      expect blamed.has(entry) and not Model(board, groups, blamed).is_possible()
+      for one in blamed {
+        expect one == entry or (puzzle.entries.has(one) and one.spot != entry.spot)
+        expect Model(board, groups, blamed.filter(other => other != one)).is_possible()
+      }
+
+      continue
+    }
+
+    expect puzzle.typed(entry.spot) == entry.value
+  }
+
+  expect_as_modeled(puzzle)
+}
