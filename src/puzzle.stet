@@ -42,8 +42,8 @@ fn blank_system(board: Board, groups: [Group]) -> System {
 }
 
 // Returns none if the entries are contradictory.
-fn with_entries(take start: System, entries: [Entry]) -> System? {
-  var system = start
+fn with_entries(start: System, entries: [Entry]) -> System? {
+  var system = copy start
   for entry in entries {
     if not system.add(Equation.fixing(system.unknown_count, entry.spot, entry.value)) {
       return none

@@ -1,0 +1,50 @@
+// The sentences below the square.
+import ./app { App, Notice }
+import ./board { Board }
+import ./puzzle { Entry }
+
+pub fn notice(board: Board, notice: Notice) -> Text {
+  match notice {
+    :too_long => "That's more digits than an entry can have."
+    :entry_refused(entry, blamed) =>
+      "Refused: {entries(board, [entry])} {conflicts_with(board, blamed)}."
+  }
+}
+
+fn conflicts_with(board: Board, blamed: [Entry]) -> Text {
+  if blamed.is_empty() { return "conflicts with the chosen patterns alone" }
+  "conflicts with {entries(board, blamed)}"
+}
+
+fn entries(board: Board, listed: [Entry]) -> Text {
+  in_words(
+    listed.sorted_by(entry => entry.spot).map(entry => "{board.name(entry.spot)}={entry.value}")
+  )
+}
+
+// Joins items as in "A1, B1 and C1".
+fn in_words(items: [Text]) -> Text {
+  if items.size < 2 { return items.join("") }
+  "{items[..items.size - 1].join(", ")} and {items[items.size - 1]}"
+}
+
+// Describes the spot at the cursor.
+pub fn cursor(app: App) -> Text {
+  spot = app.cursor()
+  name = app.puzzle.board.name(spot)
+  if not app.draft.is_empty() {
+    return "{name}={app.draft}  Enter accepts it, and Esc drops it."
+  }
+
+  if app.puzzle.typed(spot) is some(value) { return "{name} is your {value}." }
+  if app.puzzle.value(spot) is some(value) { return "{name} is forced to be {value}." }
+  "{name} is open."
+}
+
+pub fn freedom(count: Size) -> Text {
+  if count == 0 {
+    "No freedom left"
+  } else {
+    "{count.with_noun("free choice", "free choices")} left"
+  }
+}
