@@ -1,12 +1,21 @@
 // The state of the workshop, and what the user can do to it. There are no ports here.
 import ./board { Board, Spot }
+import ./patterns { Pattern }
 import ./puzzle { Entry, Puzzle }
 
+// What the keys are working on.
+pub type Mode = numbers | patterns(selected: Size) | drawing(cells: List<Spot>)
+
 // What the last key led to. The next key clears it.
-pub type Notice = too_long | entry_refused(entry: Entry, blamed: List<Entry>)
+pub type Notice =
+  | too_long
+  | entry_refused(entry: Entry, blamed: List<Entry>)
+  | pattern_refused(name: Text, blamed: List<Entry>)
+  | empty_shape
 
 pub data App {
   puzzle: Puzzle = Puzzle.blank(Board { side: 4 }),
+  mode: Mode = :numbers,
   // The cursor. The total is in a row of its own, below the cells.
   row: Size = 0,
   column: Size = 0,
@@ -23,7 +32,8 @@ pub fn App.cursor(self) -> Spot {
 // Moves the cursor as far as the edge allows.
 pub fn App.move(edit self, down: Int, right: Int) {
   side = @puzzle.board.side
-  @row = (@row + down).clamp(0, side)
+  last_row = if @mode is :drawing(_) { side - 1 } else { side }
+  @row = (@row + down).clamp(0, last_row)
   if @row < side { @column = (@column + right).clamp(0, side - 1) }
 }
 
@@ -75,5 +85,62 @@ pub fn App.go_to_next_open_spot(edit self) {
 
 // Returns the entries that stood in the way of the last key.
 pub fn App.blamed(self) -> List<Entry> {
-  if @notice is some(:entry_refused(_, blamed)) { blamed } else { [] }
+  match @notice {
+    some(:entry_refused(_, blamed) | :pattern_refused(_, blamed)) => blamed
+    else => []
+  }
+}
+
+pub fn App.toggle_pattern(edit self, at: Size) {
+  var patterns = copy @puzzle.patterns
+  patterns[at].is_chosen = not patterns[at].is_chosen
+  @choose(patterns, patterns[at].name)
+}
+
+// `changed` names the pattern that differs, for a refusal.
+fn App.choose(edit self, patterns: [Pattern], changed: Str) {
+  next = @puzzle.with_patterns(copy patterns) catch conflict {
+    @notice = :pattern_refused(changed, conflict.entries)
+    return
+  }
+
+  @change_to(next)
+}
+
+pub fn App.start_shape(edit self) {
+  @mode = :drawing([])
+  @move(0, 0)  // The total can't be part of a shape.
+}
+
+pub fn App.toggle_shape_cell(edit self) {
+  cell = @cursor()
+  if edit @mode is :drawing(cells) {
+    if cells.has(cell) { cells.retain(other => other != cell) } else { cells.push(cell) }
+  }
+}
+
+// A shape that conflicts with the entries is kept, unchosen, so that it needn't be drawn again.
+pub fn App.finish_shape(edit self) {
+  :drawing(cells) = @mode else return
+  if cells.is_empty() {
+    @notice = :empty_shape
+    return
+  }
+
+  var number = 1
+  while @puzzle.patterns.any(pattern => pattern.name == "Shape {number}") { number += 1 }
+  shape = Pattern { name: "Shape {number}", groups: [cells.sorted()], is_own: true }
+  at = @puzzle.patterns.size
+  @choose(@puzzle.patterns + [shape], shape.name)
+  @toggle_pattern(at)
+  @mode = :numbers
+}
+
+// The built-in patterns stay.
+pub fn App.remove_shape(edit self, at: Size) {
+  if not @puzzle.patterns[at].is_own { return }
+  var patterns = copy @puzzle.patterns
+  removed = patterns.remove(at)
+  @choose(patterns, removed.name)
+  @mode = :patterns(min(at, patterns.size - 1))
 }

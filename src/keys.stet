@@ -1,20 +1,35 @@
 // What each key does.
 import extra/term_ui as ui
 import extra/tui { Key }
-import ./app { App }
+import ./app { App, Mode }
 
 pub fn listen(edit app: App) {
   ui.on_event(event => {
     :key(key, :plain) = event else return false
     app.notice = none
-    press_in_numbers(edit app, key)
+    match app.mode {
+      :numbers => press_in_numbers(edit app, key)
+      :patterns(selected) => press_in_patterns(edit app, key, selected)
+      :drawing(_) => press_in_drawing(edit app, key)
+    }
+
     true
   })
 }
 
 // Returns two lines that list the keys.
-pub fn help(_app: App) -> [Str; 2] {
-  ["arrows move · 0-9 type · Enter accept · Del erase", "q quit"]
+pub fn help(mode: Mode) -> [Str; 2] {
+  match mode {
+    :numbers => [
+      "arrows move · 0-9 type · Enter accept · Del erase",
+      "Tab patterns · n new shape · q quit",
+    ]
+    :patterns(_) => [
+      "↑↓ select · Space choose or drop · n new shape · Del remove a shape",
+      "Tab back to the square · q quit",
+    ]
+    :drawing(_) => ["arrows move · Space add or remove a cell", "Enter finish · Esc cancel"]
+  }
 }
 
 table direction(key: Key) -> (Int, Int)? {
@@ -40,6 +55,35 @@ fn press_in_numbers(edit app: App, key: Key) {
 fn run_command(edit app: App, key: Key) {
   match key {
     :enter | :char(' ') => app.go_to_next_open_spot()
-    else => if direction(key) is some((down, right)) { app.move(down, right) }
+    :tab => app.mode = :patterns(0)
+    :char('n') => app.start_shape()
+    else => move_cursor(edit app, key)
+  }
+}
+
+fn move_cursor(edit app: App, key: Key) {
+  if direction(key) is some((down, right)) { app.move(down, right) }
+}
+
+fn press_in_patterns(edit app: App, key: Key, selected: Size) {
+  count = app.puzzle.patterns.size
+  match key {
+    :up => app.mode = :patterns((selected + count - 1) % count)
+    :down => app.mode = :patterns((selected + 1) % count)
+    :enter | :char(' ') => app.toggle_pattern(selected)
+    :backspace | :delete => app.remove_shape(selected)
+    :char('n') => app.start_shape()
+    :tab | :escape | :left => app.mode = :numbers
+    :char('q') => ui.quit()
+    else => {}
+  }
+}
+
+fn press_in_drawing(edit app: App, key: Key) {
+  match key {
+    :char(' ') => app.toggle_shape_cell()
+    :enter => app.finish_shape()
+    :escape => app.mode = :numbers
+    else => move_cursor(edit app, key)
   }
 }

@@ -1,7 +1,19 @@
 // The sets of groups that the user can choose from.
 import ./board { Board, Group }
 
-pub data Pattern { name: Text, groups: List<Group>, is_chosen: Bool = false }
+pub data Pattern { name: Text, groups: List<Group>, is_chosen: Bool = false, is_own: Bool = false }
+
+// Leaves out groups that would hide one another. An odd square's diagonals only meet in one cell,
+// so they're both drawn.
+pub fn Pattern.groups_to_draw(self) -> List<Group> {
+  if @groups.size <= 2 { return @groups }
+  var drawn = List<Group>()
+  for group in @groups {
+    if not drawn.any(other => other.any(cell => group.has(cell))) { drawn.push(group) }
+  }
+
+  drawn
+}
 
 // Returns the patterns that every board has. Those of an ordinary magic square are chosen.
 pub fn built_in(board: Board) -> List<Pattern> {

@@ -1,25 +1,45 @@
 // What each spot of the grid shows.
-import extra/tui { Style }
+import extra/tui { Color, Style }
 import ./app { App }
-import ./board { Spot }
+import ./board { Group, Spot }
 import ./grid { Tile }
 
 pub const typed_style = Style { color: :yellow, bold: true }
 pub const forced_style = Style { color: :cyan }
 const open_style = Style { dim: true }
 const blamed_style = Style { color: :red, bold: true, underline: true }
+const group_colors: [Color; 6] = [:green, :magenta, :cyan, :yellow, :blue, :red]
 
 pub fn all(app: App) -> List<Tile> {
   var tiles = List.filled_by(app.puzzle.board.spot_count(), spot => number_tile(app, spot))
+  match app.mode {
+    :numbers => {}
+    :patterns(selected) => if app.notice is none {
+      paint(edit tiles, app.puzzle.patterns[selected].groups_to_draw())
+    }
+    :drawing(cells) => paint(edit tiles, [cells])
+  }
+
   for entry in app.blamed() {
     tiles[entry.spot].style = blamed_style
     tiles[entry.spot].note = "conflict"
   }
 
-  edit cursor = tiles[app.cursor()]
-  if not app.draft.is_empty() { cursor = Tile { text: "{app.draft}_", style: typed_style } }
-  cursor.style = Style { ..cursor.style, reverse: true, dim: false }
+  if app.mode is not :patterns(_) { mark_cursor(edit tiles[app.cursor()], app.draft) }
   tiles
+}
+
+fn mark_cursor(edit tile: Tile, draft: Str) {
+  if not draft.is_empty() { tile = Tile { text: "{draft}_", style: typed_style } }
+  tile.style = Style { ..tile.style, reverse: true, dim: false }
+}
+
+// Gives each group a color, and a letter for terminals that have no colors.
+fn paint(edit tiles: [Tile], groups: [Group]) {
+  for at, group in groups {
+    style = Style { color: group_colors[at % group_colors.size], bold: true }
+    for cell in group { tiles[cell] = Tile { text: "▐{Char(u8('a' + at))}▌", style } }
+  }
 }
 
 fn number_tile(app: App, spot: Spot) -> Tile {

@@ -1,6 +1,6 @@
 // The layout of the screen.
 import extra/term_ui as ui
-import extra/tui { Run, Style }
+import extra/tui { Frame, Run, Style }
 import ./app { App }
 import ./grid
 import ./keys
@@ -20,12 +20,17 @@ pub fn show(edit app: App) {
 
   ui.column(padding: (1, 0), () => {
     status(app)
-    for line in keys.help(app) { ui.label(line, style: muted) }
+    for line in keys.help(app.mode) { ui.label(line, style: muted) }
   })
 }
 
 fn sidebar(app: App) {
   ui.label("Magic Square Workshop", style: Style { bold: true }, align: :center)
+  ui.panel(
+    "Same total",
+    height: :fill,
+    () => ui.canvas((edit frame) => list_patterns(edit frame, app)),
+  )
   ui.panel("Freedom", () => {
     freedom = app.puzzle.freedom()
     ui.label(words.freedom(freedom))
@@ -41,13 +46,31 @@ fn sidebar(app: App) {
   )
 }
 
+fn list_patterns(edit frame: Frame, app: App) {
+  patterns = app.puzzle.patterns
+  selected: Size? = if app.mode is :patterns(at) { at } else { none }
+  first = if selected is some(at) { max(at + 1 - frame.rows, 0) } else { 0 }
+  for at, pattern in patterns {
+    style = Style {
+      bold: pattern.is_chosen,
+      dim: not pattern.is_chosen and at != selected,
+      reverse: at == selected,
+    }
+
+    box = if pattern.is_chosen { "[x]" } else { "[ ]" }
+    frame.put(0, at - first, " {box} {pattern.name} ", style)
+  }
+
+  if first + frame.rows < patterns.size { frame.put(frame.columns - 1, frame.rows - 1, "↓", muted) }
+}
+
 // It has a fixed height, so that the square doesn't jump as the words change.
 fn status(app: App) {
   ui.column(height: :fixed(3), () => {
     if app.notice is some(notice) {
       ui.text(words.notice(app.puzzle.board, notice), style: Style { color: :red, bold: true })
     } else {
-      ui.text(words.cursor(app))
+      ui.text(words.situation(app))
     }
   })
 }

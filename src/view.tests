@@ -9,7 +9,7 @@ const escape = "\x1b"
 
 type User { app: App = App {}, session: ui.Session = ui.Session.new((80, 24)) }
 
-fn User.frame(edit self) -> tui.Frame {
+fn User.frame(edit self) -> Frame {
   @session.render((edit provider) => with ui.View = edit provider { show(edit @app) })
 }
 
@@ -59,4 +59,47 @@ test "a number that's too long for an entry isn't cut short silently" {
 test "a small window says so" {
   var user = User { session: ui.Session.new((60, 10)) }
   expect user.press("").contains("Enlarge the window.")
+}
+
+test "a selected pattern is drawn on the square, and choosing it uses up freedom" {
+  var user = User {}
+  expect user.press("\t{up}{up}").contains("1 ▐a▌ ▐a▌ ▐b▌ ▐b▌")
+  screen = user.press(" ")
+  expect screen.contains("[x] Corner blocks") and screen.contains("7 free choices left")
+  expect user.press(" ").contains("8 free choices left")
+}
+
+test "a pattern that contradicts the entries isn't chosen" {
+  screen = screen_after("1 2{down}{left}3 4{down.repeat(4)}11 \t{up}{up} ")
+  expect screen.contains(
+    "Not chosen: Corner blocks conflicts with A1=1, B1=2, A2=3, B2=4 and Total=11."
+  )
+  expect screen.contains("[ ] Corner blocks")
+}
+
+test "a shape of one's own shares the total until it's removed" {
+  var user = User {}
+  expect user.press("n\r").contains("at least one cell")
+  expect user.press(" {right} {right}  \r").contains("[x] Shape 1")
+  expect user.press("{left}{left}20 30 ").contains("Total 50")
+  screen = user.press("\t{up}{backspace}{backspace}\t")
+  expect screen.contains("Total ·")
+    and not screen.contains("Shape 1")
+    and screen.contains("Every 2×2")
+}
+
+test "a shape that conflicts is kept for later" {
+  screen = screen_after("1{down.repeat(4)}9{up.repeat(4)}n \r")
+  expect screen.contains("Shape 1 conflicts with A1=1 and Total=9.")
+    and screen.contains("[ ] Shape 1")
+}
+
+test "the total can't be part of a shape" {
+  var user = User {}
+  _ = user.press("{down.repeat(4)}n{down} \r")
+  expect user.app.puzzle.groups().last() == [12]
+}
+
+test "a long list of shapes scrolls" {
+  expect screen_after("{"n \r".repeat(12)}\t{up}").contains("[x] Shape 12")
 }

@@ -1,6 +1,7 @@
 // The sentences below the square.
 import ./app { App, Notice }
 import ./board { Board }
+import ./patterns { Pattern }
 import ./puzzle { Entry }
 
 pub fn notice(board: Board, notice: Notice) -> Text {
@@ -8,6 +9,8 @@ pub fn notice(board: Board, notice: Notice) -> Text {
     :too_long => "That's more digits than an entry can have."
     :entry_refused(entry, blamed) =>
       "Refused: {entries(board, [entry])} {conflicts_with(board, blamed)}."
+    :pattern_refused(name, blamed) => "Not chosen: {name} {conflicts_with(board, blamed)}."
+    :empty_shape => "A shape needs at least one cell. Press Space to add one."
   }
 }
 
@@ -28,8 +31,24 @@ fn in_words(items: [Text]) -> Text {
   "{items[..items.size - 1].join(", ")} and {items[items.size - 1]}"
 }
 
-// Describes the spot at the cursor.
-pub fn cursor(app: App) -> Text {
+// Describes what the user is looking at.
+pub fn situation(app: App) -> Text {
+  match app.mode {
+    :numbers => cursor(app)
+    :patterns(selected) => pattern(app.puzzle.patterns[selected])
+    :drawing(cells) => "Pick the cells that must add up to the total. You have {cells.size}."
+  }
+}
+
+fn pattern(shown: Pattern) -> Text {
+  count = shown.groups.size
+  drawn = shown.groups_to_draw().size
+  verb = if shown.is_chosen { "must" } else { "needn't" }
+  rule = "{shown.name}: {count.with_noun("group", "groups")} that {verb} add up to the total."
+  if drawn == count { rule } else { "{rule} They overlap, so not all are drawn." }
+}
+
+fn cursor(app: App) -> Text {
   spot = app.cursor()
   name = app.puzzle.board.name(spot)
   if not app.draft.is_empty() {
