@@ -1,10 +1,10 @@
 // The state of the workshop, and what the user can do to it. There are no ports here.
-import ./board { Board, Spot }
+import ./board { Board, Side, Spot }
 import ./patterns { Pattern }
 import ./puzzle { Entry, Puzzle }
 
 // What the keys are working on.
-pub type Mode = numbers | patterns(selected: Size) | drawing(cells: List<Spot>)
+pub type Mode = numbers | patterns(selected: Size) | drawing(cells: List<Spot>) | sizing
 
 // What the last key led to. The next key clears it.
 pub type Notice =
@@ -12,9 +12,15 @@ pub type Notice =
   | entry_refused(entry: Entry, blamed: List<Entry>)
   | pattern_refused(name: Text, blamed: List<Entry>)
   | empty_shape
+  | nothing_to_undo
+
+// What undo goes back to. A whole Puzzle would take far more memory.
+pub data Snapshot { board: Board, patterns: List<Pattern>, entries: List<Entry> }
 
 pub data App {
   puzzle: Puzzle = Puzzle.blank(Board { side: 4 }),
+  // These are frozen because the screen copies the App for each key.
+  history: List<Frozen<Snapshot>> = [],
   mode: Mode = :numbers,
   // The cursor. The total is in a row of its own, below the cells.
   row: Size = 0,
@@ -70,7 +76,43 @@ fn App.enter(edit self, entry: Entry) -> Bool {
   true
 }
 
-fn App.change_to(edit self, take next: Puzzle) { @puzzle = next }
+fn App.change_to(edit self, take next: Puzzle) {
+  @history.push(Frozen.of(Snapshot {
+    board: @puzzle.board,
+    patterns: @puzzle.patterns,
+    entries: @puzzle.entries,
+  }))
+
+  @show(next)
+}
+
+fn App.show(edit self, take next: Puzzle) {
+  if next.board != @puzzle.board { (@row, @column) = (0, 0) }
+  @puzzle = next
+}
+
+pub fn App.undo(edit self) {
+  last = @history.pop() else {
+    @notice = :nothing_to_undo
+    return
+  }
+
+  @show(Puzzle(last.board, last.patterns, last.entries) catch _ { panic("it was a puzzle before") })
+  if @mode is :patterns(selected) { @mode = :patterns(min(selected, @puzzle.patterns.size - 1)) }
+}
+
+pub fn App.clear_entries(edit self) {
+  @change_to(Puzzle(@puzzle.board, @puzzle.patterns, []) catch _ {
+    panic("there's no entry to conflict")
+  })
+
+  (@row, @column) = (0, 0)
+}
+
+pub fn App.start_over(edit self, side: Side) {
+  @change_to(Puzzle.blank(Board { side }))
+  (@row, @column, @mode) = (0, 0, :numbers)
+}
 
 pub fn App.go_to_next_open_spot(edit self) {
   board = @puzzle.board

@@ -2,6 +2,7 @@
 import extra/term_ui as ui
 import extra/tui { Key }
 import ./app { App, Mode }
+import ./board { Side }
 
 pub fn listen(edit app: App) {
   ui.on_event(event => {
@@ -11,6 +12,7 @@ pub fn listen(edit app: App) {
       :numbers => press_in_numbers(edit app, key)
       :patterns(selected) => press_in_patterns(edit app, key, selected)
       :drawing(_) => press_in_drawing(edit app, key)
+      :sizing => press_in_sizing(edit app, key)
     }
 
     true
@@ -22,13 +24,14 @@ pub fn help(mode: Mode) -> [Str; 2] {
   match mode {
     :numbers => [
       "arrows move · 0-9 type · Enter accept · Del erase",
-      "Tab patterns · n new shape · q quit",
+      "Tab patterns · n new shape · z size · c clear · u undo · q quit",
     ]
     :patterns(_) => [
       "↑↓ select · Space choose or drop · n new shape · Del remove a shape",
-      "Tab back to the square · q quit",
+      "Tab back to the square · u undo · q quit",
     ]
     :drawing(_) => ["arrows move · Space add or remove a cell", "Enter finish · Esc cancel"]
+    :sizing => ["3-8 choose a size", "Esc cancel"]
   }
 }
 
@@ -57,6 +60,9 @@ fn run_command(edit app: App, key: Key) {
     :enter | :char(' ') => app.go_to_next_open_spot()
     :tab => app.mode = :patterns(0)
     :char('n') => app.start_shape()
+    :char('z') => app.mode = :sizing
+    :char('c') => app.clear_entries()
+    :char('u') => app.undo()
     else => move_cursor(edit app, key)
   }
 }
@@ -73,6 +79,7 @@ fn press_in_patterns(edit app: App, key: Key, selected: Size) {
     :enter | :char(' ') => app.toggle_pattern(selected)
     :backspace | :delete => app.remove_shape(selected)
     :char('n') => app.start_shape()
+    :char('u') => app.undo()
     :tab | :escape | :left => app.mode = :numbers
     :char('q') => ui.quit()
     else => {}
@@ -85,5 +92,15 @@ fn press_in_drawing(edit app: App, key: Key) {
     :enter => app.finish_shape()
     :escape => app.mode = :numbers
     else => move_cursor(edit app, key)
+  }
+}
+
+fn press_in_sizing(edit app: App, key: Key) {
+  match key {
+    :char(char) => if char.to_digit(10) is some(digit) and Side.of(digit) is some(side) {
+      app.start_over(side)
+    }
+    :escape => app.mode = :numbers
+    else => {}
   }
 }

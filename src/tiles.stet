@@ -13,7 +13,7 @@ const group_colors: [Color; 6] = [:green, :magenta, :cyan, :yellow, :blue, :red]
 pub fn all(app: App) -> List<Tile> {
   var tiles = List.filled_by(app.puzzle.board.spot_count(), spot => number_tile(app, spot))
   match app.mode {
-    :numbers => {}
+    :numbers | :sizing => {}
     :patterns(selected) => if app.notice is none {
       paint(edit tiles, app.puzzle.patterns[selected].groups_to_draw())
     }

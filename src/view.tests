@@ -103,3 +103,27 @@ test "the total can't be part of a shape" {
 test "a long list of shapes scrolls" {
   expect screen_after("{"n \r".repeat(12)}\t{up}").contains("[x] Shape 12")
 }
+
+test "another size starts over, and undo brings the old square back" {
+  var user = User {}
+  before = user.press("22 12 n \r{left}{left}")
+  expect user.press("z29").contains("How many rows")
+  screen = user.press("8")
+  expect screen.contains("A B C D E F G H") and screen.contains("48 free choices left")
+  _ = user.press(down.repeat(8))
+  expect user.press("u") == before
+}
+
+test "undo goes back through every change" {
+  var user = User {}
+  expect user.press("22 12 \t \tc").contains("[ ] Rows")
+  expect user.app.puzzle.entries.is_empty()
+  expect user.press("u").contains("A1 is your 22") and user.app.puzzle.entries.size == 2
+  expect user.press("u").contains("[x] Rows")
+  expect user.press("uu").contains("8 free choices left")
+  expect user.press("u").contains("nothing to undo")
+}
+
+test "undo can take away the shape that's selected" {
+  expect screen_after("n \r\t{up}uu").contains("Every 2×2 block: 9 groups")
+}

@@ -10,6 +10,7 @@ pub fn notice(board: Board, notice: Notice) -> Text {
     :entry_refused(entry, blamed) =>
       "Refused: {entries(board, [entry])} {conflicts_with(board, blamed)}."
     :pattern_refused(name, blamed) => "Not chosen: {name} {conflicts_with(board, blamed)}."
+    :nothing_to_undo => "There's nothing to undo."
     :empty_shape => "A shape needs at least one cell. Press Space to add one."
   }
 }
@@ -37,6 +38,7 @@ pub fn situation(app: App) -> Text {
     :numbers => cursor(app)
     :patterns(selected) => pattern(app.puzzle.patterns[selected])
     :drawing(cells) => "Pick the cells that must add up to the total. You have {cells.size}."
+    :sizing => "How many rows, from 3 to 8? This starts a new square, and u brings this one back."
   }
 }
 
