@@ -1,6 +1,7 @@
 // The state of the workshop, and what the user can do to it. There are no ports here.
 import ./board { Board, Side, Spot }
 import ./patterns { Pattern }
+import ./preview { Shift }
 import ./puzzle { Entry, Puzzle }
 
 // What the keys are working on.
@@ -12,6 +13,7 @@ pub type Notice =
   | entry_refused(entry: Entry, blamed: List<Entry>)
   | pattern_refused(name: Text, blamed: List<Entry>)
   | empty_shape
+  | nothing_to_nudge
   | nothing_to_undo
 
 // What undo goes back to. A whole Puzzle would take far more memory.
@@ -28,7 +30,18 @@ pub data App {
   // The number that's being typed at the cursor.
   draft: Text = "",
   notice: Notice? = none,
+  // What would move with the spot at the cursor.
+  shifts: List<Shift> = [],
 }
+
+pub fn App.new() -> App {
+  var app = App {}
+  app.refresh()
+  app
+}
+
+// Works out what the screen shows about the puzzle. Call this after each key.
+pub fn App.refresh(edit self) { @shifts = preview.shifts(@puzzle, @cursor()) }
 
 pub fn App.cursor(self) -> Spot {
   board = @puzzle.board
@@ -64,6 +77,19 @@ pub fn App.erase(edit self) {
 pub fn App.enter_draft(edit self) -> Bool {
   value = replace(edit @draft, "").to_int() else return true
   @enter(Entry { spot: @cursor(), value })
+}
+
+// Changes the entry at the cursor, so that the user can watch the others follow.
+pub fn App.nudge(edit self, step: Int) {
+  value = @puzzle.typed(@cursor()) else {
+    @notice = :nothing_to_nudge
+    return
+  }
+
+  match value.checked_add(step) {
+    some(next) => _ = @enter(Entry { spot: @cursor(), value: next })
+    none => @notice = :too_long
+  }
 }
 
 fn App.enter(edit self, entry: Entry) -> Bool {

@@ -21,6 +21,12 @@ pub fn Fraction.of(number: Int) -> Fraction {
 
 pub fn Fraction.is_integer(self) -> Bool { @denominator.to_int() == 1 }
 
+pub fn Fraction.divided_by(self, other: Fraction) -> Fraction {
+  Fraction(@numerator.mul(other.denominator), @denominator.mul(other.numerator))
+}
+
+pub fn Fraction.abs(self) -> Fraction { Fraction { ..self, numerator: @numerator.abs() } }
+
 pub fn Fraction.is_negative(self) -> Bool { @numerator.negative }
 
 // Returns none unless it's an integer that fits.

@@ -15,6 +15,7 @@ pub fn listen(edit app: App) {
       :sizing => press_in_sizing(edit app, key)
     }
 
+    app.refresh()
     true
   })
 }
@@ -23,7 +24,7 @@ pub fn listen(edit app: App) {
 pub fn help(mode: Mode) -> [Str; 2] {
   match mode {
     :numbers => [
-      "arrows move · 0-9 type · Enter accept · Del erase",
+      "arrows move · 0-9 type · Enter accept · Del erase · < > nudge",
       "Tab patterns · n new shape · z size · c clear · u undo · q quit",
     ]
     :patterns(_) => [
@@ -60,6 +61,8 @@ fn run_command(edit app: App, key: Key) {
     :enter | :char(' ') => app.go_to_next_open_spot()
     :tab => app.mode = :patterns(0)
     :char('n') => app.start_shape()
+    :char('>') => app.nudge(1)
+    :char('<') => app.nudge(-1)
     :char('z') => app.mode = :sizing
     :char('c') => app.clear_entries()
     :char('u') => app.undo()

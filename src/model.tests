@@ -1,6 +1,7 @@
 // A plain account of a puzzle, which shares no arithmetic with the program. It answers every
 // question by the rank of a matrix, modulo a prime that's far larger than these tests' minors.
 import ./board { Board, Group, Spot }
+import ./fraction { Fraction }
 import ./puzzle { Entry }
 
 const prime: i128 = (1 << 61) - 1
@@ -26,6 +27,15 @@ pub fn Model.fixing(self, spot: Spot, numerator: Int, denominator: Int = 1) -> M
   row[spot] = denominator
   row[@spot_count] = numerator
   Model { ..self, rows: @rows + [row] }
+}
+
+pub fn Model.fixing_fraction(self, spot: Spot, value: Fraction) -> Model {
+  small = "these tests' numbers are small"
+  @fixing(
+    spot,
+    value.numerator.to_int() else panic("{small}"),
+    value.denominator.to_int() else panic("{small}"),
+  )
 }
 
 fn Model.rank(self, column_count: Size) -> Size {

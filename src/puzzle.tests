@@ -55,14 +55,7 @@ fn expect_as_modeled(puzzle: Puzzle) {
   for spot in 0..puzzle.board.spot_count() {
     expect (puzzle.value(spot) is not none) == model.is_forced(spot)
     value = puzzle.value(spot) else continue
-    (some(numerator), some(denominator)) = (
-      value.numerator.to_int(),
-      value.denominator.to_int(),
-    ) else {
-      panic("these numbers are small")
-    }
-
-    expect model.fixing(spot, numerator, denominator).is_possible()
+    expect model.fixing_fraction(spot, value).is_possible()
   }
 }
 

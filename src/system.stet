@@ -48,3 +48,23 @@ pub fn System.value(self, unknown: Size) -> Fraction? {
 
 // Returns how many more unknowns can be chosen freely.
 pub fn System.freedom(self) -> Size { @unknown_count - @rows.size }
+
+pub fn System.free_unknowns(self) -> List<Size> {
+  List
+    .filled_by(@unknown_count, unknown => Size(unknown))
+    .filter(unknown => not @rows.any(row => row.pivot == unknown))
+}
+
+// Returns the unknowns that change, and by how much, when `free` goes up by 1 and the other free
+// unknowns stay as they are.
+pub fn System.motion(self, free: Size) -> Map<Size, Fraction> {
+  var amounts = Map.of_pairs([(free, Fraction.of(1))])
+  for row in @rows {
+    if row.equation.mentions(free) {
+      amounts[row.pivot] =
+        Fraction(row.equation.factors[free].neg(), row.equation.factors[row.pivot])
+    }
+  }
+
+  amounts
+}

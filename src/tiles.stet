@@ -3,9 +3,13 @@ import extra/tui { Color, Style }
 import ./app { App }
 import ./board { Group, Spot }
 import ./grid { Tile }
+import ./preview { Shift }
 
 pub const typed_style = Style { color: :yellow, bold: true }
 pub const forced_style = Style { color: :cyan }
+pub const tied_style = Style { color: :magenta, bold: true }
+const loose_style = Style { color: :magenta }
+const open_mark = "·"
 const open_style = Style { dim: true }
 const blamed_style = Style { color: :red, bold: true, underline: true }
 const group_colors: [Color; 6] = [:green, :magenta, :cyan, :yellow, :blue, :red]
@@ -13,7 +17,10 @@ const group_colors: [Color; 6] = [:green, :magenta, :cyan, :yellow, :blue, :red]
 pub fn all(app: App) -> List<Tile> {
   var tiles = List.filled_by(app.puzzle.board.spot_count(), spot => number_tile(app, spot))
   match app.mode {
-    :numbers | :sizing => {}
+    :numbers => if app.notice is none {
+      for shift in app.shifts { mark_shift(edit tiles[shift.spot], shift) }
+    }
+    :sizing => {}
     :patterns(selected) => if app.notice is none {
       paint(edit tiles, app.puzzle.patterns[selected].groups_to_draw())
     }
@@ -27,6 +34,21 @@ pub fn all(app: App) -> List<Tile> {
 
   if app.mode is not :patterns(_) { mark_cursor(edit tiles[app.cursor()], app.draft) }
   tiles
+}
+
+// An open spot shows the amount behind an arrow, so that it can't be taken for the spot's number,
+// and in parentheses if it isn't tied. A number only gets the arrow, with the amount as a note.
+fn mark_shift(edit tile: Tile, shift: Shift) {
+  arrow = if shift.amount.is_negative() { "↓" } else { "↑" }
+  size = "{shift.amount.abs()}"
+  if tile.text != open_mark {
+    tile.text.add(arrow)
+    tile.note = "by {size}"
+  } else if shift.is_tied {
+    tile = Tile { text: "{arrow}{size}", style: tied_style }
+  } else {
+    tile = Tile { text: "({arrow}{size})", style: loose_style }
+  }
 }
 
 fn mark_cursor(edit tile: Tile, draft: Str) {
@@ -45,5 +67,5 @@ fn paint(edit tiles: [Tile], groups: [Group]) {
 fn number_tile(app: App, spot: Spot) -> Tile {
   if app.puzzle.typed(spot) is some(value) { return Tile { text: "{value}", style: typed_style } }
   if app.puzzle.value(spot) is some(value) { return Tile { text: "{value}", style: forced_style } }
-  Tile { text: "·", style: open_style }
+  Tile { text: open_mark, style: open_style }
 }

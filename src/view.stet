@@ -34,13 +34,14 @@ fn sidebar(app: App) {
   ui.panel("Freedom", () => {
     freedom = app.puzzle.freedom()
     ui.label(words.freedom(freedom))
-    ui.label("◆".repeat(freedom), style: tiles.typed_style)
+    ui.text("◆".repeat(freedom), style: tiles.typed_style)
   })
 
   ui.styled_text(
     runs: [
-      Run { text: "yours  ", style: tiles.typed_style },
-      Run { text: "forced", style: tiles.forced_style },
+      Run { text: "yours ", style: tiles.typed_style },
+      Run { text: "forced ", style: tiles.forced_style },
+      Run { text: "moves", style: tiles.tied_style },
     ],
     align: :center,
   )

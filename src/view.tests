@@ -7,7 +7,7 @@ const left = "\x1b[D"
 const backspace = "\x7f"
 const escape = "\x1b"
 
-type User { app: App = App {}, session: ui.Session = ui.Session.new((80, 24)) }
+type User { app: App = App.new(), session: ui.Session = ui.Session.new((80, 24)) }
 
 fn User.frame(edit self) -> Frame {
   @session.render((edit provider) => with ui.View = edit provider { show(edit @app) })
@@ -83,7 +83,7 @@ test "a shape of one's own shares the total until it's removed" {
   expect user.press(" {right} {right}  \r").contains("[x] Shape 1")
   expect user.press("{left}{left}20 30 ").contains("Total 50")
   screen = user.press("\t{up}{backspace}{backspace}\t")
-  expect screen.contains("Total ·")
+  expect screen.contains("Total (↑1)")
     and not screen.contains("Shape 1")
     and screen.contains("Every 2×2")
 }
@@ -126,4 +126,19 @@ test "undo goes back through every change" {
 
 test "undo can take away the shape that's selected" {
   expect screen_after("n \r\t{up}uu").contains("Every 2×2 block: 9 groups")
+}
+
+test "the screen previews what moves with the cursor, and a nudge does just that" {
+  var user = User {}
+  open = user.press("z3{down}{right}5{up}{left}")
+  expect open.contains("1 ↑1 · (↓1)") and open.contains("C3 must move with it.")
+  typed = user.press("2{right}7{right}{left}")
+  expect typed.contains("1 2 7↑ 6↓") and typed.contains("2 9↓ 5 1↑")
+  nudged = user.press(">><")
+  expect nudged.contains("1 2 8↑ 5↓") and nudged.contains("2 8↓ 5 2↑")
+  expect user.press("{right}>").contains("Only a number that you typed")
+}
+
+test "a nudge can't overflow" {
+  expect screen_after("{Int.max_value()}>").contains("more digits")
 }

@@ -1,6 +1,6 @@
 // The sentences below the square.
 import ./app { App, Notice }
-import ./board { Board }
+import ./board { Board, Spot }
 import ./patterns { Pattern }
 import ./puzzle { Entry }
 
@@ -10,6 +10,7 @@ pub fn notice(board: Board, notice: Notice) -> Text {
     :entry_refused(entry, blamed) =>
       "Refused: {entries(board, [entry])} {conflicts_with(board, blamed)}."
     :pattern_refused(name, blamed) => "Not chosen: {name} {conflicts_with(board, blamed)}."
+    :nothing_to_nudge => "Only a number that you typed can be nudged."
     :nothing_to_undo => "There's nothing to undo."
     :empty_shape => "A shape needs at least one cell. Press Space to add one."
   }
@@ -57,9 +58,31 @@ fn cursor(app: App) -> Text {
     return "{name}={app.draft}  Enter accepts it, and Esc drops it."
   }
 
-  if app.puzzle.typed(spot) is some(value) { return "{name} is your {value}." }
+  if app.puzzle.typed(spot) is some(value) { return "{name} is your {value}. {movement(app)}" }
   if app.puzzle.value(spot) is some(value) { return "{name} is forced to be {value}." }
-  "{name} is open."
+  "{name} is open. {movement(app)}"
+}
+
+fn movement(app: App) -> Text {
+  if app.shifts.is_empty() { return "Your other choices force it too." }
+  others = app.shifts.filter(shift => shift.spot != app.cursor())
+  tied = others.filter(shift => shift.is_tied).map(shift => shift.spot)
+  if others.is_empty() { return "It can move alone." }
+  if tied.is_empty() {
+    return "If it goes up by 1, the parentheses show one way to make room."
+  }
+
+  rest = if tied.size < others.size { " The parentheses show one way to make room." } else { "" }
+  "{spots(app.puzzle.board, tied)} must move with it.{rest}"
+}
+
+// A long list is only counted, since the square marks its spots.
+fn spots(board: Board, listed: [Spot]) -> Text {
+  if listed.size > 8 {
+    "{listed.size} spots"
+  } else {
+    in_words(listed.sorted().map(spot => board.name(spot)))
+  }
 }
 
 pub fn freedom(count: Size) -> Text {
