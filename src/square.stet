@@ -1,0 +1,20 @@
+// A finished square.
+import ./board { Board, Group }
+import ./fraction { Fraction }
+import ./puzzle { Puzzle }
+
+// `values` has a number for each spot.
+pub type Square {
+  pub readonly board: Board,
+  pub readonly groups: List<Group>,
+  pub readonly values: List<Fraction>,
+}
+
+// Returns none while any spot is open.
+pub fn Square.of(puzzle: Puzzle) -> Square? {
+  var values = List<Fraction>()
+  for spot in 0..puzzle.board.spot_count() { values.push(try puzzle.value(spot)) }
+  Square { board: puzzle.board, groups: puzzle.groups(), values }
+}
+
+pub fn Square.total(self) -> Fraction { @values[@board.total()] }
