@@ -3,9 +3,10 @@ import ./board { Board, Side, Spot }
 import ./patterns { Pattern }
 import ./preview { Shift }
 import ./puzzle { Entry, Puzzle }
+import ./square { Square }
 
 // What the keys are working on.
-pub type Mode = numbers | patterns(selected: Size) | drawing(cells: List<Spot>) | sizing
+pub type Mode = numbers | patterns(selected: Size) | drawing(cells: List<Spot>) | sizing | titling
 
 // What the last key led to. The next key clears it.
 pub type Notice =
@@ -15,6 +16,9 @@ pub type Notice =
   | empty_shape
   | nothing_to_nudge
   | nothing_to_undo
+  | unfinished
+  | saved(file_name: Text)
+  | not_saved(reason: Text)
 
 // What undo goes back to. A whole Puzzle would take far more memory.
 pub data Snapshot { board: Board, patterns: List<Pattern>, entries: List<Entry> }
@@ -29,6 +33,7 @@ pub data App {
   column: Size = 0,
   // The number that's being typed at the cursor.
   draft: Text = "",
+  card_title: Text = "",
   notice: Notice? = none,
   // What would move with the spot at the cursor.
   shifts: List<Shift> = [],
@@ -211,4 +216,11 @@ pub fn App.remove_shape(edit self, at: Size) {
   removed = patterns.remove(at)
   @choose(patterns, removed.name)
   @mode = :patterns(min(at, patterns.size - 1))
+}
+
+// Returns the square on the screen, if it's finished.
+pub fn App.square(self) -> Square? { Square.of(@puzzle) }
+
+pub fn App.start_card(edit self) {
+  if @square() is none { @notice = :unfinished } else { @mode = :titling }
 }

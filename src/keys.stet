@@ -13,6 +13,7 @@ pub fn listen(edit app: App) {
       :patterns(selected) => press_in_patterns(edit app, key, selected)
       :drawing(_) => press_in_drawing(edit app, key)
       :sizing => press_in_sizing(edit app, key)
+      :titling => return false  // The dialog has these keys.
     }
 
     app.refresh()
@@ -25,7 +26,7 @@ pub fn help(mode: Mode) -> [Str; 2] {
   match mode {
     :numbers => [
       "arrows move · 0-9 type · Enter accept · Del erase · < > nudge",
-      "Tab patterns · n new shape · z size · c clear · u undo · q quit",
+      "Tab patterns · n shape · s save · z size · c clear · u undo · q quit",
     ]
     :patterns(_) => [
       "↑↓ select · Space choose or drop · n new shape · Del remove a shape",
@@ -33,6 +34,7 @@ pub fn help(mode: Mode) -> [Str; 2] {
     ]
     :drawing(_) => ["arrows move · Space add or remove a cell", "Enter finish · Esc cancel"]
     :sizing => ["3-8 choose a size", "Esc cancel"]
+    :titling => ["type a title", "Enter save · Esc cancel"]
   }
 }
 
@@ -63,6 +65,7 @@ fn run_command(edit app: App, key: Key) {
     :char('n') => app.start_shape()
     :char('>') => app.nudge(1)
     :char('<') => app.nudge(-1)
+    :char('s') => app.start_card()
     :char('z') => app.mode = :sizing
     :char('c') => app.clear_entries()
     :char('u') => app.undo()

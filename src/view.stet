@@ -1,13 +1,16 @@
 // The layout of the screen.
 import extra/term_ui as ui
-import extra/tui { Frame, Run, Style }
+import extra/tui { Color, Frame, Run, Style }
 import ./app { App }
+import ./card
+import ./card_file
 import ./grid
 import ./keys
 import ./tiles
 import ./words
 
 const sidebar_width = 26
+const default_title = "A magic square for you"
 const muted = Style { dim: true }
 
 // This runs again after every key or timer, so the state only changes inside a handler.
@@ -22,6 +25,8 @@ pub fn show(edit app: App) {
     status(app)
     for line in keys.help(app.mode) { ui.label(line, style: muted) }
   })
+
+  if app.mode is :titling { card_dialog(edit app) }
 }
 
 fn sidebar(app: App) {
@@ -69,9 +74,28 @@ fn list_patterns(edit frame: Frame, app: App) {
 fn status(app: App) {
   ui.column(height: :fixed(3), () => {
     if app.notice is some(notice) {
-      ui.text(words.notice(app.puzzle.board, notice), style: Style { color: :red, bold: true })
+      color: Color = if notice is :saved(_) { :green } else { :red }
+      ui.text(words.notice(app.puzzle.board, notice), style: Style { color, bold: true })
     } else {
       ui.text(words.situation(app))
     }
   })
+}
+
+fn card_dialog(edit app: App) {
+  ui.dialog("card", "Title of the card", () => {
+    if ui.text_input("title", edit app.card_title, placeholder: default_title) {
+      save_card(edit app)
+      app.mode = :numbers
+    }
+
+    if ui.is_pressed(:escape) { app.mode = :numbers }
+  })
+}
+
+fn save_card(edit app: App) {
+  square = app.square() else panic("the dialog only opens for a finished square")
+  title = if app.card_title.is_blank() { default_title } else { app.card_title[..] }
+  picture = card.svg(square, title, app.puzzle.entries.map(entry => entry.spot))
+  app.notice = :saved(card_file.save(picture)) catch e { :not_saved("{e}") }
 }

@@ -1,4 +1,7 @@
 // A Session runs the view with no terminal.
+import system { FakeDisk }
+
+with Fs, Disk, FileInfo, FileControl = FakeDisk.new()
 
 const up = "\x1b[A"
 const down = "\x1b[B"
@@ -141,4 +144,33 @@ test "the screen previews what moves with the cursor, and a nudge does just that
 
 test "a nudge can't overflow" {
   expect screen_after("{Int.max_value()}>").contains("more digits")
+}
+
+const lo_shu = "z32 7 6 "
+
+fn saved_card(number: Int) -> Text {
+  (Fs.files.get("magic-card-{number}.svg") else panic("it wasn't saved")).utf8_lossy()
+}
+
+test "a finished square is saved under a name that's free" {
+  Fs.files["magic-card-1.svg"] = copy "precious".bytes
+  var user = User {}
+  expect user.press("{lo_shu}s\r").contains("Saved as magic-card-2.svg")
+  expect user.press("sFor q 50\r").contains("Saved as magic-card-3.svg")
+  expect saved_card(1) == "precious" and saved_card(2).contains(default_title)
+  expect saved_card(3).contains(">For q 50<") and saved_card(3).contains("adds up to 15")
+}
+
+test "nothing is saved for an open square, or after Esc" {
+  expect screen_after("22s").contains("needs a finished square")
+  expect not screen_after("{lo_shu}sHello{escape}").contains("Title of the card")
+  expect Fs.files.is_empty()
+}
+
+test "a card that can't be saved is reported, and can be saved later" {
+  Fs.free_bytes = 0
+  var user = User {}
+  expect user.press("{lo_shu}sHello\r").contains("The card wasn't saved")
+  Fs.free_bytes = 1 << 20
+  expect user.press("s\r").contains("Saved as") and saved_card(1).contains(">Hello<")
 }

@@ -11,6 +11,9 @@ pub fn notice(board: Board, notice: Notice) -> Text {
       "Refused: {entries(board, [entry])} {conflicts_with(board, blamed)}."
     :pattern_refused(name, blamed) => "Not chosen: {name} {conflicts_with(board, blamed)}."
     :nothing_to_nudge => "Only a number that you typed can be nudged."
+    :unfinished => "A card needs a finished square."
+    :saved(file_name) => "Saved as {file_name}, which any web browser can show or print."
+    :not_saved(reason) => "The card wasn't saved: {reason}"
     :nothing_to_undo => "There's nothing to undo."
     :empty_shape => "A shape needs at least one cell. Press Space to add one."
   }
@@ -39,6 +42,7 @@ pub fn situation(app: App) -> Text {
     :numbers => cursor(app)
     :patterns(selected) => pattern(app.puzzle.patterns[selected])
     :drawing(cells) => "Pick the cells that must add up to the total. You have {cells.size}."
+    :titling => "The card goes in the folder that you started the workshop in."
     :sizing => "How many rows, from 3 to 8? This starts a new square, and u brings this one back."
   }
 }

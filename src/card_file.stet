@@ -1,0 +1,15 @@
+// Saves cards in the working folder.
+import io
+
+// Saves the picture under the first free name, and returns that name.
+pub fn save(picture: Str) -> Text {
+  var number = 1
+  loop {
+    io.save_new("magic-card-{number}.svg", picture) catch io.Error { reason: :exists, .. } {
+      number += 1
+      continue
+    }
+
+    return "magic-card-{number}.svg"
+  }
+}
