@@ -1,5 +1,6 @@
 // The state of the workshop, and what the user can do to it. There are no ports here.
 import ./board { Board, Side, Spot }
+import ./obstacle { Obstacle }
 import ./patterns { Pattern }
 import ./preview { Shift }
 import ./puzzle { Entry, Puzzle }
@@ -37,6 +38,7 @@ pub data App {
   notice: Notice? = none,
   // What would move with the spot at the cursor.
   shifts: List<Shift> = [],
+  obstacle: Obstacle? = none,
 }
 
 pub fn App.new() -> App {
@@ -46,7 +48,10 @@ pub fn App.new() -> App {
 }
 
 // Works out what the screen shows about the puzzle. Call this after each key.
-pub fn App.refresh(edit self) { @shifts = preview.shifts(@puzzle, @cursor()) }
+pub fn App.refresh(edit self) {
+  @shifts = preview.shifts(@puzzle, @cursor())
+  @obstacle = obstacle.find(@puzzle)
+}
 
 pub fn App.cursor(self) -> Spot {
   board = @puzzle.board

@@ -2,7 +2,8 @@
 import big { Integer }
 import ./fraction { divide_exactly, gcd }
 
-// It says that the unknowns, each multiplied by its factor, add up to the constant.
+// It says that the unknowns, each multiplied by its factor, add up to the constant. The functions
+// here return equations in lowest terms.
 pub data Equation { factors: List<Integer>, constant: Integer }
 
 // Returns the equation "`unknown` is `value`".
@@ -49,7 +50,7 @@ fn Equation.in_lowest_terms(take self) -> Equation {
   }
 }
 
-fn common_divisor(numbers: [Integer], another: Integer) -> Integer {
+pub fn common_divisor(numbers: [Integer], another: Integer) -> Integer {
   var divisor = another.abs()
   for number in numbers {
     if divisor.to_int() == 1 { break }

@@ -1,4 +1,5 @@
 // Equations that have a solution in common, kept solved by Gauss-Jordan elimination.
+import big { Integer }
 import ./equation { Equation }
 import ./fraction { Fraction }
 
@@ -6,6 +7,11 @@ import ./fraction { Fraction }
 // unknown that's no row's pivot is *free*, so each row gives its pivot in terms of earlier free
 // unknowns.
 pub data Row { pivot: Size, equation: Equation }
+
+// An unknown's value, as the constant plus each free unknown times its factor, all over the
+// divisor. It's in lowest terms and the divisor is positive, so equal formulas are `==`.
+pub data Formula { constant: Integer, terms: List<Term>, divisor: Integer }
+pub data Term { unknown: Size, factor: Integer }
 
 pub type System { pub readonly unknown_count: Size, pub readonly rows: List<Row> = [] }
 
@@ -67,4 +73,24 @@ pub fn System.motion(self, free: Size) -> Map<Size, Fraction> {
   }
 
   amounts
+}
+
+pub fn System.formula(self, unknown: Size) -> Formula {
+  one = Integer.from_int(1)
+  row = @rows.first_where(each => each.pivot == unknown) else return Formula {
+    constant: Integer.from_int(0),
+    terms: [Term { unknown, factor: one }],
+    divisor: one,
+  }
+
+  factors = row.equation.factors
+  sign = factors[unknown].sign()
+  var terms = List<Term>()
+  for other, factor in factors[..unknown] {
+    if not factor.is_zero() {
+      terms.push(Term { unknown: other, factor: factor.mul_int(-sign) })
+    }
+  }
+
+  Formula { constant: row.equation.constant.mul_int(sign), terms, divisor: factors[unknown].abs() }
 }

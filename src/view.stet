@@ -78,6 +78,9 @@ fn status(app: App) {
       ui.text(words.notice(app.puzzle.board, notice), style: Style { color, bold: true })
     } else {
       ui.text(words.situation(app))
+      if app.obstacle is some(found) {
+        ui.text(words.obstacle(app.puzzle.board, found), style: Style { color: :yellow })
+      }
     }
   })
 }

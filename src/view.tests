@@ -174,3 +174,12 @@ test "a card that can't be saved is reported, and can be saved later" {
   Fs.free_bytes = 1 << 20
   expect user.press("s\r").contains("Saved as") and saved_card(1).contains(">Hello<")
 }
+
+test "the screen warns as soon as distinct whole numbers are ruled out" {
+  var user = User {}
+  expect user.press("11 11 ")
+    .contains("No square of distinct whole numbers fits: A1 and B1 have to be equal.")
+  expect not user.press("u").contains("No square")
+  screen = user.press("z3{down.repeat(3)}16 ")
+  expect screen.contains("16/3") and screen.contains("B2 is a fraction")
+}

@@ -1,6 +1,7 @@
 // The sentences below the square.
 import ./app { App, Notice }
 import ./board { Board, Spot }
+import ./obstacle { Obstacle }
 import ./patterns { Pattern }
 import ./puzzle { Entry }
 
@@ -87,6 +88,17 @@ fn spots(board: Board, listed: [Spot]) -> Text {
   } else {
     in_words(listed.sorted().map(spot => board.name(spot)))
   }
+}
+
+pub fn obstacle(board: Board, found: Obstacle) -> Text {
+  reason: Text = match found {
+    :negative(cell) => "{board.name(cell)} is negative"
+    :fraction([cell]) => "{board.name(cell)} is a fraction"
+    :fraction(several) => "{spots(board, several)} can't all be whole"
+    :twins(first, second) => "{spots(board, [first, second])} have to be equal"
+  }
+
+  "No square of distinct whole numbers fits: {reason}."
 }
 
 pub fn freedom(count: Size) -> Text {

@@ -1,0 +1,19 @@
+import ./samples { ramanujan_birthday, sample }
+
+test "a number that's negative, a fraction or repeated is an obstacle" {
+  expect find(sample(3, "B2=5 A1=11")) == :negative(8)
+  expect find(sample(3, "Total=16")) == :fraction([4])
+  expect find(sample(4, "A1=11 B1=11")) == :twins(0, 1)
+  expect find(sample(3, "A1=2 B1=8 C1=5")) is some(:twins(_, _))
+}
+
+test "cells can be tied together before any is known" {
+  expect find(sample(3, "", ["Broken diagonals"])) == :twins(0, 1)
+  expect find(sample(4, ramanujan_birthday, ["Broken diagonals"])) is some(:fraction(_))
+}
+
+test "zero, and a total that equals a cell, are no obstacle" {
+  expect find(sample(3, "A1=1 B1=8 C1=3")) is none
+  expect find(sample(4, "A1=34 Total=34")) is none
+  expect find(sample(each(3..=8))) is none
+}
