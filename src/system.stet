@@ -94,3 +94,18 @@ pub fn System.formula(self, unknown: Size) -> Formula {
 
   Formula { constant: row.equation.constant.mul_int(sign), terms, divisor: factors[unknown].abs() }
 }
+
+// Returns the same equations, with `order[0]` as unknown 0, `order[1]` as unknown 1 and so on.
+pub fn System.renumbered(self, order: [Size]) -> System {
+  var system = System(@unknown_count)
+  for row in @rows {
+    moved = Equation {
+      ..row.equation,
+      factors: order.map(unknown => row.equation.factors[unknown]),
+    }
+
+    if not system.add(moved) { panic("they had a solution before") }
+  }
+
+  system
+}
