@@ -18,3 +18,12 @@ pub fn Square.of(puzzle: Puzzle) -> Square? {
 }
 
 pub fn Square.total(self) -> Fraction { @values[@board.total()] }
+
+pub fn Square.has_distinct_whole_numbers(self) -> Bool {
+  cells = @values[..@board.cell_count()]
+  for at, value in cells {
+    if not value.is_integer() or value.is_negative() or cells[..at].has(value) { return false }
+  }
+
+  true
+}

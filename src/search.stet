@@ -1,0 +1,106 @@
+// The search for a completion in distinct whole numbers. It works in short rounds, so that the
+// screen stays alive, and starts with the smallest numbers that could do.
+import random { Rng }
+import ./attempt { Attempt, Window }
+import ./obstacle { Obstacle }
+import ./plan { Plan }
+import ./puzzle { Entry, Puzzle }
+import ./square { Square }
+
+pub const time_limit = 3s
+
+pub type Outcome =
+  | found(Square)
+  // These two mean that there's no completion.
+  | blocked(Obstacle)
+  | exhausted
+  // These two mean that there may be one.
+  | out_of_time
+  | too_large
+
+pub type Search { rng: Rng, round: Size = 0 }
+
+pub fn Search.new(seed: u64) -> Search { Search { rng: random.new(seed) } }
+
+const effort_per_round = 600_000
+const effort_per_attempt = 20_000
+
+// How wide each round's window is, as a percentage of the narrowest that could do. A round that
+// tries everything comes after these, and then they start again.
+const stretches = [100, 100, 100, 100, 100, 100, 110, 120, 135, 150, 200, 300, 500, 1000, 5000]
+
+// Runs one round, and returns none if the search should go on.
+pub fn Search.advance(edit self, puzzle: Puzzle, elapsed: Duration) -> Outcome? {
+  if elapsed >= time_limit { return :out_of_time }
+  if obstacle.find(puzzle) is some(found) { return :blocked(found) }
+  if Square.of(puzzle) is some(square) { return :found(checked(square)) }
+  plan = Plan(puzzle, edit @rng) else return :too_large
+
+  phase = @round % (stretches.size + 1)
+  @round += 1
+  if phase < stretches.size {
+    return @sample(puzzle, plan, likely_window(puzzle, plan, stretches[phase]))
+  }
+
+  var attempt = Attempt(puzzle, try whole_window(puzzle, plan), 4 * effort_per_round, @rng.next())
+  match attempt.run(plan) {
+    :found(numbers) => :found(completed(puzzle, numbers))
+    :exhausted => :exhausted
+    :gave_up => none
+  }
+}
+
+// An attempt that starts badly can take very long to find out, so many short ones do better.
+fn Search.sample(edit self, puzzle: Puzzle, plan: Plan, window: Window) -> Outcome? {
+  for _ in 0..effort_per_round / effort_per_attempt {
+    var attempt = Attempt(puzzle, window, effort_per_attempt, @rng.next())
+    match attempt.run(plan) {
+      :found(numbers) => return :found(completed(puzzle, numbers))
+      :exhausted => break  // There may still be one outside this window.
+      :gave_up => {}
+    }
+  }
+
+  none
+}
+
+fn known_total(puzzle: Puzzle, plan: Plan) -> Int? {
+  if puzzle.groups().is_empty() { return none }
+  plan.known.first_where(entry => entry.spot == puzzle.board.total())?.value
+}
+
+// Returns a window that has a completion if there's any, or none if the total is open. No cell of a
+// group can be above the total, and a cell that's in no group can have any number that's left.
+fn whole_window(puzzle: Puzzle, plan: Plan) -> Window? {
+  Window { low: 0, high: max(try known_total(puzzle, plan), puzzle.board.cell_count()) }
+}
+
+// Returns the numbers around the average cell, far enough out to balance those that are known.
+fn likely_window(puzzle: Puzzle, plan: Plan, stretch: Int) -> Window {
+  count = puzzle.board.cell_count()
+  cells = plan.known.filter(entry => entry.spot < count).map(entry => entry.value)
+  total = known_total(puzzle, plan)
+    else return Window { low: 1, high: max(count, cells.max() else 0) * stretch / 100 }
+
+  groups = puzzle.groups()
+  twice_average = 2 * total * groups.size / groups.sum(group => group.size)
+  spread = max(count - 1, cells.map(value => (2 * value - twice_average).abs()).max() else 0)
+  width = spread * stretch / 100
+
+  // A square looks better without a 0, so that waits unless the average calls for it.
+  lowest = if twice_average <= count or stretch > 150 { 0 } else { 1 }
+  Window { low: max((twice_average - width) / 2, lowest), high: (twice_average + width + 1) / 2 }
+}
+
+// The exact solver has the last word on what an attempt found.
+fn completed(puzzle: Puzzle, numbers: [Int]) -> Square {
+  entries =
+    puzzle.entries + List.filled_by(numbers.size, spot => Entry { spot, value: numbers[spot] })
+  full = Puzzle(puzzle.board, puzzle.patterns, entries) catch _ { panic("the numbers don't fit") }
+  checked(Square.of(full) else panic("every spot has an entry"))
+}
+
+fn checked(take square: Square) -> Square {
+  if not square.has_distinct_whole_numbers() { panic("the numbers aren't distinct and whole") }
+  square
+}

@@ -1,0 +1,134 @@
+import ./board { Board, Group }
+import ./patterns { Pattern, built_in }
+import ./samples { ramanujan_birthday, sample }
+
+// Gives the search this many rounds before its time is up.
+fn outcome(puzzle: Puzzle, rounds: Int = 16) -> Outcome {
+  var search = Search(7)
+  for round in 0..=rounds {
+    if search.advance(puzzle, time_limit * round / rounds) is some(ended) { return ended }
+  }
+
+  panic("it went on past its time")
+}
+
+// Checks what was found by plain sums, and returns its cells.
+fn completion(puzzle: Puzzle, ended: Outcome) -> List<Int> {
+  :found(square) = ended else panic("it found nothing")
+  numbers = square.values.map(value => value.to_int() else panic("it isn't an integer"))
+  cells = copy numbers[..numbers.size - 1]
+  expect Set.of(cells).size == cells.size and cells.all(number => number >= 0)
+  expect puzzle.entries.all(entry => numbers[entry.spot] == entry.value)
+  expect puzzle.groups().all(group => group.sum(cell => numbers[cell]) == numbers.last())
+  cells
+}
+
+fn solved(puzzle: Puzzle) -> List<Int> { completion(puzzle, outcome(puzzle)) }
+
+test "a blank square gets the numbers from 1 up" {
+  side = each(3..=8)
+  expect solved(sample(side)).sorted() == List.filled_by(side * side, i => i + 1)
+}
+
+test "birthdays, years and tight totals are completed" {
+  _ = solved(sample(4, ramanujan_birthday, ["Corners", "Center", "Corner blocks"]))
+  _ = solved(sample(4, "A1=28 B1=11 C1=20 D1=0"))
+  _ = solved(sample(5, ramanujan_birthday, ["Broken diagonals"]))
+  _ = solved(sample(8, "Total=2027"))
+  expect solved(sample(5, "Total=60")).min() == 0
+}
+
+test "a square that's already finished is its own completion, however large its numbers" {
+  _ = solved(sample(3, "A1=1000000000000000002 B1=1000000000000000007 C1=1000000000000000006"))
+}
+
+test "a search that's cut short says only that" {
+  puzzle = sample(7, "", ["Broken diagonals"])
+  expect outcome(puzzle, rounds: 1) is :out_of_time
+  _ = solved(puzzle)
+}
+
+test "it says that there's none once it has tried everything" {
+  // The two lower corners would have to add up to 3, and 1, 2 and 3 are taken.
+  expect outcome(sample(4, "A1=90 B1=1 C1=2 D1=3")) is :exhausted
+}
+
+test "the largest numbers that it takes don't overflow, and larger ones are declined" {
+  set_time_limit(120s)
+  limit = 1 << 48
+  for typed in ["A1={limit}", "Total={limit}", "A1={limit / 2} Total={-limit / 2}"] {
+    puzzle = sample(4, typed)
+    for round in [0, stretches.size - 1, stretches.size] {
+      var search = Search { ..Search(1), round }
+      expect search.advance(puzzle, 0s) is not some(:too_large)
+    }
+  }
+
+  expect outcome(sample(4, "A1={limit + 1}")) is :too_large
+}
+
+// Tries every number in each cell in turn. A cell that's in no group can take any that's left over.
+fn can_complete(groups: [Group], total: Int, edit cells: [Int?], at: Size) -> Bool {
+  for group in groups {
+    sum = group.sum(cell => cells[cell] else 0)
+    if sum > total or (sum < total and group.all(cell => cells[cell] is not none)) { return false }
+  }
+
+  if at == cells.size { return true }
+  if cells[at] is not none or not groups.any(group => group.has(at)) {
+    return can_complete(groups, total, edit cells, at + 1)
+  }
+
+  for number in 0..=total {
+    if cells.has(number) { continue }
+    cells[at] = number
+    is_complete = can_complete(groups, total, edit cells, at + 1)
+    cells[at] = none
+    if is_complete { return true }
+  }
+
+  false
+}
+
+fn small_puzzle(edit rng: Rng, total: Int) -> Puzzle {
+  board = Board { side: 3 }
+  var patterns = built_in(board)
+  for i, edit pattern in patterns {
+    pattern.is_chosen = rng.chance(if i < 3 { 0.5 } else { 0.08 })
+  }
+
+  for _ in 0..rng.below(3) {
+    cells = rng.sample(List.filled_by(9, cell => Size(cell)), rng.between(2, 4))
+    patterns.push(Pattern { name: "Shape", groups: [cells], is_chosen: true })
+  }
+
+  var puzzle = Puzzle(board, patterns, [Entry { spot: 9, value: total }]) catch _ {
+    Puzzle(board, built_in(board), [Entry { spot: 9, value: total }])
+  }
+
+  for _ in 0..rng.below(4) {
+    puzzle = puzzle.with_entry(Entry { spot: rng.below(9), value: rng.below(10) }) catch _ {
+      continue
+    }
+  }
+
+  puzzle
+}
+
+test "it finds a square exactly when trying every number does" {
+  set_time_limit(120s)
+  var rng = random.new(2027), endings = Map<Text, Int>()
+  for _ in 0..1500 {
+    total = rng.between(6, 16)
+    puzzle = small_puzzle(edit rng, total)
+    var cells = List.filled_by(9, cell => puzzle.typed(cell))
+    typed = cells.filter_map(cell => cell)
+    exists =
+      Set.of(typed).size == typed.size and can_complete(puzzle.groups(), total, edit cells, 0)
+    ended = outcome(puzzle)
+    if exists { _ = completion(puzzle, ended) } else { expect ended is :blocked(_) | :exhausted }
+    endings.increment(ended.name)
+  }
+
+  for name in ["found", "blocked", "exhausted"] { expect (endings.get(name) else 0) >= 50 }
+}
