@@ -4,10 +4,17 @@ import ./obstacle { Obstacle }
 import ./patterns { Pattern }
 import ./preview { Shift }
 import ./puzzle { Entry, Puzzle }
+import ./search { Outcome, Search }
 import ./square { Square }
 
 // What the keys are working on.
-pub type Mode = numbers | patterns(selected: Size) | drawing(cells: List<Spot>) | sizing | titling
+pub type Mode =
+  | numbers
+  | patterns(selected: Size)
+  | drawing(cells: List<Spot>)
+  | sizing
+  | searching(search: Search, started: Duration)
+  | titling
 
 // What the last key led to. The next key clears it.
 pub type Notice =
@@ -17,15 +24,19 @@ pub type Notice =
   | empty_shape
   | nothing_to_nudge
   | nothing_to_undo
+  | searched(Outcome)
+  | search_stopped
   | unfinished
   | saved(file_name: Text)
   | not_saved(reason: Text)
 
 // What undo goes back to. A whole Puzzle would take far more memory.
-pub data Snapshot { board: Board, patterns: List<Pattern>, entries: List<Entry> }
+pub data Snapshot { board: Board, patterns: List<Pattern>, entries: List<Entry>, found: Square? }
 
 pub data App {
   puzzle: Puzzle = Puzzle.blank(Board { side: 4 }),
+  // The completion that the last search found, until the puzzle changes.
+  found: Square? = none,
   // These are frozen because the screen copies the App for each key.
   history: List<Frozen<Snapshot>> = [],
   mode: Mode = :numbers,
@@ -113,18 +124,25 @@ fn App.enter(edit self, entry: Entry) -> Bool {
 }
 
 fn App.change_to(edit self, take next: Puzzle) {
-  @history.push(Frozen.of(Snapshot {
+  @remember()
+  @show(next, found: none)
+}
+
+fn App.remember(edit self) {
+  snapshot = Snapshot {
     board: @puzzle.board,
     patterns: @puzzle.patterns,
     entries: @puzzle.entries,
-  }))
+    found: @found,
+  }
 
-  @show(next)
+  @history.push(Frozen.of(snapshot))
 }
 
-fn App.show(edit self, take next: Puzzle) {
+fn App.show(edit self, take next: Puzzle, take found: Square?) {
   if next.board != @puzzle.board { (@row, @column) = (0, 0) }
   @puzzle = next
+  @found = found
 }
 
 pub fn App.undo(edit self) {
@@ -133,7 +151,11 @@ pub fn App.undo(edit self) {
     return
   }
 
-  @show(Puzzle(last.board, last.patterns, last.entries) catch _ { panic("it was a puzzle before") })
+  before = Puzzle(last.board, last.patterns, last.entries) catch _ {
+    panic("it was a puzzle before")
+  }
+
+  @show(before, last.found)
   if @mode is :patterns(selected) { @mode = :patterns(min(selected, @puzzle.patterns.size - 1)) }
 }
 
@@ -223,8 +245,26 @@ pub fn App.remove_shape(edit self, at: Size) {
   @mode = :patterns(min(at, patterns.size - 1))
 }
 
+// Runs a round of the search, if there's one. `now` is on the same clock as its `started`.
+pub fn App.advance_search(edit self, now: Duration) {
+  :searching(search, started) = edit @mode else return
+  outcome = search.advance(@puzzle, now - started) else return
+  if outcome is :found(square) and @square() != square {
+    @remember()
+    @found = square
+  }
+
+  @mode = :numbers
+  @notice = :searched(outcome)
+}
+
+pub fn App.stop_search(edit self) {
+  @mode = :numbers
+  @notice = :search_stopped
+}
+
 // Returns the square on the screen, if it's finished.
-pub fn App.square(self) -> Square? { Square.of(@puzzle) }
+pub fn App.square(self) -> Square? { @found else Square.of(@puzzle) }
 
 pub fn App.start_card(edit self) {
   if @square() is none { @notice = :unfinished } else { @mode = :titling }

@@ -3,6 +3,7 @@ import extra/term_ui as ui
 import extra/tui { Key }
 import ./app { App, Mode }
 import ./board { Side }
+import ./search { Search }
 
 pub fn listen(edit app: App) {
   ui.on_event(event => {
@@ -13,6 +14,7 @@ pub fn listen(edit app: App) {
       :patterns(selected) => press_in_patterns(edit app, key, selected)
       :drawing(_) => press_in_drawing(edit app, key)
       :sizing => press_in_sizing(edit app, key)
+      :searching(_, _) => press_in_searching(edit app, key)
       :titling => return false  // The dialog has these keys.
     }
 
@@ -26,7 +28,7 @@ pub fn help(mode: Mode) -> [Str; 2] {
   match mode {
     :numbers => [
       "arrows move · 0-9 type · Enter accept · Del erase · < > nudge",
-      "Tab patterns · n shape · s save · z size · c clear · u undo · q quit",
+      "Tab patterns · n shape · f find · s save · z size · c clear · u undo · q quit",
     ]
     :patterns(_) => [
       "↑↓ select · Space choose or drop · n new shape · Del remove a shape",
@@ -34,6 +36,7 @@ pub fn help(mode: Mode) -> [Str; 2] {
     ]
     :drawing(_) => ["arrows move · Space add or remove a cell", "Enter finish · Esc cancel"]
     :sizing => ["3-8 choose a size", "Esc cancel"]
+    :searching(_, _) => ["", "Esc stop · q quit"]
     :titling => ["type a title", "Enter save · Esc cancel"]
   }
 }
@@ -65,6 +68,7 @@ fn run_command(edit app: App, key: Key) {
     :char('n') => app.start_shape()
     :char('>') => app.nudge(1)
     :char('<') => app.nudge(-1)
+    :char('f') => app.mode = :searching(Search(u64(Random.below(Int.max_value()))), ui.elapsed())
     :char('s') => app.start_card()
     :char('z') => app.mode = :sizing
     :char('c') => app.clear_entries()
@@ -107,6 +111,14 @@ fn press_in_sizing(edit app: App, key: Key) {
       app.start_over(side)
     }
     :escape => app.mode = :numbers
+    else => {}
+  }
+}
+
+fn press_in_searching(edit app: App, key: Key) {
+  match key {
+    :escape => app.stop_search()
+    :char('q') => ui.quit()
     else => {}
   }
 }

@@ -7,6 +7,7 @@ import ./preview { Shift }
 
 pub const typed_style = Style { color: :yellow, bold: true }
 pub const forced_style = Style { color: :cyan }
+pub const found_style = Style { color: :green }
 pub const tied_style = Style { color: :magenta, bold: true }
 const loose_style = Style { color: :magenta }
 const open_mark = "·"
@@ -17,10 +18,10 @@ const group_colors: [Color; 6] = [:green, :magenta, :cyan, :yellow, :blue, :red]
 pub fn all(app: App) -> List<Tile> {
   var tiles = List.filled_by(app.puzzle.board.spot_count(), spot => number_tile(app, spot))
   match app.mode {
-    :numbers => if app.notice is none {
+    :numbers => if app.notice is none and app.found is none {
       for shift in app.shifts { mark_shift(edit tiles[shift.spot], shift) }
     }
-    :sizing | :titling => {}
+    :sizing | :searching(_, _) | :titling => {}
     :patterns(selected) => if app.notice is none {
       paint(edit tiles, app.puzzle.patterns[selected].groups_to_draw())
     }
@@ -67,5 +68,9 @@ fn paint(edit tiles: [Tile], groups: [Group]) {
 fn number_tile(app: App, spot: Spot) -> Tile {
   if app.puzzle.typed(spot) is some(value) { return Tile { text: "{value}", style: typed_style } }
   if app.puzzle.value(spot) is some(value) { return Tile { text: "{value}", style: forced_style } }
+  if app.found is some(square) {
+    return Tile { text: "{square.values[spot]}", style: found_style }
+  }
+
   Tile { text: open_mark, style: open_style }
 }

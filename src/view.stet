@@ -1,11 +1,12 @@
 // The layout of the screen.
 import extra/term_ui as ui
 import extra/tui { Color, Frame, Run, Style }
-import ./app { App }
+import ./app { App, Notice }
 import ./card
 import ./card_file
 import ./grid
 import ./keys
+import ./search
 import ./tiles
 import ./words
 
@@ -16,6 +17,8 @@ const muted = Style { dim: true }
 // This runs again after every key or timer, so the state only changes inside a handler.
 pub fn show(edit app: App) {
   keys.listen(edit app)
+  if app.mode is :searching(_, _) and ui.every("search", 1ms) { app.advance_search(ui.elapsed()) }
+
   ui.row(height: :fill, () => {
     ui.canvas((edit frame) => grid.draw(edit frame, app.puzzle.board, tiles.all(app)))
     ui.column(width: :fixed(sidebar_width), () => sidebar(app))
@@ -46,6 +49,7 @@ fn sidebar(app: App) {
     runs: [
       Run { text: "yours ", style: tiles.typed_style },
       Run { text: "forced ", style: tiles.forced_style },
+      Run { text: "found ", style: tiles.found_style },
       Run { text: "moves", style: tiles.tied_style },
     ],
     align: :center,
@@ -74,8 +78,17 @@ fn list_patterns(edit frame: Frame, app: App) {
 fn status(app: App) {
   ui.column(height: :fixed(3), () => {
     if app.notice is some(notice) {
-      color: Color = if notice is :saved(_) { :green } else { :red }
-      ui.text(words.notice(app.puzzle.board, notice), style: Style { color, bold: true })
+      ui.text(words.notice(app.puzzle.board, notice), style: Style {
+        color: color_of(notice),
+        bold: true,
+      })
+    } else if app.mode is :searching(_, started) {
+      ui.label(words.situation(app))
+      ui.progress_bar(
+        Size((ui.elapsed() - started).ms()),
+        Size(search.time_limit.ms()),
+        width: :fixed(40),
+      )
     } else {
       ui.text(words.situation(app))
       if app.obstacle is some(found) {
@@ -83,6 +96,12 @@ fn status(app: App) {
       }
     }
   })
+}
+
+table color_of(notice: Notice) -> Color {
+  :saved(_) or :searched(:found(_)) => :green
+  :search_stopped or :searched(:out_of_time) or :searched(:too_large) => :yellow
+  else                              => :red
 }
 
 fn card_dialog(edit app: App) {

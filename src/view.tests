@@ -183,3 +183,83 @@ test "the screen warns as soon as distinct whole numbers are ruled out" {
   screen = user.press("z3{down.repeat(3)}16 ")
   expect screen.contains("16/3") and screen.contains("B2 is a fraction")
 }
+
+// Returns the words on the screen after this much time, in which a search gets one round.
+fn User.wait(edit self, time: Duration) -> Text {
+  @session.advance(time)
+  @press("")
+}
+
+test "a search completes the birthday square, and that's what the card shows" {
+  var user = User {}
+  expect user.press("22 12 18 87f").contains("Looking for")
+  screen = user.wait(1ms)
+  square = user.app.found else panic("nothing was found")
+  expect screen.contains("Every number is whole and distinct")
+  expect screen.contains("4 {square.values[12..16].map(value => "{value}").join(" ")}")
+  expect user.press("s\r").contains("Saved as")
+  expect square.values[..16].all(value => saved_card(1).contains(">{value}<"))
+}
+
+test "a found square goes when the puzzle changes, and comes back with undo" {
+  var user = User {}
+  _ = user.press("22 12 18 87f")
+  _ = user.wait(1ms)
+  found = user.app.found
+  for change in [">", backspace, "5 ", "c", "z4", "\t{up} \t"] {
+    _ = user.press(change)
+    expect user.app.found is none
+    _ = user.press("u{up.repeat(4)}{left.repeat(4)}")
+    expect user.app.found == found and found is not none
+  }
+}
+
+test "a search that times out or is stopped doesn't say that there's no square" {
+  var user = User {}
+  _ = user.press("22 12 18 87f")
+  late = user.wait(search.time_limit)
+  expect late.contains("Time ran out. A square may still exist") and not late.contains("No square")
+  stopped = user.press("f{escape}")
+  expect stopped.contains("Stopped. A square may still exist") and not stopped.contains("No square")
+}
+
+test "a search says why there's no square" {
+  var user = User {}
+  _ = user.press("11 11f")
+  expect user.wait(1ms).contains("A1 and B1 have to be equal") and user.app.mode is :numbers
+}
+
+const all_keys = [
+  "0",
+  "1",
+  "7",
+  "3",
+  "4",
+  "-",
+  " ",
+  " ",
+  "\r",
+  "\t",
+  up,
+  down,
+  left,
+  right,
+  backspace,
+  escape,
+  "n",
+  "z",
+  "c",
+  "u",
+  "f",
+  "s",
+  "<",
+  ">",
+]
+
+test "no keys in any window make it panic" (choices: List<u8>, columns: u8, rows: u8) {
+  var user = User { session: ui.Session.new((columns, rows % 50)) }
+  for choice in choices.first_items(60) {
+    _ = user.press(all_keys[choice % all_keys.size])
+    _ = user.wait(2s)
+  }
+}

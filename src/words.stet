@@ -4,6 +4,9 @@ import ./board { Board, Spot }
 import ./obstacle { Obstacle }
 import ./patterns { Pattern }
 import ./puzzle { Entry }
+import ./search { Outcome }
+
+const none_fits = "No square of distinct whole numbers fits"
 
 pub fn notice(board: Board, notice: Notice) -> Text {
   match notice {
@@ -12,11 +15,23 @@ pub fn notice(board: Board, notice: Notice) -> Text {
       "Refused: {entries(board, [entry])} {conflicts_with(board, blamed)}."
     :pattern_refused(name, blamed) => "Not chosen: {name} {conflicts_with(board, blamed)}."
     :nothing_to_nudge => "Only a number that you typed can be nudged."
-    :unfinished => "A card needs a finished square."
+    :searched(ended) => outcome(board, ended)
+    :search_stopped => "Stopped. A square may still exist."
+    :unfinished => "A card needs a finished square. Type more numbers, or press f to find some."
     :saved(file_name) => "Saved as {file_name}, which any web browser can show or print."
     :not_saved(reason) => "The card wasn't saved: {reason}"
     :nothing_to_undo => "There's nothing to undo."
     :empty_shape => "A shape needs at least one cell. Press Space to add one."
+  }
+}
+
+fn outcome(board: Board, ended: Outcome) -> Text {
+  match ended {
+    :found(_) => "Every number is whole and distinct. Press s to save a card, or f to search again."
+    :blocked(found) => obstacle(board, found)
+    :exhausted => "{none_fits}: every possibility was tried."
+    :out_of_time => "Time ran out. A square may still exist, so press f to try again."
+    :too_large => "These numbers are too large to search with. A square may still exist."
   }
 }
 
@@ -43,6 +58,7 @@ pub fn situation(app: App) -> Text {
     :numbers => cursor(app)
     :patterns(selected) => pattern(app.puzzle.patterns[selected])
     :drawing(cells) => "Pick the cells that must add up to the total. You have {cells.size}."
+    :searching(_, _) => "Looking for distinct whole numbers…"
     :titling => "The card goes in the folder that you started the workshop in."
     :sizing => "How many rows, from 3 to 8? This starts a new square, and u brings this one back."
   }
@@ -61,6 +77,10 @@ fn cursor(app: App) -> Text {
   name = app.puzzle.board.name(spot)
   if not app.draft.is_empty() {
     return "{name}={app.draft}  Enter accepts it, and Esc drops it."
+  }
+
+  if app.found is some(square) {
+    return "{name} is {square.values[spot]}. The numbers that were found stay until you change something."
   }
 
   if app.puzzle.typed(spot) is some(value) { return "{name} is your {value}. {movement(app)}" }
@@ -98,7 +118,7 @@ pub fn obstacle(board: Board, found: Obstacle) -> Text {
     :twins(first, second) => "{spots(board, [first, second])} have to be equal"
   }
 
-  "No square of distinct whole numbers fits: {reason}."
+  "{none_fits}: {reason}."
 }
 
 pub fn freedom(count: Size) -> Text {
