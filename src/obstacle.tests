@@ -14,6 +14,13 @@ test "cells can be tied together before any is known" {
 
 test "zero, and a total that equals a cell, are no obstacle" {
   expect find(sample(3, "A1=1 B1=8 C1=3")) is none
-  expect find(sample(4, "A1=34 Total=34")) is none
+  expect find(sample(4, "A1=34 Total=34").with_patterns([])) is none
   expect find(sample(each(3..=8))) is none
+}
+
+test "a total can be too small for so many numbers" {
+  expect find(sample(8, "Total=251")) == :small_total and find(sample(8, "Total=252")) is none
+  expect find(sample(4, "A1=34 Total=34")) == :small_total
+  expect find(sample(6, "A1=90 Total=114")) == :small_total
+  expect find(sample(8, "", ["Every 2×2 block"])) == :small_total
 }

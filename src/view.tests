@@ -263,3 +263,8 @@ test "no keys in any window make it panic" (choices: List<u8>, columns: u8, rows
     _ = user.wait(2s)
   }
 }
+
+test "a pattern whose groups aren't as long as a row comes with a hint" {
+  expect screen_after("z6\t{up}").contains("hard to have both")
+  expect not screen_after("\t{up}").contains("hard to have both")
+}

@@ -56,7 +56,7 @@ fn in_words(items: [Text]) -> Text {
 pub fn situation(app: App) -> Text {
   match app.mode {
     :numbers => cursor(app)
-    :patterns(selected) => pattern(app.puzzle.patterns[selected])
+    :patterns(selected) => pattern(app.puzzle.board, app.puzzle.patterns[selected])
     :drawing(cells) => "Pick the cells that must add up to the total. You have {cells.size}."
     :searching(_, _) => "Looking for distinct whole numbers…"
     :titling => "The card goes in the folder that you started the workshop in."
@@ -64,12 +64,16 @@ pub fn situation(app: App) -> Text {
   }
 }
 
-fn pattern(shown: Pattern) -> Text {
+fn pattern(board: Board, shown: Pattern) -> Text {
   count = shown.groups.size
-  drawn = shown.groups_to_draw().size
   verb = if shown.is_chosen { "must" } else { "needn't" }
-  rule = "{shown.name}: {count.with_noun("group", "groups")} that {verb} add up to the total."
-  if drawn == count { rule } else { "{rule} They overlap, so not all are drawn." }
+  var text = "{shown.name}: {count.with_noun("group", "groups")} that {verb} add up to the total."
+  if shown.groups_to_draw().size < count { text.add(" Not all are drawn.") }
+  if shown.groups[0].size != board.side {
+    text.add(" A row has a different number of cells, so it's hard to have both.")
+  }
+
+  text
 }
 
 fn cursor(app: App) -> Text {
@@ -116,6 +120,7 @@ pub fn obstacle(board: Board, found: Obstacle) -> Text {
     :fraction([cell]) => "{board.name(cell)} is a fraction"
     :fraction(several) => "{spots(board, several)} can't all be whole"
     :twins(first, second) => "{spots(board, [first, second])} have to be equal"
+    :small_total => "the total is too small"
   }
 
   "{none_fits}: {reason}."
