@@ -4,9 +4,16 @@ import big { Integer }
 
 // It's kept in lowest terms, so `==` compares values.
 pub type Fraction { pub readonly numerator: Integer, pub readonly denominator: Integer }
+  claim @denominator.value() > 0
+
+// Says whether it has the value `numerator / denominator`.
+pub spec fn Fraction.equals(self, numerator: Int, denominator: Int) -> Bool {
+  @numerator.value() * denominator == numerator * @denominator.value()
+}
 
 pub fn Fraction.new(numerator: Integer, denominator: Integer) -> Fraction {
   require not denominator.is_zero()
+  claim result.equals(numerator.value(), denominator.value())
 
   divisor = gcd(numerator, denominator).mul_int(denominator.sign())
   Fraction {
@@ -43,6 +50,8 @@ pub Fraction is Shown {
 pub fn gcd(a: Integer, b: Integer) -> Integer { a.magnitude.gcd(b.magnitude).to_integer() }
 
 pub fn divide_exactly(number: Integer, divisor: Integer) -> Integer {
+  claim result.value() * divisor.value() == number.value()
+
   division = number.div_rem_floor(divisor) else panic("the divisor is zero")
   if not division.remainder.is_zero() { panic("the division leaves a remainder") }
   division.quotient
