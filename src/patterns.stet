@@ -70,5 +70,15 @@ fn center(board: Board) -> Group {
 }
 
 pub fn chosen_groups(patterns: [Pattern]) -> List<Group> {
+  claim every pattern in patterns {
+    if pattern.is_chosen {
+      every group in pattern.groups { result.has(group) }
+    }
+  }
+
+  claim every group in result {
+    any pattern in patterns { pattern.is_chosen and pattern.groups.has(group) }
+  }
+
   patterns.filter(pattern => pattern.is_chosen).flat_map(pattern => pattern.groups)
 }

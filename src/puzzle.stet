@@ -3,6 +3,7 @@ import ./board { Board, Group, Spot }
 import ./equation { Equation }
 import ./fraction { Fraction }
 import ./patterns { Pattern, built_in, chosen_groups }
+import ./point { Point }
 import ./system { System }
 
 // A number that the user typed.
@@ -11,6 +12,21 @@ pub data Entry { spot: Spot, value: Int }
 // Entries that can't all hold with the chosen patterns, though they could without any one of them.
 pub data Conflict { entries: List<Entry> }
 
+// What it means for a square of numbers to fit the user's choices.
+pub spec fn shares_total(point: Point, board: Board, groups: [Group]) -> Bool {
+  every group in groups {
+    group.sum(cell => point.at(cell)) == point.at(board.side * board.side)
+  }
+}
+
+pub spec fn has_entries(point: Point, entries: [Entry]) -> Bool {
+  every entry in entries { point.at(entry.spot) == entry.value * point.denominator }
+}
+
+pub spec fn fits(point: Point, board: Board, groups: [Group], entries: [Entry]) -> Bool {
+  shares_total(point, board, groups) and has_entries(point, entries)
+}
+
 // A puzzle is never contradictory. Each change makes a new one, or fails with a Conflict.
 pub type Puzzle {
   pub readonly board: Board,
@@ -18,8 +34,23 @@ pub type Puzzle {
   pub readonly entries: List<Entry>,
   pub readonly system: System,
 }
+  claim @system.unknown_count == @board.spot_count()
+  claim every point: Point {
+    @system.holds(point) == fits(point, @board, chosen_groups(@patterns), @entries)
+  }
 
 pub fn Puzzle.new(board: Board, take patterns: List<Pattern>, take entries: List<Entry>) -> Puzzle {
+  claim if succeeds {
+    result.board == board and result.patterns == old patterns and result.entries == old entries
+  }
+
+  // The entries that are blamed are among those given, and no square at all has them.
+  claim if fails Conflict(conflict) {
+    (every entry in conflict.entries { (old entries).has(entry) }) and every point: Point {
+      not fits(point, board, chosen_groups(old patterns), conflict.entries)
+    }
+  }
+
   blank = blank_system(board, chosen_groups(patterns))
   system = with_entries(blank, entries) else fail Conflict { entries: needed(blank, entries) }
   Puzzle { board, patterns, entries, system }
@@ -32,8 +63,16 @@ pub fn Puzzle.blank(board: Board) -> Puzzle {
 }
 
 fn blank_system(board: Board, groups: [Group]) -> System {
+  claim result.unknown_count == board.spot_count()
+  claim every point: Point { result.holds(point) == shares_total(point, board, groups) }
+
   var system = System(board.spot_count())
-  for group in groups {
+  for done, group in groups {
+    invariant system.unknown_count == board.spot_count()
+    invariant every point: Point {
+      system.holds(point) == shares_total(point, board, groups[..done])
+    }
+
     is_added = system.add(Equation.summing(board.spot_count(), group, board.total()))
     if not is_added { panic("a square of zeros fits any groups") }
   }
@@ -43,8 +82,19 @@ fn blank_system(board: Board, groups: [Group]) -> System {
 
 // Returns none if the entries are contradictory.
 fn with_entries(start: System, entries: [Entry]) -> System? {
+  claim if result is some(system) { system.unknown_count == start.unknown_count }
+  claim every point: Point {
+    (start.holds(point) and has_entries(point, entries))
+      == (result is some(system) and system.holds(point))
+  }
+
   var system = copy start
-  for entry in entries {
+  for done, entry in entries {
+    invariant system.unknown_count == start.unknown_count
+    invariant every point: Point {
+      system.holds(point) == (start.holds(point) and has_entries(point, entries[..done]))
+    }
+
     if not system.add(Equation.fixing(system.unknown_count, entry.spot, entry.value)) {
       return none
     }
@@ -55,8 +105,15 @@ fn with_entries(start: System, entries: [Entry]) -> System? {
 
 // Leaves out each of these contradictory entries that the contradiction doesn't need.
 fn needed(blank: System, entries: [Entry]) -> List<Entry> {
+  proved require every point: Point { not (blank.holds(point) and has_entries(point, entries)) }
+  claim every point: Point { not (blank.holds(point) and has_entries(point, result)) }
+  claim every entry in result { entries.has(entry) }
+
   var kept = copy entries
   for at in reverse 0..entries.size {
+    invariant every point: Point { not (blank.holds(point) and has_entries(point, kept)) }
+    invariant every entry in kept { entries.has(entry) }
+
     var others = copy kept
     _ = others.remove(at)
     if with_entries(blank, others) is none { kept = others }
@@ -67,6 +124,19 @@ fn needed(blank: System, entries: [Entry]) -> List<Entry> {
 
 // Replaces any entry that's already in that spot.
 pub fn Puzzle.with_entry(self, entry: Entry) -> Puzzle {
+  claim if succeeds {
+    result.board == @board and result.patterns == @patterns and every other: Entry {
+      result.entries.has(other)
+        == (other == entry or (@entries.has(other) and other.spot != entry.spot))
+    }
+  }
+
+  claim if fails Conflict(conflict) {
+    (every other in conflict.entries {
+      other == entry or (@entries.has(other) and other.spot != entry.spot)
+    }) and every point: Point { not fits(point, @board, @groups(), conflict.entries) }
+  }
+
   Puzzle(@board, @patterns, @entries.filter(each => each.spot != entry.spot) + [entry])
 }
 
@@ -87,7 +157,17 @@ pub fn Puzzle.typed(self, spot: Spot) -> Int? {
 }
 
 // Returns the number that's typed or forced in this spot, or none if it's still open.
-pub fn Puzzle.value(self, spot: Spot) -> Fraction? { @system.value(spot) }
+pub fn Puzzle.value(self, spot: Spot) -> Fraction? {
+  claim if result is some(value) {
+    every point: Point {
+      if fits(point, @board, @groups(), @entries) {
+        value.equals(point.at(spot), point.denominator)
+      }
+    }
+  }
+
+  @system.value(spot)
+}
 
 // Returns how many more numbers the user can choose before every spot is filled.
 pub fn Puzzle.freedom(self) -> Size { @system.freedom() }

@@ -1,7 +1,8 @@
 // A finished square.
 import ./board { Board, Group }
 import ./fraction { Fraction }
-import ./puzzle { Puzzle }
+import ./point { Point }
+import ./puzzle { Puzzle, has_entries, shares_total }
 
 // `values` has a number for each spot.
 pub type Square {
@@ -9,11 +10,45 @@ pub type Square {
   pub readonly groups: List<Group>,
   pub readonly values: List<Fraction>,
 }
+  claim @values.size == @board.spot_count()
+  // Every group adds up to exactly the total.
+  claim every point: Point {
+    if is_written_as(@values, point) { shares_total(point, @board, @groups) }
+  }
+
+// Says that the point is these numbers, put over one denominator so that they can be added.
+pub spec fn is_written_as(values: [Fraction], point: Point) -> Bool {
+  every spot, value in values { value.equals(point.at(spot), point.denominator) }
+}
+
+pub spec fn Square.completes(self, puzzle: Puzzle) -> Bool {
+  @board == puzzle.board and @groups == puzzle.groups() and every point: Point {
+    if is_written_as(@values, point) { has_entries(point, puzzle.entries) }
+  }
+}
 
 // Returns none while any spot is open.
 pub fn Square.of(puzzle: Puzzle) -> Square? {
+  claim if result is some(square) { square.completes(puzzle) }
+
   var values = List<Fraction>()
-  for spot in 0..puzzle.board.spot_count() { values.push(try puzzle.value(spot)) }
+  for spot in 0..puzzle.board.spot_count() {
+    invariant values.size == spot
+    invariant every point: Point {
+      if is_written_as(values, point) {
+        every done in 0..spot { puzzle.system.pivot_row_holds(done, point) }
+      }
+    }
+
+    values.push(try puzzle.value(spot))
+  }
+
+  prove every point: Point {
+    if is_written_as(values, point) { puzzle.system.holds(point) }
+  } by {
+    puzzle.system.holds_by_pivots(point)
+  }
+
   Square { board: puzzle.board, groups: puzzle.groups(), values }
 }
 

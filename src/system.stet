@@ -2,6 +2,7 @@
 import big { Integer }
 import ./equation { Equation }
 import ./fraction { Fraction }
+import ./point { Point, weighted_single, weighted_zeros }
 
 // The pivot is the last unknown that the equation mentions, and no other row mentions it. An
 // unknown that's no row's pivot is *free*, so each row gives its pivot in terms of earlier free
@@ -14,18 +15,50 @@ pub data Formula { constant: Integer, terms: List<Term>, divisor: Integer }
 pub data Term { unknown: Size, factor: Integer }
 
 pub type System { pub readonly unknown_count: Size, pub readonly rows: List<Row> = [] }
+  claim is_reduced(@rows, @unknown_count)
 
-pub fn System.new(unknown_count: Size) -> System { System { unknown_count } }
+spec fn is_reduced(rows: [Row], unknown_count: Int) -> Bool {
+  (every row in rows {
+    row.equation.factors.size == unknown_count and row.pivot < unknown_count
+  })
+    and (every i in 0..rows.size {
+      every j in 0..rows.size { rows[i].equation.mentions(rows[j].pivot) == (i == j) }
+    })
+}
+
+pub spec fn System.holds(self, point: Point) -> Bool {
+  every row in @rows { row.equation.holds(point) }
+}
+
+pub fn System.new(unknown_count: Size) -> System {
+  claim result.unknown_count == unknown_count and every point: Point { result.holds(point) }
+
+  System { unknown_count }
+}
 
 // Returns false, and changes nothing, if the equation contradicts the others.
-pub fn System.add(edit self, take equation: Equation) -> Bool {
+pub fn System.add(edit self, equation: Equation) -> Bool {
   require equation.factors.size == @unknown_count
+  claim @unknown_count == old @unknown_count
+  claim every point: Point {
+    ((old self).holds(point) and equation.holds(point)) == (result and @holds(point))
+  }
 
   rest = @without_pivots(equation)
-  pivot =
-    rest.factors.find_last_where(factor => not factor.is_zero()) else return rest.constant.is_zero()
+  pivot = rest.factors.find_last_where(factor => not factor.is_zero()) else {
+    prove every point: Point { point.weighted(rest.factors) == 0 } by {
+      weighted_zeros(point, rest.factors)
+    }
 
-  for edit row in @rows {
+    return rest.constant.is_zero()
+  }
+
+  spec before = @rows
+  for done, edit row in @rows {
+    invariant @rows.size == before.size
+      and every i in done..before.size { identical(@rows[i], before[i]) }
+    invariant every i in 0..done { is_cleared(before[i], @rows[i], pivot, rest) }
+
     if row.equation.mentions(pivot) { row.equation = row.equation.eliminate(pivot, rest) }
   }
 
@@ -33,9 +66,38 @@ pub fn System.add(edit self, take equation: Equation) -> Bool {
   true
 }
 
-fn System.without_pivots(self, take equation: Equation) -> Equation {
-  var rest = equation
-  for row in @rows {
+// Says that `after` is `before` with `pivot` eliminated by `other`.
+spec fn is_cleared(before: Row, after: Row, pivot: Size, other: Equation) -> Bool {
+  size = other.factors.size
+  after.pivot == before.pivot
+    and pivot < size
+    and before.equation.factors.size == size
+    and after.equation.factors.size == size
+    and not after.equation.mentions(pivot)
+    and (every i in 0..size {
+      if not other.mentions(i) { after.equation.mentions(i) == before.equation.mentions(i) }
+    })
+    and (every point: Point {
+      if other.holds(point) { after.equation.holds(point) == before.equation.holds(point) }
+    })
+}
+
+fn System.without_pivots(self, equation: Equation) -> Equation {
+  require equation.factors.size == @unknown_count
+  claim result.factors.size == @unknown_count
+    and every row in @rows { not result.mentions(row.pivot) }
+  claim every point: Point {
+    if @holds(point) { result.holds(point) == equation.holds(point) }
+  }
+
+  var rest = copy equation
+  for done, row in @rows {
+    invariant rest.factors.size == @unknown_count
+      and every i in 0..done { not rest.mentions(@rows[i].pivot) }
+    invariant every point: Point {
+      if @holds(point) { rest.holds(point) == equation.holds(point) }
+    }
+
     if rest.mentions(row.pivot) { rest = rest.eliminate(row.pivot, row.equation) }
   }
 
@@ -44,12 +106,43 @@ fn System.without_pivots(self, take equation: Equation) -> Equation {
 
 // Returns the unknown's value, if that's the same in every solution.
 pub fn System.value(self, unknown: Size) -> Fraction? {
+  claim if result is some(value) {
+    every point: Point {
+      @pivot_row_holds(unknown, point) == value.equals(point.at(unknown), point.denominator)
+    }
+  }
+
   row = try @rows.first_where(each => each.pivot == unknown)
-  for other, factor in row.equation.factors {
+  factors = row.equation.factors
+  for other, factor in factors {
+    invariant every i in 0..other { i == unknown or factors[i].value() == 0 }
+
     if other != unknown and not factor.is_zero() { return none }
   }
 
-  Fraction(row.equation.constant, row.equation.factors[unknown])
+  value = Fraction(row.equation.constant, factors[unknown])
+  prove every point: Point {
+    row.equation.holds(point) == value.equals(point.at(unknown), point.denominator)
+  } by {
+    weighted_single(point, factors, unknown)
+  }
+
+  value
+}
+
+pub spec fn System.pivot_row_holds(self, unknown: Int, point: Point) -> Bool {
+  every row in @rows {
+    if row.pivot == unknown { row.equation.holds(point) }
+  }
+}
+
+// With `value`'s claim, this shows that values for all of the unknowns are a solution.
+pub proof fn System.holds_by_pivots(self, point: Point) {
+  claim if every unknown in 0..@unknown_count { @pivot_row_holds(unknown, point) } { @holds(point) }
+
+  prove every row in @rows {
+    if @pivot_row_holds(row.pivot, point) { row.equation.holds(point) }
+  }
 }
 
 // Returns how many more unknowns can be chosen freely.
