@@ -57,6 +57,8 @@ pub fn Attempt.run(edit self, plan: Plan) -> Verdict {
 }
 
 fn Attempt.extend(edit self, plan: Plan, depth: Size) -> Verdict {
+  claim if result is :exhausted { Attempt.extend never returned :gave_up }
+
   step = plan.steps.get(depth) else return :found(@numbers)
   is_total = step.spot == @board.total()
   range = if is_total { @range_of_total() } else { @range_of_cell(step.spot) }

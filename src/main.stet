@@ -9,6 +9,9 @@ import extra/term_ui as ui
 import ./app { App }
 import ./view
 
+// Cards are only ever saved under new names.
+claim never uses files except [io.save_new]
+
 // Builds a magic square around your favorite numbers. The keys are listed on the screen.
 data Options is cli.Cli {}
 

@@ -31,6 +31,18 @@ const stretches = [100, 100, 100, 100, 100, 100, 110, 120, 135, 150, 200, 300, 5
 
 // Runs one round, and returns none if the search should go on.
 pub fn Search.advance(edit self, puzzle: Puzzle, elapsed: Duration) -> Outcome? {
+  claim (result is some(:out_of_time)) == (elapsed >= time_limit)
+  claim if result is some(:found(square)) {
+    square.completes(puzzle) and square.has_distinct_whole_numbers()
+  }
+
+  // Only an attempt at the whole window can show that there's no completion, and not by giving up.
+  claim if result is some(:exhausted) {
+    any whole_window(_, _) returned some(window) { Attempt.new(_, window, _, _) called }
+      and Attempt.run returned :exhausted
+      and Attempt.run.calls.size == 1
+  }
+
   if elapsed >= time_limit { return :out_of_time }
   if obstacle.find(puzzle) is some(found) { return :blocked(found) }
   if Square.of(puzzle) is some(square) { return :found(checked(square)) }
@@ -94,6 +106,8 @@ fn likely_window(puzzle: Puzzle, plan: Plan, stretch: Int) -> Window {
 
 // The exact solver has the last word on what an attempt found.
 fn completed(puzzle: Puzzle, numbers: [Int]) -> Square {
+  claim result.completes(puzzle) and result.has_distinct_whole_numbers()
+
   entries =
     puzzle.entries + List.filled_by(numbers.size, spot => Entry { spot, value: numbers[spot] })
   full = Puzzle(puzzle.board, puzzle.patterns, entries) catch _ { panic("the numbers don't fit") }
