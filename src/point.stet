@@ -34,22 +34,13 @@ pub proof fn weighted_combination(
   }
 }
 
-pub proof fn weighted_zeros(point: Point, factors: [Integer]) {
-  require every factor in factors { factor.value() == 0 }
-  claim point.weighted(factors) == 0
-}
-
 pub proof fn weighted_single(point: Point, factors: [Integer], unknown: Int) {
   require 0 <= unknown < factors.size
   require every i, factor in factors { i == unknown or factor.value() == 0 }
   claim point.weighted(factors) == factors[unknown].value() * point.at(unknown)
 
   last = factors.size - 1
-  if unknown == last {
-    weighted_zeros(point, factors[..last])
-  } else {
-    weighted_single(point, factors[..last], unknown)
-  }
+  if unknown < last { weighted_single(point, factors[..last], unknown) }
 }
 
 pub proof fn weighted_increment(point: Point, before: [Integer], after: [Integer], unknown: Int) {

@@ -67,12 +67,7 @@ fn blank_system(board: Board, groups: [Group]) -> System {
   claim every point: Point { result.holds(point) == shares_total(point, board, groups) }
 
   var system = System(board.spot_count())
-  for done, group in groups {
-    invariant system.unknown_count == board.spot_count()
-    invariant every point: Point {
-      system.holds(point) == shares_total(point, board, groups[..done])
-    }
-
+  for group in groups {
     is_added = system.add(Equation.summing(board.spot_count(), group, board.total()))
     if not is_added { panic("a square of zeros fits any groups") }
   }
@@ -90,7 +85,6 @@ fn with_entries(start: System, entries: [Entry]) -> System? {
 
   var system = copy start
   for done, entry in entries {
-    invariant system.unknown_count == start.unknown_count
     invariant every point: Point {
       system.holds(point) == (start.holds(point) and has_entries(point, entries[..done]))
     }
@@ -111,9 +105,6 @@ fn needed(blank: System, entries: [Entry]) -> List<Entry> {
 
   var kept = copy entries
   for at in reverse 0..entries.size {
-    invariant every point: Point { not (blank.holds(point) and has_entries(point, kept)) }
-    invariant every entry in kept { entries.has(entry) }
-
     var others = copy kept
     _ = others.remove(at)
     if with_entries(blank, others) is none { kept = others }

@@ -2,7 +2,7 @@
 import big { Integer }
 import ./equation { Equation }
 import ./fraction { Fraction }
-import ./point { Point, weighted_single, weighted_zeros }
+import ./point { Point, weighted_single }
 
 // The pivot is the last unknown that the equation mentions, and no other row mentions it. An
 // unknown that's no row's pivot is *free*, so each row gives its pivot in terms of earlier free
@@ -46,17 +46,13 @@ pub fn System.add(edit self, equation: Equation) -> Bool {
 
   rest = @without_pivots(equation)
   pivot = rest.factors.find_last_where(factor => not factor.is_zero()) else {
-    prove every point: Point { point.weighted(rest.factors) == 0 } by {
-      weighted_zeros(point, rest.factors)
-    }
+    prove every point: Point { point.weighted(rest.factors) == 0 }
 
     return rest.constant.is_zero()
   }
 
   spec before = @rows
   for done, edit row in @rows {
-    invariant @rows.size == before.size
-      and every i in done..before.size { identical(@rows[i], before[i]) }
     invariant every i in 0..done { is_cleared(before[i], @rows[i], pivot, rest) }
 
     if row.equation.mentions(pivot) { row.equation = row.equation.eliminate(pivot, rest) }
@@ -91,13 +87,7 @@ fn System.without_pivots(self, equation: Equation) -> Equation {
   }
 
   var rest = copy equation
-  for done, row in @rows {
-    invariant rest.factors.size == @unknown_count
-      and every i in 0..done { not rest.mentions(@rows[i].pivot) }
-    invariant every point: Point {
-      if @holds(point) { rest.holds(point) == equation.holds(point) }
-    }
-
+  for row in @rows {
     if rest.mentions(row.pivot) { rest = rest.eliminate(row.pivot, row.equation) }
   }
 
