@@ -194,17 +194,18 @@ pub fn App.blamed(self) -> List<Entry> {
 pub fn App.toggle_pattern(edit self, at: Size) {
   var patterns = copy @puzzle.patterns
   patterns[at].is_chosen = not patterns[at].is_chosen
-  @choose(patterns, patterns[at].name)
+  _ = @choose(patterns, patterns[at].name)
 }
 
-// `changed` names the pattern that differs, for a refusal.
-fn App.choose(edit self, patterns: [Pattern], changed: Str) {
+// Returns false if the patterns are refused. `changed` names the one that differs.
+fn App.choose(edit self, patterns: [Pattern], changed: Str) -> Bool {
   next = @puzzle.with_patterns(copy patterns) catch conflict {
     @notice = :pattern_refused(changed, conflict.entries)
-    return
+    return false
   }
 
   @change_to(next)
+  true
 }
 
 pub fn App.start_shape(edit self) {
@@ -230,9 +231,10 @@ pub fn App.finish_shape(edit self) {
   var number = 1
   while @puzzle.patterns.any(pattern => pattern.name == "Shape {number}") { number += 1 }
   shape = Pattern { name: "Shape {number}", groups: [cells.sorted()], is_own: true }
-  at = @puzzle.patterns.size
-  @choose(@puzzle.patterns + [shape], shape.name)
-  @toggle_pattern(at)
+  if not @choose(@puzzle.patterns + [Pattern { ..shape, is_chosen: true }], shape.name) {
+    _ = @choose(@puzzle.patterns + [shape], shape.name)
+  }
+
   @mode = :numbers
 }
 
@@ -241,7 +243,7 @@ pub fn App.remove_shape(edit self, at: Size) {
   if not @puzzle.patterns[at].is_own { return }
   var patterns = copy @puzzle.patterns
   removed = patterns.remove(at)
-  @choose(patterns, removed.name)
+  _ = @choose(patterns, removed.name)
   @mode = :patterns(min(at, patterns.size - 1))
 }
 

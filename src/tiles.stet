@@ -57,11 +57,21 @@ fn mark_cursor(edit tile: Tile, draft: Str) {
   tile.style = Style { ..tile.style, reverse: true, dim: false }
 }
 
-// Gives each group a color, and a letter for terminals that have no colors.
+// Gives each group a color, and a letter for terminals that have no colors. Numbers stay in view,
+// so that the user sees what choosing a pattern fills in.
 fn paint(edit tiles: [Tile], groups: [Group]) {
+  plain = copy tiles
   for at, group in groups {
     style = Style { color: group_colors[at % group_colors.size], bold: true }
-    for cell in group { tiles[cell] = Tile { text: "▐{Char(u8('a' + at))}▌", style } }
+    letter = Char(u8('a' + at))
+    for cell in group {
+      number = plain[cell].text
+      tiles[cell] = if number == open_mark {
+        Tile { text: "▐{letter}▌", style }
+      } else {
+        Tile { text: "▐{number}▌", style, note: "{letter}" }
+      }
+    }
   }
 }
 

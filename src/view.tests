@@ -128,7 +128,7 @@ test "undo goes back through every change" {
 }
 
 test "undo can take away the shape that's selected" {
-  expect screen_after("n \r\t{up}uu").contains("Every 2×2 block: 9 groups")
+  expect screen_after("n \r\t{up}u").contains("Every 2×2 block: 9 groups")
 }
 
 test "the screen previews what moves with the cursor, and a nudge does just that" {
@@ -217,7 +217,7 @@ test "a found square goes when the puzzle changes, and comes back with undo" {
 test "a search that times out or is stopped doesn't say that there's no square" {
   var user = User {}
   _ = user.press("22 12 18 87f")
-  late = user.wait(search.time_limit)
+  late = user.wait(search.time_limit + each(0s, 1s))
   expect late.contains("Time ran out. A square may still exist") and not late.contains("No square")
   stopped = user.press("f{escape}")
   expect stopped.contains("Stopped. A square may still exist") and not stopped.contains("No square")
@@ -267,4 +267,10 @@ test "no keys in any window make it panic" (choices: List<u8>, columns: u8, rows
 test "a pattern whose groups aren't as long as a row comes with a hint" {
   expect screen_after("z6\t{up}").contains("hard to have both")
   expect not screen_after("\t{up}").contains("hard to have both")
+}
+
+test "choosing a pattern fills cells in plain sight" {
+  var user = User {}
+  expect user.press("22 12 18 87 88 \t{up}{up}").contains("2 ▐88▌ ▐a▌")
+  expect user.press(" ").contains("2 ▐88▌ ▐17▌")
 }
