@@ -1,7 +1,6 @@
 // Types into the built program, PROGRAM, on a terminal of its own, and checks what it draws.
-//
-// Keep this to starting, a key or two and quitting. Test whole screens with a ui.Session.
 import exec
+import io
 import net
 import settings
 import tasks
@@ -13,6 +12,21 @@ fn wait_for(terminal: net.Conn, edit screen: tui.Pane, text: Str) {
     output = tasks.limit_waits(10s, () => terminal.next()) catch _ { none }
     _ = screen.push(output else panic("it didn't show {text}, but {screen.frame(0).text()}"))
   }
+}
+
+// Returns keys to type, each with what the screen then shows. The second half fills the largest
+// square with the longest entries, and then contradicts them.
+fn session() -> List<(Text, Text)> {
+  entries = List.filled_by(48, i => "{Int.max_value() - i * i} ").join("")
+  [
+    ("22 12 18 87 ", "139"),
+    ("f", "Every number is whole and distinct"),
+    ("sFor Ada\r", "Saved as magic-card-1.svg"),
+    ("z8{entries}", "No freedom left"),
+    ("{"\x1b[B".repeat(8)}1\r", "Refused: Total=1 conflicts with A1="),
+    ("s\r", "Saved as magic-card-2.svg"),
+    ("cf", "Every number is whole and distinct"),
+  ]
 }
 
 fn main() {
@@ -29,11 +43,19 @@ fn main() {
   terminal = Exec.stream(child, :input) else panic("it has no terminal")
   var screen = tui.Pane.new(80, 24, 0)
   wait_for(terminal, edit screen, "8 free choices left")
-  terminal.add("22 12 18 87 ".bytes)
-  wait_for(terminal, edit screen, "139")
+  for (keys, expected) in session() {
+    terminal.add(keys.bytes)
+    wait_for(terminal, edit screen, expected)
+  }
+
   terminal.add("q".bytes)
 
   // Read to the end, since it can't end while the terminal's buffer is full.
   while tasks.limit_waits(10s, () => terminal.next()) is not none {}
   if not exec.wait_for_end(child) is :exited(0) { panic("it didn't end cleanly") }
+
+  card = io.read_text("magic-card-1.svg")
+  if not (card.contains(">For Ada<") and card.contains("adds up to 139")) {
+    panic("the card is wrong")
+  }
 }
