@@ -11,3 +11,16 @@
 4. A square that the search finds keeps my numbers, and has distinct whole numbers.
 5. I'm told that no square exists only when none does, and never because time ran out.
 6. Saving a card never replaces a file that I already have.
+
+## Other rules
+- An entry is any integer that fits in 64 bits, and a digit that would pass that is refused. Forced numbers have no limit. One that's too wide for its cell ends in an ellipsis, and is shown in full below the square while the cursor is on it.
+- Typing the number that a cell is already forced to have makes it an entry, which uses no freedom.
+- Freedom counts the total as a number to choose, even if no pattern is chosen.
+- Choosing a pattern that contradicts the entries is refused as an entry would be. A new shape that does is kept in the list, unchosen.
+- A conflict's entries are all marked in the square, even if the sentence that lists them has no room.
+- Center is the middle four cells, or a cross of five if the side is odd. Corner blocks are 2×2 at every size.
+- The search prefers numbers that are small and close together, and avoids 0 if it can. It declines numbers above 2^48, and says that a square may still exist.
+- The search can only try every possibility when the total is known.
+- What the search found isn't an entry. It goes at the next change, and undo brings it back.
+- Any finished square can be saved, even with repeats, negative numbers or fractions. The card highlights the cells that were typed.
+- Only cards are saved. Quitting doesn't ask, and drops the square.
