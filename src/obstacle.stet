@@ -16,6 +16,9 @@ pub type Obstacle =
 // Returns the obstacle that involves the fewest cells. Finding none doesn't mean that there's a
 // completion.
 pub fn find(puzzle: Puzzle) -> Obstacle? {
+  total = puzzle.board.total()
+  if puzzle.value(total) is some(value) and not value.is_integer() { return :fraction([total]) }
+
   formulas = List.filled_by(puzzle.board.cell_count(), cell => puzzle.system.formula(cell))
   var obstacles =
     List.filled_by(formulas.size, cell => at_cell(formulas, cell)).filter_map(each => each)

@@ -1,3 +1,5 @@
+import ./patterns { Pattern }
+import ./puzzle { Entry }
 import ./samples { ramanujan_birthday, sample }
 
 test "a number that's negative, a fraction or repeated is an obstacle" {
@@ -23,4 +25,10 @@ test "a total can be too small for so many numbers" {
   expect find(sample(4, "A1=34 Total=34")) == :small_total
   expect find(sample(6, "A1=90 Total=114")) == :small_total
   expect find(sample(8, "", ["Every 2×2 block"])) == :small_total
+}
+
+test "the total itself can be forced to be a fraction" {
+  shapes = Pattern { name: "Shapes", groups: [[0], [1], [2], [0, 1, 2, 3]], is_chosen: true }
+  puzzle = sample(3).with_patterns([shapes]).with_entry(Entry { spot: 3, value: -1 })
+  expect find(puzzle) == :fraction([9])
 }

@@ -30,6 +30,7 @@ pub fn Plan.new(puzzle: Puzzle, edit rng: Rng) -> Plan? {
     formula = system.formula(position)
     constant = try small(formula.constant)
     if formula.terms.is_empty() {
+      if formula.divisor.to_int() != 1 { panic("a known fraction is an obstacle") }
       plan.known.push(Entry { spot, value: constant })
     } else if formula.terms[0].unknown == position {
       plan.steps.push(Step { spot })
