@@ -19,7 +19,7 @@
 - Choosing a pattern that contradicts the entries is refused as an entry would be. A new shape that does is kept in the list, unchosen.
 - A conflict's entries are all marked in the square, even if the sentence that lists them has no room.
 - Center is the middle four cells, or a cross of five if the side is odd. Corner blocks are 2×2 at every size.
-- The search prefers numbers that are small and close together, and avoids 0 if it can. It declines numbers above 2^48, and says that a square may still exist.
+- The search prefers numbers that are small and close together, and tries without 0 first. It declines numbers above 2^48, and says that a square may still exist.
 - The search can only try every possibility when the total is known.
 - What the search found isn't an entry. It goes at the next change, and undo brings it back.
 - Any finished square can be saved, even with repeats, negative numbers or fractions. The card highlights the cells that were typed.

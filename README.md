@@ -33,4 +33,4 @@ Each square that the search finds is checked to fit your choices and have distin
 ## What's only tested
 - Against a plain model: that every forced cell is filled, every contradiction is refused, no entry is blamed needlessly, and the freedom and the preview are right.
 - Against trying every number on 3×3 squares: that a search only says there's no square when there's none. That covers the quick reasons that it gives, and that its widest range misses nothing.
-- By examples: which cells each built-in pattern has, the keys, and what the screen and the card show.
+- By examples: which cells each built-in pattern has, the keys, the search's clock, and that the screen and the card show what was worked out.

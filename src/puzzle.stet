@@ -138,6 +138,16 @@ pub fn Puzzle.without_entry(self, spot: Spot) -> Puzzle {
 }
 
 pub fn Puzzle.with_patterns(self, take patterns: List<Pattern>) -> Puzzle {
+  claim if succeeds {
+    result.board == @board and result.patterns == old patterns and result.entries == @entries
+  }
+
+  claim if fails Conflict(conflict) {
+    (every entry in conflict.entries { @entries.has(entry) }) and every point: Point {
+      not fits(point, @board, chosen_groups(old patterns), conflict.entries)
+    }
+  }
+
   Puzzle(@board, patterns, @entries)
 }
 
