@@ -1,6 +1,6 @@
 // Linear equations with whole factors, over unknowns that are numbered from 0.
 import big { Integer }
-import ./fraction { divide_exactly, gcd }
+import ./divisors { divide_exactly, gcd }
 import ./point { Point, weighted_combination, weighted_increment, weighted_single }
 
 // It says that the unknowns, each multiplied by its factor, add up to the constant. The functions

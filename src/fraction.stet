@@ -1,10 +1,16 @@
 // Exact fractions of any size. A few shapes can force thirds, or numbers far larger than any that
 // was typed, so nothing here rounds or overflows.
 import big { Integer }
+import ./divisors {
+  Multiplier, Multipliers, combines_by, divide_exactly, divides, divides_by, divides_combination,
+  gcd, is_combination,
+}
 
 // It's kept in lowest terms, so `==` compares values.
 pub type Fraction { pub readonly numerator: Integer, pub readonly denominator: Integer }
   claim @denominator.value() > 0
+  // No number above 1 divides both.
+  claim is_combination(1, @numerator.value(), @denominator.value())
 
 // Says whether it has the value `numerator / denominator`.
 pub spec fn Fraction.equals(self, numerator: Int, denominator: Int) -> Bool {
@@ -16,23 +22,35 @@ pub fn Fraction.new(numerator: Integer, denominator: Integer) -> Fraction {
   claim result.equals(numerator.value(), denominator.value())
 
   divisor = gcd(numerator, denominator).mul_int(denominator.sign())
-  Fraction {
-    numerator: divide_exactly(numerator, divisor),
-    denominator: divide_exactly(denominator, divisor),
-  }
+  top = divide_exactly(numerator, divisor)
+  bottom = divide_exactly(denominator, divisor)
+  proof lowest_terms(
+    numerator.value(),
+    denominator.value(),
+    divisor.value(),
+    top.value(),
+    bottom.value(),
+  )
+  Fraction { numerator: top, denominator: bottom }
 }
 
 pub fn Fraction.of(number: Int) -> Fraction {
+  proof combines_by(1, number, 1, Multipliers { first: 0, second: 1 })
   Fraction { numerator: Integer.from_int(number), denominator: Integer.from_int(1) }
 }
 
-pub fn Fraction.is_integer(self) -> Bool { @denominator.to_int() == 1 }
+pub fn Fraction.is_integer(self) -> Bool {
+  claim result == divides(@denominator.value(), @numerator.value())
+
+  proof whole_in_lowest_terms(@numerator.value(), @denominator.value())
+  @denominator.to_int() == 1
+}
 
 pub fn Fraction.divided_by(self, other: Fraction) -> Fraction {
   Fraction(@numerator.mul(other.denominator), @denominator.mul(other.numerator))
 }
 
-pub fn Fraction.abs(self) -> Fraction { Fraction { ..self, numerator: @numerator.abs() } }
+pub fn Fraction.abs(self) -> Fraction { Fraction(@numerator.abs(), @denominator) }
 
 pub fn Fraction.is_negative(self) -> Bool { @numerator.negative }
 
@@ -47,14 +65,70 @@ pub Fraction is Shown {
   }
 }
 
-pub fn gcd(a: Integer, b: Integer) -> Integer { a.magnitude.gcd(b.magnitude).to_integer() }
+// Two fractions are `==` exactly when they have the same value.
+pub proof fn Fraction.equals_by_value(self, other: Fraction) {
+  claim (self == other) == @equals(other.numerator.value(), other.denominator.value())
 
-pub fn divide_exactly(number: Integer, divisor: Integer) -> Integer {
-  claim result.value() * divisor.value() == number.value()
+  @numerator.equals_by_value(other.numerator)
+  @denominator.equals_by_value(other.denominator)
+  if @equals(other.numerator.value(), other.denominator.value()) {
+    denominator_is_least(
+      @numerator.value(),
+      @denominator.value(),
+      other.numerator.value(),
+      other.denominator.value(),
+    )
+    denominator_is_least(
+      other.numerator.value(),
+      other.denominator.value(),
+      @numerator.value(),
+      @denominator.value(),
+    )
+  }
+}
 
-  division = number.div_rem_floor(divisor) else panic("the divisor is zero")
-  if not division.remainder.is_zero() { panic("the division leaves a remainder") }
-  division.quotient
+proof fn lowest_terms(a: Int, b: Int, divisor: Int, top: Int, bottom: Int) {
+  require divisor != 0, top * divisor == a, bottom * divisor == b
+  require is_combination(max(divisor, -divisor), a, b)
+  claim is_combination(1, top, bottom)
+
+  sign = if divisor < 0 { -1 } else { 1 }
+  prove every times: Multipliers {
+    if times.first * a + times.second * b == max(divisor, -divisor) {
+      is_combination(1, top, bottom)
+    }
+  } by {
+    prove (times.first * top + times.second * bottom) * divisor == sign * divisor
+    prove times.first * top + times.second * bottom == sign
+    combines_by(1, top, bottom, Multipliers {
+      first: sign * times.first,
+      second: sign * times.second,
+    })
+  }
+}
+
+proof fn denominator_is_least(top: Int, bottom: Int, other_top: Int, other_bottom: Int) {
+  require bottom > 0, other_bottom > 0, is_combination(1, top, bottom)
+  require top * other_bottom == other_top * bottom
+  claim bottom <= other_bottom
+
+  prove every times: Multipliers {
+    if times.first * top + times.second * bottom == 1 { bottom <= other_bottom }
+  } by {
+    prove (times.first * other_top + times.second * other_bottom) * bottom == other_bottom
+  }
+}
+
+proof fn whole_in_lowest_terms(top: Int, bottom: Int) {
+  require bottom > 0, is_combination(1, top, bottom)
+  claim divides(bottom, top) == (bottom == 1)
+
+  divides_by(1, top, Multiplier { value: top })
+  prove every times: Multiplier {
+    if times.value * bottom == top { bottom == 1 }
+  } by {
+    denominator_is_least(top, bottom, times.value, 1)
+  }
 }
 
 test "a fraction is shown in lowest terms, with its sign in front" {

@@ -1,0 +1,118 @@
+// Common divisors of integers of any size.
+import big { Integer }
+
+// In an `every` or an `any`, a plain Int would only cover 64 bits.
+pub spec data Multiplier { value: Int }
+pub spec data Multipliers { first: Int, second: Int }
+
+pub spec fn divides(divisor: Int, number: Int) -> Bool {
+  any times: Multiplier { times.value * divisor == number }
+}
+
+// Says that `sum` is a multiple of `a` plus a multiple of `b`. So whatever divides those divides
+// it.
+pub spec fn is_combination(sum: Int, a: Int, b: Int) -> Bool {
+  any times: Multipliers { times.first * a + times.second * b == sum }
+}
+
+pub spec fn is_gcd(divisor: Int, a: Int, b: Int) -> Bool {
+  divisor >= 0 and divides(divisor, a) and divides(divisor, b) and is_combination(divisor, a, b)
+}
+
+// Euclid's algorithm. The library has a gcd too, but that one isn't proved.
+pub fn gcd(a: Integer, b: Integer) -> Integer {
+  claim is_gcd(result.value(), a.value(), b.value())
+
+  var larger = copy a, smaller = copy b
+  while larger.div_rem_truncated(smaller) is some(division) {
+    invariant every divisor: Multiplier {
+      if is_gcd(divisor.value, larger.value(), smaller.value()) {
+        is_gcd(divisor.value, a.value(), b.value())
+      }
+    }
+
+    proof euclid_step(
+      larger.value(),
+      smaller.value(),
+      division.quotient.value(),
+      division.remainder.value(),
+    )
+    larger = replace(edit smaller, division.remainder)
+  }
+
+  proof gcd_with_zero(larger.value())
+  spec last = Multiplier { value: max(larger.value(), -larger.value()) }
+  prove is_gcd(last.value, a.value(), b.value())
+  larger.abs()
+}
+
+pub fn divide_exactly(number: Integer, divisor: Integer) -> Integer {
+  claim result.value() * divisor.value() == number.value()
+
+  division = number.div_rem_floor(divisor) else panic("the divisor is zero")
+  if not division.remainder.is_zero() { panic("the division leaves a remainder") }
+  division.quotient
+}
+
+pub proof fn divides_by(divisor: Int, number: Int, times: Multiplier) {
+  require times.value * divisor == number
+  claim divides(divisor, number)
+}
+
+pub proof fn combines_by(sum: Int, a: Int, b: Int, times: Multipliers) {
+  require times.first * a + times.second * b == sum
+  claim is_combination(sum, a, b)
+}
+
+pub proof fn divides_combination(divisor: Int, a: Int, b: Int, first: Int, second: Int) {
+  require divides(divisor, a), divides(divisor, b)
+  claim divides(divisor, first * a + second * b)
+
+  prove every x: Multiplier {
+    every y: Multiplier {
+      if x.value * divisor == a and y.value * divisor == b {
+        divides(divisor, first * a + second * b)
+      }
+    }
+  } by {
+    divides_by(divisor, first * a + second * b, Multiplier {
+      value: first * x.value + second * y.value,
+    })
+  }
+}
+
+proof fn gcd_with_zero(a: Int) {
+  claim is_gcd(max(a, -a), a, 0)
+
+  sign = if a < 0 { -1 } else { 1 }
+  divides_by(max(a, -a), a, Multiplier { value: sign })
+  divides_by(max(a, -a), 0, Multiplier { value: 0 })
+  combines_by(max(a, -a), a, 0, Multipliers { first: sign, second: 0 })
+}
+
+proof fn euclid_step(a: Int, b: Int, quotient: Int, remainder: Int) {
+  require quotient * b + remainder == a
+  claim every divisor: Multiplier {
+    if is_gcd(divisor.value, b, remainder) { is_gcd(divisor.value, a, b) }
+  } by {
+    divides_combination(divisor.value, b, remainder, quotient, 1)
+    prove every times: Multipliers {
+      if times.first * b + times.second * remainder == divisor.value {
+        is_combination(divisor.value, a, b)
+      }
+    } by {
+      combines_by(divisor.value, a, b, Multipliers {
+        first: times.second,
+        second: times.first - times.second * quotient,
+      })
+    }
+  }
+}
+
+test "it agrees with the library's gcd" (a: i128, b: i128, shared: i128) {
+  (x, y) = (
+    Integer.from_i128(a).mul(Integer.from_i128(shared)),
+    Integer.from_i128(b).mul(Integer.from_i128(shared)),
+  )
+  expect gcd(x, y) == x.magnitude.gcd(y.magnitude).to_integer()
+}
