@@ -52,7 +52,11 @@ pub fn Fraction.divided_by(self, other: Fraction) -> Fraction {
 
 pub fn Fraction.abs(self) -> Fraction { Fraction(@numerator.abs(), @denominator) }
 
-pub fn Fraction.is_negative(self) -> Bool { @numerator.negative }
+pub fn Fraction.is_negative(self) -> Bool {
+  claim result == (@numerator.value() < 0)
+
+  @numerator.sign() < 0
+}
 
 // Returns none unless it's an integer that fits.
 pub fn Fraction.to_int(self) -> Int? {

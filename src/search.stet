@@ -33,7 +33,7 @@ const stretches = [100, 100, 100, 100, 100, 100, 110, 120, 135, 150, 200, 300, 5
 pub fn Search.advance(edit self, puzzle: Puzzle, elapsed: Duration) -> Outcome? {
   claim (result is some(:out_of_time)) == (elapsed >= time_limit)
   claim if result is some(:found(square)) {
-    square.completes(puzzle) and square.has_distinct_whole_numbers()
+    square.completes(puzzle) and square.is_distinct_and_whole()
   }
 
   // Only an attempt at the whole window can show that there's no completion, and not by giving up.
@@ -106,7 +106,7 @@ fn likely_window(puzzle: Puzzle, plan: Plan, stretch: Int) -> Window {
 
 // The exact solver has the last word on what an attempt found.
 fn completed(puzzle: Puzzle, numbers: [Int]) -> Square {
-  claim result.completes(puzzle) and result.has_distinct_whole_numbers()
+  claim result.completes(puzzle) and result.is_distinct_and_whole()
 
   entries =
     puzzle.entries + List.filled_by(numbers.size, spot => Entry { spot, value: numbers[spot] })

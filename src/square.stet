@@ -1,5 +1,6 @@
 // A finished square.
 import ./board { Board, Group }
+import ./divisors { divides }
 import ./fraction { Fraction }
 import ./point { Point }
 import ./puzzle { Puzzle, has_entries, shares_total }
@@ -54,11 +55,34 @@ pub fn Square.of(puzzle: Puzzle) -> Square? {
 
 pub fn Square.total(self) -> Fraction { @values[@board.total()] }
 
+// Says that each cell is one of 0, 1, 2 and so on, and that no two have the same value.
+pub spec fn Square.is_distinct_and_whole(self) -> Bool {
+  every at in 0..@board.side * @board.side { is_new_and_whole(@values[at], @values[..at]) }
+}
+
+spec fn is_new_and_whole(value: Fraction, earlier: [Fraction]) -> Bool {
+  (top, bottom) = (value.numerator.value(), value.denominator.value())
+  top >= 0 and divides(bottom, top) and every other in earlier { not other.equals(top, bottom) }
+}
+
 pub fn Square.has_distinct_whole_numbers(self) -> Bool {
-  cells = @values[..@board.cell_count()]
-  for at, value in cells {
-    if not value.is_integer() or value.is_negative() or cells[..at].has(value) { return false }
+  claim result == @is_distinct_and_whole()
+
+  for at in 0..@board.cell_count() {
+    if not can_follow(@values[at], @values[..at]) { return false }
   }
 
   true
+}
+
+fn can_follow(value: Fraction, earlier: [Fraction]) -> Bool {
+  claim result == is_new_and_whole(value, earlier)
+
+  prove every other in earlier {
+    (other == value) == other.equals(value.numerator.value(), value.denominator.value())
+  } by {
+    other.equals_by_value(value)
+  }
+
+  value.is_integer() and not value.is_negative() and not earlier.has(value)
 }
