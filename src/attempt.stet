@@ -34,7 +34,7 @@ pub type Attempt {
 
 pub fn Attempt.new(puzzle: Puzzle, window: Window, effort: Size, seed: u64) -> Attempt {
   board = puzzle.board
-  groups = puzzle.groups()
+  groups = puzzle.groups
   var memberships = List.filled(board.cell_count(), List<Size>())
   for at, group in groups {
     for cell in group { memberships[cell].push(at) }

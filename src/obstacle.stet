@@ -32,7 +32,7 @@ fn is_total_too_small(puzzle: Puzzle) -> Bool {
   total = puzzle.value(puzzle.board.total())?.to_int() else return false
   known = List.filled_by(puzzle.board.cell_count(), cell => puzzle.value(cell)?.to_int())
   var covered = Set<Spot>(), room = i128(0), spare = 0
-  for group in puzzle.groups() {
+  for group in puzzle.groups {
     if covered.has_any(Set.of(group)) { continue }
     covered.extend(group)
     room += total

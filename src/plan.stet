@@ -50,7 +50,7 @@ fn small(number: Integer) -> Small? { Small.of(try number.to_int()) }
 // Each spot that's chosen freely comes just before those that it forces.
 fn spots_in_order(puzzle: Puzzle, edit rng: Rng) -> List<Spot> {
   board = puzzle.board
-  groups = puzzle.groups()
+  groups = puzzle.groups
   var system = copy puzzle.system, order = List<Spot>()
   var open = List.filled_by(board.spot_count(), spot => Spot(spot))
   rng.shuffle(edit open)

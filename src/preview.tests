@@ -27,12 +27,12 @@ test "the shifts keep every group equal and the other entries still" (recipe: Re
   spot: Spot = choice % board.spot_count()
   others = puzzle.entries.filter(entry => entry.spot != spot)
   found = shifts(puzzle, spot)
-  model = Model(board, puzzle.groups(), others)
+  model = Model(board, puzzle.groups, others)
   expect found.is_empty() == model.is_forced(spot)
   if found.is_empty() { return }
 
   expect found.any(shift => shift.spot == spot and shift.amount == Fraction.of(1))
-  var moved = Model(board, puzzle.groups(), [])
+  var moved = Model(board, puzzle.groups, [])
   for each in 0..board.spot_count() {
     shift = found.first_where(one => one.spot == each)
     amount = shift?.amount else Fraction.of(0)

@@ -31,12 +31,14 @@ pub spec fn fits(point: Point, board: Board, groups: [Group], entries: [Entry]) 
 pub type Puzzle {
   pub readonly board: Board,
   pub readonly patterns: List<Pattern>,
+  pub readonly groups: List<Group>,
   pub readonly entries: List<Entry>,
   pub readonly system: System,
 }
+  claim @groups == chosen_groups(@patterns)
   claim @system.unknown_count == @board.spot_count()
   claim every point: Point {
-    @system.holds(point) == fits(point, @board, chosen_groups(@patterns), @entries)
+    @system.holds(point) == fits(point, @board, @groups, @entries)
   }
 
 pub fn Puzzle.new(board: Board, take patterns: List<Pattern>, take entries: List<Entry>) -> Puzzle {
@@ -51,15 +53,17 @@ pub fn Puzzle.new(board: Board, take patterns: List<Pattern>, take entries: List
     }
   }
 
-  blank = blank_system(board, chosen_groups(patterns))
+  groups = chosen_groups(patterns)
+  blank = blank_system(board, groups)
   system = with_entries(blank, entries) else fail Conflict { entries: needed(blank, entries) }
-  Puzzle { board, patterns, entries, system }
+  Puzzle { board, patterns, groups, entries, system }
 }
 
 // Returns an ordinary magic square with nothing typed in it.
 pub fn Puzzle.blank(board: Board) -> Puzzle {
   patterns = built_in(board)
-  Puzzle { board, patterns, entries: [], system: blank_system(board, chosen_groups(patterns)) }
+  groups = chosen_groups(patterns)
+  Puzzle { board, patterns, groups, entries: [], system: blank_system(board, groups) }
 }
 
 fn blank_system(board: Board, groups: [Group]) -> System {
@@ -125,7 +129,7 @@ pub fn Puzzle.with_entry(self, entry: Entry) -> Puzzle {
   claim if fails Conflict(conflict) {
     (every other in conflict.entries {
       other == entry or (@entries.has(other) and other.spot != entry.spot)
-    }) and every point: Point { not fits(point, @board, @groups(), conflict.entries) }
+    }) and every point: Point { not fits(point, @board, @groups, conflict.entries) }
   }
 
   Puzzle(@board, @patterns, @entries.filter(each => each.spot != entry.spot) + [entry])
@@ -151,8 +155,6 @@ pub fn Puzzle.with_patterns(self, take patterns: List<Pattern>) -> Puzzle {
   Puzzle(@board, patterns, @entries)
 }
 
-pub fn Puzzle.groups(self) -> List<Group> { chosen_groups(@patterns) }
-
 pub fn Puzzle.typed(self, spot: Spot) -> Int? {
   @entries.first_where(entry => entry.spot == spot)?.value
 }
@@ -161,9 +163,7 @@ pub fn Puzzle.typed(self, spot: Spot) -> Int? {
 pub fn Puzzle.value(self, spot: Spot) -> Fraction? {
   claim if result is some(value) {
     every point: Point {
-      if fits(point, @board, @groups(), @entries) {
-        value.equals(point.at(spot), point.denominator)
-      }
+      if fits(point, @board, @groups, @entries) { value.equals(point.at(spot), point.denominator) }
     }
   }
 

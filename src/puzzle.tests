@@ -50,7 +50,7 @@ test "an entry that agrees with a forced number is kept" {
 }
 
 fn expect_as_modeled(puzzle: Puzzle) {
-  model = Model(puzzle.board, puzzle.groups(), puzzle.entries)
+  model = Model(puzzle.board, puzzle.groups, puzzle.entries)
   expect model.is_possible() and puzzle.freedom() == model.freedom()
   for spot in 0..puzzle.board.spot_count() {
     expect (puzzle.value(spot) is not none) == model.is_forced(spot)
@@ -62,7 +62,7 @@ fn expect_as_modeled(puzzle: Puzzle) {
 test "entries are filled in and refused as the model says" (recipe: Recipe) {
   var puzzle = recipe.blank()
   board = puzzle.board
-  groups = puzzle.groups()
+  groups = puzzle.groups
   for entry in recipe.entries(board) {
     puzzle = puzzle.with_entry(entry) catch conflict {
       blamed = conflict.entries

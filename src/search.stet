@@ -77,7 +77,7 @@ fn Search.sample(edit self, puzzle: Puzzle, plan: Plan, window: Window) -> Outco
 }
 
 fn known_total(puzzle: Puzzle, plan: Plan) -> Int? {
-  if puzzle.groups().is_empty() { return none }
+  if puzzle.groups.is_empty() { return none }
   plan.known.first_where(entry => entry.spot == puzzle.board.total())?.value
 }
 
@@ -94,7 +94,7 @@ fn likely_window(puzzle: Puzzle, plan: Plan, stretch: Int) -> Window {
   total = known_total(puzzle, plan)
     else return Window { low: 1, high: max(count, cells.max() else 0) * stretch / 100 }
 
-  groups = puzzle.groups()
+  groups = puzzle.groups
   twice_average = 2 * total * groups.size / groups.sum(group => group.size)
   spread = max(count - 1, cells.map(value => (2 * value - twice_average).abs()).max() else 0)
   width = spread * stretch / 100

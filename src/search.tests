@@ -19,7 +19,7 @@ fn completion(puzzle: Puzzle, ended: Outcome) -> List<Int> {
   cells = copy numbers[..numbers.size - 1]
   expect Set.of(cells).size == cells.size and cells.all(number => number >= 0)
   expect puzzle.entries.all(entry => numbers[entry.spot] == entry.value)
-  expect puzzle.groups().all(group => group.sum(cell => numbers[cell]) == numbers.last())
+  expect puzzle.groups.all(group => group.sum(cell => numbers[cell]) == numbers.last())
   cells
 }
 
@@ -123,8 +123,7 @@ test "it finds a square exactly when trying every number does" {
     puzzle = small_puzzle(edit rng, total)
     var cells = List.filled_by(9, cell => puzzle.typed(cell))
     typed = cells.filter_map(cell => cell)
-    exists =
-      Set.of(typed).size == typed.size and can_complete(puzzle.groups(), total, edit cells, 0)
+    exists = Set.of(typed).size == typed.size and can_complete(puzzle.groups, total, edit cells, 0)
     ended = outcome(puzzle)
     if exists { _ = completion(puzzle, ended) } else { expect ended is :blocked(_) | :exhausted }
     endings.increment(ended.name)

@@ -23,7 +23,7 @@ pub spec fn is_written_as(values: [Fraction], point: Point) -> Bool {
 }
 
 pub spec fn Square.completes(self, puzzle: Puzzle) -> Bool {
-  @board == puzzle.board and @groups == puzzle.groups() and every point: Point {
+  @board == puzzle.board and @groups == puzzle.groups and every point: Point {
     if is_written_as(@values, point) { has_entries(point, puzzle.entries) }
   }
 }
@@ -50,7 +50,7 @@ pub fn Square.of(puzzle: Puzzle) -> Square? {
     puzzle.system.holds_by_pivots(point)
   }
 
-  Square { board: puzzle.board, groups: puzzle.groups(), values }
+  Square { board: puzzle.board, groups: puzzle.groups, values }
 }
 
 pub fn Square.total(self) -> Fraction { @values[@board.total()] }
