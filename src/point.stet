@@ -6,6 +6,10 @@ pub spec data Point { numerators: List<Int>, denominator: Int } where denominato
 
 pub spec fn Point.at(self, unknown: Int) -> Int { @numerators.get(unknown) else 0 }
 
+pub spec fn Point.agrees(self, other: Point, unknown: Int) -> Bool {
+  @at(unknown) * other.denominator == other.at(unknown) * @denominator
+}
+
 // The sum of each unknown's numerator times its factor.
 pub spec fn Point.weighted(self, factors: [Integer]) -> Int {
   if factors.size == 0 { return 0 }
@@ -55,5 +59,56 @@ pub proof fn weighted_increment(point: Point, before: [Integer], after: [Integer
   if after.size > 0 {
     last = after.size - 1
     weighted_increment(point, before[..last], after[..last], unknown)
+  }
+}
+
+pub proof fn weighted_pair(point: Point, factors: [Integer], first: Int, second: Int) {
+  require 0 <= first, 0 <= second, first != second
+  require every i, factor in factors {
+    i == first or i == second or factor.value() == 0 or point.at(i) == 0
+  }
+
+  claim point.weighted(factors)
+    == (if first < factors.size { factors[first].value() * point.at(first) } else { 0 })
+      + (if second < factors.size { factors[second].value() * point.at(second) } else { 0 })
+
+  if factors.size > 0 {
+    weighted_pair(point, factors[..factors.size - 1], first, second)
+  }
+}
+
+// Returns the first `size` unknowns, with `amount / (scale * denominator)` added to one of them.
+pub spec fn Point.moved(self, size: Int, unknown: Int, amount: Int, scale: Int) -> Point {
+  require scale > 0
+  claim result.denominator == @denominator * scale
+  claim every i in 0..size {
+    result.at(i) == @at(i) * scale + if i == unknown { amount } else { 0 }
+  }
+
+  Point {
+    numerators: range_list(0, size)
+      .map(i => @at(i) * scale + if i == unknown { amount } else { 0 }),
+    denominator: @denominator * scale,
+  }
+}
+
+pub proof fn weighted_move(
+  before: Point,
+  after: Point,
+  factors: [Integer],
+  unknown: Int,
+  amount: Int,
+  scale: Int,
+) {
+  require every i in 0..factors.size {
+    after.at(i) == before.at(i) * scale + if i == unknown { amount } else { 0 }
+  }
+
+  claim after.weighted(factors)
+    == before.weighted(factors) * scale
+      + if 0 <= unknown < factors.size { factors[unknown].value() * amount } else { 0 }
+
+  if factors.size > 0 {
+    weighted_move(before, after, factors[..factors.size - 1], unknown, amount, scale)
   }
 }

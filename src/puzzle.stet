@@ -41,6 +41,10 @@ pub type Puzzle {
     @system.holds(point) == fits(point, @board, @groups, @entries)
   }
 
+pub spec fn Puzzle.is_fitted_by(self, point: Point) -> Bool {
+  fits(point, @board, @groups, @entries)
+}
+
 pub fn Puzzle.new(board: Board, take patterns: List<Pattern>, take entries: List<Entry>) -> Puzzle {
   claim if succeeds {
     result.board == board and result.patterns == old patterns and result.entries == old entries
@@ -161,9 +165,18 @@ pub fn Puzzle.typed(self, spot: Spot) -> Int? {
 
 // Returns the number that's typed or forced in this spot, or none if it's still open.
 pub fn Puzzle.value(self, spot: Spot) -> Fraction? {
+  // A spot is only left open if two squares that fit have different numbers there.
+  claim if result is none and spot < @board.spot_count() {
+    any a: Point {
+      any b: Point {
+        @is_fitted_by(a) and @is_fitted_by(b) and not a.agrees(b, spot)
+      }
+    }
+  }
+
   claim if result is some(value) {
     every point: Point {
-      if fits(point, @board, @groups, @entries) { value.equals(point.at(spot), point.denominator) }
+      if @is_fitted_by(point) { value.equals(point.at(spot), point.denominator) }
     }
   }
 

@@ -1,8 +1,10 @@
 // Equations that have a solution in common, kept solved by Gauss-Jordan elimination.
+part proofs/solutions
+
 import big { Integer }
 import ./equation { Equation }
 import ./fraction { Fraction }
-import ./point { Point, weighted_single }
+import ./point { Point, weighted_move, weighted_pair, weighted_single }
 
 // The pivot is the last unknown that the equation mentions, and no other row mentions it. An
 // unknown that's no row's pivot is *free*, so each row gives its pivot in terms of earlier free
@@ -28,6 +30,13 @@ spec fn is_reduced(rows: [Row], unknown_count: Int) -> Bool {
 
 pub spec fn System.holds(self, point: Point) -> Bool {
   every row in @rows { row.equation.holds(point) }
+}
+
+// Says that two solutions give the unknown different values.
+pub spec fn System.is_open(self, unknown: Int) -> Bool {
+  any a: Point {
+    any b: Point { @holds(a) and @holds(b) and not a.agrees(b, unknown) }
+  }
 }
 
 pub fn System.new(unknown_count: Size) -> System {
@@ -102,12 +111,21 @@ pub fn System.value(self, unknown: Size) -> Fraction? {
     }
   }
 
-  row = try @rows.first_where(each => each.pivot == unknown)
+  claim if result is none and unknown < @unknown_count { @is_open(unknown) }
+
+  row = @rows.first_where(each => each.pivot == unknown) else {
+    prove if unknown < @unknown_count { @is_open(unknown) } by { @free_is_open(unknown) }
+    return none
+  }
+
   factors = row.equation.factors
   for other, factor in factors {
     invariant every i in 0..other { i == unknown or factors[i].value() == 0 }
 
-    if other != unknown and not factor.is_zero() { return none }
+    if other != unknown and not factor.is_zero() {
+      proof @pivot_is_open(row, other)
+      return none
+    }
   }
 
   value = Fraction(row.equation.constant, factors[unknown])
