@@ -27,6 +27,16 @@ pub spec fn fits(point: Point, board: Board, groups: [Group], entries: [Entry]) 
   shares_total(point, board, groups) and has_entries(point, entries)
 }
 
+pub spec fn is_possible(board: Board, groups: [Group], entries: [Entry]) -> Bool {
+  any point: Point { fits(point, board, groups, entries) }
+}
+
+// Says that no square has all of the entries, but that one does if any of them is left out.
+pub spec fn is_conflict(board: Board, groups: [Group], entries: [Entry]) -> Bool {
+  not is_possible(board, groups, entries)
+    and every at in 0..entries.size { is_possible(board, groups, entries.without(at)) }
+}
+
 // A puzzle is never contradictory. Each change makes a new one, or fails with a Conflict.
 pub type Puzzle {
   pub readonly board: Board,
@@ -40,6 +50,7 @@ pub type Puzzle {
   claim every point: Point {
     @system.holds(point) == fits(point, @board, @groups, @entries)
   }
+  claim is_possible(@board, @groups, @entries)
 
 pub spec fn Puzzle.is_fitted_by(self, point: Point) -> Bool {
   fits(point, @board, @groups, @entries)
@@ -50,16 +61,15 @@ pub fn Puzzle.new(board: Board, take patterns: List<Pattern>, take entries: List
     result.board == board and result.patterns == old patterns and result.entries == old entries
   }
 
-  // The entries that are blamed are among those given, and no square at all has them.
   claim if fails Conflict(conflict) {
-    (every entry in conflict.entries { (old entries).has(entry) }) and every point: Point {
-      not fits(point, board, chosen_groups(old patterns), conflict.entries)
-    }
+    (every entry in conflict.entries { (old entries).has(entry) })
+      and is_conflict(board, chosen_groups(old patterns), conflict.entries)
   }
 
   groups = chosen_groups(patterns)
   blank = blank_system(board, groups)
   system = with_entries(blank, entries) else fail Conflict { entries: needed(blank, entries) }
+  proof system.has_solution()
   Puzzle { board, patterns, groups, entries, system }
 }
 
@@ -67,7 +77,9 @@ pub fn Puzzle.new(board: Board, take patterns: List<Pattern>, take entries: List
 pub fn Puzzle.blank(board: Board) -> Puzzle {
   patterns = built_in(board)
   groups = chosen_groups(patterns)
-  Puzzle { board, patterns, groups, entries: [], system: blank_system(board, groups) }
+  system = blank_system(board, groups)
+  proof system.has_solution()
+  Puzzle { board, patterns, groups, entries: [], system }
 }
 
 fn blank_system(board: Board, groups: [Group]) -> System {
@@ -110,15 +122,37 @@ fn needed(blank: System, entries: [Entry]) -> List<Entry> {
   proved require every point: Point { not (blank.holds(point) and has_entries(point, entries)) }
   claim every point: Point { not (blank.holds(point) and has_entries(point, result)) }
   claim every entry in result { entries.has(entry) }
+  claim every at in 0..result.size { allows(blank, result.without(at)) }
 
   var kept = copy entries
   for at in reverse 0..entries.size {
+    invariant at <= kept.size
+    invariant every i in at..kept.size { allows(blank, kept.without(i)) }
+
     var others = copy kept
     _ = others.remove(at)
-    if with_entries(blank, others) is none { kept = others }
+    if with_entries(blank, others) is some(system) {
+      proof system.has_solution()
+      prove allows(blank, kept.without(at))
+    } else {
+      prove every i in at..others.size { allows(blank, others.without(i)) } by {
+        allows_fewer(blank, kept.without(i + 1), others.without(i))
+      }
+
+      kept = others
+    }
   }
 
   kept
+}
+
+spec fn allows(system: System, entries: [Entry]) -> Bool {
+  any point: Point { system.holds(point) and has_entries(point, entries) }
+}
+
+proof fn allows_fewer(system: System, entries: [Entry], fewer: [Entry]) {
+  require allows(system, entries), every entry in fewer { entries.has(entry) }
+  claim allows(system, fewer)
 }
 
 // Replaces any entry that's already in that spot.
@@ -131,15 +165,21 @@ pub fn Puzzle.with_entry(self, entry: Entry) -> Puzzle {
   }
 
   claim if fails Conflict(conflict) {
-    (every other in conflict.entries {
-      other == entry or (@entries.has(other) and other.spot != entry.spot)
-    }) and every point: Point { not fits(point, @board, @groups, conflict.entries) }
+    conflict.entries.has(entry)
+      and is_conflict(@board, @groups, conflict.entries)
+      and every other in conflict.entries {
+        other == entry or (@entries.has(other) and other.spot != entry.spot)
+      }
   }
 
   Puzzle(@board, @patterns, @entries.filter(each => each.spot != entry.spot) + [entry])
 }
 
 pub fn Puzzle.without_entry(self, spot: Spot) -> Puzzle {
+  claim result.board == @board and result.patterns == @patterns and every entry: Entry {
+    result.entries.has(entry) == (@entries.has(entry) and entry.spot != spot)
+  }
+
   Puzzle(@board, @patterns, @entries.filter(each => each.spot != spot)) catch _ {
     panic("fewer entries can't conflict")
   }
@@ -151,15 +191,19 @@ pub fn Puzzle.with_patterns(self, take patterns: List<Pattern>) -> Puzzle {
   }
 
   claim if fails Conflict(conflict) {
-    (every entry in conflict.entries { @entries.has(entry) }) and every point: Point {
-      not fits(point, @board, chosen_groups(old patterns), conflict.entries)
-    }
+    (every entry in conflict.entries { @entries.has(entry) })
+      and is_conflict(@board, chosen_groups(old patterns), conflict.entries)
   }
 
   Puzzle(@board, patterns, @entries)
 }
 
 pub fn Puzzle.typed(self, spot: Spot) -> Int? {
+  claim match result {
+    some(value) => @entries.has(Entry { spot, value })
+    none => every entry in @entries { entry.spot != spot }
+  }
+
   @entries.first_where(entry => entry.spot == spot)?.value
 }
 
