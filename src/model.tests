@@ -1,10 +1,12 @@
 // A plain account of a puzzle, which shares no arithmetic with the program. It answers every
-// question by the rank of a matrix, modulo a prime that's far larger than these tests' minors.
+// question by the rank of a matrix, modulo a large prime. That's only wrong if the prime happens to
+// divide a minor, so it's one that has nothing to do with the powers of two at an Int's limits.
+import big { Integer }
 import ./board { Board, Group, Spot }
 import ./fraction { Fraction }
 import ./puzzle { Entry }
 
-const prime: i128 = (1 << 61) - 1
+const prime: i128 = 1_732_050_807_568_877_293
 
 // Each row has a factor for each spot, and then a constant.
 pub type Model { spot_count: Size, rows: List<List<Int>> }
@@ -30,21 +32,21 @@ pub fn Model.fixing(self, spot: Spot, numerator: Int, denominator: Int = 1) -> M
 }
 
 pub fn Model.fixing_fraction(self, spot: Spot, value: Fraction) -> Model {
-  small = "these tests' numbers are small"
-  @fixing(
-    spot,
-    value.numerator.to_int() else panic("{small}"),
-    value.denominator.to_int() else panic("{small}"),
-  )
+  @fixing(spot, residue(value.numerator), residue(value.denominator))
+}
+
+fn residue(number: Integer) -> Int {
+  number.div_rem_floor(Integer.from_i128(prime))?.remainder.to_int() else panic("the prime fits")
 }
 
 fn Model.rank(self, column_count: Size) -> Size {
-  var rows = @rows.map(row => row.map(number => i128(number))), rank = 0
+  var rows = @rows.map(row => row.map(number => i128(number) % prime)), rank = 0
   for column in 0..column_count {
     pivot = rows.swap_remove(rows.find_where(row => row[column] != 0) else continue)
     rank += 1
     for edit row in rows {
       factor = row[column]
+      if factor == 0 { continue }
       for i in 0..column_count {
         row[i] = (row[i] * pivot[column] - pivot[i] * factor) % prime
       }

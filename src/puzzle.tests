@@ -1,5 +1,6 @@
+import random
 import ./model { Model }
-import ./samples { Recipe, entries, ramanujan_birthday, sample }
+import ./samples { Recipe, entries, ramanujan_birthday, random_blank, sample }
 
 fn Puzzle.shown(self) -> Text {
   List
@@ -59,23 +60,48 @@ fn expect_as_modeled(puzzle: Puzzle) {
   }
 }
 
-test "entries are filled in and refused as the model says" (recipe: Recipe) {
-  var puzzle = recipe.blank()
-  board = puzzle.board
-  groups = puzzle.groups
-  for entry in recipe.entries(board) {
-    puzzle = puzzle.with_entry(entry) catch conflict {
-      blamed = conflict.entries
-      expect blamed.has(entry) and not Model(board, groups, blamed).is_possible()
-      for one in blamed {
-        expect one == entry or (puzzle.entries.has(one) and one.spot != entry.spot)
-        expect Model(board, groups, blamed.filter(other => other != one)).is_possible()
-      }
-
-      continue
+// Types the entry, and checks a refusal against the model.
+fn enter(edit puzzle: Puzzle, entry: Entry) {
+  puzzle = puzzle.with_entry(entry) catch conflict {
+    blamed = conflict.entries
+    expect blamed.has(entry) and not Model(puzzle.board, puzzle.groups, blamed).is_possible()
+    for one in blamed {
+      expect one == entry or (puzzle.entries.has(one) and one.spot != entry.spot)
+      expect Model(puzzle.board, puzzle.groups, blamed.filter(other => other != one)).is_possible()
     }
 
-    expect puzzle.typed(entry.spot) == entry.value
+    return
+  }
+
+  expect puzzle.typed(entry.spot) == entry.value
+}
+
+test "entries are filled in and refused as the model says" (recipe: Recipe) {
+  var puzzle = recipe.blank()
+  for entry in recipe.entries(puzzle.board) { enter(edit puzzle, entry) }
+  expect_as_modeled(puzzle)
+}
+
+test "so are entries of any size, on every board, until it's full" {
+  set_time_limit(120s)
+  side = each(3..=8)
+  var rng = random.new(u64(10 * side + each(0..2))), puzzle = random_blank(edit rng, side)
+  while puzzle.freedom() > 0 {
+    spot = Spot(rng.below(puzzle.board.spot_count()))
+    value = match rng.below(5) {
+      0 => puzzle.value(spot)?.to_int() else 0
+      1 => Int.max_value() - rng.below(3)
+      2 => Int.min_value() + rng.below(3)
+      else => Int.wrap(rng.next())
+    }
+
+    if rng.chance(0.1) {
+      puzzle = puzzle.without_entry(spot)
+    } else {
+      enter(edit puzzle, Entry { spot, value })
+    }
+
+    if rng.chance(0.05) { expect_as_modeled(puzzle) }
   }
 
   expect_as_modeled(puzzle)

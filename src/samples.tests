@@ -1,4 +1,5 @@
 // Puzzles for the tests of several modules.
+import random { Rng }
 import ./board { Board, Side }
 import ./patterns { Pattern, built_in }
 import ./puzzle { Entry, Puzzle }
@@ -24,6 +25,23 @@ pub fn entries(board: Board, typed: Str) -> List<Entry> {
 }
 
 pub const ramanujan_birthday = "A1=22 B1=12 C1=18 D1=87"
+
+// Returns a board with some of the built-in patterns and a few shapes, and nothing typed.
+pub fn random_blank(edit rng: Rng, side: Side) -> Puzzle {
+  board = Board { side }
+  var patterns = built_in(board)
+  for edit pattern in patterns {
+    pattern.is_chosen = rng.chance(if pattern.is_chosen { 0.7 } else { 0.15 })
+  }
+
+  for _ in 0..rng.below(side) {
+    cells =
+      rng.sample(List.filled_by(board.cell_count(), cell => Size(cell)), rng.between(2, side + 1))
+    patterns.push(Pattern { name: "Shape", groups: [cells], is_chosen: true })
+  }
+
+  Puzzle(board, patterns, [])
+}
 
 // What a generated puzzle is made from. The numbers are small, so that they often coincide.
 pub data Recipe { is_larger: Bool, chosen: u8, shapes: List<u16>, typed: List<(u8, SmallNumber)> }
