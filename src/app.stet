@@ -1,7 +1,7 @@
 // The state of the workshop, and what the user can do to it. There are no ports here.
 import ./board { Board, Side, Spot }
 import ./obstacle { Obstacle }
-import ./patterns { Pattern }
+import ./patterns { Pattern, chosen_groups }
 import ./preview { Shift }
 import ./puzzle { Entry, Puzzle }
 import ./search { Outcome, Search }
@@ -31,26 +31,33 @@ pub type Notice =
   | not_saved(reason: Text)
 
 // What undo goes back to. A whole Puzzle would take far more memory.
-pub data Snapshot { board: Board, patterns: List<Pattern>, entries: List<Entry>, found: Square? }
+type Snapshot { board: Board, patterns: List<Pattern>, entries: List<Entry>, found: Square? }
+  claim if @found is some(square) {
+    square.board == @board
+      and square.groups == chosen_groups(@patterns)
+      and square.keeps(@entries)
+      and square.is_distinct_and_whole()
+  }
 
-pub data App {
-  puzzle: Puzzle = Puzzle.blank(Board { side: 4 }),
+pub type App {
+  pub readonly puzzle: Puzzle = Puzzle.blank(Board { side: 4 }),
   // The completion that the last search found, until the puzzle changes.
-  found: Square? = none,
+  pub readonly found: Square? = none,
   // These are frozen because the screen copies the App for each key.
   history: List<Frozen<Snapshot>> = [],
-  mode: Mode = :numbers,
+  pub mode: Mode = :numbers,
   // The cursor. The total is in a row of its own, below the cells.
   row: Size = 0,
   column: Size = 0,
   // The number that's being typed at the cursor.
-  draft: Text = "",
-  card_title: Text = "",
-  notice: Notice? = none,
+  pub draft: Text = "",
+  pub card_title: Text = "",
+  pub notice: Notice? = none,
   // What would move with the spot at the cursor.
-  shifts: List<Shift> = [],
-  obstacle: Obstacle? = none,
+  pub readonly shifts: List<Shift> = [],
+  pub readonly obstacle: Obstacle? = none,
 }
+  claim if @found is some(square) { square.completes(@puzzle) and square.is_distinct_and_whole() }
 
 pub fn App.new() -> App {
   var app = App {}
@@ -140,6 +147,10 @@ fn App.remember(edit self) {
 }
 
 fn App.show(edit self, take next: Puzzle, take found: Square?) {
+  proved require if found is some(square) {
+    square.completes(next) and square.is_distinct_and_whole()
+  }
+
   if next.board != @puzzle.board { (@row, @column) = (0, 0) }
   @puzzle = next
   @found = found
@@ -266,7 +277,12 @@ pub fn App.stop_search(edit self) {
 }
 
 // Returns the square on the screen, if it's finished.
-pub fn App.square(self) -> Square? { @found else Square.of(@puzzle) }
+pub fn App.square(self) -> Square? {
+  claim if result is some(square) { square.completes(@puzzle) }
+  claim if @found is not none { result == @found }
+
+  @found else Square.of(@puzzle)
+}
 
 pub fn App.start_card(edit self) {
   if @square() is none { @notice = :unfinished } else { @mode = :titling }

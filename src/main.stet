@@ -12,6 +12,9 @@ import ./view
 // Cards are only ever saved under new names.
 claim never uses files except [io.save_new]
 
+// And only by the one function that's proved to save the square on the screen.
+claim never uses files except [view.save_card]
+
 // Builds a magic square around your favorite numbers. The keys are listed on the screen.
 data Options is cli.Cli {}
 

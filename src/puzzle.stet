@@ -56,6 +56,15 @@ pub spec fn Puzzle.is_fitted_by(self, point: Point) -> Bool {
   fits(point, @board, @groups, @entries)
 }
 
+// Says that two squares which fit have different numbers in the spot.
+pub spec fn Puzzle.is_open(self, spot: Int) -> Bool {
+  any a: Point {
+    any b: Point {
+      @is_fitted_by(a) and @is_fitted_by(b) and not a.agrees(b, spot)
+    }
+  }
+}
+
 pub fn Puzzle.new(board: Board, take patterns: List<Pattern>, take entries: List<Entry>) -> Puzzle {
   claim if succeeds {
     result.board == board and result.patterns == old patterns and result.entries == old entries
@@ -209,15 +218,7 @@ pub fn Puzzle.typed(self, spot: Spot) -> Int? {
 
 // Returns the number that's typed or forced in this spot, or none if it's still open.
 pub fn Puzzle.value(self, spot: Spot) -> Fraction? {
-  // A spot is only left open if two squares that fit have different numbers there.
-  claim if result is none and spot < @board.spot_count() {
-    any a: Point {
-      any b: Point {
-        @is_fitted_by(a) and @is_fitted_by(b) and not a.agrees(b, spot)
-      }
-    }
-  }
-
+  claim if result is none and spot < @board.spot_count() { @is_open(spot) }
   claim if result is some(value) {
     every point: Point {
       if @is_fitted_by(point) { value.equals(point.at(spot), point.denominator) }

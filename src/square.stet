@@ -3,7 +3,7 @@ import ./board { Board, Group }
 import ./divisors { divides }
 import ./fraction { Fraction }
 import ./point { Point }
-import ./puzzle { Puzzle, has_entries, shares_total }
+import ./puzzle { Entry, Puzzle, has_entries, shares_total }
 
 // `values` has a number for each spot.
 pub type Square {
@@ -23,14 +23,21 @@ pub spec fn is_written_as(values: [Fraction], point: Point) -> Bool {
 }
 
 pub spec fn Square.completes(self, puzzle: Puzzle) -> Bool {
-  @board == puzzle.board and @groups == puzzle.groups and every point: Point {
-    if is_written_as(@values, point) { has_entries(point, puzzle.entries) }
+  @board == puzzle.board and @groups == puzzle.groups and @keeps(puzzle.entries)
+}
+
+pub spec fn Square.keeps(self, entries: [Entry]) -> Bool {
+  every point: Point {
+    if is_written_as(@values, point) { has_entries(point, entries) }
   }
 }
 
 // Returns none while any spot is open.
 pub fn Square.of(puzzle: Puzzle) -> Square? {
   claim if result is some(square) { square.completes(puzzle) }
+  claim if result is none {
+    any spot in 0..puzzle.board.spot_count() { puzzle.is_open(spot) }
+  }
 
   var values = List<Fraction>()
   for spot in 0..puzzle.board.spot_count() {

@@ -107,7 +107,7 @@ table color_of(notice: Notice) -> Color {
 fn card_dialog(edit app: App) {
   ui.dialog("card", "Title of the card", () => {
     if ui.text_input("title", edit app.card_title, placeholder: default_title) {
-      save_card(edit app)
+      app.notice = :saved(save_card(app)) catch e { :not_saved("{e}") }
       app.mode = :numbers
     }
 
@@ -115,9 +115,14 @@ fn card_dialog(edit app: App) {
   })
 }
 
-fn save_card(edit app: App) {
+// Returns the name of the file.
+fn save_card(app: App) -> Text {
+  // What's saved is a picture of the square on the screen, which completes the user's puzzle.
+  claim before card.svg(square, _, _) { app.square() == square and square.completes(app.puzzle) }
+  claim before card_file.save(picture) { last card.svg returned picture }
+
   square = app.square() else panic("the dialog only opens for a finished square")
   title = if app.card_title.is_blank() { default_title } else { app.card_title[..] }
   picture = card.svg(square, title, app.puzzle.entries.map(entry => entry.spot))
-  app.notice = :saved(card_file.save(picture)) catch e { :not_saved("{e}") }
+  card_file.save(picture)
 }
