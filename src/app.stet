@@ -3,7 +3,7 @@ import ./board { Board, Side, Spot }
 import ./obstacle { Obstacle }
 import ./patterns { Pattern, chosen_groups }
 import ./preview { Shift }
-import ./puzzle { Entry, Puzzle }
+import ./puzzle { Entry, Puzzle, is_conflict, is_possible }
 import ./search { Outcome, Search }
 import ./square { Square }
 
@@ -52,12 +52,30 @@ pub type App {
   // The number that's being typed at the cursor.
   pub draft: Text = "",
   pub card_title: Text = "",
-  pub notice: Notice? = none,
+  pub readonly notice: Notice? = none,
   // What would move with the spot at the cursor.
   pub readonly shifts: List<Shift> = [],
   pub readonly obstacle: Obstacle? = none,
 }
   claim if @found is some(square) { square.completes(@puzzle) and square.is_distinct_and_whole() }
+  claim if @notice is some(notice) { is_true(notice, @puzzle) }
+  // A refused entry changes nothing.
+  claim every method {
+    if @notice is some(:entry_refused(_, _)) {
+      @puzzle == old @puzzle and @found == old @found and @history == old @history
+    }
+  }
+
+// Says that what the notice tells the user is so, for the puzzle that's on the screen with it.
+spec fn is_true(notice: Notice, puzzle: Puzzle) -> Bool {
+  match notice {
+    :entry_refused(entry, blamed) => (every other in blamed {
+      puzzle.entries.has(other) and other.spot != entry.spot
+    }) and not is_possible(puzzle.board, puzzle.groups, blamed + [entry])
+    :pattern_refused(_, blamed) => every other in blamed { puzzle.entries.has(other) }
+    else => true
+  }
+}
 
 pub fn App.new() -> App {
   var app = App {}
@@ -70,6 +88,8 @@ pub fn App.refresh(edit self) {
   @shifts = preview.shifts(@puzzle, @cursor())
   @obstacle = obstacle.find(@puzzle)
 }
+
+pub fn App.clear_notice(edit self) { @notice = none }
 
 pub fn App.cursor(self) -> Spot {
   board = @puzzle.board
@@ -103,6 +123,10 @@ pub fn App.erase(edit self) {
 
 // Enters the number that's being typed, if there's one. Returns false if it's refused.
 pub fn App.enter_draft(edit self) -> Bool {
+  claim if not result {
+    identical(self, App { ..old self, draft: "", notice: @notice })
+  }
+
   value = replace(edit @draft, "").to_int() else return true
   @enter(Entry { spot: @cursor(), value })
 }
@@ -121,6 +145,19 @@ pub fn App.nudge(edit self, step: Int) {
 }
 
 fn App.enter(edit self, entry: Entry) -> Bool {
+  claim if result {
+    @puzzle.board == old @puzzle.board
+      and @puzzle.patterns == old @puzzle.patterns
+      and every other: Entry {
+        @puzzle.entries.has(other)
+          == (other == entry or ((old @puzzle.entries).has(other) and other.spot != entry.spot))
+      }
+  } else {
+    @notice is some(:entry_refused(refused, _))
+      and refused == entry
+      and identical(self, App { ..old self, notice: @notice })
+  }
+
   next = @puzzle.with_entry(entry) catch conflict {
     @notice = :entry_refused(entry, conflict.entries.filter(other => other != entry))
     return false
@@ -130,12 +167,11 @@ fn App.enter(edit self, entry: Entry) -> Bool {
   true
 }
 
-fn App.change_to(edit self, take next: Puzzle) {
-  @remember()
-  @show(next, found: none)
-}
+fn App.change_to(edit self, take next: Puzzle, take found: Square? = none) {
+  proved require if found is some(square) {
+    square.completes(next) and square.is_distinct_and_whole()
+  }
 
-fn App.remember(edit self) {
   snapshot = Snapshot {
     board: @puzzle.board,
     patterns: @puzzle.patterns,
@@ -144,6 +180,7 @@ fn App.remember(edit self) {
   }
 
   @history.push(Frozen.of(snapshot))
+  @show(next, found)
 }
 
 fn App.show(edit self, take next: Puzzle, take found: Square?) {
@@ -154,6 +191,7 @@ fn App.show(edit self, take next: Puzzle, take found: Square?) {
   if next.board != @puzzle.board { (@row, @column) = (0, 0) }
   @puzzle = next
   @found = found
+  @notice = none
 }
 
 pub fn App.undo(edit self) {
@@ -210,6 +248,16 @@ pub fn App.toggle_pattern(edit self, at: Size) {
 
 // Returns false if the patterns are refused. `changed` names the one that differs.
 fn App.choose(edit self, patterns: [Pattern], changed: Str) -> Bool {
+  claim if result {
+    @puzzle.board == old @puzzle.board
+      and @puzzle.patterns == patterns
+      and @puzzle.entries == old @puzzle.entries
+  } else {
+    @notice is some(:pattern_refused(_, blamed))
+      and is_conflict(@puzzle.board, chosen_groups(patterns), blamed)
+      and identical(self, App { ..old self, notice: @notice })
+  }
+
   next = @puzzle.with_patterns(copy patterns) catch conflict {
     @notice = :pattern_refused(changed, conflict.entries)
     return false
@@ -243,7 +291,9 @@ pub fn App.finish_shape(edit self) {
   while @puzzle.patterns.any(pattern => pattern.name == "Shape {number}") { number += 1 }
   shape = Pattern { name: "Shape {number}", groups: [cells.sorted()], is_own: true }
   if not @choose(@puzzle.patterns + [Pattern { ..shape, is_chosen: true }], shape.name) {
+    refusal = @notice
     _ = @choose(@puzzle.patterns + [shape], shape.name)
+    @notice = refusal
   }
 
   @mode = :numbers
@@ -262,10 +312,7 @@ pub fn App.remove_shape(edit self, at: Size) {
 pub fn App.advance_search(edit self, now: Duration) {
   :searching(search, started) = edit @mode else return
   outcome = search.advance(@puzzle, now - started) else return
-  if outcome is :found(square) and @square() != square {
-    @remember()
-    @found = square
-  }
+  if outcome is :found(square) and @square() != square { @change_to(@puzzle, square) }
 
   @mode = :numbers
   @notice = :searched(outcome)
@@ -287,3 +334,7 @@ pub fn App.square(self) -> Square? {
 pub fn App.start_card(edit self) {
   if @square() is none { @notice = :unfinished } else { @mode = :titling }
 }
+
+pub fn App.report_saved(edit self, file_name: Str) { @notice = :saved(file_name) }
+
+pub fn App.report_not_saved(edit self, reason: Str) { @notice = :not_saved(reason) }

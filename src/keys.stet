@@ -8,7 +8,7 @@ import ./search { Search }
 pub fn listen(edit app: App) {
   ui.on_event(event => {
     :key(key, :plain) = event else return false
-    app.notice = none
+    app.clear_notice()
     match app.mode {
       :numbers => press_in_numbers(edit app, key)
       :patterns(selected) => press_in_patterns(edit app, key, selected)

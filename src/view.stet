@@ -107,7 +107,7 @@ table color_of(notice: Notice) -> Color {
 fn card_dialog(edit app: App) {
   ui.dialog("card", "Title of the card", () => {
     if ui.text_input("title", edit app.card_title, placeholder: default_title) {
-      app.notice = :saved(save_card(app)) catch e { :not_saved("{e}") }
+      app.report_saved(save_card(app)) catch e { app.report_not_saved("{e}") }
       app.mode = :numbers
     }
 
