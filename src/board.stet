@@ -19,6 +19,23 @@ pub fn Board.total(self) -> Spot { @cell_count() }
 
 pub fn Board.spot_count(self) -> Size { @cell_count() + 1 }
 
+pub spec fn Board.is_group(self, cells: [Spot]) -> Bool {
+  cells.size > 0
+    and cells.all_distinct(cell => cell)
+    and every cell in cells { cell < @side * @side }
+}
+
+pub fn Board.check_group(self, cells: [Spot]) {
+  claim @is_group(cells)
+
+  if cells.is_empty() { panic("a group has a cell") }
+  for at, cell in cells {
+    if cell >= @cell_count() or cells[..at].has(cell) {
+      panic("a group's cells are distinct, and on the board")
+    }
+  }
+}
+
 pub fn column_name(column: Size) -> Str { "ABCDEFGH"[column..column + 1] }
 
 // Cells are named as in a spreadsheet.

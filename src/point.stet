@@ -47,6 +47,13 @@ pub proof fn weighted_single(point: Point, factors: [Integer], unknown: Int) {
   if unknown < last { weighted_single(point, factors[..last], unknown) }
 }
 
+pub proof fn weighted_prefix(point: Point, factors: [Integer], size: Int) {
+  require 0 <= size <= factors.size, every i in size..factors.size { factors[i].value() == 0 }
+  claim point.weighted(factors) == point.weighted(factors[..size])
+
+  if size < factors.size { weighted_prefix(point, factors[..factors.size - 1], size) }
+}
+
 pub proof fn weighted_increment(point: Point, before: [Integer], after: [Integer], unknown: Int) {
   require before.size == after.size
   require every i in 0..after.size {

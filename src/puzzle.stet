@@ -45,7 +45,7 @@ pub type Puzzle {
   pub readonly entries: List<Entry>,
   pub readonly system: System,
 }
-  claim @groups == chosen_groups(@patterns)
+  claim @groups == chosen_groups(@patterns) and every group in @groups { @board.is_group(group) }
   claim @system.unknown_count == @board.spot_count()
   claim every point: Point {
     @system.holds(point) == fits(point, @board, @groups, @entries)
@@ -93,10 +93,12 @@ pub fn Puzzle.blank(board: Board) -> Puzzle {
 
 fn blank_system(board: Board, groups: [Group]) -> System {
   claim result.unknown_count == board.spot_count()
+    and every group in groups { board.is_group(group) }
   claim every point: Point { result.holds(point) == shares_total(point, board, groups) }
 
   var system = System(board.spot_count())
   for group in groups {
+    board.check_group(group)
     is_added = system.add(Equation.summing(board.spot_count(), group, board.total()))
     if not is_added { panic("a square of zeros fits any groups") }
   }

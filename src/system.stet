@@ -4,7 +4,7 @@ part proofs/solutions
 import big { Integer }
 import ./equation { Equation }
 import ./fraction { Fraction }
-import ./point { Point, weighted_move, weighted_pair, weighted_single }
+import ./point { Point, weighted_move, weighted_pair, weighted_prefix, weighted_single }
 
 // The pivot is the last unknown that the equation mentions, and no other row mentions it. An
 // unknown that's no row's pivot is *free*, so each row gives its pivot in terms of earlier free
@@ -16,12 +16,23 @@ pub data Row { pivot: Size, equation: Equation }
 pub data Formula { constant: Integer, terms: List<Term>, divisor: Integer }
 pub data Term { unknown: Size, factor: Integer }
 
+pub spec fn Formula.gives(self, unknown: Int, point: Point) -> Bool {
+  point.at(unknown) * @divisor.value()
+    == @constant.value() * point.denominator + sum_of(@terms, point)
+}
+
+pub spec fn sum_of(terms: [Term], point: Point) -> Int {
+  terms.sum(term => term.factor.value() * point.at(term.unknown))
+}
+
 pub type System { pub readonly unknown_count: Size, pub readonly rows: List<Row> = [] }
   claim is_reduced(@rows, @unknown_count)
 
 spec fn is_reduced(rows: [Row], unknown_count: Int) -> Bool {
   (every row in rows {
-    row.equation.factors.size == unknown_count and row.pivot < unknown_count
+    row.equation.factors.size == unknown_count
+      and row.pivot < unknown_count
+      and every i in row.pivot + 1..unknown_count { not row.equation.mentions(i) }
   })
     and (every i in 0..rows.size {
       every j in 0..rows.size { rows[i].equation.mentions(rows[j].pivot) == (i == j) }
@@ -79,6 +90,7 @@ spec fn is_cleared(before: Row, after: Row, pivot: Size, other: Equation) -> Boo
     and before.equation.factors.size == size
     and after.equation.factors.size == size
     and not after.equation.mentions(pivot)
+    and (before.equation.mentions(pivot) or after == before)
     and (every i in 0..size {
       if not other.mentions(i) { after.equation.mentions(i) == before.equation.mentions(i) }
     })
@@ -177,20 +189,47 @@ pub fn System.motion(self, free: Size) -> Map<Size, Fraction> {
 }
 
 pub fn System.formula(self, unknown: Size) -> Formula {
+  require unknown < @unknown_count
+  claim result.divisor.value() > 0 and every point: Point {
+    if @holds(point) { result.gives(unknown, point) }
+  }
+
+  claim if not result.terms.is_empty() { @is_open(unknown) }
+
+  // It's either the unknown itself, or has only earlier ones.
+  claim result.terms.first()?.unknown == unknown
+    or every term in result.terms { term.unknown < unknown }
+
   one = Integer.from_int(1)
-  row = @rows.first_where(each => each.pivot == unknown) else return Formula {
-    constant: Integer.from_int(0),
-    terms: [Term { unknown, factor: one }],
-    divisor: one,
+  row = @rows.first_where(each => each.pivot == unknown) else {
+    proof @free_is_open(unknown)
+    return Formula {
+      constant: Integer.from_int(0),
+      terms: [Term { unknown, factor: one }],
+      divisor: one,
+    }
   }
 
   factors = row.equation.factors
   sign = factors[unknown].sign()
   var terms = List<Term>()
   for other, factor in factors[..unknown] {
+    invariant terms.is_empty() or @is_open(unknown)
+    invariant every term in terms { term.unknown < unknown }
+    invariant every point: Point {
+      sum_of(terms, point) == -sign * point.weighted(factors[..other])
+    }
+
     if not factor.is_zero() {
+      proof @pivot_is_open(row, other)
       terms.push(Term { unknown: other, factor: factor.mul_int(-sign) })
     }
+  }
+
+  prove every point: Point {
+    point.weighted(factors) == point.weighted(factors[..unknown + 1])
+  } by {
+    weighted_prefix(point, factors, unknown + 1)
   }
 
   Formula { constant: row.equation.constant.mul_int(sign), terms, divisor: factors[unknown].abs() }
