@@ -46,6 +46,49 @@ pub fn gcd(a: Integer, b: Integer) -> Integer {
   larger.abs()
 }
 
+pub fn common_divisor(numbers: [Integer], another: Integer) -> Integer {
+  claim divides(result.value(), another.value())
+    and every number in numbers { divides(result.value(), number.value()) }
+
+  var divisor = another.abs()
+  proof gcd_with_zero(another.value())
+  for done, number in numbers {
+    invariant divides(divisor.value(), another.value())
+      and every i in 0..done { divides(divisor.value(), numbers[i].value()) }
+
+    spec before = divisor.value()
+    if divisor.to_int() == 1 {
+      prove every each in numbers { divides(1, each.value()) } by {
+        divides_by(1, each.value(), Multiplier { value: each.value() })
+      }
+
+      break
+    }
+
+    if not number.is_zero() { divisor = gcd(divisor, number) }
+    proof divides_by(before, 0, Multiplier { value: 0 })
+    proof divides_through(divisor.value(), before, another.value())
+    prove every i in 0..done { divides(divisor.value(), numbers[i].value()) } by {
+      divides_through(divisor.value(), before, numbers[i].value())
+    }
+  }
+
+  divisor
+}
+
+pub fn is_multiple(number: Integer, divisor: Integer) -> Bool {
+  claim if divides(divisor.value(), number.value()) { result }
+
+  division = number.div_rem_floor(divisor) else return number.is_zero()
+  prove every times: Multiplier {
+    if times.value * divisor.value() == number.value() { division.remainder.value() == 0 }
+  } by {
+    prove (times.value - division.quotient.value()) * divisor.value() == division.remainder.value()
+  }
+
+  division.remainder.is_zero()
+}
+
 pub fn divide_exactly(number: Integer, divisor: Integer) -> Integer {
   claim result.value() * divisor.value() == number.value()
 
@@ -78,6 +121,17 @@ pub proof fn divides_combination(divisor: Int, a: Int, b: Int, first: Int, secon
     divides_by(divisor, first * a + second * b, Multiplier {
       value: first * x.value + second * y.value,
     })
+  }
+}
+
+proof fn divides_through(divisor: Int, middle: Int, number: Int) {
+  require divisor == middle or divides(divisor, middle), divides(middle, number)
+  claim divides(divisor, number)
+
+  prove every times: Multiplier {
+    if divisor != middle and times.value * middle == number { divides(divisor, number) }
+  } by {
+    divides_combination(divisor, middle, middle, times.value, 0)
   }
 }
 

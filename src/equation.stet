@@ -1,6 +1,6 @@
 // Linear equations with whole factors, over unknowns that are numbered from 0.
 import big { Integer }
-import ./divisors { divide_exactly, gcd }
+import ./divisors { common_divisor, divide_exactly }
 import ./point { Point, weighted_combination, weighted_increment, weighted_single }
 
 // It says that the unknowns, each multiplied by its factor, add up to the constant. The functions
@@ -114,14 +114,4 @@ fn Equation.in_lowest_terms(take self) -> Equation {
   }
 
   divided
-}
-
-pub fn common_divisor(numbers: [Integer], another: Integer) -> Integer {
-  var divisor = another.abs()
-  for number in numbers {
-    if divisor.to_int() == 1 { break }
-    if not number.is_zero() { divisor = gcd(divisor, number) }
-  }
-
-  divisor
 }

@@ -60,6 +60,8 @@ pub fn Fraction.is_negative(self) -> Bool {
 
 // Returns none unless it's an integer that fits.
 pub fn Fraction.to_int(self) -> Int? {
+  claim if result is some(number) { @numerator.value() == number and @denominator.value() == 1 }
+
   if @is_integer() { @numerator.to_int() } else { none }
 }
 
