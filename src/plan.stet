@@ -4,6 +4,7 @@ import big { Integer }
 import random { Rng }
 import ./board { Group, Spot }
 import ./equation { Equation }
+import ./point { is_ordering }
 import ./puzzle { Entry, Puzzle }
 
 // With numbers and factors of this size, the search's sums fit in an Int and its products in an
@@ -49,17 +50,19 @@ fn small(number: Integer) -> Small? { Small.of(try number.to_int()) }
 
 // Each spot that's chosen freely comes just before those that it forces.
 fn spots_in_order(puzzle: Puzzle, edit rng: Rng) -> List<Spot> {
+  claim is_ordering(result, puzzle.board.spot_count())
+
   board = puzzle.board
   groups = puzzle.groups
   var system = copy puzzle.system, order = List<Spot>()
   var open = List.filled_by(board.spot_count(), spot => Spot(spot))
   rng.shuffle(edit open)
   loop {
-    for spot in open {
-      if system.value(spot) is not none { order.push(spot) }
-    }
+    invariant is_split(order, open, board.spot_count())
 
+    order.extend(open.filter(spot => system.value(spot) is not none))
     open.retain(spot => not order.has(spot))
+    prove is_split(order, open, board.spot_count())
     next = if open.has(board.total()) {
       board.total()
     } else {
@@ -71,6 +74,17 @@ fn spots_in_order(puzzle: Puzzle, edit rng: Rng) -> List<Spot> {
     order.push(next)
     open.retain(spot => spot != next)
   }
+}
+
+// Says that each spot is in just one of the lists, once.
+spec fn is_split(order: [Spot], open: [Spot], count: Int) -> Bool {
+  order.all_distinct(spot => spot)
+    and open.all_distinct(spot => spot)
+    and (every spot in order { spot < count and not open.has(spot) })
+    and (every spot in open { spot < count })
+    and every spot: Spot {
+      if spot < count { order.has(spot) or open.has(spot) }
+    }
 }
 
 // Prefers a cell whose groups are nearly full, so that a wrong number is found out early.

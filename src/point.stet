@@ -119,3 +119,56 @@ pub proof fn weighted_move(
     weighted_move(before, after, factors[..factors.size - 1], unknown, amount, scale)
   }
 }
+
+// Says that the list has each number from 0 up to `count`, once.
+pub spec fn is_ordering(order: [Size], count: Int) -> Bool {
+  order.all_distinct(each => each)
+    and (every each in order { each < count })
+    and every each in 0..count {
+      any other in order { other == each }
+    }
+}
+
+pub spec fn Point.renumbered(self, order: [Size]) -> Point {
+  claim result.denominator == @denominator
+    and every i, unknown in order { result.at(i) == @at(unknown) }
+
+  Point { numerators: order.map(unknown => @at(unknown)), denominator: @denominator }
+}
+
+pub proof fn weighted_renumbering(
+  point: Point,
+  factors: [Integer],
+  order: [Size],
+  moved: [Integer],
+) {
+  require is_ordering(order, factors.size), moved.size == order.size
+  require every i, unknown in order { moved[i] == factors[unknown] }
+  claim point.renumbered(order).weighted(moved) == point.weighted(factors)
+
+  weighted_in_any_order(point, factors, order)
+  prove every size in 0..=order.size {
+    point.renumbered(order).weighted(moved[..size])
+      == order[..size].sum(unknown => term(point, factors, unknown))
+  }
+}
+
+spec fn term(point: Point, factors: [Integer], unknown: Int) -> Int {
+  if 0 <= unknown < factors.size { factors[unknown].value() * point.at(unknown) } else { 0 }
+}
+
+proof fn weighted_in_any_order(point: Point, factors: [Integer], order: [Size]) {
+  require is_ordering(order, factors.size)
+  claim point.weighted(factors) == order.sum(unknown => term(point, factors, unknown))
+  decreases factors.size
+
+  last = factors.size - 1
+  if order.find_where(unknown => unknown == last) is some(at) {
+    weighted_in_any_order(point, factors[..last], order.without(at))
+    sum_same(
+      order.without(at),
+      unknown => term(point, factors[..last], unknown),
+      unknown => term(point, factors, unknown),
+    )
+  }
+}

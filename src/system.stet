@@ -4,7 +4,10 @@ part proofs/solutions
 import big { Integer }
 import ./equation { Equation }
 import ./fraction { Fraction }
-import ./point { Point, weighted_move, weighted_pair, weighted_prefix, weighted_single }
+import ./point {
+  Point, is_ordering, weighted_renumbering, weighted_move, weighted_pair, weighted_prefix,
+  weighted_single,
+}
 
 // The pivot is the last unknown that the equation mentions, and no other row mentions it. An
 // unknown that's no row's pivot is *free*, so each row gives its pivot in terms of earlier free
@@ -237,11 +240,28 @@ pub fn System.formula(self, unknown: Size) -> Formula {
 
 // Returns the same equations, with `order[0]` as unknown 0, `order[1]` as unknown 1 and so on.
 pub fn System.renumbered(self, order: [Size]) -> System {
+  proved require is_ordering(order, @unknown_count)
+  claim result.unknown_count == @unknown_count
+  claim every point: Point {
+    if @holds(point) { result.holds(point.renumbered(order)) }
+  }
+
   var system = System(@unknown_count)
   for row in @rows {
+    invariant system.unknown_count == @unknown_count
+    invariant every point: Point {
+      if @holds(point) { system.holds(point.renumbered(order)) }
+    }
+
     moved = Equation {
       ..row.equation,
       factors: order.map(unknown => row.equation.factors[unknown]),
+    }
+
+    prove every point: Point {
+      if @holds(point) { moved.holds(point.renumbered(order)) }
+    } by {
+      weighted_renumbering(point, row.equation.factors, order, moved.factors)
     }
 
     if not system.add(moved) { panic("they had a solution before") }
