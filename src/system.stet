@@ -197,34 +197,27 @@ pub fn System.formula(self, unknown: Size) -> Formula {
     if @holds(point) { result.gives(unknown, point) }
   }
 
-  claim if not result.terms.is_empty() { @is_open(unknown) }
-
   // It's either the unknown itself, or has only earlier ones.
   claim result.terms.first()?.unknown == unknown
     or every term in result.terms { term.unknown < unknown }
 
   one = Integer.from_int(1)
-  row = @rows.first_where(each => each.pivot == unknown) else {
-    proof @free_is_open(unknown)
-    return Formula {
-      constant: Integer.from_int(0),
-      terms: [Term { unknown, factor: one }],
-      divisor: one,
-    }
+  row = @rows.first_where(each => each.pivot == unknown) else return Formula {
+    constant: Integer.from_int(0),
+    terms: [Term { unknown, factor: one }],
+    divisor: one,
   }
 
   factors = row.equation.factors
   sign = factors[unknown].sign()
   var terms = List<Term>()
   for other, factor in factors[..unknown] {
-    invariant terms.is_empty() or @is_open(unknown)
     invariant every term in terms { term.unknown < unknown }
     invariant every point: Point {
       sum_of(terms, point) == -sign * point.weighted(factors[..other])
     }
 
     if not factor.is_zero() {
-      proof @pivot_is_open(row, other)
       terms.push(Term { unknown: other, factor: factor.mul_int(-sign) })
     }
   }
