@@ -1,7 +1,9 @@
 // One depth-first search for distinct numbers in a range, which gives up after a set effort.
+part proofs/tallies
+
 import random { Rng }
 import ./board { Board, Group, Spot }
-import ./plan { Follower, Plan }
+import ./plan { Follower, Plan, can_follow, is_orderly, orderly_up_to, spots_after }
 import ./puzzle { Puzzle }
 
 // The numbers that an open cell may have, from `low` up to and including `high`.
@@ -20,6 +22,7 @@ type Tally { open: Int, sum: Int = 0 }
 pub type Attempt {
   board: Board,
   window: Window,
+  groups: ProofOnly<List<Group>>,
   // For each cell, the positions of its groups in `tallies`.
   memberships: List<List<Size>>,
   tallies: List<Tally>,
@@ -31,19 +34,28 @@ pub type Attempt {
   // How many more numbers it may try.
   pub readonly effort_left: Size,
 }
-
-pub fn Attempt.new(puzzle: Puzzle, window: Window, effort: Size, seed: u64) -> Attempt {
-  board = puzzle.board
-  groups = puzzle.groups
-  var memberships = List.filled(board.cell_count(), List<Size>())
-  for at, group in groups {
-    for cell in group { memberships[cell].push(at) }
+  claim @numbers.size == @board.side * @board.side + 1
+    and @memberships.size == @board.side * @board.side
+  claim every group in @groups { @board.is_group(group) }
+  claim every cell, positions in @memberships { is_membership(positions, @groups, cell) }
+  claim @filled.all_distinct(cell => cell) and every cell in @filled { cell < @memberships.size }
+  claim are_tallies(@tallies, @groups, @filled, @numbers)
+  claim every number: Int {
+    if @used.has(number) {
+      any cell in @filled { @numbers.get(cell) == number }
+    }
   }
 
+pub fn Attempt.new(puzzle: Puzzle, window: Window, effort: Size, seed: u64) -> Attempt {
+  claim result.is_new() and result.cell_count() == puzzle.board.cell_count()
+
+  board = puzzle.board
+  groups = puzzle.groups
   Attempt {
     board,
     window,
-    memberships,
+    groups: proof_only(groups),
+    memberships: List.filled_by(board.cell_count(), cell => membership(groups, cell)),
     tallies: groups.map(group => Tally { open: group.size }),
     numbers: List.filled(board.spot_count(), 0),
     rng: random.new(seed),
@@ -51,15 +63,48 @@ pub fn Attempt.new(puzzle: Puzzle, window: Window, effort: Size, seed: u64) -> A
   }
 }
 
+fn membership(groups: [Group], cell: Spot) -> List<Size> {
+  claim is_membership(result, groups, cell)
+
+  var positions = List<Size>()
+  for at, group in groups {
+    invariant is_membership(positions, groups[..at], cell)
+
+    if group.has(cell) { positions.push(at) }
+  }
+
+  positions
+}
+
+pub spec fn Attempt.is_new(self) -> Bool { @filled.size == 0 }
+pub spec fn Attempt.cell_count(self) -> Int { @board.side * @board.side }
+
 pub fn Attempt.run(edit self, plan: Plan) -> Verdict {
-  for entry in plan.known { @fill(entry.spot, entry.value) }
+  proved require @is_new() and is_orderly(plan.known, plan.steps, @cell_count())
+
+  proof orderly_up_to(plan.known, plan.steps, @board.cell_count(), 0)
+  for done, entry in plan.known {
+    invariant @has_setting_of(old self) and @has_filled(spots_after(plan.known[..done], []))
+
+    @fill(entry.spot, entry.value)
+  }
+
   @extend(plan, 0)
 }
 
 fn Attempt.extend(edit self, plan: Plan, depth: Size) -> Verdict {
+  proved require is_orderly(plan.known, plan.steps, @cell_count()) and depth <= plan.steps.size
+  spec done = spots_after(plan.known, plan.steps[..depth])
+  proved require @has_filled(done)
   claim if result is :exhausted { Attempt.extend never returned :gave_up }
+  claim if result is :exhausted { @builds_on(old self) and @filled == old @filled }
 
   step = plan.steps.get(depth) else return :found(@numbers)
+  proof orderly_up_to(plan.known, plan.steps, @cell_count(), depth + 1)
+  prove plan.steps[..depth + 1][..depth] == plan.steps[..depth]
+  prove can_follow(step.followers, done + [step.spot], @cell_count()) and not done.has(step.spot)
+  prove spots_after(plan.known, plan.steps[..depth + 1])
+    == done + [step.spot] + step.followers.map(follower => follower.spot)
   is_total = step.spot == @board.total()
   range = if is_total { @range_of_total() } else { @range_of_cell(step.spot) }
   count = range.high - range.low + 1
@@ -74,13 +119,15 @@ fn Attempt.extend(edit self, plan: Plan, depth: Size) -> Verdict {
 
   filled_before = @filled.size
   for turn in 0..count {
+    invariant @builds_on(old self) and @filled == old @filled
+
     if @effort_left == 0 { return :gave_up }
     @effort_left -= 1
     number = range.low + (first + turn) % count
     if not is_total and @used.has(number) { continue }
 
     @fill(step.spot, number)
-    if @follow(step.followers) {
+    if @follow(step.followers, proof_only(done + [step.spot])) {
       verdict = @extend(plan, depth + 1)
       if verdict is not :exhausted { return verdict }
     }
@@ -92,8 +139,14 @@ fn Attempt.extend(edit self, plan: Plan, depth: Size) -> Verdict {
 }
 
 // Returns false at the first follower whose number doesn't fit.
-fn Attempt.follow(edit self, followers: [Follower]) -> Bool {
-  for follower in followers {
+fn Attempt.follow(edit self, followers: [Follower], done: ProofOnly<List<Spot>>) -> Bool {
+  proved require @has_filled(done) and can_follow(followers, done, @cell_count())
+  claim @builds_on(old self)
+  claim if result { @has_filled(done + followers.map(follower => follower.spot)) }
+
+  for at, follower in followers {
+    invariant @builds_on(old self) and @has_filled(done + followers[..at].map(each => each.spot))
+
     var exact = follower.constant
     for (spot, factor) in follower.terms { exact += i128(factor) * @numbers[spot] }
     if follower.divisor != 1 {
@@ -144,23 +197,78 @@ fn Attempt.range_of_total(self) -> Window {
 }
 
 fn Attempt.fill(edit self, spot: Spot, number: Int) {
+  proved require not @filled.has(spot)
+  claim @has_setting_of(old self)
+  claim spot < @numbers.size and @numbers == (old @numbers).with_item_at(spot, number)
+  claim @filled == if spot == @board.total() { old @filled } else { old @filled + [spot] }
+
   @numbers[spot] = number
-  if spot == @board.total() { return }
+  if spot == @board.total() {
+    prove every at in 0..@groups.size {
+      is_tally(@tallies[at], @groups[at], @filled, @numbers)
+    } by {
+      same_tally(@tallies[at], @groups[at], @filled, old @numbers, @numbers)
+    }
+
+    return
+  }
+
   @filled.push(spot)
   _ = @used.add(number)
-  for at in @memberships[spot] {
-    @tallies[at].open -= 1
-    @tallies[at].sum += number
+  shift(edit @tallies, @memberships[spot], open: -1, sum: number)
+  prove every at in 0..@groups.size { is_tally(@tallies[at], @groups[at], @filled, @numbers) } by {
+    one_more_filled(@groups[at], old @filled, old @numbers, spot, @numbers)
   }
 }
 
 fn Attempt.empty_down_to(edit self, count: Size) {
-  while @filled.size > count and @filled.pop() is some(cell) {
-    number = @numbers[cell]
-    _ = @used.swap_remove(number)
-    for at in @memberships[cell] {
-      @tallies[at].open += 1
-      @tallies[at].sum -= number
-    }
+  claim @has_setting_of(old self) and @numbers == old @numbers
+  claim @filled == (old @filled)[..min(count, old @filled.size)]
+
+  while @filled.size > count { @empty_last() }
+}
+
+fn Attempt.empty_last(edit self) {
+  require not @filled.is_empty()
+  claim @has_setting_of(old self) and @numbers == old @numbers
+  claim @filled == (old @filled)[..old @filled.size - 1]
+
+  cell = @filled.pop() else panic("a cell is filled")
+  number = @numbers[cell]
+  _ = @used.swap_remove(number)
+  shift(edit @tallies, @memberships[cell], open: 1, sum: -number)
+  prove @filled + [cell] == old @filled
+  prove every at in 0..@groups.size { is_tally(@tallies[at], @groups[at], @filled, @numbers) } by {
+    one_more_filled(@groups[at], @filled, @numbers, cell, @numbers)
   }
+}
+
+fn shift(edit tallies: [Tally], positions: [Size], open: Int, sum: Int) {
+  proved require positions.all_distinct(at => at)
+  claim is_shifted(old tallies, tallies, positions, open, sum)
+
+  for done, at in positions {
+    invariant is_shifted(old tallies, tallies, positions[..done], open, sum)
+
+    tallies[at].open += open
+    tallies[at].sum += sum
+  }
+}
+
+spec fn Attempt.has_setting_of(self, other: Attempt) -> Bool {
+  @board == other.board and @window == other.window and @groups == other.groups
+}
+
+// Says that just these spots have a number, leaving the total aside.
+spec fn Attempt.has_filled(self, spots: [Spot]) -> Bool {
+  every cell: Spot {
+    @filled.has(cell) == (cell != @board.side * @board.side and spots.has(cell))
+  }
+}
+
+// Says that it has only added to what `before` had filled.
+spec fn Attempt.builds_on(self, before: Attempt) -> Bool {
+  @has_setting_of(before)
+    and before.filled.is_prefix_of(@filled)
+    and every cell in before.filled { @numbers.get(cell) == before.numbers.get(cell) }
 }

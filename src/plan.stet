@@ -64,6 +64,15 @@ pub spec fn is_orderly(known: [Entry], steps: [Step], cell_count: Int) -> Bool {
     and can_follow(last.followers, done + [last.spot], cell_count)
 }
 
+pub proof fn orderly_up_to(known: [Entry], steps: [Step], cell_count: Int, depth: Int) {
+  require is_orderly(known, steps, cell_count), 0 <= depth <= steps.size
+  claim is_orderly(known, steps[..depth], cell_count)
+
+  if depth < steps.size {
+    orderly_up_to(known, steps[..steps.size - 1], cell_count, depth)
+  }
+}
+
 // Says that following the plan can't miss a completion of the puzzle.
 pub spec fn Plan.suits(self, puzzle: Puzzle) -> Bool {
   cell_count = puzzle.board.side * puzzle.board.side

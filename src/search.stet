@@ -64,6 +64,8 @@ pub fn Search.advance(edit self, puzzle: Puzzle, elapsed: Duration) -> Outcome? 
 
 // An attempt that starts badly can take very long to find out, so many short ones do better.
 fn Search.sample(edit self, puzzle: Puzzle, plan: Plan, window: Window) -> Outcome? {
+  proved require plan.suits(puzzle)
+
   for _ in 0..effort_per_round / effort_per_attempt {
     var attempt = Attempt(puzzle, window, effort_per_attempt, @rng.next())
     match attempt.run(plan) {
