@@ -3,11 +3,15 @@ part proofs/tallies
 
 import random { Rng }
 import ./board { Board, Group, Spot }
+import ./completion { has_distinct_whole_cells, least_distinct_sum }
 import ./plan { Follower, Plan, can_follow, is_orderly, orderly_up_to, spots_after }
-import ./puzzle { Puzzle }
+import ./point { Point }
+import ./puzzle { Puzzle, shares_total }
 
 // The numbers that an open cell may have, from `low` up to and including `high`.
 pub data Window { low: Int, high: Int }
+
+pub spec fn Window.has(self, number: Int) -> Bool { @low <= number <= @high }
 
 pub type Verdict =
   // It has a number for each spot.
@@ -141,19 +145,32 @@ fn Attempt.extend(edit self, plan: Plan, depth: Size) -> Verdict {
 // Returns false at the first follower whose number doesn't fit.
 fn Attempt.follow(edit self, followers: [Follower], done: ProofOnly<List<Spot>>) -> Bool {
   proved require @has_filled(done) and can_follow(followers, done, @cell_count())
-  claim @builds_on(old self)
+  claim @builds_on(old self) and @numbers.last() == (old @numbers).last()
+  claim every point: Point {
+    if (old self).leads_to(point) and every follower in followers { follower.holds(point) } {
+      result and @leads_to(point)
+    }
+  }
+
   claim if result { @has_filled(done + followers.map(follower => follower.spot)) }
 
   for at, follower in followers {
     invariant @builds_on(old self) and @has_filled(done + followers[..at].map(each => each.spot))
 
-    var exact = follower.constant
-    for (spot, factor) in follower.terms { exact += i128(factor) * @numbers[spot] }
-    if follower.divisor != 1 {
-      if exact % follower.divisor != 0 { return false }
-      exact /= follower.divisor
+    invariant @numbers.last() == (old @numbers).last()
+    invariant every point: Point {
+      if (old self).leads_to(point) and every each in followers { each.holds(point) } {
+        @leads_to(point)
+      }
     }
 
+    prove every point: Point {
+      if @leads_to(point) {
+        every term in follower.terms { @numbers.get(term.0) == point.at(term.0) }
+      }
+    }
+
+    exact = forced_number(follower, @numbers) else return false
     range = @range_of_cell(follower.spot)
     if exact < range.low or exact > range.high or @used.has(Int(exact)) { return false }
     @fill(follower.spot, Int(exact))
@@ -162,19 +179,63 @@ fn Attempt.follow(edit self, followers: [Follower], done: ProofOnly<List<Spot>>)
   true
 }
 
+// Returns none if it's a fraction.
+inline fn forced_number(follower: Follower, numbers: [Int]) -> i128? {
+  proved require follower.divisor > 0
+  claim every point: Point {
+    if follower.holds(point)
+        and every term in follower.terms { numbers.get(term.0) == point.at(term.0) } {
+      result is some(number) and number == point.at(follower.spot)
+    }
+  }
+
+  var exact = follower.constant
+  for done, (spot, factor) in follower.terms {
+    invariant every point: Point {
+      if every term in follower.terms { numbers.get(term.0) == point.at(term.0) } {
+        exact == follower.constant + follower.terms[..done].sum(term => term.1 * point.at(term.0))
+      }
+    }
+
+    exact += i128(factor) * numbers[spot]
+  }
+
+  if follower.divisor == 1 { return exact }
+  if exact % follower.divisor == 0 { exact / follower.divisor } else { none }
+}
+
 // Returns the least and the most that so many distinct numbers can add up to.
 fn Window.sums(self, count: Int) -> Window {
   stagger = count * (count - 1) / 2
   Window { low: count * @low + stagger, high: count * @high - stagger }
 }
 
+spec fn Window.can_sum_to(self, count: Int, sum: Int) -> Bool {
+  2 * count * @low + count * (count - 1) <= 2 * sum <= 2 * count * @high - count * (count - 1)
+}
+
 // Returns the numbers that leave each of the cell's groups able to reach the total.
 fn Attempt.range_of_cell(self, cell: Spot) -> Window {
+  proved require not @filled.has(cell)
+  claim cell < @cell_count() and every point: Point {
+    if @leads_to(point) { result.has(point.at(cell)) }
+  }
+
   var range = @window
   for at in @memberships[cell] {
+    invariant every point: Point {
+      if @leads_to(point) { range.has(point.at(cell)) }
+    }
+
     tally = @tallies[at]
     missing = @numbers[@board.total()] - tally.sum
     others = @window.sums(tally.open - 1)
+    prove every point: Point {
+      if @leads_to(point) { others.has(missing - point.at(cell)) }
+    } by {
+      @leaves_room(at, cell, point)
+    }
+
     range = Window {
       low: max(range.low, missing - others.high),
       high: min(range.high, missing - others.low),
@@ -253,6 +314,20 @@ fn shift(edit tallies: [Tally], positions: [Size], open: Int, sum: Int) {
     tallies[at].open += open
     tallies[at].sum += sum
   }
+}
+
+// Says that filling the open cells with numbers from the window could give this square.
+spec fn Attempt.leads_to(self, point: Point) -> Bool {
+  has_distinct_whole_cells(point, @cell_count())
+    and shares_total(point, @board, @groups)
+    and @numbers.get(@cell_count()) == point.at(@cell_count())
+    and every cell: Spot {
+      if @filled.has(cell) {
+        @numbers.get(cell) == point.at(cell)
+      } else {
+        cell >= @cell_count() or @window.has(point.at(cell))
+      }
+    }
 }
 
 spec fn Attempt.has_setting_of(self, other: Attempt) -> Bool {
