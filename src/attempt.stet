@@ -3,8 +3,8 @@ part proofs/tallies
 
 import random { Rng }
 import ./board { Board, Group, Spot }
-import ./completion { has_distinct_whole_cells, least_distinct_sum }
-import ./plan { Follower, Plan, can_follow, is_orderly, orderly_up_to, spots_after }
+import ./completion { has_distinct_whole_cells, is_completion, least_distinct_sum }
+import ./plan { Follower, Plan, can_follow, followers_hold, is_orderly, orderly_up_to, spots_after }
 import ./point { Point }
 import ./puzzle { Puzzle, shares_total }
 
@@ -25,7 +25,7 @@ type Tally { open: Int, sum: Int = 0 }
 
 pub type Attempt {
   board: Board,
-  window: Window,
+  pub readonly window: Window,
   groups: ProofOnly<List<Group>>,
   // For each cell, the positions of its groups in `tallies`.
   memberships: List<List<Size>>,
@@ -51,7 +51,7 @@ pub type Attempt {
   }
 
 pub fn Attempt.new(puzzle: Puzzle, window: Window, effort: Size, seed: u64) -> Attempt {
-  claim result.is_new() and result.cell_count() == puzzle.board.cell_count()
+  claim result.is_new_for(puzzle) and result.window == window
 
   board = puzzle.board
   groups = puzzle.groups
@@ -80,17 +80,42 @@ fn membership(groups: [Group], cell: Spot) -> List<Size> {
   positions
 }
 
-pub spec fn Attempt.is_new(self) -> Bool { @filled.size == 0 }
-pub spec fn Attempt.cell_count(self) -> Int { @board.side * @board.side }
+pub spec fn Attempt.is_new_for(self, puzzle: Puzzle) -> Bool {
+  @filled.size == 0 and @board == puzzle.board and @groups == puzzle.groups
+}
 
-pub fn Attempt.run(edit self, plan: Plan) -> Verdict {
-  proved require @is_new() and is_orderly(plan.known, plan.steps, @cell_count())
+spec fn Attempt.cell_count(self) -> Int { @board.side * @board.side }
+
+pub fn Attempt.run(edit self, puzzle: ProofOnly<Puzzle>, plan: Plan) -> Verdict {
+  proved require @is_new_for(puzzle) and plan.suits(puzzle)
+
+  // If the total is known, no completion has all of its open cells in an exhausted window.
+  claim if result is :exhausted and any entry in plan.known { entry.spot == puzzle.board.total() } {
+    every point: Point {
+      if is_completion(point, puzzle) {
+        any cell in 0..puzzle.board.cell_count() {
+          puzzle.is_open(cell) and not (old @window).has(point.at(cell))
+        }
+      }
+    }
+  }
 
   proof orderly_up_to(plan.known, plan.steps, @board.cell_count(), 0)
   for done, entry in plan.known {
     invariant @has_setting_of(old self) and @has_filled(spots_after(plan.known[..done], []))
+    invariant every each in plan.known[..done] { @numbers.get(each.spot) == each.value }
 
     @fill(entry.spot, entry.value)
+  }
+
+  prove every point: Point {
+    if is_completion(point, puzzle)
+        and (any entry in plan.known { entry.spot == @board.total() })
+        and every cell in 0..@cell_count() {
+          @window.has(point.at(cell)) or not puzzle.is_open(cell)
+        } {
+      @aims_at(plan, point)
+    }
   }
 
   @extend(plan, 0)
@@ -102,6 +127,11 @@ fn Attempt.extend(edit self, plan: Plan, depth: Size) -> Verdict {
   proved require @has_filled(done)
   claim if result is :exhausted { Attempt.extend never returned :gave_up }
   claim if result is :exhausted { @builds_on(old self) and @filled == old @filled }
+  spec has_total = done.has((old @board).total())
+  claim if result is :exhausted and has_total {
+    @numbers.last() == (old @numbers).last()
+      and every point: Point { not (old self).aims_at(plan, point) }
+  }
 
   step = plan.steps.get(depth) else return :found(@numbers)
   proof orderly_up_to(plan.known, plan.steps, @cell_count(), depth + 1)
@@ -124,13 +154,35 @@ fn Attempt.extend(edit self, plan: Plan, depth: Size) -> Verdict {
   filled_before = @filled.size
   for turn in 0..count {
     invariant @builds_on(old self) and @filled == old @filled
+    invariant if has_total { @numbers.last() == (old @numbers).last() }
+    invariant every point: Point {
+      if has_total and (old self).aims_at(plan, point) {
+        turn_of(point.at(step.spot) - range.low, first, count) >= turn
+      }
+    }
 
     if @effort_left == 0 { return :gave_up }
     @effort_left -= 1
     number = range.low + (first + turn) % count
+    prove every point: Point {
+      if has_total and (old self).aims_at(plan, point) {
+        @leads_to(point)
+          and (turn_of(point.at(step.spot) - range.low, first, count) > turn
+            or number == point.at(step.spot))
+      }
+    } by {
+      goes_round(point.at(step.spot) - range.low, first, count)
+    }
+
     if not is_total and @used.has(number) { continue }
 
     @fill(step.spot, number)
+    prove every point: Point {
+      if has_total and (old self).aims_at(plan, point) and number == point.at(step.spot) {
+        @leads_to(point)
+      }
+    }
+
     if @follow(step.followers, proof_only(done + [step.spot])) {
       verdict = @extend(plan, depth + 1)
       if verdict is not :exhausted { return verdict }
@@ -328,6 +380,10 @@ spec fn Attempt.leads_to(self, point: Point) -> Bool {
         cell >= @cell_count() or @window.has(point.at(cell))
       }
     }
+}
+
+spec fn Attempt.aims_at(self, plan: Plan, point: Point) -> Bool {
+  @leads_to(point) and followers_hold(plan.steps, point)
 }
 
 spec fn Attempt.has_setting_of(self, other: Attempt) -> Bool {

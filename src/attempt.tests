@@ -2,7 +2,7 @@ import ./samples { sample }
 
 fn verdict(puzzle: Puzzle, low: Int, high: Int, effort: Size = 100_000) -> Verdict {
   var rng = random.new(1), attempt = Attempt(puzzle, Window { low, high }, effort, 1)
-  attempt.run(Plan(puzzle, edit rng) else panic("its numbers are small"))
+  attempt.run(proof_only(puzzle), Plan(puzzle, edit rng) else panic("its numbers are small"))
 }
 
 test "it finds the one square of 1 to 9 that starts with 2 and 7" {

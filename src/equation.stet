@@ -13,7 +13,7 @@ pub spec fn Equation.holds(self, point: Point) -> Bool {
 
 // Returns the equation "`unknown` is `value`".
 pub fn Equation.fixing(unknown_count: Size, unknown: Size, value: Int) -> Equation {
-  claim result.factors.size == unknown_count
+  claim result.factors.size == unknown_count and unknown < unknown_count
   claim every point: Point {
     result.holds(point) == (point.at(unknown) == value * point.denominator)
   } by {

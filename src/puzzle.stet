@@ -46,6 +46,7 @@ pub type Puzzle {
   pub readonly system: System,
 }
   claim @groups == chosen_groups(@patterns) and every group in @groups { @board.is_group(group) }
+  claim every entry in @entries { entry.spot < @board.spot_count() }
   claim @system.unknown_count == @board.spot_count()
   claim every point: Point {
     @system.holds(point) == fits(point, @board, @groups, @entries)
@@ -108,7 +109,11 @@ fn blank_system(board: Board, groups: [Group]) -> System {
 
 // Returns none if the entries are contradictory.
 fn with_entries(start: System, entries: [Entry]) -> System? {
-  claim if result is some(system) { system.unknown_count == start.unknown_count }
+  claim if result is some(system) {
+    system.unknown_count == start.unknown_count
+      and every entry in entries { entry.spot < start.unknown_count }
+  }
+
   claim every point: Point {
     (start.holds(point) and has_entries(point, entries))
       == (result is some(system) and system.holds(point))

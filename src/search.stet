@@ -2,6 +2,7 @@
 // screen stays alive, and starts with the smallest numbers that could do.
 import random { Rng }
 import ./attempt { Attempt, Window }
+import ./completion { capped_is_enough, has_no_completion }
 import ./obstacle { Obstacle }
 import ./plan { Plan }
 import ./puzzle { Entry, Puzzle }
@@ -36,6 +37,8 @@ pub fn Search.advance(edit self, puzzle: Puzzle, elapsed: Duration) -> Outcome? 
     square.completes(puzzle) and square.is_distinct_and_whole()
   }
 
+  claim if result is some(:blocked(_) | :exhausted) { has_no_completion(puzzle) }
+
   // Only an attempt at the whole window can show that there's no completion, and not by giving up.
   claim if result is some(:exhausted) {
     any whole_window(_, _) returned some(window) { Attempt.new(_, window, _, _) called }
@@ -54,10 +57,14 @@ pub fn Search.advance(edit self, puzzle: Puzzle, elapsed: Duration) -> Outcome? 
     return @sample(puzzle, plan, likely_window(puzzle, plan, stretches[phase]))
   }
 
-  var attempt = Attempt(puzzle, try whole_window(puzzle, plan), 4 * effort_per_round, @rng.next())
-  match attempt.run(plan) {
+  window = try whole_window(puzzle, plan)
+  var attempt = Attempt(puzzle, window, 4 * effort_per_round, @rng.next())
+  match attempt.run(proof_only(puzzle), plan) {
     :found(numbers) => :found(completed(puzzle, numbers))
-    :exhausted => :exhausted
+    :exhausted => {
+      proof capped_is_enough(puzzle, puzzle.board.cell_count(), window.high)
+      :exhausted
+    }
     :gave_up => none
   }
 }
@@ -68,7 +75,7 @@ fn Search.sample(edit self, puzzle: Puzzle, plan: Plan, window: Window) -> Outco
 
   for _ in 0..effort_per_round / effort_per_attempt {
     var attempt = Attempt(puzzle, window, effort_per_attempt, @rng.next())
-    match attempt.run(plan) {
+    match attempt.run(proof_only(puzzle), plan) {
       :found(numbers) => return :found(completed(puzzle, numbers))
       :exhausted => break  // There may still be one outside this window.
       :gave_up => {}

@@ -124,3 +124,20 @@ proof fn Attempt.leaves_room(self, at: Size, cell: Spot, point: Point) {
   least_window_sum(others, @window.low)
   least_window_sum(others.map(number => -number), -@window.high)
 }
+
+// Returns the turn at which going round from `first` comes to `offset`.
+spec fn turn_of(offset: Int, first: Int, count: Int) -> Int {
+  require count > 0
+
+  start = first % count
+  if offset >= start { offset - start } else { offset - start + count }
+}
+
+proof fn goes_round(offset: Int, first: Int, count: Int) {
+  require first >= 0, 0 <= offset < count
+  claim 0 <= turn_of(offset, first, count) < count
+  claim (first + turn_of(offset, first, count)) % count == offset
+
+  laps = first / count + if offset >= first % count { 0 } else { 1 }
+  division_is_unique(first + turn_of(offset, first, count), count, laps, offset)
+}
