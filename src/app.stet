@@ -1,5 +1,6 @@
 // The state of the workshop, and what the user can do to it. There are no ports here.
 import ./board { Board, Side, Spot }
+import ./completion { has_no_completion }
 import ./obstacle { Obstacle }
 import ./patterns { Pattern, chosen_groups }
 import ./preview { Shift }
@@ -58,6 +59,7 @@ pub type App {
   pub readonly obstacle: Obstacle? = none,
 }
   claim if @found is some(square) { square.completes(@puzzle) and square.is_distinct_and_whole() }
+  claim if @obstacle is not none { has_no_completion(@puzzle) }
   claim if @notice is some(notice) { is_true(notice, @puzzle) }
   // A refused entry changes nothing.
   claim every method {
@@ -73,6 +75,8 @@ spec fn is_true(notice: Notice, puzzle: Puzzle) -> Bool {
       puzzle.entries.has(other) and other.spot != entry.spot
     }) and not is_possible(puzzle.board, puzzle.groups, blamed + [entry])
     :pattern_refused(_, blamed) => every other in blamed { puzzle.entries.has(other) }
+    :searched(:blocked(_) | :exhausted) => has_no_completion(puzzle)
+    :searched(:found(square)) => square.completes(puzzle) and square.is_distinct_and_whole()
     else => true
   }
 }
@@ -83,11 +87,8 @@ pub fn App.new() -> App {
   app
 }
 
-// Works out what the screen shows about the puzzle. Call this after each key.
-pub fn App.refresh(edit self) {
-  @shifts = preview.shifts(@puzzle, @cursor())
-  @obstacle = obstacle.find(@puzzle)
-}
+// Works out what would move with the cursor. Call this after each key.
+pub fn App.refresh(edit self) { @shifts = preview.shifts(@puzzle, @cursor()) }
 
 pub fn App.clear_notice(edit self) { @notice = none }
 
@@ -172,6 +173,8 @@ fn App.change_to(edit self, take next: Puzzle, take found: Square? = none) {
     square.completes(next) and square.is_distinct_and_whole()
   }
 
+  claim @puzzle == old next and @found == old found and @notice is none
+
   snapshot = Snapshot {
     board: @puzzle.board,
     patterns: @puzzle.patterns,
@@ -189,6 +192,7 @@ fn App.show(edit self, take next: Puzzle, take found: Square?) {
   }
 
   if next.board != @puzzle.board { (@row, @column) = (0, 0) }
+  @obstacle = obstacle.find(next)
   @puzzle = next
   @found = found
   @notice = none

@@ -26,6 +26,10 @@ pub fn notice(board: Board, notice: Notice) -> Text {
 }
 
 fn outcome(board: Board, ended: Outcome) -> Text {
+  claim if ended is :out_of_time | :too_large {
+    not result.contains(none_fits) and result.contains("may still exist")
+  }
+
   match ended {
     :found(_) => "Every number is whole and distinct. Press s to save a card, or f to search again."
     :blocked(found) => obstacle(board, found)
