@@ -341,7 +341,7 @@ fn Attempt.empty_down_to(edit self, count: Size) {
   while @filled.size > count { @empty_last() }
 }
 
-fn Attempt.empty_last(edit self) {
+inline fn Attempt.empty_last(edit self) {
   require not @filled.is_empty()
   claim @has_setting_of(old self) and @numbers == old @numbers
   claim @filled == (old @filled)[..old @filled.size - 1]
@@ -356,7 +356,7 @@ fn Attempt.empty_last(edit self) {
   }
 }
 
-fn shift(edit tallies: [Tally], positions: [Size], open: Int, sum: Int) {
+inline fn shift(edit tallies: [Tally], positions: [Size], open: Int, sum: Int) {
   proved require positions.all_distinct(at => at)
   claim is_shifted(old tallies, tallies, positions, open, sum)
 

@@ -23,12 +23,19 @@ pub spec fn is_gcd(divisor: Int, a: Int, b: Int) -> Bool {
 pub fn gcd(a: Integer, b: Integer) -> Integer {
   claim is_gcd(result.value(), a.value(), b.value())
 
-  var larger = copy a, smaller = copy b
-  while larger.div_rem_truncated(smaller) is some(division) {
-    invariant every divisor: Multiplier {
-      if is_gcd(divisor.value, larger.value(), smaller.value()) {
-        is_gcd(divisor.value, a.value(), b.value())
-      }
+  var larger = a.abs(), smaller = b.abs()
+  proof signs_are_ignored(a.value(), b.value())
+  loop {
+    invariant larger.value() >= 0 and smaller.value() >= 0
+    invariant has_gcd_of(larger.value(), smaller.value(), a.value(), b.value())
+
+    if larger.to_int() is some(x) and smaller.to_int() is some(y) {
+      return Integer.from_int(small_gcd(x, y))
+    }
+
+    division = larger.div_rem_floor(smaller) else {
+      proof gcd_with_zero(larger.value())
+      return larger
     }
 
     proof euclid_step(
@@ -39,11 +46,30 @@ pub fn gcd(a: Integer, b: Integer) -> Integer {
     )
     larger = replace(edit smaller, division.remainder)
   }
+}
 
-  proof gcd_with_zero(larger.value())
-  spec last = Multiplier { value: max(larger.value(), -larger.value()) }
-  prove is_gcd(last.value, a.value(), b.value())
-  larger.abs()
+// The same in machine integers, which are far quicker.
+fn small_gcd(a: Int, b: Int) -> Int {
+  require a >= 0, b >= 0
+  claim is_gcd(result, a, b)
+
+  var larger = a, smaller = b
+  while smaller > 0 {
+    invariant larger >= 0 and smaller >= 0 and has_gcd_of(larger, smaller, a, b)
+
+    proof euclid_step(larger, smaller, larger / smaller, larger % smaller)
+    (larger, smaller) = (smaller, larger % smaller)
+  }
+
+  proof gcd_with_zero(larger)
+  larger
+}
+
+// Says that the gcd of `x` and `y` is also that of `a` and `b`.
+spec fn has_gcd_of(x: Int, y: Int, a: Int, b: Int) -> Bool {
+  every divisor: Multiplier {
+    if is_gcd(divisor.value, x, y) { is_gcd(divisor.value, a, b) }
+  }
 }
 
 pub fn common_divisor(numbers: [Integer], another: Integer) -> Integer {
@@ -142,6 +168,26 @@ proof fn gcd_with_zero(a: Int) {
   divides_by(max(a, -a), a, Multiplier { value: sign })
   divides_by(max(a, -a), 0, Multiplier { value: 0 })
   combines_by(max(a, -a), a, 0, Multipliers { first: sign, second: 0 })
+}
+
+proof fn signs_are_ignored(a: Int, b: Int) {
+  claim every divisor: Multiplier {
+    if is_gcd(divisor.value, max(a, -a), max(b, -b)) { is_gcd(divisor.value, a, b) }
+  } by {
+    (sign_a, sign_b) = (if a < 0 { -1 } else { 1 }, if b < 0 { -1 } else { 1 })
+    divides_combination(divisor.value, max(a, -a), max(b, -b), sign_a, 0)
+    divides_combination(divisor.value, max(a, -a), max(b, -b), 0, sign_b)
+    prove every times: Multipliers {
+      if times.first * max(a, -a) + times.second * max(b, -b) == divisor.value {
+        is_combination(divisor.value, a, b)
+      }
+    } by {
+      combines_by(divisor.value, a, b, Multipliers {
+        first: sign_a * times.first,
+        second: sign_b * times.second,
+      })
+    }
+  }
 }
 
 proof fn euclid_step(a: Int, b: Int, quotient: Int, remainder: Int) {
