@@ -115,19 +115,118 @@ fn small_puzzle(edit rng: Rng, total: Int) -> Puzzle {
   puzzle
 }
 
+fn has_square(puzzle: Puzzle, total: Int) -> Bool {
+  var cells = List.filled_by(puzzle.board.cell_count(), cell => puzzle.typed(cell))
+  typed = cells.filter_map(cell => cell)
+  Set.of(typed).size == typed.size and can_complete(puzzle.groups, total, edit cells, 0)
+}
+
+// Returns how the search ended.
+fn expect_as_tried(puzzle: Puzzle, total: Int) -> Text {
+  ended = outcome(puzzle)
+  if has_square(puzzle, total) {
+    _ = completion(puzzle, ended)
+  } else {
+    expect ended is :blocked(_) | :exhausted
+  }
+
+  ended.name
+}
+
 test "it finds a square exactly when trying every number does" {
   set_time_limit(120s)
   var rng = random.new(2027), endings = Map<Text, Int>()
   for _ in 0..1500 {
     total = rng.between(6, 16)
-    puzzle = small_puzzle(edit rng, total)
-    var cells = List.filled_by(9, cell => puzzle.typed(cell))
-    typed = cells.filter_map(cell => cell)
-    exists = Set.of(typed).size == typed.size and can_complete(puzzle.groups, total, edit cells, 0)
-    ended = outcome(puzzle)
-    if exists { _ = completion(puzzle, ended) } else { expect ended is :blocked(_) | :exhausted }
-    endings.increment(ended.name)
+    endings.increment(expect_as_tried(small_puzzle(edit rng, total), total))
   }
 
   for name in ["found", "blocked", "exhausted"] { expect (endings.get(name) else 0) >= 50 }
+}
+
+test "so it does under a birthday in a 4×4 square" {
+  set_time_limit(120s)
+  var rng = random.new(1887), endings = Map<Text, Int>()
+  for _ in 0..150 {
+    numbers = rng.sample(List.filled_by(20, number => number), 6)
+    typed = List.filled_by(6, cell => "{Board { side: 4 }.name(cell)}={numbers[cell]}").join(" ")
+    endings.increment(expect_as_tried(sample(4, typed), numbers[..4].sum()))
+  }
+
+  for name in ["found", "blocked", "exhausted"] { expect (endings.get(name) else 0) >= 10 }
+}
+
+test "with the total open, it finds a square if any small total has one" {
+  set_time_limit(120s)
+  var rng = random.new(1729), endings = Map<Text, Int>()
+  for _ in 0..200 {
+    puzzle = small_puzzle(edit rng, 12).without_entry(9)
+    if puzzle.value(9) is not none { continue }
+    ended = outcome(puzzle)
+    if ended is :found(_) {
+      _ = completion(puzzle, ended)
+    } else {
+      expect ended is :blocked(_) | :out_of_time
+      for total in 0..=16 { expect not has_square(puzzle, total) }
+    }
+
+    endings.increment(ended.name)
+  }
+
+  for name in ["found", "blocked"] { expect (endings.get(name) else 0) >= 10 }
+}
+
+// Returns a puzzle that a square in the style of Ramanujan's completes, with some of its patterns,
+// shapes and numbers. Returns none if that square would have a repeat.
+fn planted_puzzle(edit rng: Rng) -> Puzzle? {
+  [a, b, c, d] = List.filled_by(4, _ => rng.between(3, 60)) else panic("there are four")
+  cells = [
+    a,
+    b,
+    c,
+    d,
+    d + 1,
+    c - 1,
+    b - 3,
+    a + 3,
+    b - 2,
+    a + 2,
+    d + 2,
+    c - 2,
+    c + 1,
+    d - 1,
+    a + 1,
+    b - 1,
+  ]
+  if Set.of(cells).size < 16 { return none }
+  numbers = cells[..] + [a + b + c + d]
+
+  board = Board { side: 4 }
+  var patterns = built_in(board)
+  for _ in 0..100 {
+    shape = rng.sample(List.filled_by(16, cell => Size(cell)), rng.between(2, 6))
+    patterns.push(Pattern { name: "Shape", groups: [shape] })
+  }
+
+  for edit pattern in patterns {
+    is_met = pattern.groups.all(group => group.sum(cell => numbers[cell]) == numbers[16])
+    pattern.is_chosen = is_met and rng.chance(0.7)
+  }
+
+  spots = rng.sample(List.filled_by(17, spot => Size(spot)), rng.below(9))
+  Puzzle(board, patterns, spots.map(spot => Entry { spot, value: numbers[spot] })) catch _ {
+    panic("the square fits")
+  }
+}
+
+test "a puzzle that was made from a square is completed" {
+  set_time_limit(120s)
+  var rng = random.new(139), open_totals = 0
+  for _ in 0..300 {
+    puzzle = planted_puzzle(edit rng) else continue
+    _ = solved(puzzle)
+    if puzzle.value(16) is none { open_totals += 1 }
+  }
+
+  expect open_totals >= 50
 }
