@@ -1,5 +1,9 @@
 // A Session runs the view with no terminal.
+import random
 import system { FakeDisk }
+import ./model { Model }
+import ./obstacle
+import ./puzzle { Entry }
 
 with Fs, Disk, FileInfo, FileControl = FakeDisk.new()
 
@@ -273,4 +277,159 @@ test "choosing a pattern fills cells in plain sight" {
   var user = User {}
   expect user.press("22 12 18 87 88 \t{up}{up}").contains("2 ▐88▌ ▐a▌")
   expect user.press(" ").contains("2 ▐88▌ ▐17▌")
+}
+
+// Reads each spot's number off the screen, as the user would. It's none for an open spot.
+fn User.numbers(edit self) -> List<Text?> {
+  side = @app.puzzle.board.side
+  screen = @frame().text()
+  var tiles = List<Text>()
+  for line in screen.lines() {
+    parts = line.split_text("│").list()
+    if parts[0].trim().to_int() is not none {
+      tiles.extend(parts[1..side + 1].map(part => copy part.trim()))
+    }
+
+    if line.starts_with("    Total ") {
+      tiles.push(line.words().get(1) else panic("the total is blank"))
+    }
+  }
+
+  expect tiles.size == side * side + 1
+  tiles.map(tile => if tile[0] is '-' | '0'..='9' {
+    tile.trim_suffix("↑").trim_suffix("↓")
+  } else {
+    none
+  })
+}
+
+fn with_number(model: Model, spot: Size, number: Str) -> Model {
+  (top, bottom) = number.cut('/')
+  model.fixing(
+    spot,
+    top.to_int() else panic("{number} is cut short"),
+    (bottom else "1").to_int() else panic("{number} is cut short"),
+  )
+}
+
+// Checks the numbers on the screen against the model, and returns them.
+fn User.expect_right_numbers(edit self) -> List<Text?> {
+  numbers = @numbers()
+  puzzle = @app.puzzle
+  model = Model(puzzle.board, puzzle.groups, puzzle.entries)
+  var shown = copy model
+  for spot, number in numbers {
+    expect (number is not none) == (@app.found is not none or model.is_forced(spot))
+    if number is some(text) { shown = with_number(shown, spot, text) }
+  }
+
+  expect shown.is_possible()
+  if @app.found is not none {
+    cells = numbers[..numbers.size - 1].filter_map(number => (try number).to_u64())
+    expect Set.of(cells).size == puzzle.board.cell_count()
+  }
+
+  numbers
+}
+
+// Returns the card's cells in reading order, each with a star if it's highlighted.
+fn cells_on(picture: Str) -> List<Text> {
+  lines = picture.lines()
+  List.filled_by(lines.size, at => at).filter(at => lines[at].contains("dy='0.35em'")).map(at => {
+    number = (lines[at].cut('>').1 else panic("it's an element")).trim_suffix("</text>")
+    if lines[at - 1].contains("fill='white'") { copy number } else { "{number}*" }
+  })
+}
+
+// Presses s, and checks that a card is saved just if the square is finished, and has that square.
+fn User.expect_right_card(edit self, numbers: [Text?]) -> Bool {
+  before = copy Fs.files
+  if numbers.has(none) {
+    expect @press("s").contains("needs a finished square") and Fs.files == before
+    return false
+  }
+
+  expect @press("s\r").contains("Saved as") and Fs.files.size == before.size + 1
+  expect before.all((name, bytes) => Fs.files.get(name) == bytes)
+  picture = saved_card(Fs.files.size)
+  puzzle = @app.puzzle
+  var shown = numbers.filter_map(number => number)
+  total = shown.pop() else panic("there's a total")
+  for entry in puzzle.entries {
+    if entry.spot < shown.size { shown[entry.spot].add("*") }
+  }
+
+  expect cells_on(picture) == shown
+  expect picture.contains(" adds up to {total}<") == not puzzle.groups.is_empty()
+  true
+}
+
+// Types a number and a key that accepts it. Returns false if the model says that it's refused.
+fn User.expect_right_entry(edit self, value: Int, key: Str) -> Bool {
+  before = copy @app
+  puzzle = before.puzzle
+  entry = Entry { spot: before.cursor(), value }
+  others = puzzle.entries.filter(other => other.spot != entry.spot)
+  if Model(puzzle.board, puzzle.groups, others + [entry]).is_possible() {
+    expect not @press("{value}\r").contains("Refused") and @app.puzzle.entries == others + [entry]
+    return true
+  }
+
+  screen = @press("{value}{key}")
+  expect screen.contains("Refused: {puzzle.board.name(entry.spot)}={value} conflicts with")
+  expect @app.puzzle == puzzle and @app.found == before.found
+  expect @app.cursor() == entry.spot and @app.mode is :numbers and @app.draft.is_empty()
+  blamed = @app.blamed()
+  expect not Model(puzzle.board, puzzle.groups, blamed + [entry]).is_possible()
+  for other in blamed {
+    expect screen.contains("{puzzle.board.name(other.spot)}={other.value}")
+  }
+
+  false
+}
+
+// Returns keys that move the cursor or change the puzzle, and end back at the numbers.
+fn some_command(edit rng: random.Rng) -> Text {
+  arrows = [up, down, left, right]
+  match rng.below(12) {
+    0 => "\t{down.repeat(rng.below(10))}{if rng.chance(0.8) { " " } else { backspace }}\t"
+    1 => "n{List.filled_by(rng.between(1, 4), _ => " {arrows[rng.below(2) * 2 + 1]}").join("")} \r{escape}"
+    2 => ["c", "z3", "z3", "z4"][rng.below(4)]
+    3 | 4 => "u"
+    5 => [backspace, "<", ">"][rng.below(3)]
+    else => arrows[rng.below(4)]
+  }
+}
+
+test "through a long session, the screen and the cards agree with the model" {
+  set_time_limit(120s)
+  var rng = random.new(each(1..=3)), user = User {}, seen = Map<Text, Int>()
+  _ = user.press("z3")
+  for _ in 0..400 {
+    screen = match rng.below(10) {
+      0..=3 => {
+        key = ["\r", "\t", "c", "u", "f", "s", "z", "n", ">", up][rng.below(10)]
+        if not user.expect_right_entry(rng.between(-1, 20), key) { seen.increment("refused") }
+        user.press("")
+      }
+      4 => {
+        _ = user.press("f")
+        _ = user.wait(1ms)
+        user.wait(search.time_limit)
+      }
+      else => user.press(some_command(edit rng))
+    }
+
+    expect user.app.obstacle == obstacle.find(user.app.puzzle)
+    if screen.contains("No square") {
+      expect user.app.obstacle is not none or user.app.notice is some(:searched(:exhausted))
+      seen.increment("ruled out")
+    }
+
+    if user.app.found is not none { seen.increment("found") }
+    numbers = user.expect_right_numbers()
+    if rng.chance(0.3) and user.expect_right_card(numbers) { seen.increment("saved") }
+  }
+
+  for name in ["refused", "ruled out", "found", "saved"] { expect (seen.get(name) else 0) >= 10 }
 }
