@@ -24,3 +24,37 @@ test "every group is on the board, and names no cell twice" {
     expect group.all(cell => cell < board.cell_count()) and Set.of(group).size == group.size
   }
 }
+
+// Returns the cells whose row and column pass the test.
+fn cells_where(side: Side, is_in: fn(Int, Int) -> Bool) -> Group {
+  List.filled_by(side * side, cell => Size(cell)).filter(cell => is_in(cell / side, cell % side))
+}
+
+fn block_at(side: Side, top: Int, left: Int) -> Group {
+  cells_where(side, (row, column) => top <= row <= top + 1 and left <= column <= left + 1)
+}
+
+test "on every board, each pattern has just the cells that its rule picks out" {
+  side: Side = each(3..=8)
+  last = side - 1
+  falling = List.filled_by(
+    side,
+    i => cells_where(side, (row, column) => (column - row).floor_mod(side) == i),
+  )
+  rising =
+    List.filled_by(side, i => cells_where(side, (row, column) => (row + column + 1) % side == i))
+  expected: List<List<Group>> = [
+    List.filled_by(side, i => cells_where(side, (row, _) => row == i)),
+    List.filled_by(side, i => cells_where(side, (_, column) => column == i)),
+    [falling[0], rising[0]],
+    falling[1..] + rising[1..],
+    [cells_where(side, (row, column) => row % last == 0 and column % last == 0)],
+    [cells_where(side, (row, column) => (2 * row - last).abs() + (2 * column - last).abs() <= 2)],
+    List.filled_by(4, i => block_at(side, i / 2 * (last - 1), i % 2 * (last - 1))),
+    List.filled_by(last * last, i => block_at(side, i % last, i / last)),
+  ]
+
+  expect built_in(Board { side })
+      .map(pattern => pattern.groups.map(group => group.sorted()).sorted())
+    == expected.map(groups => groups.sorted())
+}
