@@ -72,8 +72,6 @@ fn membership(groups: [Group], cell: Spot) -> List<Size> {
 
   var positions = List<Size>()
   for at, group in groups {
-    invariant is_membership(positions, groups[..at], cell)
-
     if group.has(cell) { positions.push(at) }
   }
 
@@ -208,7 +206,6 @@ fn Attempt.follow(edit self, followers: [Follower], done: ProofOnly<List<Spot>>)
 
   for at, follower in followers {
     invariant @builds_on(old self) and @has_filled(done + followers[..at].map(each => each.spot))
-
     invariant @numbers.last() == (old @numbers).last()
     invariant every point: Point {
       if (old self).leads_to(point) and every each in followers { each.holds(point) } {
@@ -275,10 +272,6 @@ fn Attempt.range_of_cell(self, cell: Spot) -> Window {
 
   var range = @window
   for at in @memberships[cell] {
-    invariant every point: Point {
-      if @leads_to(point) { range.has(point.at(cell)) }
-    }
-
     tally = @tallies[at]
     missing = @numbers[@board.total()] - tally.sum
     others = @window.sums(tally.open - 1)
@@ -316,15 +309,7 @@ fn Attempt.fill(edit self, spot: Spot, number: Int) {
   claim @filled == if spot == @board.total() { old @filled } else { old @filled + [spot] }
 
   @numbers[spot] = number
-  if spot == @board.total() {
-    prove every at in 0..@groups.size {
-      is_tally(@tallies[at], @groups[at], @filled, @numbers)
-    } by {
-      same_tally(@tallies[at], @groups[at], @filled, old @numbers, @numbers)
-    }
-
-    return
-  }
+  if spot == @board.total() { return }
 
   @filled.push(spot)
   _ = @used.add(number)
@@ -350,7 +335,6 @@ inline fn Attempt.empty_last(edit self) {
   number = @numbers[cell]
   _ = @used.swap_remove(number)
   shift(edit @tallies, @memberships[cell], open: 1, sum: -number)
-  prove @filled + [cell] == old @filled
   prove every at in 0..@groups.size { is_tally(@tallies[at], @groups[at], @filled, @numbers) } by {
     one_more_filled(@groups[at], @filled, @numbers, cell, @numbers)
   }
@@ -360,9 +344,7 @@ inline fn shift(edit tallies: [Tally], positions: [Size], open: Int, sum: Int) {
   proved require positions.all_distinct(at => at)
   claim is_shifted(old tallies, tallies, positions, open, sum)
 
-  for done, at in positions {
-    invariant is_shifted(old tallies, tallies, positions[..done], open, sum)
-
+  for at in positions {
     tallies[at].open += open
     tallies[at].sum += sum
   }

@@ -81,7 +81,6 @@ proof fn spare_is_new(point: Point, cell_count: Int) {
   claim every cell in 0..cell_count { point.at(cell) != spare_number(point, cell_count) }
 
   taken = range_list(0, cell_count).map(cell => point.at(cell))
-  prove every cell in 0..cell_count { taken[cell] == point.at(cell) }
   if every number in range_list(0, cell_count + 1) { taken.has(number) } {
     pigeonhole(range_list(0, cell_count + 1), number => number, taken)
   }
@@ -105,6 +104,5 @@ proof fn can_lower(point: Point, puzzle: Puzzle, cell: Int) {
     group.sum(each => lower.at(each)) == group.sum(each => point.at(each))
   } by {
     prove every each in group { point.at(each) <= group.sum(other => point.at(other)) }
-    sum_same(group, each => lower.at(each), each => point.at(each))
   }
 }

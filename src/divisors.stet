@@ -106,11 +106,6 @@ pub fn is_multiple(number: Integer, divisor: Integer) -> Bool {
   claim if divides(divisor.value(), number.value()) { result }
 
   division = number.div_rem_floor(divisor) else return number.is_zero()
-  prove every times: Multiplier {
-    if times.value * divisor.value() == number.value() { division.remainder.value() == 0 }
-  } by {
-    prove (times.value - division.quotient.value()) * divisor.value() == division.remainder.value()
-  }
 
   division.remainder.is_zero()
 }

@@ -77,6 +77,8 @@ pub proof fn Fraction.equals_by_value(self, other: Fraction) {
 
   @numerator.equals_by_value(other.numerator)
   @denominator.equals_by_value(other.denominator)
+
+  // Each denominator is the least that the value can have, so they're the same.
   if @equals(other.numerator.value(), other.denominator.value()) {
     denominator_is_least(
       @numerator.value(),
@@ -118,6 +120,7 @@ proof fn denominator_is_least(top: Int, bottom: Int, other_top: Int, other_botto
   require top * other_bottom == other_top * bottom
   claim bottom <= other_bottom
 
+  // The other denominator is a multiple of this one.
   prove every times: Multipliers {
     if times.first * top + times.second * bottom == 1 { bottom <= other_bottom }
   } by {

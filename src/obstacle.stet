@@ -30,10 +30,6 @@ pub fn find(puzzle: Puzzle) -> Obstacle? {
       if is_completion(point, puzzle) {
         divides(value.denominator.value(), value.numerator.value())
       }
-    } by {
-      divides_by(value.denominator.value(), value.numerator.value(), Multiplier {
-        value: point.at(total),
-      })
     }
 
     return :fraction([total])
@@ -63,7 +59,6 @@ fn is_total_too_small(puzzle: Puzzle) -> Bool {
 
   var covered = List<Spot>(), room = i128(0)
   for group in puzzle.groups {
-    invariant covered.all_distinct(cell => cell) and every cell in covered { cell < known.size }
     invariant every point: Point {
       if is_completion(point, puzzle) { covered.sum(cell => point.at(cell)) == room }
     }
@@ -94,7 +89,6 @@ fn least_sum(known: [Int?], cells: [Spot]) -> i128 {
   for done, cell in cells {
     invariant open.size == spares.size and open.all_distinct(each => each)
     invariant every each in open { cells[..done].has(each) and known[each] is none }
-    invariant every number in spares { number < spare }
     invariant every number in 0..spare { known.has(number) or spares.has(number) }
     invariant every point: Point {
       if can_extend(known, point) {
@@ -106,12 +100,7 @@ fn least_sum(known: [Int?], cells: [Spot]) -> i128 {
     if known[cell] is some(number) {
       sum += number
     } else {
-      while known.has(spare) {
-        invariant every number in spares { number < spare }
-        invariant every number in 0..spare { known.has(number) or spares.has(number) }
-
-        spare += 1
-      }
+      while known.has(spare) { spare += 1 }
 
       spec open = open + [cell]
       spec spares = spares + [spare]
@@ -169,7 +158,6 @@ proof fn divides_sum(divisor: Int, terms: [Term], point: Point) {
   require every term in terms { divides(divisor, term.factor.value()) }
   claim divides(divisor, sum_of(terms, point))
 
-  divides_by(divisor, 0, Multiplier { value: 0 })
   if terms.last() is some(last) {
     rest = terms[..terms.size - 1]
     divides_sum(divisor, rest, point)

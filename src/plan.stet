@@ -108,10 +108,6 @@ pub fn Plan.new(puzzle: Puzzle, edit rng: Rng) -> Plan? {
         == (spots_after(known, []).has(each) or order[..position].has(each))
     }
 
-    invariant every point: Point {
-      if is_completion(point, puzzle) { followers_hold(steps, point) }
-    }
-
     if known.any(entry => entry.spot == spot) { continue }
     formula = system.formula(position)
     if formula.terms[0].unknown == position {
@@ -154,9 +150,6 @@ fn known_entries(puzzle: Puzzle) -> List<Entry>? {
   var known = List<Entry>()
   for spot in 0..puzzle.board.spot_count() {
     invariant known.all_distinct(entry => entry.spot) and every entry in known { entry.spot < spot }
-    invariant every point: Point {
-      if is_completion(point, puzzle) { has_entries(point, known) }
-    }
 
     invariant every cell in 0..spot {
       puzzle.is_open(cell) or any entry in known { entry.spot == cell }
@@ -186,7 +179,6 @@ fn follower(formula: Formula, position: Size, order: [Spot]) -> Follower? {
 
   var terms = List<(Spot, Small)>()
   for done, term in formula.terms {
-    invariant every each in terms { position > order.size or order[..position].has(each.0) }
     invariant every point: Point {
       terms.sum(each => each.1 * point.at(each.0))
         == sum_of(formula.terms[..done], point.renumbered(order))

@@ -142,14 +142,12 @@ fn needed(blank: System, entries: [Entry]) -> List<Entry> {
 
   var kept = copy entries
   for at in reverse 0..entries.size {
-    invariant at <= kept.size
     invariant every i in at..kept.size { allows(blank, kept.without(i)) }
 
     var others = copy kept
     _ = others.remove(at)
     if with_entries(blank, others) is some(system) {
       proof system.has_solution()
-      prove allows(blank, kept.without(at))
     } else {
       prove every i in at..others.size { allows(blank, others.without(i)) } by {
         allows_fewer(blank, kept.without(i + 1), others.without(i))

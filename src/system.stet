@@ -135,8 +135,6 @@ pub fn System.value(self, unknown: Size) -> Fraction? {
 
   factors = row.equation.factors
   for other, factor in factors {
-    invariant every i in 0..other { i == unknown or factors[i].value() == 0 }
-
     if other != unknown and not factor.is_zero() {
       proof @pivot_is_open(row, other)
       return none
@@ -212,7 +210,6 @@ pub fn System.formula(self, unknown: Size) -> Formula {
   sign = factors[unknown].sign()
   var terms = List<Term>()
   for other, factor in factors[..unknown] {
-    invariant every term in terms { term.unknown < unknown }
     invariant every point: Point {
       sum_of(terms, point) == -sign * point.weighted(factors[..other])
     }
@@ -241,11 +238,6 @@ pub fn System.renumbered(self, order: [Size]) -> System {
 
   var system = System(@unknown_count)
   for row in @rows {
-    invariant system.unknown_count == @unknown_count
-    invariant every point: Point {
-      if @holds(point) { system.holds(point.renumbered(order)) }
-    }
-
     moved = Equation {
       ..row.equation,
       factors: order.map(unknown => row.equation.factors[unknown]),

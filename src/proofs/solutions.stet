@@ -86,7 +86,6 @@ proof fn System.free_is_open(self, unknown: Int) {
   @solves_rows(unknown, @rows.size)
   @keeps_free(-1, @rows.size, unknown)
   @keeps_free(unknown, @rows.size, unknown)
-  @is_open_by(unknown, @solution(-1, @rows.size), @solution(unknown, @rows.size))
 }
 
 // What a row says when `raised` is the only free unknown that may not be 0.

@@ -56,18 +56,6 @@ proof fn one_more_filled(group: [Spot], filled: [Spot], numbers: [Int], cell: Sp
   }
 }
 
-proof fn same_tally(tally: Tally, group: [Spot], filled: [Spot], numbers: [Int], next: [Int]) {
-  require is_tally(tally, group, filled, numbers),
-    every each in filled { next.get(each) == numbers.get(each) }
-  claim is_tally(tally, group, filled, next)
-
-  sum_same(
-    group,
-    cell => if filled.has(cell) { numbers.get(cell) else 0 } else { 0 },
-    cell => if filled.has(cell) { next.get(cell) else 0 } else { 0 },
-  )
-}
-
 proof fn least_window_sum(numbers: [Int], low: Int) {
   require numbers.all_distinct(number => number), every number in numbers { number >= low }
   claim 2 * numbers.sum() >= 2 * numbers.size * low + numbers.size * (numbers.size - 1)
@@ -137,7 +125,4 @@ proof fn goes_round(offset: Int, first: Int, count: Int) {
   require first >= 0, 0 <= offset < count
   claim 0 <= turn_of(offset, first, count) < count
   claim (first + turn_of(offset, first, count)) % count == offset
-
-  laps = first / count + if offset >= first % count { 0 } else { 1 }
-  division_is_unique(first + turn_of(offset, first, count), count, laps, offset)
 }
