@@ -46,8 +46,8 @@ pub fn find(puzzle: Puzzle) -> Obstacle? {
   obstacles.min_by(obstacle => obstacle.cell_count())
 }
 
-// Takes groups that don't overlap, such as the rows, and puts the smallest numbers that are left in
-// their open cells.
+// Takes groups that don't overlap, such as the rows, and compares their totals with the least that
+// their cells could hold.
 fn is_total_too_small(puzzle: Puzzle) -> Bool {
   claim if result { has_no_completion(puzzle) }
 
@@ -77,6 +77,7 @@ spec fn can_extend(known: [Int?], point: Point) -> Bool {
   }
 }
 
+// Returns what the cells add up to, with the smallest numbers that are left in the open ones.
 fn least_sum(known: [Int?], cells: [Spot]) -> i128 {
   proved require cells.all_distinct(cell => cell) and every cell in cells { cell < known.size }
   claim every point: Point {
@@ -101,7 +102,6 @@ fn least_sum(known: [Int?], cells: [Spot]) -> i128 {
       sum += number
     } else {
       while known.has(spare) { spare += 1 }
-
       spec open = open + [cell]
       spec spares = spares + [spare]
       sum += spare

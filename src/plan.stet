@@ -40,7 +40,7 @@ pub spec fn spots_after(known: [Entry], steps: [Step]) -> [Spot] {
     + last.followers.map(follower => follower.spot)
 }
 
-// Says that each follower is a cell that has no number yet, and only reads spots that have one.
+// Says that each follower has no number yet, and only reads spots that have one.
 pub spec fn can_follow(followers: [Follower], done: [Spot], cell_count: Int) -> Bool {
   every at, follower in followers {
     before = done + followers[..at].map(each => each.spot)
@@ -150,7 +150,6 @@ fn known_entries(puzzle: Puzzle) -> List<Entry>? {
   var known = List<Entry>()
   for spot in 0..puzzle.board.spot_count() {
     invariant known.all_distinct(entry => entry.spot) and every entry in known { entry.spot < spot }
-
     invariant every cell in 0..spot {
       puzzle.is_open(cell) or any entry in known { entry.spot == cell }
     }
