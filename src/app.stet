@@ -4,7 +4,7 @@ import ./completion { has_no_completion }
 import ./obstacle { Obstacle }
 import ./patterns { Pattern, chosen_groups }
 import ./preview { Shift }
-import ./puzzle { Entry, Puzzle, is_conflict, is_possible }
+import ./puzzle { Entry, Puzzle, is_conflict, is_possible, part_is_possible }
 import ./search { Outcome, Search }
 import ./square { Square }
 
@@ -71,13 +71,21 @@ pub type App {
 // Says that what the notice tells the user is so, for the puzzle that's on the screen with it.
 spec fn is_true(notice: Notice, puzzle: Puzzle) -> Bool {
   match notice {
-    :entry_refused(entry, blamed) => (every other in blamed {
-      puzzle.entries.has(other) and other.spot != entry.spot
-    }) and not is_possible(puzzle.board, puzzle.groups, blamed + [entry])
+    :entry_refused(entry, blamed) => is_blame_fair(puzzle, entry, blamed)
     :pattern_refused(_, blamed) => every other in blamed { puzzle.entries.has(other) }
     :searched(:blocked(_) | :exhausted) => has_no_completion(puzzle)
     :searched(:found(square)) => square.completes(puzzle) and square.is_distinct_and_whole()
     else => true
+  }
+}
+
+// Says that these are the user's other entries, that they rule out the new one, and that it takes
+// each of them.
+spec fn is_blame_fair(puzzle: Puzzle, entry: Entry, blamed: [Entry]) -> Bool {
+  not is_possible(puzzle.board, puzzle.groups, blamed + [entry]) and every other in blamed {
+    puzzle.entries.has(other)
+      and other.spot != entry.spot
+      and is_possible(puzzle.board, puzzle.groups, blamed.filter(each => each != other) + [entry])
   }
 }
 
@@ -160,7 +168,20 @@ fn App.enter(edit self, entry: Entry) -> Bool {
   }
 
   next = @puzzle.with_entry(entry) catch conflict {
-    @notice = :entry_refused(entry, conflict.entries.filter(other => other != entry))
+    blamed = conflict.entries.filter(other => other != entry)
+    prove every other in blamed {
+      is_possible(@puzzle.board, @puzzle.groups, blamed.filter(each => each != other) + [entry])
+    } by {
+      part_is_possible(
+        @puzzle.board,
+        @puzzle.groups,
+        conflict.entries,
+        other,
+        blamed.filter(each => each != other) + [entry],
+      )
+    }
+
+    @notice = :entry_refused(entry, blamed)
     return false
   }
 

@@ -37,6 +37,23 @@ pub spec fn is_conflict(board: Board, groups: [Group], entries: [Entry]) -> Bool
     and every at in 0..entries.size { is_possible(board, groups, entries.without(at)) }
 }
 
+pub proof fn part_is_possible(
+  board: Board,
+  groups: [Group],
+  conflict: [Entry],
+  left_out: Entry,
+  kept: [Entry],
+) {
+  require is_conflict(board, groups, conflict), conflict.has(left_out)
+  require every entry in kept { conflict.has(entry) and entry != left_out }
+  claim is_possible(board, groups, kept)
+
+  if conflict.find(left_out) is some(at) {
+    prove is_possible(board, groups, conflict.without(at))
+    prove every entry in kept { conflict.without(at).has(entry) }
+  }
+}
+
 // A puzzle is never contradictory. Each change makes a new one, or fails with a Conflict.
 pub type Puzzle {
   pub readonly board: Board,
