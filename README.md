@@ -21,16 +21,28 @@ For a birthday of 22 December 1887, type `22 12 18 87` and Enter. The total beco
 Arrows in the cells preview what happens if the number at the cursor goes up by 1. In an open cell, `↓1` means that it has to go down by 1, and `(↓1)` that this is one of several ways to make room.
 
 ## What's proved
+These hold at every size, for any shapes and numbers. They're about steps that finish, so they don't rule out a panic. They take Stet's libraries on trust, such as its big integers.
+
 - In a finished square, every chosen group adds up to exactly the total, and your numbers are in their places.
-- A number that fills itself is the only one that your choices allow there.
-- An entry or a pattern is refused only if no square fits, even with fractions. The entries that are blamed are yours, and together with your change they already rule out every square.
-- A search reports that time ran out exactly when it has. It says that it tried everything only after an attempt at its widest range of numbers that didn't give up.
-- The program writes files only by a call that never replaces one.
+- A cell fills itself exactly when your choices allow only one number there, and with that number.
+- An entry or a pattern is refused exactly when no square fits, even with fractions. The entries that are blamed are yours. Together with your change they rule out every square, and none of them is blamed needlessly.
+- A refusal leaves your numbers, your patterns, the found square and the undo history as they were. (A new shape that's refused is then added to the list, unchosen, as a change of its own.)
+- An entry that's accepted replaces just the one in its spot, and erasing one leaves the others.
+- A found square belongs to the puzzle that's on the screen with it, also after any change or undo.
+- The workshop concludes that no square of distinct whole numbers exists only if none does. That covers the quick reasons below the square, and a search that has tried everything. Both are always about the puzzle on the screen.
+- A search reports that time ran out exactly when the clock that it's given says so, and the words for that say that a square may still exist.
+- A card is drawn from the finished square of the puzzle on the screen, and that picture is what's saved. The program writes nothing else, and writes only by a call that never replaces a file.
+
+The proofs stop at the workshop's state. Which key does what, and drawing that state on the screen and in the card, are only tested.
 
 ## What's checked at run time
-Each square that the search finds is checked to fit your choices and have distinct whole numbers, before it's shown.
+- Each square that the search finds is checked to fit your choices and have distinct whole numbers, before it's shown. The check is proved to pass just such squares.
+- Each chosen group is checked to have cells, all on the board and none twice.
 
 ## What's only tested
-- Against a plain model: that every forced cell is filled, every contradiction is refused, no entry is blamed needlessly, and the freedom and the preview are right.
-- Against trying every number on 3×3 squares: that a search only says there's no square when there's none. That covers the quick reasons that it gives, and that its widest range misses nothing.
-- By examples: which cells each built-in pattern has, the keys, the search's clock, and that the screen and the card show what was worked out.
+- Against a plain model: the count of freedom, on every board and with entries of any size, and the preview, on 3×3 and 4×4.
+- Against the same model, through long sessions of keys on 3×3 and 4×4: the numbers that the screen and the cards show, and that the key which ends a refused entry does nothing more.
+- That the search finds a square when there's one: against trying every number on 3×3 and 4×4 with small totals, and on 4×4 puzzles made from a known square. With the total open it can't try everything, so it may only time out.
+- Which cells each built-in pattern has, at every size.
+- By examples: which cells a quick reason names, the other keys, that undo brings back the earlier puzzle, the search's clock, and the card's title and maps.
+- That nothing panics, on generated keys.
