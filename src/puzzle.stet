@@ -48,10 +48,7 @@ pub proof fn part_is_possible(
   require every entry in kept { conflict.has(entry) and entry != left_out }
   claim is_possible(board, groups, kept)
 
-  if conflict.find(left_out) is some(at) {
-    prove is_possible(board, groups, conflict.without(at))
-    prove every entry in kept { conflict.without(at).has(entry) }
-  }
+  if conflict.find(left_out) is some(at) { prove is_possible(board, groups, conflict.without(at)) }
 }
 
 // A puzzle is never contradictory. Each change makes a new one, or fails with a Conflict.

@@ -84,6 +84,8 @@ proof fn System.free_is_open(self, unknown: Int) {
 
   @solves_rows(-1, @rows.size)
   @solves_rows(unknown, @rows.size)
+
+  // It's 0 in the first of those solutions, and 1 in the second.
   @keeps_free(-1, @rows.size, unknown)
   @keeps_free(unknown, @rows.size, unknown)
 }
