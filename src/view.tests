@@ -63,6 +63,13 @@ test "a number that's too long for an entry isn't cut short silently" {
   expect screen.contains("9…") and screen.contains("A1 is your {"9".repeat(18)}.")
 }
 
+test "what isn't a number doesn't replace an entry with a piece of itself" {
+  var user = User {}
+  typed = each("16/3", "1.5", ".5", "1,000", "22/12/1887", "12345678901234567890")
+  _ = user.press("7{right}{left}{typed}\r")
+  expect user.app.puzzle.entries == [Entry { spot: 0, value: 7 }]
+}
+
 test "a small window says so" {
   var user = User { session: ui.Session.new((60, 10)) }
   expect user.press("").contains("Enlarge the window.")
