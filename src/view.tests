@@ -70,6 +70,49 @@ test "what isn't a number doesn't replace an entry with a piece of itself" {
   expect user.app.puzzle.entries == [Entry { spot: 0, value: 7 }]
 }
 
+// Returns each character that's neither a digit nor a key of the help, and a few that aren't ASCII.
+fn stray_marks() -> List<Text> {
+  ascii = List.filled_by(95, i => "{Char(u8(' ' + i))}")
+  ascii.filter(mark => not "0123456789- <>nfszcuq".contains(mark))
+    + ["−", "½", "٣", "年", "\u{301}"]
+}
+
+// These are Home, End, Insert, Page Up and F5.
+const idle_keys = ["\x1b[H", "\x1b[F", "\x1b[2~", "\x1b[5~", "\x1b[15~"]
+
+test "an entry is the whole of what was typed, or else nothing changes and the screen says so" {
+  var rng = random.new(163), user = User {}, seen = Map<Text, Int>()
+  marks = stray_marks()
+  _ = user.press("z3")
+  for _ in 0..400 {
+    before = user.app.puzzle.entries
+    var typed = if rng.chance(0.2) { "-" } else { "" }
+    _ = user.press(typed)
+    for _ in 0..[1, 2, 3, 18, 19, 20][rng.below(6)] {
+      if rng.chance(0.05) { _ = user.press(idle_keys[rng.below(idle_keys.size)]) }
+      mark: Text = if rng.chance(0.06) { marks[rng.below(marks.size)] } else { "" }
+      keys = "{mark}{rng.below(10)}"
+      _ = user.press(keys)
+      typed.add(keys)
+      expect user.app.puzzle.entries == before
+    }
+
+    screen = user.press(up)  // This accepts it, and stays in A1.
+    match typed.to_int() {
+      some(value) => {
+        expect user.app.puzzle.entries == [Entry { spot: 0, value }]
+        seen.increment("entered")
+      }
+      none => {
+        expect user.app.puzzle.entries == before and screen.contains("Nothing was entered.")
+        seen.increment("declined")
+      }
+    }
+  }
+
+  for name in ["entered", "declined"] { expect (seen.get(name) else 0) >= 100 }
+}
+
 test "a small window says so" {
   var user = User { session: ui.Session.new((60, 10)) }
   expect user.press("").contains("Enlarge the window.")
