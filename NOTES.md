@@ -13,7 +13,9 @@
 6. Saving a card never replaces a file that I already have.
 
 ## Other rules
-- An entry is any integer that fits in 64 bits, and a digit that would pass that is refused. Forced numbers have no limit. One that's too wide for its cell ends in an ellipsis, and is shown in full below the square while the cursor is on it.
+- An entry is any integer that fits in 64 bits. Anything else, such as 16/3, 1.5 or 1,000, isn't entered at all, and the screen says why. A comma or a period at the end is ignored.
+- The `-` key flips the sign wherever it's typed. Any command, but no other key, accepts the number that's being typed.
+- Forced numbers have no limit. One that's too wide for its cell ends in an ellipsis, and is shown in full below the square while the cursor is on it.
 - Typing the number that a cell is already forced to have makes it an entry, which uses no freedom.
 - Freedom counts the total as a number to choose, even if no pattern is chosen.
 - Choosing a pattern that contradicts the entries is refused as an entry would be. A new shape that does is kept in the list, unchosen.

@@ -1,6 +1,7 @@
 // The state of the workshop, and what the user can do to it. There are no ports here.
 import ./board { Board, Side, Spot }
 import ./completion { has_no_completion }
+import ./draft { Mistake }
 import ./obstacle { Obstacle }
 import ./patterns { Pattern, chosen_groups }
 import ./preview { Shift }
@@ -19,7 +20,7 @@ pub type Mode =
 
 // What the last key led to. The next key clears it.
 pub type Notice =
-  | too_long
+  | mistyped(Mistake)
   | entry_refused(entry: Entry, blamed: List<Entry>)
   | pattern_refused(name: Text, blamed: List<Entry>)
   | empty_shape
@@ -50,7 +51,7 @@ pub type App {
   // The cursor. The total is in a row of its own, below the cells.
   row: Size = 0,
   column: Size = 0,
-  // The number that's being typed at the cursor.
+  // What's being typed at the cursor, mistakes and all, so that no part passes for the number.
   pub draft: Text = "",
   pub card_title: Text = "",
   pub readonly notice: Notice? = none,
@@ -113,30 +114,30 @@ pub fn App.move(edit self, down: Int, right: Int) {
   if @row < side { @column = (@column + right).clamp(0, side - 1) }
 }
 
-pub fn App.type_digit(edit self, digit: Char) {
-  longer = "{@draft}{digit}"
-  if longer.to_int() is none { @notice = :too_long } else { @draft = longer }
-}
-
 pub fn App.flip_sign(edit self) {
-  flipped: Text = if @draft.strip_prefix("-") is some(digits) { digits } else { "-{@draft}" }
-  if flipped.size > 1 and flipped.to_int() is none { @notice = :too_long } else { @draft = flipped }
+  @draft = if @draft.strip_prefix("-") is some(digits) { digits } else { "-{@draft}" }
 }
 
-// Erases the last digit that was typed, or else the entry at the cursor.
+// Erases the last character that was typed, or else the entry at the cursor.
 pub fn App.erase(edit self) {
   if @draft.pop() is none and @puzzle.typed(@cursor()) is not none {
     @change_to(@puzzle.without_entry(@cursor()))
   }
 }
 
-// Enters the number that's being typed, if there's one. Returns false if it's refused.
+// Enters the number that's being typed, if there's one. Returns false if it's mistyped or
+// refused.
 pub fn App.enter_draft(edit self) -> Bool {
   claim if not result {
     identical(self, App { ..old self, draft: "", notice: @notice })
   }
 
-  value = replace(edit @draft, "").to_int() else return true
+  number = draft.number(replace(edit @draft, "")) catch mistake {
+    @notice = :mistyped(mistake)
+    return false
+  }
+
+  value = number else return true
   @enter(Entry { spot: @cursor(), value })
 }
 
@@ -149,7 +150,7 @@ pub fn App.nudge(edit self, step: Int) {
 
   match value.checked_add(step) {
     some(next) => _ = @enter(Entry { spot: @cursor(), value: next })
-    none => @notice = :too_long
+    none => @notice = :mistyped(:too_long)
   }
 }
 

@@ -49,36 +49,65 @@ table direction(key: Key) -> (Int, Int)? {
   else   => none
 }
 
-fn press_in_numbers(edit app: App, key: Key) {
+// What a key can ask for while the cursor is on the numbers.
+type Command =
+  | move(down: Int, right: Int)
+  | next_spot
+  | nudge(Int)
+  | list_patterns
+  | draw_shape
+  | find
+  | save
+  | resize
+  | clear
+  | undo
+
+fn command_for(key: Key) -> Command? {
   match key {
-    :char(digit) if digit is '0'..='9' => app.type_digit(digit)
+    :enter | :char(' ') => :next_spot
+    :char('>') => :nudge(1)
+    :char('<') => :nudge(-1)
+    :tab => :list_patterns
+    :char('n') => :draw_shape
+    :char('f') => :find
+    :char('s') => :save
+    :char('z') => :resize
+    :char('c') => :clear
+    :char('u') => :undo
+    else => direction(key).map(((down, right)) => Command.move(down, right))
+  }
+}
+
+fn press_in_numbers(edit app: App, key: Key) {
+  // A command first accepts the number that's being typed, and no other key does.
+  if command_for(key) is some(command) {
+    if app.enter_draft() { run_command(edit app, command) }
+    return
+  }
+
+  match key {
+    :char('q') => ui.quit()
     :char('-') => app.flip_sign()
+    :char(char) => app.draft.push_char(char)
     :backspace | :delete => app.erase()
     :escape => app.draft.clear()
-    :char('q') => ui.quit()
-    // Any other key first accepts the number that's being typed.
-    else => if app.enter_draft() { run_command(edit app, key) }
+    else => {}
   }
 }
 
-fn run_command(edit app: App, key: Key) {
-  match key {
-    :enter | :char(' ') => app.go_to_next_open_spot()
-    :tab => app.mode = :patterns(0)
-    :char('n') => app.start_shape()
-    :char('>') => app.nudge(1)
-    :char('<') => app.nudge(-1)
-    :char('f') => app.mode = :searching(Search(u64(Random.below(Int.max_value()))), ui.elapsed())
-    :char('s') => app.start_card()
-    :char('z') => app.mode = :sizing
-    :char('c') => app.clear_entries()
-    :char('u') => app.undo()
-    else => move_cursor(edit app, key)
+fn run_command(edit app: App, command: Command) {
+  match command {
+    :move(down, right) => app.move(down, right)
+    :next_spot => app.go_to_next_open_spot()
+    :nudge(step) => app.nudge(step)
+    :list_patterns => app.mode = :patterns(0)
+    :draw_shape => app.start_shape()
+    :find => app.mode = :searching(Search(u64(Random.below(Int.max_value()))), ui.elapsed())
+    :save => app.start_card()
+    :resize => app.mode = :sizing
+    :clear => app.clear_entries()
+    :undo => app.undo()
   }
-}
-
-fn move_cursor(edit app: App, key: Key) {
-  if direction(key) is some((down, right)) { app.move(down, right) }
 }
 
 fn press_in_patterns(edit app: App, key: Key, selected: Size) {
@@ -101,7 +130,7 @@ fn press_in_drawing(edit app: App, key: Key) {
     :char(' ') => app.toggle_shape_cell()
     :enter => app.finish_shape()
     :escape => app.mode = :numbers
-    else => move_cursor(edit app, key)
+    else => if direction(key) is some((down, right)) { app.move(down, right) }
   }
 }
 

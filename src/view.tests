@@ -70,6 +70,17 @@ test "what isn't a number doesn't replace an entry with a piece of itself" {
   expect user.app.puzzle.entries == [Entry { spot: 0, value: 7 }]
 }
 
+test "a mistake shows as it's typed, and can be corrected" {
+  var user = User {}
+  screen = user.press("16/")
+  expect screen.contains("16/_") and screen.contains("An entry can only have digits and a sign.")
+  expect user.press("{backspace}3{up}").contains("A1 is your 163.")
+}
+
+test "a birthday can have commas or periods between its numbers" {
+  expect screen_after(each("22, 12, 18, 87\r", "22. 12. 18 87\r")).contains("1 22 12 18 87")
+}
+
 // Returns each character that's neither a digit nor a key of the help, and a few that aren't ASCII.
 fn stray_marks() -> List<Text> {
   ascii = List.filled_by(95, i => "{Char(u8(' ' + i))}")
@@ -308,6 +319,9 @@ const all_keys = [
   "s",
   "<",
   ">",
+  ".",
+  "年",
+  "\u{301}",
 ]
 
 test "no keys in any window make it panic" (choices: List<u8>, columns: u8, rows: u8) {

@@ -1,6 +1,7 @@
 // The sentences below the square.
 import ./app { App, Notice }
 import ./board { Board, Spot }
+import ./draft { Mistake }
 import ./obstacle { Obstacle }
 import ./patterns { Pattern }
 import ./puzzle { Entry }
@@ -10,7 +11,7 @@ const none_fits = "No square of distinct whole numbers fits"
 
 pub fn notice(board: Board, notice: Notice) -> Text {
   match notice {
-    :too_long => "That's more digits than an entry can have."
+    :mistyped(made) => "Nothing was entered. {mistake(made)}"
     :entry_refused(entry, blamed) =>
       "Refused: {entries(board, [entry])} {conflicts_with(board, blamed)}."
     :pattern_refused(name, blamed) => "Not chosen: {name} {conflicts_with(board, blamed)}."
@@ -23,6 +24,11 @@ pub fn notice(board: Board, notice: Notice) -> Text {
     :nothing_to_undo => "There's nothing to undo."
     :empty_shape => "A shape needs at least one cell. Press Space to add one."
   }
+}
+
+table mistake(made: Mistake) -> Str {
+  :too_long   => "That's more digits than an entry can have."
+  :stray_mark => "An entry can only have digits and a sign."
 }
 
 fn outcome(board: Board, ended: Outcome) -> Text {
@@ -84,6 +90,10 @@ fn cursor(app: App) -> Text {
   spot = app.cursor()
   name = app.puzzle.board.name(spot)
   if not app.draft.is_empty() {
+    _ = draft.number(app.draft) catch made {
+      return "{mistake(made)} Backspace corrects it, and Esc drops it."
+    }
+
     return "{name}={app.draft}  Enter accepts it, and Esc drops it."
   }
 

@@ -1,0 +1,18 @@
+// Reads what the user has typed at the cursor.
+
+pub type Mistake = too_long | stray_mark
+
+// Returns none if there's no number yet. It may end in a comma or a period, as in "22, 12, 18".
+pub fn number(typed: Str) -> Int? {
+  text = typed.trim_suffix(",").trim_suffix(".")
+  if text == "" or text == "-" { return none }
+  text.parse_int() catch e {
+    fail if e is :malformed { Mistake.stray_mark } else { Mistake.too_long }
+  }
+}
+
+expect ["", "-", "22", "-007", "22,", "22."].map(typed => number(typed))
+  == [none, none, 22, -7, 22, 22]
+
+expect number("2,2") fails :stray_mark
+expect number("9223372036854775808") fails :too_long
