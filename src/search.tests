@@ -38,6 +38,10 @@ test "birthdays, years and tight totals are completed" {
   expect solved(sample(5, "Total=60")).min() == 0
 }
 
+test "a square that needs a 0 is found with the total open" {
+  expect solved(sample(3, "A1=3 B1=4")) == [3, 4, 8, 10, 5, 0, 2, 6, 7]
+}
+
 test "a square that's already finished is its own completion, however large its numbers" {
   _ = solved(sample(3, "A1=1000000000000000002 B1=1000000000000000007 C1=1000000000000000006"))
 }
