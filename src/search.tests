@@ -1,4 +1,4 @@
-import ./board { Board, Group }
+import ./board { Board, Group, Side }
 import ./patterns { Pattern, built_in }
 import ./samples { ramanujan_birthday, sample }
 
@@ -233,4 +233,33 @@ test "a puzzle that was made from a square is completed" {
   }
 
   expect open_totals >= 50
+}
+
+// Returns a puzzle with cells of an ordinary square, and with the total open. It has as many as
+// leave that much freedom.
+fn nearly_full(edit rng: Rng, side: Side, cells: [Int], freedom: Size) -> Puzzle {
+  var puzzle = sample(side)
+  for spot in rng.sample(List.filled_by(cells.size, cell => Size(cell)), cells.size) {
+    if puzzle.freedom() == freedom { break }
+    next = puzzle.with_entry(Entry { spot, value: cells[spot] }) catch _ {
+      panic("the square fits")
+    }
+
+    if next.value(next.board.total()) is none { puzzle = next }
+  }
+
+  puzzle
+}
+
+test "so is one with an open total and little freedom, however low or high its numbers lie" {
+  set_time_limit(120s)
+  side: Side = each(3..=5)
+  least = each(0, 1, 100)
+  var rng = random.new(u64(side + least))
+  ordinary = solved(sample(side))
+  for _ in 0..30 {
+    step = rng.between(1, 3)
+    cells = ordinary.map(number => least + (number - 1) * step)
+    _ = solved(nearly_full(edit rng, side, cells, rng.between(1, 2)))
+  }
 }
