@@ -43,7 +43,7 @@ The proofs stop at the workshop's state. Which key does what, and drawing that s
 - Against a plain model: the count of freedom, on every board and with entries of any size, and the preview, on 3×3 and 4×4.
 - Against the same model, through long sessions of keys on 3×3 and 4×4: the numbers that the screen and the cards show, and that the key which ends a refused entry does nothing more.
 - That an entry is the whole of the number that you typed, on generated keys.
-- That the search finds a square when there's one: against trying every number on 3×3 and 4×4 with small totals, and on 4×4 puzzles made from a known square. With the total open it can't try everything, so it may only time out.
+- That the search finds a square when there's one: against trying every number on 3×3 and 4×4 with small totals, and on puzzles up to 5×5 made from a known square. With the total open it can't try everything, so it may only time out.
 - Which cells each built-in pattern has, at every size.
 - By examples: which cells a quick reason names, the other keys, that undo brings back the earlier puzzle, the search's clock, and the card's title and maps.
 - That nothing panics, on generated keys.

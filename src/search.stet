@@ -98,18 +98,19 @@ fn whole_window(puzzle: Puzzle, plan: Plan) -> Window? {
 
 // Returns the numbers around the average cell, far enough out to balance those that are known.
 fn likely_window(puzzle: Puzzle, plan: Plan, stretch: Int) -> Window {
+  // A square looks better without a 0, so that waits for the wider windows.
+  usual_lowest = if stretch > 150 { 0 } else { 1 }
+
   count = puzzle.board.cell_count()
   cells = plan.known.filter(entry => entry.spot < count).map(entry => entry.value)
   total = known_total(puzzle, plan)
-    else return Window { low: 1, high: max(count, cells.max() else 0) * stretch / 100 }
+    else return Window { low: usual_lowest, high: max(count, cells.max() else 0) * stretch / 100 }
 
   groups = puzzle.groups
   twice_average = 2 * total * groups.size / groups.sum(group => group.size)
   spread = max(count - 1, cells.map(value => (2 * value - twice_average).abs()).max() else 0)
   width = spread * stretch / 100
-
-  // A square looks better without a 0, so that waits unless the average calls for it.
-  lowest = if twice_average <= count or stretch > 150 { 0 } else { 1 }
+  lowest = if twice_average <= count { 0 } else { usual_lowest }  // A low average calls for a 0.
   Window { low: max((twice_average - width) / 2, lowest), high: (twice_average + width + 1) / 2 }
 }
 
