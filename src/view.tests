@@ -279,6 +279,22 @@ test "a found square goes when the puzzle changes, and comes back with undo" {
   }
 }
 
+// Presses f, and gives the search up to 50 rounds.
+fn User.search(edit self) -> Text {
+  var screen = @press("f")
+  while @app.mode is :searching(_, _) { screen = @wait(search.time_limit / 50) }
+  screen
+}
+
+test "searching again finds another square, though the smallest numbers make only one" {
+  var user = User {}
+  _ = user.press("z34 9 ")
+  _ = user.search()
+  first = user.app.found
+  expect first is not none and user.search().contains("Every number is whole and distinct")
+  expect user.app.found != first
+}
+
 test "a search that times out or is stopped doesn't say that there's no square" {
   var user = User {}
   _ = user.press("22 12 18 87f")
