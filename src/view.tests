@@ -295,6 +295,49 @@ test "searching again finds another square, though the smallest numbers make onl
   expect user.app.found != first
 }
 
+// Returns each 3×3 square that starts with `a` and has no more than 18 in the middle, which is
+// all of them if the middle or the second cell is a single digit.
+fn squares_starting(a: Int) -> List<List<Int>> {
+  var squares = List<List<Int>>()
+  for middle in 0..=18 {
+    for b in 0..=2 * middle {
+      top = [a, b, 3 * middle - a - b][..] + [4 * middle - 2 * a - b]
+      cells = top + [middle] + top.reversed().map(opposite => 2 * middle - opposite)
+      if cells.all(cell => cell >= 0) and Set.of(cells).size == 9 { squares.push(cells) }
+    }
+  }
+
+  squares
+}
+
+test "searching again finds another square just when there's one" {
+  set_time_limit(120s)
+
+  // The second cell leaves the total open, and the middle one decides it.
+  cell = each(1, 4)
+  way_there = "{right}{down.repeat(cell / 3)}"
+  var user = User {}, seen = Set<Size>()
+  for a in 0..10 {
+    for b in 0..10 {
+      count = squares_starting(a).count(cells => cells[cell] == b)
+      if count == 0 { continue }
+      _ = user.press("z3{a}{way_there}{b} ")
+      _ = user.search()
+      for _ in 0..2 {
+        before = user.app.found
+        screen = user.search()
+        expect before is not none and user.app.found is not none
+        expect (user.app.found != before) == (count > 1)
+        expect screen.contains("Time ran out. Another square may still exist") == (count == 1)
+      }
+
+      _ = seen.add(count)
+    }
+  }
+
+  expect seen.has(2) and seen.has(4) and (seen.has(1) or cell == 4)
+}
+
 test "a search that times out or is stopped doesn't say that there's no square" {
   var user = User {}
   _ = user.press("22 12 18 87f")
