@@ -23,6 +23,7 @@
 - Center is the middle four cells, or a cross of five if the side is odd. Corner blocks are 2×2 at every size.
 - The search prefers numbers that are small and close together, and tries without 0 first. It declines numbers above 2^48, and says that a square may still exist.
 - The search can only try every possibility when the total is known.
+- Searching again passes over the square on the screen, but may come back to an earlier one. If there's no other, time runs out and the square stays.
 - What the search found isn't an entry. It goes at the next change, and undo brings it back.
 - Any finished square can be saved, even with repeats, negative numbers or fractions. The card highlights the cells that were typed.
 - Only cards are saved. Quitting doesn't ask, and drops the square.

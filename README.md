@@ -14,7 +14,7 @@ For a birthday of 22 December 1887, type `22 12 18 87` and Enter. The total beco
 | `<` `>` | Lower or raise your number by 1 |
 | Tab | Go to the list of patterns, where Space chooses one and Del removes a shape |
 | `n` | Draw a shape of your own |
-| `f` | Search for up to 3 seconds. Press it again for another square |
+| `f` | Search for up to 3 seconds. Press it again to look for a different square |
 | `s` | Save a card |
 | `z`, `c`, `u`, `q` | Start over at a size from 3×3 to 8×8, clear the numbers, undo, quit |
 

@@ -334,6 +334,11 @@ pub fn App.remove_shape(edit self, at: Size) {
   @mode = :patterns(min(at, patterns.size - 1))
 }
 
+// With a found square on the screen, it looks for another.
+pub fn App.start_search(edit self, seed: u64, now: Duration) {
+  @mode = :searching(Search(seed, @found), now)
+}
+
 // Runs a round of the search, if there's one. `now` is on the same clock as its `started`.
 pub fn App.advance_search(edit self, now: Duration) {
   :searching(search, started) = edit @mode else return

@@ -16,7 +16,7 @@ pub spec fn Window.has(self, number: Int) -> Bool { @low <= number <= @high }
 pub type Verdict =
   // It has a number for each spot.
   | found(List<Int>)
-  // Every possibility in the window was tried.
+  // Every possibility in the window was tried, apart from the unwanted one.
   | exhausted
   | gave_up
 
@@ -26,6 +26,8 @@ type Tally { open: Int, sum: Int = 0 }
 pub type Attempt {
   board: Board,
   pub readonly window: Window,
+  // The numbers of a square to pass over, because the user has it already.
+  pub readonly unwanted: List<Int>?,
   groups: ProofOnly<List<Group>>,
   // For each cell, the positions of its groups in `tallies`.
   memberships: List<List<Size>>,
@@ -50,14 +52,21 @@ pub type Attempt {
     }
   }
 
-pub fn Attempt.new(puzzle: Puzzle, window: Window, effort: Size, seed: u64) -> Attempt {
-  claim result.is_new_for(puzzle) and result.window == window
+pub fn Attempt.new(
+  puzzle: Puzzle,
+  window: Window,
+  effort: Size,
+  seed: u64,
+  unwanted: List<Int>? = none,
+) -> Attempt {
+  claim result.is_new_for(puzzle) and result.window == window and result.unwanted == unwanted
 
   board = puzzle.board
   groups = puzzle.groups
   Attempt {
     board,
     window,
+    unwanted,
     groups: proof_only(groups),
     memberships: List.filled_by(board.cell_count(), cell => membership(groups, cell)),
     tallies: groups.map(group => Tally { open: group.size }),
@@ -87,8 +96,11 @@ spec fn Attempt.cell_count(self) -> Int { @board.side * @board.side }
 pub fn Attempt.run(edit self, puzzle: ProofOnly<Puzzle>, plan: Plan) -> Verdict {
   proved require @is_new_for(puzzle) and plan.suits(puzzle)
 
-  // If the total is known, no completion has all of its open cells in an exhausted window.
-  claim if result is :exhausted and any entry in plan.known { entry.spot == puzzle.board.total() } {
+  // If the total is known and no square is unwanted, no completion has all of its open cells in an
+  // exhausted window.
+  claim if result is :exhausted
+      and old @unwanted is none
+      and any entry in plan.known { entry.spot == puzzle.board.total() } {
     every point: Point {
       if is_completion(point, puzzle) {
         any cell in 0..puzzle.board.cell_count() {
@@ -108,6 +120,7 @@ pub fn Attempt.run(edit self, puzzle: ProofOnly<Puzzle>, plan: Plan) -> Verdict 
 
   prove every point: Point {
     if is_completion(point, puzzle)
+        and @unwanted is none
         and (any entry in plan.known { entry.spot == @board.total() })
         and every cell in 0..@cell_count() {
           @window.has(point.at(cell)) or not puzzle.is_open(cell)
@@ -131,7 +144,8 @@ fn Attempt.extend(edit self, plan: Plan, depth: Size) -> Verdict {
       and every point: Point { not (old self).aims_at(plan, point) }
   }
 
-  step = plan.steps.get(depth) else return :found(@numbers)
+  step = plan.steps.get(depth)
+    else return if @unwanted == @numbers { :exhausted } else { :found(@numbers) }
   proof orderly_up_to(plan.known, plan.steps, @cell_count(), depth + 1)
   prove plan.steps[..depth + 1][..depth] == plan.steps[..depth]
   prove can_follow(step.followers, done + [step.spot], @cell_count()) and not done.has(step.spot)
@@ -365,11 +379,14 @@ spec fn Attempt.leads_to(self, point: Point) -> Bool {
 }
 
 spec fn Attempt.aims_at(self, plan: Plan, point: Point) -> Bool {
-  @leads_to(point) and followers_hold(plan.steps, point)
+  @unwanted is none and @leads_to(point) and followers_hold(plan.steps, point)
 }
 
 spec fn Attempt.has_setting_of(self, other: Attempt) -> Bool {
-  @board == other.board and @window == other.window and @groups == other.groups
+  @board == other.board
+    and @window == other.window
+    and @unwanted == other.unwanted
+    and @groups == other.groups
 }
 
 // Says that just these spots have a number, leaving the total aside.

@@ -3,7 +3,6 @@ import extra/term_ui as ui
 import extra/tui { Key }
 import ./app { App, Mode }
 import ./board { Side }
-import ./search { Search }
 
 pub fn listen(edit app: App) {
   ui.on_event(event => {
@@ -102,7 +101,7 @@ fn run_command(edit app: App, command: Command) {
     :nudge(step) => app.nudge(step)
     :list_patterns => app.mode = :patterns(0)
     :draw_shape => app.start_shape()
-    :find => app.mode = :searching(Search(u64(Random.below(Int.max_value()))), ui.elapsed())
+    :find => app.start_search(u64(Random.below(Int.max_value())), ui.elapsed())
     :save => app.start_card()
     :resize => app.mode = :sizing
     :clear => app.clear_entries()

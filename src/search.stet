@@ -19,9 +19,17 @@ pub type Outcome =
   | out_of_time
   | too_large
 
-pub type Search { rng: Rng, round: Size = 0 }
+pub type Search { rng: Rng, unwanted: List<Int>?, round: Size = 0 }
 
-pub fn Search.new(seed: u64) -> Search { Search { rng: random.new(seed) } }
+// If an earlier search found a square for the same puzzle, this one looks for a different one.
+pub fn Search.new(seed: u64, earlier: Square? = none) -> Search {
+  unwanted = earlier.map(
+    square => square.values.map(
+      value => value.to_int() else panic("a search finds machine integers")
+    )
+  )
+  Search { rng: random.new(seed), unwanted }
+}
 
 const effort_per_round = 600_000
 const effort_per_attempt = 20_000
@@ -41,7 +49,7 @@ pub fn Search.advance(edit self, puzzle: Puzzle, elapsed: Duration) -> Outcome? 
 
   // Only an attempt at the whole window can show that there's no completion, and not by giving up.
   claim if result is some(:exhausted) {
-    any whole_window(_, _) returned some(window) { Attempt.new(_, window, _, _) called }
+    any whole_window(_, _) returned some(window) { Attempt.new(_, window, _, _, _) called }
       and Attempt.run returned :exhausted
       and Attempt.run.calls.size == 1
   }
@@ -58,14 +66,15 @@ pub fn Search.advance(edit self, puzzle: Puzzle, elapsed: Duration) -> Outcome? 
   }
 
   window = try whole_window(puzzle, plan)
-  var attempt = Attempt(puzzle, window, 4 * effort_per_round, @rng.next())
+  var attempt = Attempt(puzzle, window, 4 * effort_per_round, @rng.next(), @unwanted)
   match attempt.run(proof_only(puzzle), plan) {
     :found(numbers) => :found(completed(puzzle, numbers))
-    :exhausted => {
+    :exhausted if @unwanted is none => {
       proof capped_is_enough(puzzle, puzzle.board.cell_count(), window.high)
       :exhausted
     }
-    :gave_up => none
+    // There may be no other square, but the unwanted one is a completion.
+    :exhausted | :gave_up => none
   }
 }
 
@@ -74,7 +83,7 @@ fn Search.sample(edit self, puzzle: Puzzle, plan: Plan, window: Window) -> Outco
   proved require plan.suits(puzzle)
 
   for _ in 0..effort_per_round / effort_per_attempt {
-    var attempt = Attempt(puzzle, window, effort_per_attempt, @rng.next())
+    var attempt = Attempt(puzzle, window, effort_per_attempt, @rng.next(), @unwanted)
     match attempt.run(proof_only(puzzle), plan) {
       :found(numbers) => return :found(completed(puzzle, numbers))
       :exhausted => break  // There may still be one outside this window.

@@ -78,10 +78,7 @@ fn list_patterns(edit frame: Frame, app: App) {
 fn status(app: App) {
   ui.column(height: :fixed(3), () => {
     if app.notice is some(notice) {
-      ui.text(words.notice(app.puzzle.board, notice), style: Style {
-        color: color_of(notice),
-        bold: true,
-      })
+      ui.text(words.notice(app, notice), style: Style { color: color_of(notice), bold: true })
     } else if app.mode is :searching(_, started) {
       ui.label(words.situation(app))
       ui.progress_bar(

@@ -9,14 +9,17 @@ import ./search { Outcome }
 
 const none_fits = "No square of distinct whole numbers fits"
 
-pub fn notice(board: Board, notice: Notice) -> Text {
+pub fn notice(app: App, notice: Notice) -> Text {
+  board = app.puzzle.board
+  has_square = app.found is not none
   match notice {
     :mistyped(made) => "Nothing was entered. {mistake(made)}"
     :entry_refused(entry, blamed) =>
       "Refused: {entries(board, [entry])} {conflicts_with(board, blamed)}."
     :pattern_refused(name, blamed) => "Not chosen: {name} {conflicts_with(board, blamed)}."
     :nothing_to_nudge => "Only a number that you typed can be nudged."
-    :searched(ended) => outcome(board, ended)
+    :searched(ended) => outcome(board, ended, has_square)
+    :search_stopped if has_square => "Stopped. Another square may still exist."
     :search_stopped => "Stopped. A square may still exist."
     :unfinished => "A card needs a finished square. Type more numbers, or press f to find some."
     :saved(file_name) => "Saved as {file_name}, which any web browser can show or print."
@@ -31,7 +34,7 @@ table mistake(made: Mistake) -> Str {
   :stray_mark => "An entry can only have digits and a sign."
 }
 
-fn outcome(board: Board, ended: Outcome) -> Text {
+fn outcome(board: Board, ended: Outcome, has_square: Bool) -> Text {
   claim if ended is :out_of_time | :too_large {
     not result.contains(none_fits) and result.contains("may still exist")
   }
@@ -40,6 +43,8 @@ fn outcome(board: Board, ended: Outcome) -> Text {
     :found(_) => "Every number is whole and distinct. Press s to save a card, or f to search again."
     :blocked(found) => obstacle(board, found)
     :exhausted => "{none_fits}: every possibility was tried."
+    :out_of_time if has_square =>
+      "Time ran out. Another square may still exist, or this may be the only one."
     :out_of_time => "Time ran out. A square may still exist, so press f to try again."
     :too_large => "These numbers are too large to search with. A square may still exist."
   }
