@@ -2,7 +2,11 @@
 ## Open questions
 - Does "whole numbers" include 0 and negative numbers? Here it means 0, 1, 2 and so on, since a year such as 2000 puts a 0 in a birthday. A negative number can be typed or forced, but then the search has nothing to find.
 - Is an entry that forces a fraction contradictory? Here it isn't. The fraction is shown exactly, and the screen says that it stands in the way of whole numbers.
-- Must a birthday's own numbers be distinct? For the search, yes, so it can't finish 11 11 19 90. Such a square can be finished by hand and saved.
+- Must a birthday's own numbers be distinct? For the search, yes, so it can't finish 11 11 19 90, or about one birthday in ten. Such a square can be finished by hand and saved.
+- Should the screen say more about an impossible puzzle that the search can't exhaust? A 6×6 square with Corner blocks has no completion, but each search only times out and says to try again.
+- Should `-` separate the parts of a date? Here it flips the sign wherever it's typed, so 22-12-1887 is read as 22121887.
+- Should pasted numbers be typed in? Here a paste is ignored, except in a card's title.
+- Should quitting ask first? Here `q` drops the square at once, and only cards are saved.
 
 ## Rules that always hold
 1. Every group I chose adds up to exactly the same total in a finished square, and on its card.
@@ -14,7 +18,7 @@
 
 ## Other rules
 - An entry is any integer that fits in 64 bits. Anything else, such as 16/3, 1.5 or 1,000, isn't entered at all, and the screen says why. A comma or a period at the end is ignored.
-- The `-` key flips the sign wherever it's typed. Any command, but no other key, accepts the number that's being typed.
+- Any command, but no other key, accepts the number that's being typed.
 - Forced numbers have no limit. One that's too wide for its cell ends in an ellipsis, and is shown in full below the square while the cursor is on it.
 - Typing the number that a cell is already forced to have makes it an entry, which uses no freedom.
 - Freedom counts the total as a number to choose, even if no pattern is chosen.
@@ -26,4 +30,4 @@
 - Searching again passes over the square on the screen, but may come back to an earlier one. If there's no other, time runs out and the square stays.
 - What the search found isn't an entry. It goes at the next change, and undo brings it back.
 - Any finished square can be saved, even with repeats, negative numbers or fractions. The card highlights the cells that were typed.
-- Only cards are saved. Quitting doesn't ask, and drops the square.
+- The dialog for a card starts with the last title that was typed.

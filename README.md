@@ -33,7 +33,7 @@ These hold at every size, for any shapes and numbers. They're about steps that f
 - A search reports that time ran out exactly when the clock that it's given says so, and the words for that say that a square may still exist.
 - A card is drawn from the finished square of the puzzle on the screen, and that picture is what's saved. The program writes nothing else, and writes only by a call that never replaces a file.
 
-The proofs stop at the workshop's state. Which key does what, and drawing that state on the screen and in the card, are only tested.
+The proofs stop at the workshop's state. Which key does what, reading a number as you type it, and drawing that state on the screen and in the card, are only tested.
 
 ## What's checked at run time
 - Each square that the search finds is checked to fit your choices and have distinct whole numbers, before it's shown. The check is proved to pass just such squares.
@@ -44,6 +44,7 @@ The proofs stop at the workshop's state. Which key does what, and drawing that s
 - Against the same model, through long sessions of keys on 3×3 and 4×4: the numbers that the screen and the cards show, and that the key which ends a refused entry does nothing more.
 - That an entry is the whole of the number that you typed, on generated keys.
 - That the search finds a square when there's one: against trying every number on 3×3 and 4×4 with small totals, and on puzzles up to 5×5 made from a known square. With the total open it can't try everything, so it may only time out.
+- That searching again finds a different square when there's one, on 3×3.
 - Which cells each built-in pattern has, at every size.
 - By examples: which cells a quick reason names, the other keys, that undo brings back the earlier puzzle, the search's clock, and the card's title and maps.
 - That nothing panics, on generated keys.
