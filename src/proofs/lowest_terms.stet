@@ -30,6 +30,7 @@ proof fn denominator_is_least(top: Int, bottom: Int, other_top: Int, other_botto
   prove every times: Multipliers {
     if times.first * top + times.second * bottom == 1 { bottom <= other_bottom }
   } by {
+    // Multiply that sum by `other_bottom`, and swap the equal cross products.
     prove (times.first * other_top + times.second * other_bottom) * bottom == other_bottom
   }
 }
