@@ -77,6 +77,20 @@ test "a mistake shows as it's typed, and can be corrected" {
   expect user.press("{backspace}3{up}").contains("A1 is your 163.")
 }
 
+test "a minus is a sign only in front of a number" {
+  var user = User {}
+  typed = each("22-12-1887", "5-3", "5-", "--5")
+  expect user.press(typed).contains("{typed}_")
+  screen = user.press(each(" ", "\r"))
+  expect user.app.puzzle.entries.is_empty()
+  expect screen.contains("Nothing was entered. An entry can only have digits and a sign")
+}
+
+test "Backspace erases a minus, wherever it is" {
+  expect screen_after("22-{backspace}\r{left}").contains("A1 is your 22.")
+  expect screen_after("--{backspace}5 {left}").contains("A1 is your -5.")
+}
+
 test "a birthday can have commas or periods between its numbers" {
   expect screen_after(each("22, 12, 18, 87\r", "22. 12. 18 87\r")).contains("1 22 12 18 87")
 }
