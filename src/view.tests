@@ -98,8 +98,7 @@ test "a birthday can have commas or periods between its numbers" {
 // Returns each character that's neither a digit nor a key of the help, and a few that aren't ASCII.
 fn stray_marks() -> List<Text> {
   ascii = List.filled_by(95, i => "{Char(u8(' ' + i))}")
-  ascii.filter(mark => not "0123456789- <>nfszcuq".contains(mark))
-    + ["−", "½", "٣", "年", "\u{301}"]
+  ascii.filter(mark => not "0123456789 <>nfszcuq".contains(mark)) + ["−", "½", "٣", "年", "\u{301}"]
 }
 
 // These are Home, End, Insert, Page Up and F5.
@@ -136,6 +135,24 @@ test "an entry is the whole of what was typed, or else nothing changes and the s
   }
 
   for name in ["entered", "declined"] { expect (seen.get(name) else 0) >= 100 }
+}
+
+test "any five keys show as they were typed, and enter that number or nothing" {
+  keys = ["-", "0", "5", "/", backspace]
+  for choices in 0..keys.size.pow(5) {
+    var user = User {}, typed = ""
+    for place in 0..5 {
+      key = keys[choices / keys.size.pow(place) % keys.size]
+      if key == backspace { _ = typed.pop() } else { typed.add(key) }
+      screen = user.press(key)
+      expect typed == "" or screen.contains(" 1 {typed}_ ")
+    }
+
+    is_declined = user.press("\r").contains("Nothing was entered.")
+    number = typed.to_int()
+    expect user.app.puzzle.typed(0) == number and user.app.puzzle.entries.size <= 1
+    expect is_declined == (number is none and typed != "" and typed != "-")
+  }
 }
 
 test "a small window says so" {
