@@ -4,7 +4,6 @@
 - Is an entry that forces a fraction contradictory? Here it isn't. The fraction is shown exactly, and the screen says that it stands in the way of whole numbers.
 - Must a birthday's own numbers be distinct? For the search, yes, so it can't finish 11 11 19 90, or about one birthday in ten. Such a square can be finished by hand and saved.
 - Should the screen say more about an impossible puzzle that the search can't exhaust? A 6×6 square with Corner blocks has no completion, but each search only times out and says to try again.
-- Should `-` separate the parts of a date? Here it flips the sign wherever it's typed, so 22-12-1887 is read as 22121887.
 - Should pasted numbers be typed in? Here a paste is ignored, except in a card's title.
 - Should quitting ask first? Here `q` drops the square at once, and only cards are saved.
 
@@ -15,9 +14,10 @@
 4. A square that the search finds keeps my numbers, and has distinct whole numbers.
 5. I'm told that no square exists only when none does, and never because time ran out.
 6. Saving a card never replaces a file that I already have.
+7. What's entered is exactly the number that I typed, or nothing.
 
 ## Other rules
-- An entry is any integer that fits in 64 bits. Anything else, such as 16/3, 1.5 or 1,000, isn't entered at all, and the screen says why. A comma or a period at the end is ignored.
+- An entry is any integer that fits in 64 bits. A minus is a sign only as its first character. Anything else, such as 16/3, 1.5, 1,000 or 22-12-1887, isn't entered at all, and the screen says why. A comma or a period at the end is ignored.
 - Any command, but no other key, accepts the number that's being typed.
 - Forced numbers have no limit. One that's too wide for its cell ends in an ellipsis, and is shown in full below the square while the cursor is on it.
 - Typing the number that a cell is already forced to have makes it an entry, which uses no freedom.

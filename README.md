@@ -9,7 +9,7 @@ For a birthday of 22 December 1887, type `22 12 18 87` and Enter. The total beco
 | Key | What it does |
 |-|-|
 | Arrows | Move. The total is below the last row, and can be typed too |
-| `0`-`9`, `-` | Type a number. Enter or Space accepts it and goes to the next open cell |
+| `0`-`9`, `-` | Type a number, with any minus first. Enter or Space accepts it and goes to the next open cell |
 | Backspace, Del | Erase |
 | `<` `>` | Lower or raise your number by 1 |
 | Tab | Go to the list of patterns, where Space chooses one and Del removes a shape |

@@ -114,10 +114,6 @@ pub fn App.move(edit self, down: Int, right: Int) {
   if @row < side { @column = (@column + right).clamp(0, side - 1) }
 }
 
-pub fn App.flip_sign(edit self) {
-  @draft = if @draft.strip_prefix("-") is some(digits) { digits } else { "-{@draft}" }
-}
-
 // Erases the last character that was typed, or else the entry at the cursor.
 pub fn App.erase(edit self) {
   if @draft.pop() is none and @puzzle.typed(@cursor()) is not none {

@@ -86,7 +86,6 @@ fn press_in_numbers(edit app: App, key: Key) {
 
   match key {
     :char('q') => ui.quit()
-    :char('-') => app.flip_sign()
     :char(char) => app.draft.push_char(char)
     :backspace | :delete => app.erase()
     :escape => app.draft.clear()

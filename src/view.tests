@@ -58,7 +58,7 @@ test "a number can be corrected, dropped, negated and erased" {
 
 test "a number that's too long for an entry isn't cut short silently" {
   expect screen_after("9".repeat(19)).contains("more digits")
-  expect screen_after("-9223372036854775808-").contains("more digits")
+  expect screen_after("-9223372036854775809").contains("more digits")
   screen = screen_after("{"9".repeat(18)}{right}{left}")
   expect screen.contains("9…") and screen.contains("A1 is your {"9".repeat(18)}.")
 }
@@ -73,7 +73,8 @@ test "what isn't a number doesn't replace an entry with a piece of itself" {
 test "a mistake shows as it's typed, and can be corrected" {
   var user = User {}
   screen = user.press("16/")
-  expect screen.contains("16/_") and screen.contains("An entry can only have digits and a sign.")
+  expect screen.contains("16/_")
+    and screen.contains("An entry can only have digits and a sign in front.")
   expect user.press("{backspace}3{up}").contains("A1 is your 163.")
 }
 
@@ -83,7 +84,7 @@ test "a minus is a sign only in front of a number" {
   expect user.press(typed).contains("{typed}_")
   screen = user.press(each(" ", "\r"))
   expect user.app.puzzle.entries.is_empty()
-  expect screen.contains("Nothing was entered. An entry can only have digits and a sign")
+  expect screen.contains("Nothing was entered. An entry can only have digits and a sign in front.")
 }
 
 test "Backspace erases a minus, wherever it is" {

@@ -31,7 +31,7 @@ pub fn notice(app: App, notice: Notice) -> Text {
 
 table mistake(made: Mistake) -> Str {
   :too_long   => "That's more digits than an entry can have."
-  :stray_mark => "An entry can only have digits and a sign."
+  :stray_mark => "An entry can only have digits and a sign in front."
 }
 
 fn outcome(board: Board, ended: Outcome, has_square: Bool) -> Text {
