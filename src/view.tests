@@ -434,8 +434,8 @@ test "choosing a pattern fills cells in plain sight" {
   expect user.press(" ").contains("2 ▐88▌ ▐17▌")
 }
 
-// Reads each spot's number off the screen, as the user would. It's none for an open spot.
-fn User.numbers(edit self) -> List<Text?> {
+// Reads what each spot shows off the screen, as the user would.
+fn User.tiles(edit self) -> List<Text> {
   side = @app.puzzle.board.side
   screen = @frame().text()
   var tiles = List<Text>()
@@ -451,11 +451,35 @@ fn User.numbers(edit self) -> List<Text?> {
   }
 
   expect tiles.size == side * side + 1
-  tiles.map(tile => if tile[0] is '-' | '0'..='9' {
+  tiles
+}
+
+// Returns each spot's number, which is none for an open spot.
+fn User.numbers(edit self) -> List<Text?> {
+  @tiles().map(tile => if tile[0] is '-' | '0'..='9' {
     tile.trim_suffix("↑").trim_suffix("↓")
   } else {
     none
   })
+}
+
+// Returns the spots that the reason below the square names, and those that have a star.
+fn User.pointed_out(edit self) -> List<Size> {
+  board = @app.puzzle.board
+  screen = @press("")
+  reason = screen.cut_text(" fits: ").1 else ""
+  names = reason.replace("…", " ").replace(",", " ").words().map(word => copy word)
+  shown = @tiles()
+  List
+    .filled_by(board.spot_count(), spot => Size(spot))
+    .filter(spot => names.has(board.name(spot)) or shown[spot].starts_with("*"))
+}
+
+test "a reason about nine spots shows which they are" {
+  var user = User {}
+  _ = user.press("z6\t{down.repeat(3)} \t{down.repeat(6)}201\r")
+  some(:fraction(spots)) = copy user.app.obstacle else panic("they can all be whole")
+  expect spots.size == 9 and user.pointed_out() == spots.sorted()
 }
 
 fn with_number(model: Model, spot: Size, number: Str) -> Model {
