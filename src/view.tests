@@ -482,6 +482,42 @@ test "a reason about nine spots shows which they are" {
   expect spots.size == 9 and user.pointed_out() == spots.sorted()
 }
 
+// Returns a user whose puzzle needs `count` cells to add up to half of an odd total. It has three
+// sets of that many, and any two of them make a shape.
+fn user_with_halves(edit rng: random.Rng, side: Size, count: Size) -> User {
+  var user = User {}
+  _ = user.press("z{side}\t {down} {down} \t{down.repeat(side)}9999\r")
+  cells = rng.sample(List.filled_by(side * side, cell => Size(cell)), 3 * count)
+  for left_out in cells.chunks(count) {
+    user.app.mode = :drawing(cells.filter(cell => not left_out.has(cell)))
+    _ = user.press("\r")
+  }
+
+  user
+}
+
+test "each spot of a reason is named or marked, at every size and whatever else is shown" {
+  set_time_limit(120s)
+  side = each(3..=8)
+  var rng = random.new(u64(side))
+  for count in 1..=side * side / 3 {
+    var user = user_with_halves(edit rng, side, count)
+    some(:fraction(spots)) = copy user.app.obstacle else panic("they can all be whole")
+    _ = user.search()
+    expect spots.size == count and user.pointed_out() == spots.sorted()
+
+    // The cursor is on one of them, with the preview, a number, a mistake, a shape or a question.
+    spot = spots[rng.below(count)]
+    _ = user.press("{up.repeat(side)}{left.repeat(side)}")
+    _ = user.press("{down.repeat(spot / side)}{right.repeat(spot % side)}")
+    for keys in ["", "123456789012", "1/", "\t{up}", "n ", "z"] {
+      _ = user.press(keys)
+      expect user.pointed_out() == spots.sorted()
+      _ = user.press(escape)
+    }
+  }
+}
+
 fn with_number(model: Model, spot: Size, number: Str) -> Model {
   (top, bottom) = number.cut('/')
   model.fixing(
