@@ -24,6 +24,7 @@
 - Freedom counts the total as a number to choose, even if no pattern is chosen.
 - Choosing a pattern that contradicts the entries is refused as an entry would be. A new shape that does is kept in the list, unchosen.
 - A conflict's entries are all marked in the square, even if the sentence that lists them has no room.
+- Each spot of a quick reason is named or marked, at 80 by 24 and every size. Cells that can't all be whole have a star while the reason shows, and are named too if there are at most eight.
 - Center is the middle four cells, or a cross of five if the side is odd. Corner blocks are 2×2 at every size.
 - The search prefers numbers that are small and close together, and tries without 0 first. It declines numbers above 2^48, and says that a square may still exist.
 - The search can only try every possibility when the total is known.

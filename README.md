@@ -18,7 +18,7 @@ For a birthday of 22 December 1887, type `22 12 18 87` and Enter. The total beco
 | `s` | Save a card |
 | `z`, `c`, `u`, `q` | Start over at a size from 3×3 to 8×8, clear the numbers, undo, quit |
 
-Arrows in the cells preview what happens if the number at the cursor goes up by 1. In an open cell, `↓1` means that it has to go down by 1, and `(↓1)` that this is one of several ways to make room.
+Arrows in the cells preview what happens if the number at the cursor goes up by 1. In an open cell, `↓1` means that it has to go down by 1, and `(↓1)` that this is one of several ways to make room. A `*` marks cells that can't all be whole.
 
 ## What's proved
 These hold at every size, for any shapes and numbers. They're about steps that finish, so they don't rule out a panic. They take Stet's libraries on trust, such as its big integers.

@@ -262,6 +262,12 @@ pub fn App.blamed(self) -> List<Entry> {
   }
 }
 
+// Returns the cells that can't all be whole, if that's what the screen says and there are several.
+pub fn App.starred(self) -> List<Spot> {
+  is_told = @notice is none or @notice is some(:searched(:blocked(_)))
+  if is_told and @obstacle is some(:fraction(cells)) and cells.size > 1 { cells } else { [] }
+}
+
 pub fn App.toggle_pattern(edit self, at: Size) {
   var patterns = copy @puzzle.patterns
   patterns[at].is_chosen = not patterns[at].is_chosen

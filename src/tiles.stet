@@ -34,6 +34,9 @@ pub fn all(app: App) -> List<Tile> {
   }
 
   if app.mode is not :patterns(_) { mark_cursor(edit tiles[app.cursor()], app.draft) }
+
+  // The star goes in front, since a narrow tile loses its end and a low one its note.
+  for cell in app.starred() { tiles[cell].text.insert(0, "*") }
   tiles
 }
 

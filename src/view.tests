@@ -480,6 +480,8 @@ test "a reason about nine spots shows which they are" {
   _ = user.press("z6\t{down.repeat(3)} \t{down.repeat(6)}201\r")
   some(:fraction(spots)) = copy user.app.obstacle else panic("they can all be whole")
   expect spots.size == 9 and user.pointed_out() == spots.sorted()
+  expect user.press("").contains("9 starred spots can't all be whole.")
+  expect user.press("s").contains("needs a finished square") and user.pointed_out().is_empty()
 }
 
 // Returns a user whose puzzle needs `count` cells to add up to half of an odd total. It has three

@@ -7,6 +7,9 @@ import ./patterns { Pattern }
 import ./puzzle { Entry }
 import ./search { Outcome }
 
+// A longer list of spots has no room, so it's counted, and the square has to mark them.
+const max_named = 8
+
 const none_fits = "No square of distinct whole numbers fits"
 
 pub fn notice(app: App, notice: Notice) -> Text {
@@ -121,22 +124,19 @@ fn movement(app: App) -> Text {
   }
 
   rest = if tied.size < others.size { " The parentheses show one way to make room." } else { "" }
-  "{spots(app.puzzle.board, tied)} must move with it.{rest}"
+  subject = if tied.size > max_named { "{tied.size} spots" } else { spots(app.puzzle.board, tied) }
+  "{subject} must move with it.{rest}"
 }
 
-// A long list is only counted, since the square marks its spots.
 fn spots(board: Board, listed: [Spot]) -> Text {
-  if listed.size > 8 {
-    "{listed.size} spots"
-  } else {
-    in_words(listed.sorted().map(spot => board.name(spot)))
-  }
+  in_words(listed.sorted().map(spot => board.name(spot)))
 }
 
 pub fn obstacle(board: Board, found: Obstacle) -> Text {
   reason: Text = match found {
     :negative(cell) => "{board.name(cell)} is negative"
     :fraction([cell]) => "{board.name(cell)} is a fraction"
+    :fraction(many) if many.size > max_named => "{many.size} starred spots can't all be whole"
     :fraction(several) => "{spots(board, several)} can't all be whole"
     :twins(first, second) => "{spots(board, [first, second])} have to be equal"
     :small_total => "the total is too small"
