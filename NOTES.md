@@ -1,26 +1,20 @@
 # Notes
-## Open questions
-- Does "whole numbers" include 0 and negative numbers? Here it means 0, 1, 2 and so on, since a year such as 2000 puts a 0 in a birthday. A negative number can be typed or forced, but then the search has nothing to find.
-- Is an entry that forces a fraction contradictory? Here it isn't. The fraction is shown exactly, and the screen says that it stands in the way of whole numbers.
-- Must a birthday's own numbers be distinct? For the search, yes, so it can't finish 11 11 19 90, or about one birthday in ten. Such a square can be finished by hand and saved.
-- Should the screen say more about an impossible puzzle that the search can't exhaust? A 6×6 square with Corner blocks has no completion, but each search only times out and says to try again.
-- Should pasted numbers be typed in? Here a paste is ignored, except in a card's title.
-- Should quitting ask first? Here `q` drops the square at once, and only cards are saved.
-
 ## Rules that always hold
 1. Every group I chose adds up to exactly the same total in a finished square, and on its card.
 2. A cell fills itself exactly when my choices force it, and with the number that they force.
 3. An entry is refused only if it's contradictory. Then nothing changes, and the entries that I'm shown really do conflict with it.
-4. A square that the search finds keeps my numbers, and has distinct whole numbers.
-5. I'm told that no square exists only when none does, and never because time ran out.
+4. A square that the search finds keeps my numbers, every cell is whole, and two cells are equal only if I typed both.
+5. I'm told that no square fits only when no such square exists, and never because time ran out.
 6. Saving a card never replaces a file that I already have.
 7. What's entered is exactly the number that I typed, or nothing.
 
 ## Other rules
+- Whole numbers are 0, 1, 2 and so on. An entry that forces a fraction or a negative number is accepted, with a warning.
+- A repeat that I typed is never a reason that no square fits. While my cells have one, a found square's words say that only my numbers repeat, and a reason doesn't speak of distinct numbers. The total isn't a cell, so it's never a repeat.
 - An entry is any integer that fits in 64 bits. A minus is a sign only as its first character. Anything else, such as 16/3, 1.5, 1,000 or 22-12-1887, isn't entered at all, and the screen says why. A comma or a period at the end is ignored.
 - Any command, but no other key, accepts the number that's being typed.
 - Forced numbers have no limit. One that's too wide for its cell ends in an ellipsis, and is shown in full below the square while the cursor is on it.
-- Typing the number that a cell is already forced to have makes it an entry, which uses no freedom.
+- Typing the number that a cell is already forced to have makes it an entry, which uses no freedom, and may repeat another entry.
 - Freedom counts the total as a number to choose, even if no pattern is chosen.
 - Choosing a pattern that contradicts the entries is refused as an entry would be. A new shape that does is kept in the list, unchosen.
 - A conflict's entries are all marked in the square, even if the sentence that lists them has no room.
@@ -28,7 +22,11 @@
 - Center is the middle four cells, or a cross of five if the side is odd. Corner blocks are 2×2 at every size.
 - The search prefers numbers that are small and close together, and tries without 0 first. It declines numbers above 2^48, and says that a square may still exist.
 - The search can only try every possibility when the total is known.
+- A time-out with no found square on the screen says that one may or may not exist, and suggests trying again or choosing fewer patterns.
 - Searching again passes over the square on the screen, but may come back to an earlier one. If there's no other, time runs out and the square stays.
 - What the search found isn't an entry. It goes at the next change, and undo brings it back.
 - Any finished square can be saved, even with repeats, negative numbers or fractions. The card highlights the cells that were typed.
 - The dialog for a card starts with the last title that was typed.
+- `q` asks first if there's an entry, a number being typed, a shape of my own (chosen or not) or a found square. What only undo could bring back doesn't count. During a search, `q` stops it first. It isn't a command while I draw a shape, choose a size or type a title.
+- At that question, `y` quits, and any other key, even `Y`, only goes back to where I was. Ctrl-C always quits at once.
+- A paste anywhere but in a card's title enters nothing and runs no command, and the screen says that numbers have to be typed. It takes away the question about quitting, and never answers it.
