@@ -20,6 +20,8 @@ For a birthday of 22 December 1887, type `22 12 18 87` and Enter. The total beco
 
 Arrows in the cells preview what happens if the number at the cursor goes up by 1. In an open cell, `↓1` means that it has to go down by 1, and `(↓1)` that this is one of several ways to make room. A `*` marks cells that can't all be whole.
 
+A search can run out of time on a puzzle that has no square, such as 6×6 with Corner blocks. So a time-out means that a square may or may not exist. Try again, or choose fewer patterns.
+
 ## What's proved
 These hold at every size, for any shapes and numbers. They're about steps that finish, so they don't rule out a panic. They take Stet's libraries on trust, such as its big integers.
 
@@ -30,7 +32,7 @@ These hold at every size, for any shapes and numbers. They're about steps that f
 - An entry that's accepted replaces just the one in its spot, and erasing one leaves the others.
 - A found square belongs to the puzzle that's on the screen with it, also after any change or undo.
 - The workshop concludes that no square of distinct whole numbers exists only if none does. That covers the quick reasons below the square, and a search that has tried everything. Both are always about the puzzle on the screen.
-- A search reports that time ran out exactly when the clock that it's given says so, and the words for that say that a square may still exist.
+- A search reports that time ran out exactly when the clock that it's given says so, and the words for that leave open whether a square exists.
 - A card is drawn from the finished square of the puzzle on the screen, and that picture is what's saved. The program writes nothing else, and writes only by a call that never replaces a file.
 
 The proofs stop at the workshop's state. Which key does what, reading a number as you type it, and drawing that state on the screen and in the card, are only tested.

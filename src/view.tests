@@ -374,9 +374,18 @@ test "a search that times out or is stopped doesn't say that there's no square" 
   var user = User {}
   _ = user.press("22 12 18 87f")
   late = user.wait(search.time_limit + each(0s, 1s))
-  expect late.contains("Time ran out. A square may still exist") and not late.contains("No square")
+  expect late.contains("Time ran out. A square may or may not exist")
+    and not late.contains("No square")
   stopped = user.press("f{escape}")
   expect stopped.contains("Stopped. A square may still exist") and not stopped.contains("No square")
+}
+
+test "a time-out on a puzzle that has no square suggests fewer patterns" {
+  var user = User {}
+  _ = user.press("z6\t{up}{up} \t")
+  expect user.search().contains(
+    "Time ran out. A square may or may not exist. Press f to try again, or choose fewer patterns."
+  )
 }
 
 test "a search says why there's no square" {

@@ -39,7 +39,8 @@ table mistake(made: Mistake) -> Str {
 
 fn outcome(board: Board, ended: Outcome, has_square: Bool) -> Text {
   claim if ended is :out_of_time | :too_large {
-    not result.contains(none_fits) and result.contains("may still exist")
+    not result.contains(none_fits)
+      and (result.contains("may still exist") or result.contains("may or may not exist"))
   }
 
   match ended {
@@ -48,7 +49,8 @@ fn outcome(board: Board, ended: Outcome, has_square: Bool) -> Text {
     :exhausted => "{none_fits}: every possibility was tried."
     :out_of_time if has_square =>
       "Time ran out. Another square may still exist, or this may be the only one."
-    :out_of_time => "Time ran out. A square may still exist, so press f to try again."
+    :out_of_time =>
+      "Time ran out. A square may or may not exist. Press f to try again, or choose fewer patterns."
     :too_large => "These numbers are too large to search with. A square may still exist."
   }
 }
