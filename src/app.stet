@@ -21,6 +21,7 @@ pub type Mode =
 // What the last key led to. The next key clears it.
 pub type Notice =
   | mistyped(Mistake)
+  | pasted
   | entry_refused(entry: Entry, blamed: List<Entry>)
   | pattern_refused(name: Text, blamed: List<Entry>)
   | empty_shape
@@ -367,6 +368,8 @@ pub fn App.square(self) -> Square? {
 pub fn App.start_card(edit self) {
   if @square() is none { @notice = :unfinished } else { @mode = :titling }
 }
+
+pub fn App.report_paste(edit self) { @notice = :pasted }
 
 pub fn App.report_saved(edit self, file_name: Str) { @notice = :saved(file_name) }
 

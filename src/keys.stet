@@ -6,6 +6,11 @@ import ./board { Side }
 
 pub fn listen(edit app: App) {
   ui.on_event(event => {
+    if event is :paste(_) and app.mode is not :titling {
+      app.report_paste()
+      return true
+    }
+
     :key(key, :plain) = event else return false
     app.clear_notice()
     match app.mode {

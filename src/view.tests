@@ -258,6 +258,21 @@ test "a finished square is saved under a name that's free" {
   expect saved_card(3).contains(">For q 50<") and saved_card(3).contains("adds up to 15")
 }
 
+fn paste(text: Str) -> Text { "\x1b[200~{text}\x1b[201~" }
+
+test "a paste enters nothing and runs no command, and the screen says so" {
+  var user = User {}
+  before = user.press(each("", "5 7", "\t", "n ", "z", "f"))
+  expect user.press(paste("22 12 18 87 q")).contains("Numbers have to be typed.")
+  expect not user.session.has_quit() and user.press(idle_keys[0]) == before
+}
+
+test "a card's title can be pasted" {
+  var user = User {}
+  expect not user.press("{lo_shu}s{paste("For q 50")}").contains("have to be typed")
+  expect user.press("\r").contains("Saved as") and saved_card(1).contains(">For q 50<")
+}
+
 test "nothing is saved for an open square, or after Esc" {
   expect screen_after("22s").contains("needs a finished square")
   expect not screen_after("{lo_shu}sHello{escape}").contains("Title of the card")

@@ -17,6 +17,7 @@ pub fn notice(app: App, notice: Notice) -> Text {
   has_square = app.found is not none
   match notice {
     :mistyped(made) => "Nothing was entered. {mistake(made)}"
+    :pasted => "The paste was ignored. Numbers have to be typed."
     :entry_refused(entry, blamed) =>
       "Refused: {entries(board, [entry])} {conflicts_with(board, blamed)}."
     :pattern_refused(name, blamed) => "Not chosen: {name} {conflicts_with(board, blamed)}."

@@ -19,6 +19,7 @@ fn wait_for(terminal: net.Conn, edit screen: tui.Pane, text: Str) {
 fn session() -> List<(Text, Text)> {
   entries = List.filled_by(48, i => "{Int.max_value() - i * i} ").join("")
   [
+    ("\x1b[200~1 2 3 q\x1b[201~", "Numbers have to be typed"),
     ("22 12 18 87 ", "139"),
     ("f", "Every number is whole and distinct"),
     ("sFor Ada\r", "Saved as magic-card-1.svg"),
