@@ -16,7 +16,7 @@ For a birthday of 22 December 1887, type `22 12 18 87` and Enter. The total beco
 | `n` | Draw a shape of your own |
 | `f` | Search for up to 3 seconds. Press it again to look for a different square |
 | `s` | Save a card |
-| `z`, `c`, `u`, `q` | Start over at a size from 3×3 to 8×8, clear the numbers, undo, quit |
+| `z`, `c`, `u`, `q` | Start over at a size from 3×3 to 8×8, clear the numbers, undo, quit. If there's a square to lose, `q` asks first, and `y` quits |
 
 Arrows in the cells preview what happens if the number at the cursor goes up by 1. In an open cell, `↓1` means that it has to go down by 1, and `(↓1)` that this is one of several ways to make room. A `*` marks cells that can't all be whole.
 

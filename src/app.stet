@@ -32,6 +32,8 @@ pub type Notice =
   | unfinished
   | saved(file_name: Text)
   | not_saved(reason: Text)
+  // The next key answers this, and does nothing else.
+  | quit_question
 
 // What undo goes back to. A whole Puzzle would take far more memory.
 type Snapshot { board: Board, patterns: List<Pattern>, entries: List<Entry>, found: Square? }
@@ -368,6 +370,16 @@ pub fn App.square(self) -> Square? {
 pub fn App.start_card(edit self) {
   if @square() is none { @notice = :unfinished } else { @mode = :titling }
 }
+
+// Says whether quitting would lose something.
+pub fn App.has_work(self) -> Bool {
+  not @puzzle.entries.is_empty()
+    or not @draft.is_empty()
+    or @puzzle.patterns.any(pattern => pattern.is_own)
+    or @found is not none
+}
+
+pub fn App.ask_to_quit(edit self) { @notice = :quit_question }
 
 pub fn App.report_paste(edit self) { @notice = :pasted }
 

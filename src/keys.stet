@@ -1,7 +1,7 @@
 // What each key does.
 import extra/term_ui as ui
 import extra/tui { Key }
-import ./app { App, Mode }
+import ./app { App }
 import ./board { Side }
 
 pub fn listen(edit app: App) {
@@ -9,6 +9,12 @@ pub fn listen(edit app: App) {
     if event is :paste(_) and app.mode is not :titling {
       app.report_paste()
       return true
+    }
+
+    if app.notice is some(:quit_question) and event is :key(answer, mods) {
+      app.clear_notice()
+      if answer is :char('y') and mods is :plain { ui.quit() }
+      return mods is :plain  // Ctrl-C and Ctrl-Z still have to reach the event loop.
     }
 
     :key(key, :plain) = event else return false
@@ -28,8 +34,9 @@ pub fn listen(edit app: App) {
 }
 
 // Returns two lines that list the keys.
-pub fn help(mode: Mode) -> [Str; 2] {
-  match mode {
+pub fn help(app: App) -> [Str; 2] {
+  if app.notice is some(:quit_question) { return ["", "y quit · any other key go back"] }
+  match app.mode {
     :numbers => [
       "arrows move · 0-9 type · Enter accept · Del erase · < > nudge",
       "Tab patterns · n shape · f find · s save · z size · c clear · u undo · q quit",
@@ -90,7 +97,7 @@ fn press_in_numbers(edit app: App, key: Key) {
   }
 
   match key {
-    :char('q') => ui.quit()
+    :char('q') => quit_or_ask(edit app)
     :char(char) => app.draft.push_char(char)
     :backspace | :delete => app.erase()
     :escape => app.draft.clear()
@@ -123,7 +130,7 @@ fn press_in_patterns(edit app: App, key: Key, selected: Size) {
     :char('n') => app.start_shape()
     :char('u') => app.undo()
     :tab | :escape | :left => app.mode = :numbers
-    :char('q') => ui.quit()
+    :char('q') => quit_or_ask(edit app)
     else => {}
   }
 }
@@ -150,7 +157,14 @@ fn press_in_sizing(edit app: App, key: Key) {
 fn press_in_searching(edit app: App, key: Key) {
   match key {
     :escape => app.stop_search()
-    :char('q') => ui.quit()
+    :char('q') => {
+      app.stop_search()
+      quit_or_ask(edit app)
+    }
     else => {}
   }
+}
+
+fn quit_or_ask(edit app: App) {
+  if app.has_work() { app.ask_to_quit() } else { ui.quit() }
 }

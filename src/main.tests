@@ -10,18 +10,26 @@ with Env = FakeEnv.new(),
   Stdout, Console = FakeStdout.new(),
   Terminal = FakeTerminal.new()
 
-test "q quits, and the terminal is put back" {
+test "q and y quit, and the terminal is put back" {
   // If the q were lost, the program would rightly keep running.
   run_as_written()
   Stdin.after(1s, "7")
   Stdin.after(2s, "q")
+  Stdin.after(3s, "y")
   expect main() == 0 and Terminal.mode is :normal
   expect Stdout.out.contains("Magic Square Workshop")
 }
 
-test "Ctrl-C isn't a success" {
+test "q alone quits if there's nothing to lose" {
   run_as_written()
-  Stdin.after(1s, "\x03")
+  Stdin.after(1s, "q")
+  expect main() == 0
+}
+
+test "Ctrl-C never asks, and isn't a success" {
+  run_as_written()
+  Stdin.after(1s, each("", "22 ", "22 q", "z32 7 6 s"))
+  Stdin.after(2s, "\x03")
   expect main() == 130
 }
 

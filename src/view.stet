@@ -26,7 +26,7 @@ pub fn show(edit app: App) {
 
   ui.column(padding: (1, 0), () => {
     status(app)
-    for line in keys.help(app.mode) { ui.label(line, style: muted) }
+    for line in keys.help(app) { ui.label(line, style: muted) }
   })
 
   if app.mode is :titling { card_dialog(edit app) }
@@ -98,6 +98,7 @@ fn status(app: App) {
 table color_of(notice: Notice) -> Color {
   :saved(_) or :searched(:found(_)) => :green
   :search_stopped or :searched(:out_of_time) or :searched(:too_large) => :yellow
+  :quit_question                    => :yellow
   else                              => :red
 }
 

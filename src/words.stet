@@ -30,6 +30,7 @@ pub fn notice(app: App, notice: Notice) -> Text {
     :not_saved(reason) => "The card wasn't saved: {reason}"
     :nothing_to_undo => "There's nothing to undo."
     :empty_shape => "A shape needs at least one cell. Press Space to add one."
+    :quit_question => "Quit and lose this square? Press y to quit, or any other key to go back."
   }
 }
 

@@ -27,6 +27,7 @@ fn session() -> List<(Text, Text)> {
     ("{"\x1b[B".repeat(8)}1\r", "Refused: Total=1 conflicts with A1="),
     ("s\r", "Saved as magic-card-2.svg"),
     ("cf", "Every number is whole and distinct"),
+    ("q", "Quit and lose this square?"),
   ]
 }
 
@@ -49,7 +50,7 @@ fn main() {
     wait_for(terminal, edit screen, expected)
   }
 
-  terminal.add("q".bytes)
+  terminal.add("y".bytes)
 
   // Read to the end, since it can't end while the terminal's buffer is full.
   while tasks.limit_waits(10s, () => terminal.next()) is not none {}
