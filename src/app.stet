@@ -41,7 +41,7 @@ type Snapshot { board: Board, patterns: List<Pattern>, entries: List<Entry>, fou
     square.board == @board
       and square.groups == chosen_groups(@patterns)
       and square.keeps(@entries)
-      and square.is_distinct_and_whole()
+      and square.is_allowed(@entries)
   }
 
 pub type App {
@@ -62,7 +62,9 @@ pub type App {
   pub readonly shifts: List<Shift> = [],
   pub readonly obstacle: Obstacle? = none,
 }
-  claim if @found is some(square) { square.completes(@puzzle) and square.is_distinct_and_whole() }
+  claim if @found is some(square) {
+    square.completes(@puzzle) and square.is_allowed(@puzzle.entries)
+  }
   claim if @obstacle is not none { has_no_completion(@puzzle) }
   claim if @notice is some(notice) { is_true(notice, @puzzle) }
   // A refused entry changes nothing.
@@ -78,7 +80,7 @@ spec fn is_true(notice: Notice, puzzle: Puzzle) -> Bool {
     :entry_refused(entry, blamed) => is_blame_fair(puzzle, entry, blamed)
     :pattern_refused(_, blamed) => every other in blamed { puzzle.entries.has(other) }
     :searched(:blocked(_) | :exhausted) => has_no_completion(puzzle)
-    :searched(:found(square)) => square.completes(puzzle) and square.is_distinct_and_whole()
+    :searched(:found(square)) => square.completes(puzzle) and square.is_allowed(puzzle.entries)
     else => true
   }
 }
@@ -191,7 +193,7 @@ fn App.enter(edit self, entry: Entry) -> Bool {
 
 fn App.change_to(edit self, take next: Puzzle, take found: Square? = none) {
   proved require if found is some(square) {
-    square.completes(next) and square.is_distinct_and_whole()
+    square.completes(next) and square.is_allowed(next.entries)
   }
 
   claim @puzzle == old next and @found == old found and @notice is none
@@ -209,7 +211,7 @@ fn App.change_to(edit self, take next: Puzzle, take found: Square? = none) {
 
 fn App.show(edit self, take next: Puzzle, take found: Square?) {
   proved require if found is some(square) {
-    square.completes(next) and square.is_distinct_and_whole()
+    square.completes(next) and square.is_allowed(next.entries)
   }
 
   if next.board != @puzzle.board { (@row, @column) = (0, 0) }

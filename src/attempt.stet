@@ -1,9 +1,10 @@
-// One depth-first search for distinct numbers in a range, which gives up after a set effort.
+// One depth-first search that gives each open cell a number from a range that no other cell has. It
+// gives up after a set effort.
 part proofs/tallies
 
 import random { Rng }
 import ./board { Board, Group, Spot }
-import ./completion { has_distinct_whole_cells, is_completion, least_distinct_sum }
+import ./completion { is_completion, is_unique, least_distinct_sum }
 import ./plan { Follower, Plan, can_follow, followers_hold, is_orderly, orderly_up_to, spots_after }
 import ./point { Point }
 import ./puzzle { Puzzle, shares_total }
@@ -366,14 +367,15 @@ inline fn shift(edit tallies: [Tally], positions: [Size], open: Int, sum: Int) {
 
 // Says that filling the open cells with numbers from the window could give this square.
 spec fn Attempt.leads_to(self, point: Point) -> Bool {
-  has_distinct_whole_cells(point, @cell_count())
+  point.denominator == 1
     and shares_total(point, @board, @groups)
     and @numbers.get(@cell_count()) == point.at(@cell_count())
     and every cell: Spot {
       if @filled.has(cell) {
         @numbers.get(cell) == point.at(cell)
       } else {
-        cell >= @cell_count() or @window.has(point.at(cell))
+        cell >= @cell_count()
+          or (@window.has(point.at(cell)) and is_unique(point, @cell_count(), cell))
       }
     }
 }

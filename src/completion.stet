@@ -1,18 +1,21 @@
 // What the search looks for, in the terms of the claims. Nothing here is built.
 import ./point { Point }
-import ./puzzle { Puzzle }
+import ./puzzle { Entry, Puzzle, is_typed }
 
-// Says that the numbers fit the puzzle, and that the cells are distinct and from 0, 1, 2 and so on.
 pub spec fn is_completion(point: Point, puzzle: Puzzle) -> Bool {
   puzzle.is_fitted_by(point)
-    and has_distinct_whole_cells(point, puzzle.board.side * puzzle.board.side)
+    and has_allowed_cells(point, puzzle.board.side * puzzle.board.side, puzzle.entries)
 }
 
-pub spec fn has_distinct_whole_cells(point: Point, cell_count: Int) -> Bool {
+// Says that each cell is one of 0, 1, 2 and so on, and that two are equal only if both were typed.
+pub spec fn has_allowed_cells(point: Point, cell_count: Int, entries: [Entry]) -> Bool {
   point.denominator == 1 and every cell in 0..cell_count {
-    point.at(cell) >= 0
-      and every other in 0..cell_count { other == cell or point.at(other) != point.at(cell) }
+    point.at(cell) >= 0 and (is_typed(entries, cell) or is_unique(point, cell_count, cell))
   }
+}
+
+pub spec fn is_unique(point: Point, cell_count: Int, cell: Int) -> Bool {
+  every other in 0..cell_count { other == cell or point.at(other) != point.at(cell) }
 }
 
 pub spec fn has_no_completion(puzzle: Puzzle) -> Bool {

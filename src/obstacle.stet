@@ -1,22 +1,22 @@
-// Reasons why a puzzle has no completion in distinct whole numbers, that show without a search.
+// Reasons why a puzzle has no completion, that show without a search.
 import ./board { Spot }
 import ./completion {
-  has_distinct_whole_cells, has_no_completion, is_completion, least_distinct_sum,
+  has_allowed_cells, has_no_completion, is_completion, is_unique, least_distinct_sum,
 }
 import ./divisors {
   Multiplier, common_divisor, divides, divides_by, divides_combination, is_multiple,
 }
 import ./point { Point }
-import ./puzzle { Puzzle }
+import ./puzzle { Entry, Puzzle }
 import ./system { Formula, Term, sum_of }
 
 pub type Obstacle =
   | negative(Spot)
   // At least one of these is a fraction, as it is if twice their sum is odd.
   | fraction(List<Spot>)
-  // These two cells are equal, whatever goes in the open ones.
+  // These two cells are equal, whatever goes in the open ones, and at most one was typed.
   | twins(Spot, Spot)
-  // Even the smallest distinct numbers would add up to too much.
+  // Even the smallest numbers that are left would add up to too much.
   | small_total
 
 // Returns the obstacle that involves the fewest cells. Finding none doesn't mean that there's a
@@ -37,11 +37,11 @@ pub fn find(puzzle: Puzzle) -> Obstacle? {
 
   formulas = List.filled_by(puzzle.board.cell_count(), cell => puzzle.system.formula(cell))
   prove every point: Point {
-    if is_completion(point, puzzle) { are_met(formulas, point) }
+    if is_completion(point, puzzle) { are_met(formulas, puzzle.entries, point) }
   }
 
   var obstacles =
-    List.filled_by(formulas.size, cell => at_cell(formulas, cell)).filter_map(each => each)
+    List.filled_by(formulas.size, cell => at_cell(puzzle, formulas, cell)).filter_map(each => each)
   if is_total_too_small(puzzle) { obstacles.push(:small_total) }
   obstacles.min_by(obstacle => obstacle.cell_count())
 }
@@ -72,8 +72,11 @@ fn is_total_too_small(puzzle: Puzzle) -> Bool {
 }
 
 spec fn can_extend(known: [Int?], point: Point) -> Bool {
-  has_distinct_whole_cells(point, known.size) and every cell in 0..known.size {
-    if known[cell] is some(number) { point.at(cell) == number }
+  every cell in 0..known.size {
+    match known[cell] {
+      some(number) => point.at(cell) == number
+      none => point.at(cell) >= 0 and is_unique(point, known.size, cell)
+    }
   }
 }
 
@@ -118,15 +121,15 @@ fn least_sum(known: [Int?], cells: [Spot]) -> i128 {
   sum
 }
 
-spec fn are_met(formulas: [Formula], point: Point) -> Bool {
-  has_distinct_whole_cells(point, formulas.size) and every cell, formula in formulas {
+spec fn are_met(formulas: [Formula], entries: [Entry], point: Point) -> Bool {
+  has_allowed_cells(point, formulas.size, entries) and every cell, formula in formulas {
     formula.divisor.value() > 0 and formula.gives(cell, point)
   }
 }
 
-fn at_cell(formulas: [Formula], cell: Spot) -> Obstacle? {
+fn at_cell(puzzle: Puzzle, formulas: [Formula], cell: Spot) -> Obstacle? {
   claim if result is not none {
-    every point: Point { not are_met(formulas, point) }
+    every point: Point { not are_met(formulas, puzzle.entries, point) }
   }
 
   formula = formulas[cell]
@@ -136,7 +139,9 @@ fn at_cell(formulas: [Formula], cell: Spot) -> Obstacle? {
   divisor = common_divisor(formula.terms.map(term => term.factor), formula.divisor)
   if not is_multiple(formula.constant, divisor) {
     prove every point: Point {
-      if are_met(formulas, point) { divides(divisor.value(), formula.constant.value()) }
+      if are_met(formulas, puzzle.entries, point) {
+        divides(divisor.value(), formula.constant.value())
+      }
     } by {
       divides_sum(divisor.value(), formula.terms, point)
       divides_combination(
@@ -151,7 +156,8 @@ fn at_cell(formulas: [Formula], cell: Spot) -> Obstacle? {
     return :fraction(formula.terms.map(term => term.unknown) + [cell])
   }
 
-  :twins(try formulas[..cell].find(formula), cell)
+  twin = try formulas[..cell].find(formula)
+  if puzzle.may_be_equal(twin, cell) { none } else { :twins(twin, cell) }
 }
 
 proof fn divides_sum(divisor: Int, terms: [Term], point: Point) {

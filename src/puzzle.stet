@@ -23,6 +23,10 @@ pub spec fn has_entries(point: Point, entries: [Entry]) -> Bool {
   every entry in entries { point.at(entry.spot) == entry.value * point.denominator }
 }
 
+pub spec fn is_typed(entries: [Entry], spot: Int) -> Bool {
+  any entry in entries { entry.spot == spot }
+}
+
 pub spec fn fits(point: Point, board: Board, groups: [Group], entries: [Entry]) -> Bool {
   shares_total(point, board, groups) and has_entries(point, entries)
 }
@@ -233,6 +237,13 @@ pub fn Puzzle.typed(self, spot: Spot) -> Int? {
   }
 
   @entries.first_where(entry => entry.spot == spot)?.value
+}
+
+// Two cells of a searched square may be equal only if the user typed both.
+pub fn Puzzle.may_be_equal(self, first: Spot, second: Spot) -> Bool {
+  claim result == (is_typed(@entries, first) and is_typed(@entries, second))
+
+  @typed(first) is not none and @typed(second) is not none
 }
 
 // Returns the number that's typed or forced in this spot, or none if it's still open.

@@ -1,5 +1,5 @@
-// The search for a completion in distinct whole numbers. It works in short rounds, so that the
-// screen stays alive, and starts with the smallest numbers that could do.
+// The search for a completion in whole numbers, of which only the user's own may repeat. It works
+// in short rounds, so that the screen stays alive, and starts with the smallest that could do.
 import random { Rng }
 import ./attempt { Attempt, Window }
 import ./completion { capped_is_enough, has_no_completion }
@@ -42,7 +42,7 @@ const stretches = [100, 100, 100, 100, 100, 100, 110, 120, 135, 150, 200, 300, 5
 pub fn Search.advance(edit self, puzzle: Puzzle, elapsed: Duration) -> Outcome? {
   claim (result is some(:out_of_time)) == (elapsed >= time_limit)
   claim if result is some(:found(square)) {
-    square.completes(puzzle) and square.is_distinct_and_whole()
+    square.completes(puzzle) and square.is_allowed(puzzle.entries)
   }
 
   claim if result is some(:blocked(_) | :exhausted) { has_no_completion(puzzle) }
@@ -56,7 +56,7 @@ pub fn Search.advance(edit self, puzzle: Puzzle, elapsed: Duration) -> Outcome? 
 
   if elapsed >= time_limit { return :out_of_time }
   if obstacle.find(puzzle) is some(found) { return :blocked(found) }
-  if Square.of(puzzle) is some(square) { return :found(checked(square)) }
+  if Square.of(puzzle) is some(square) { return :found(checked(square, puzzle)) }
   plan = Plan(puzzle, edit @rng) else return :too_large
 
   phase = @round % (stretches.size + 1)
@@ -125,15 +125,15 @@ fn likely_window(puzzle: Puzzle, plan: Plan, stretch: Int) -> Window {
 
 // The exact solver has the last word on what an attempt found.
 fn completed(puzzle: Puzzle, numbers: [Int]) -> Square {
-  claim result.completes(puzzle) and result.is_distinct_and_whole()
+  claim result.completes(puzzle) and result.is_allowed(puzzle.entries)
 
   entries =
     puzzle.entries + List.filled_by(numbers.size, spot => Entry { spot, value: numbers[spot] })
   full = Puzzle(puzzle.board, puzzle.patterns, entries) catch _ { panic("the numbers don't fit") }
-  checked(Square.of(full) else panic("every spot has an entry"))
+  checked(Square.of(full) else panic("every spot has an entry"), puzzle)
 }
 
-fn checked(take square: Square) -> Square {
-  if not square.has_distinct_whole_numbers() { panic("the numbers aren't distinct and whole") }
+fn checked(take square: Square, puzzle: Puzzle) -> Square {
+  if not square.has_allowed_numbers(puzzle) { panic("a number isn't whole, or repeats") }
   square
 }

@@ -17,7 +17,11 @@ fn completion(puzzle: Puzzle, ended: Outcome) -> List<Int> {
   :found(square) = ended else panic("it found nothing")
   numbers = square.values.map(value => value.to_int() else panic("it isn't an integer"))
   cells = copy numbers[..numbers.size - 1]
-  expect Set.of(cells).size == cells.size and cells.all(number => number >= 0)
+  for cell, number in cells {
+    expect number >= 0
+      and (puzzle.typed(cell) is not none or cells.count(each => each == number) == 1)
+  }
+
   expect puzzle.entries.all(entry => numbers[entry.spot] == entry.value)
   expect puzzle.groups.all(group => group.sum(cell => numbers[cell]) == numbers.last())
   cells
@@ -36,6 +40,19 @@ test "birthdays, years and tight totals are completed" {
   _ = solved(sample(5, ramanujan_birthday, ["Broken diagonals"]))
   _ = solved(sample(8, "Total=2027"))
   expect solved(sample(5, "Total=60")).min() == 0
+}
+
+test "a birthday that repeats a number is completed" {
+  birthday = "A1=11 B1=11 C1=19 D1=90"
+  _ = solved(sample(4, birthday))
+  _ = solved(sample(4, birthday, ["Corners", "Center", "Corner blocks"]))
+  _ = solved(sample(each(4..=8), "A1=20 B1=20 C1=20"))
+}
+
+test "three 3s in a row leave just enough numbers for the other rows" {
+  threes = sample(3, "A1=3 B1=3 C1=3")
+  rows_only = threes.with_patterns(threes.patterns.filter(pattern => pattern.name == "Rows"))
+  expect solved(rows_only)[3..].sorted() == [0, 1, 2, 4, 5, 6]
 }
 
 test "a square that needs a 0 is found with the total open" {
@@ -71,7 +88,8 @@ test "the largest numbers that it takes don't overflow, and larger ones are decl
   expect outcome(sample(4, "A1={limit + 1}")) is :too_large
 }
 
-// Tries every number in each cell in turn. A cell that's in no group can take any that's left over.
+// Tries each number that no cell has yet in each cell that wasn't typed. A cell that's in no group
+// can take any that's left over.
 fn can_complete(groups: [Group], total: Int, edit cells: [Int?], at: Size) -> Bool {
   for group in groups {
     sum = group.sum(cell => cells[cell] else 0)
@@ -121,8 +139,7 @@ fn small_puzzle(edit rng: Rng, total: Int) -> Puzzle {
 
 fn has_square(puzzle: Puzzle, total: Int) -> Bool {
   var cells = List.filled_by(puzzle.board.cell_count(), cell => puzzle.typed(cell))
-  typed = cells.filter_map(cell => cell)
-  Set.of(typed).size == typed.size and can_complete(puzzle.groups, total, edit cells, 0)
+  can_complete(puzzle.groups, total, edit cells, 0)
 }
 
 // Returns how the search ended.
@@ -150,14 +167,38 @@ test "it finds a square exactly when trying every number does" {
 
 test "so it does under a birthday in a 4×4 square" {
   set_time_limit(120s)
+  has_repeat = each(false, true)
   var rng = random.new(1887), endings = Map<Text, Int>()
   for _ in 0..150 {
-    numbers = rng.sample(List.filled_by(20, number => number), 6)
+    var numbers = rng.sample(List.filled_by(20, number => number), 6)
+    if has_repeat { numbers[rng.between(1, 5)] = numbers[0] }
     typed = List.filled_by(6, cell => "{Board { side: 4 }.name(cell)}={numbers[cell]}").join(" ")
     endings.increment(expect_as_tried(sample(4, typed), numbers[..4].sum()))
   }
 
   for name in ["found", "blocked", "exhausted"] { expect (endings.get(name) else 0) >= 10 }
+}
+
+test "so it does when typed numbers repeat, and when forced ones are typed too" {
+  set_time_limit(120s)
+  var rng = random.new(1111), endings = Map<Text, Int>()
+  for _ in 0..3000 {
+    total = rng.between(4, 16)
+    var puzzle = small_puzzle(edit rng, total)
+    repeated = rng.below(total / 2)
+    for spot in rng.sample(List.filled_by(9, cell => Size(cell)), rng.between(2, 5)) {
+      value = puzzle.value(spot)?.to_int() else repeated
+      if value >= 0 {
+        puzzle = puzzle.with_entry(Entry { spot, value }) catch _ { continue }
+      }
+    }
+
+    if puzzle.entries.count(entry => entry.spot < 9 and entry.value == repeated) >= 2 {
+      endings.increment(expect_as_tried(puzzle, total))
+    }
+  }
+
+  for name in ["found", "blocked", "exhausted"] { expect (endings.get(name) else 0) >= 20 }
 }
 
 test "with the total open, it finds a square if any small total has one" {
@@ -181,8 +222,8 @@ test "with the total open, it finds a square if any small total has one" {
 }
 
 // Returns a puzzle that a square in the style of Ramanujan's completes, with some of its patterns,
-// shapes and numbers. Returns none if that square would have a repeat.
-fn planted_puzzle(edit rng: Rng) -> Puzzle? {
+// shapes and numbers. Any cells that are equal in that square are typed.
+fn planted_puzzle(edit rng: Rng) -> Puzzle {
   [a, b, c, d] = List.filled_by(4, _ => rng.between(3, 60)) else panic("there are four")
   cells = [
     a,
@@ -202,7 +243,6 @@ fn planted_puzzle(edit rng: Rng) -> Puzzle? {
     a + 1,
     b - 1,
   ]
-  if Set.of(cells).size < 16 { return none }
   numbers = cells[..] + [a + b + c + d]
 
   board = Board { side: 4 }
@@ -217,7 +257,11 @@ fn planted_puzzle(edit rng: Rng) -> Puzzle? {
     pattern.is_chosen = is_met and rng.chance(0.7)
   }
 
-  spots = rng.sample(List.filled_by(17, spot => Size(spot)), rng.below(9))
+  var spots = rng.sample(List.filled_by(17, spot => Size(spot)), rng.below(9))
+  for cell, number in cells {
+    if cells.count(each => each == number) > 1 { spots.push_unique(cell) }
+  }
+
   Puzzle(board, patterns, spots.map(spot => Entry { spot, value: numbers[spot] })) catch _ {
     panic("the square fits")
   }
@@ -227,7 +271,7 @@ test "a puzzle that was made from a square is completed" {
   set_time_limit(120s)
   var rng = random.new(139), open_totals = 0
   for _ in 0..300 {
-    puzzle = planted_puzzle(edit rng) else continue
+    puzzle = planted_puzzle(edit rng)
     _ = solved(puzzle)
     if puzzle.value(16) is none { open_totals += 1 }
   }

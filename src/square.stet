@@ -3,7 +3,7 @@ import ./board { Board, Group }
 import ./divisors { divides }
 import ./fraction { Fraction }
 import ./point { Point }
-import ./puzzle { Entry, Puzzle, has_entries, shares_total }
+import ./puzzle { Entry, Puzzle, has_entries, is_typed, shares_total }
 
 // `values` has a number for each spot.
 pub type Square {
@@ -62,34 +62,37 @@ pub fn Square.of(puzzle: Puzzle) -> Square? {
 
 pub fn Square.total(self) -> Fraction { @values[@board.total()] }
 
-// Says that each cell is one of 0, 1, 2 and so on, and that no two have the same value.
-pub spec fn Square.is_distinct_and_whole(self) -> Bool {
-  every at in 0..@board.side * @board.side { is_new_and_whole(@values[at], @values[..at]) }
+// Says that each cell is one of 0, 1, 2 and so on, and that two are equal only if both were typed.
+pub spec fn Square.is_allowed(self, entries: [Entry]) -> Bool {
+  every at in 0..@board.side * @board.side { is_allowed_at(@values, at, entries) }
 }
 
-spec fn is_new_and_whole(value: Fraction, earlier: [Fraction]) -> Bool {
+spec fn is_allowed_at(values: [Fraction], at: Int, entries: [Entry]) -> Bool {
+  value = values.get(at) else return false
   (top, bottom) = (value.numerator.value(), value.denominator.value())
-  top >= 0 and divides(bottom, top) and every other in earlier { not other.equals(top, bottom) }
+  top >= 0 and divides(bottom, top) and every earlier in 0..at {
+    if values[earlier].equals(top, bottom) { is_typed(entries, earlier) and is_typed(entries, at) }
+  }
 }
 
-pub fn Square.has_distinct_whole_numbers(self) -> Bool {
-  claim result == @is_distinct_and_whole()
+pub fn Square.has_allowed_numbers(self, puzzle: Puzzle) -> Bool {
+  claim result == @is_allowed(puzzle.entries)
 
   for at in 0..@board.cell_count() {
-    if not can_follow(@values[at], @values[..at]) { return false }
+    if not can_follow(@values, at, puzzle) { return false }
   }
 
   true
 }
 
-fn can_follow(value: Fraction, earlier: [Fraction]) -> Bool {
-  claim result == is_new_and_whole(value, earlier)
+fn can_follow(values: [Fraction], at: Size, puzzle: Puzzle) -> Bool {
+  claim result == is_allowed_at(values, at, puzzle.entries)
 
-  prove every other in earlier {
-    (other == value) == other.equals(value.numerator.value(), value.denominator.value())
-  } by {
-    other.equals_by_value(value)
+  value = values[at]
+  for earlier, other in values[..at] {
+    proof other.equals_by_value(value)
+    if other == value and not puzzle.may_be_equal(earlier, at) { return false }
   }
 
-  value.is_integer() and not value.is_negative() and not earlier.has(value)
+  value.is_integer() and not value.is_negative()
 }

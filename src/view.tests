@@ -289,8 +289,8 @@ test "a card that can't be saved is reported, and can be saved later" {
 
 test "the screen warns as soon as distinct whole numbers are ruled out" {
   var user = User {}
-  expect user.press("11 11 ")
-    .contains("No square of distinct whole numbers fits: A1 and B1 have to be equal.")
+  expect user.press("z34 5 6 ")
+    .contains("No square of distinct whole numbers fits: B1 and B2 have to be equal.")
   expect not user.press("u").contains("No square")
   screen = user.press("z3{down.repeat(3)}16 ")
   expect screen.contains("16/3") and screen.contains("B2 is a fraction")
@@ -405,8 +405,8 @@ test "a time-out on a puzzle that has no square suggests fewer patterns" {
 
 test "a search says why there's no square" {
   var user = User {}
-  _ = user.press("11 11f")
-  expect user.wait(1ms).contains("A1 and B1 have to be equal") and user.app.mode is :numbers
+  _ = user.press("z34 5 6f")
+  expect user.wait(1ms).contains("B1 and B2 have to be equal") and user.app.mode is :numbers
 }
 
 const question = "Quit and lose this square?"
@@ -632,7 +632,10 @@ fn User.expect_right_numbers(edit self) -> List<Text?> {
   expect shown.is_possible()
   if @app.found is not none {
     cells = numbers[..numbers.size - 1].filter_map(number => (try number).to_u64())
-    expect Set.of(cells).size == puzzle.board.cell_count()
+    expect cells.size == puzzle.board.cell_count()
+    for cell, number in cells {
+      expect puzzle.typed(cell) is not none or cells.count(each => each == number) == 1
+    }
   }
 
   numbers
