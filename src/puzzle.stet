@@ -246,6 +246,12 @@ pub fn Puzzle.may_be_equal(self, first: Spot, second: Spot) -> Bool {
   @typed(first) is not none and @typed(second) is not none
 }
 
+// Says whether the user typed the same number in two cells. The total isn't a cell.
+pub fn Puzzle.has_typed_repeat(self) -> Bool {
+  numbers = @entries.filter(entry => entry.spot != @board.total()).map(entry => entry.value)
+  Set.of(numbers).size < numbers.size
+}
+
 // Returns the number that's typed or forced in this spot, or none if it's still open.
 pub fn Puzzle.value(self, spot: Spot) -> Fraction? {
   claim if result is none and spot < @board.spot_count() { @is_open(spot) }

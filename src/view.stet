@@ -89,7 +89,7 @@ fn status(app: App) {
     } else {
       ui.text(words.situation(app))
       if app.obstacle is some(found) {
-        ui.text(words.obstacle(app.puzzle.board, found), style: Style { color: :yellow })
+        ui.text(words.obstacle(app.puzzle, found), style: Style { color: :yellow })
       }
     }
   })

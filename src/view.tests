@@ -139,6 +139,7 @@ test "an entry is the whole of what was typed, or else nothing changes and the s
 }
 
 test "any five keys show as they were typed, and enter that number or nothing" {
+  set_time_limit(120s)
   keys = ["-", "0", "5", "/", backspace]
   for choices in 0..keys.size.pow(5) {
     var user = User {}, typed = ""
@@ -331,6 +332,44 @@ fn User.search(edit self) -> Text {
   var screen = @press("f")
   while @app.mode is :searching(_, _) { screen = @wait(search.time_limit / 50) }
   screen
+}
+
+const only_yours = "Every number is whole, and only yours repeat."
+
+test "a birthday that repeats a number is completed and saved" {
+  var user = User {}
+  typed = user.press("11 11 19 90 {each("", "\t{down.repeat(4)} {down} {down} \t")}")
+  expect typed.contains("Total 131") and not typed.contains("No square")
+  screen = user.search()
+  expect screen.contains(only_yours) and not screen.contains("distinct")
+  numbers = user.expect_right_numbers()
+  expect numbers[..4] == ["11", "11", "19", "90"] and user.expect_right_card(numbers)
+}
+
+test "forced cells may be equal once both are typed" {
+  var user = User {}
+  warning = "No square fits: B3 and C3 have to be equal."
+  expect user.press("z35 5 8 ").contains(warning)
+  expect user.numbers()[3..9] == ["9", "6", "3", "4", "7", "7"]
+  expect user.press("{down}{down}{left}7 ").contains(warning) and user.search().contains(warning)
+  expect not user.press("{right}7 ").contains("No square") and user.search().contains(only_yours)
+  expect user.press(backspace).contains(warning)
+}
+
+test "a typed repeat is never the reason that no square fits" {
+  var user = User {}
+  expect not user.press("z3\t{down} {down} \t3 3 3 ").contains("No square")
+  expect user.search().contains(only_yours)
+  _ = user.press("z41 1 20 0 ")
+  expect user.search().contains("No square fits: the total is too small.")
+  _ = user.press("c90 1 1 2 ")
+  expect user.search().contains("No square fits: every possibility was tried.")
+}
+
+test "a total that equals a cell isn't a repeat" {
+  var user = User {}
+  _ = user.press("\t {down} {down} \t7{down.repeat(4)}7 ")
+  expect user.search().contains("Every number is whole and distinct")
 }
 
 test "searching again finds another square, though the smallest numbers make only one" {

@@ -4,13 +4,11 @@ import ./board { Board, Spot }
 import ./draft { Mistake }
 import ./obstacle { Obstacle }
 import ./patterns { Pattern }
-import ./puzzle { Entry }
+import ./puzzle { Entry, Puzzle }
 import ./search { Outcome }
 
 // A longer list of spots has no room, so it's counted, and the square has to mark them.
 const max_named = 8
-
-const none_fits = "No square of distinct whole numbers fits"
 
 pub fn notice(app: App, notice: Notice) -> Text {
   board = app.puzzle.board
@@ -22,7 +20,7 @@ pub fn notice(app: App, notice: Notice) -> Text {
       "Refused: {entries(board, [entry])} {conflicts_with(board, blamed)}."
     :pattern_refused(name, blamed) => "Not chosen: {name} {conflicts_with(board, blamed)}."
     :nothing_to_nudge => "Only a number that you typed can be nudged."
-    :searched(ended) => outcome(board, ended, has_square)
+    :searched(ended) => outcome(app.puzzle, ended, has_square)
     :search_stopped if has_square => "Stopped. Another square may still exist."
     :search_stopped => "Stopped. A square may still exist."
     :unfinished => "A card needs a finished square. Type more numbers, or press f to find some."
@@ -39,16 +37,18 @@ table mistake(made: Mistake) -> Str {
   :stray_mark => "An entry can only have digits and a sign in front."
 }
 
-fn outcome(board: Board, ended: Outcome, has_square: Bool) -> Text {
+fn outcome(puzzle: Puzzle, ended: Outcome, has_square: Bool) -> Text {
   claim if ended is :out_of_time | :too_large {
-    not result.contains(none_fits)
+    not result.contains("No square")
       and (result.contains("may still exist") or result.contains("may or may not exist"))
   }
 
   match ended {
+    :found(_) if puzzle.has_typed_repeat() =>
+      "Every number is whole, and only yours repeat. Press s to save a card, or f to search again."
     :found(_) => "Every number is whole and distinct. Press s to save a card, or f to search again."
-    :blocked(found) => obstacle(board, found)
-    :exhausted => "{none_fits}: every possibility was tried."
+    :blocked(found) => obstacle(puzzle, found)
+    :exhausted => "{none_fits(puzzle)}: every possibility was tried."
     :out_of_time if has_square =>
       "Time ran out. Another square may still exist, or this may be the only one."
     :out_of_time =>
@@ -136,7 +136,8 @@ fn spots(board: Board, listed: [Spot]) -> Text {
   in_words(listed.sorted().map(spot => board.name(spot)))
 }
 
-pub fn obstacle(board: Board, found: Obstacle) -> Text {
+pub fn obstacle(puzzle: Puzzle, found: Obstacle) -> Text {
+  board = puzzle.board
   reason: Text = match found {
     :negative(cell) => "{board.name(cell)} is negative"
     :fraction([cell]) => "{board.name(cell)} is a fraction"
@@ -146,7 +147,16 @@ pub fn obstacle(board: Board, found: Obstacle) -> Text {
     :small_total => "the total is too small"
   }
 
-  "{none_fits}: {reason}."
+  "{none_fits(puzzle)}: {reason}."
+}
+
+// With a repeat of the user's own, to speak of distinct numbers would seem to blame that.
+fn none_fits(puzzle: Puzzle) -> Str {
+  if puzzle.has_typed_repeat() {
+    "No square fits"
+  } else {
+    "No square of distinct whole numbers fits"
+  }
 }
 
 pub fn freedom(count: Size) -> Text {
