@@ -52,7 +52,10 @@ fn is_total_too_small(puzzle: Puzzle) -> Bool {
   claim if result { has_no_completion(puzzle) }
 
   total = puzzle.value(puzzle.board.total())?.to_int() else return false
-  known = List.filled_by(puzzle.board.cell_count(), cell => puzzle.value(cell)?.to_int())
+  known = List.filled_by(
+    puzzle.board.cell_count(),
+    cell => puzzle.typed(cell) else puzzle.value(cell)?.to_int(),
+  )
   prove every point: Point {
     if is_completion(point, puzzle) { point.at(known.size) == total and can_extend(known, point) }
   }
