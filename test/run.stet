@@ -15,18 +15,22 @@ fn wait_for(terminal: net.Conn, edit screen: tui.Pane, text: Str) {
 }
 
 // Returns keys to type, each with what the screen then shows. The second half fills the largest
-// square with the longest entries, and then contradicts them.
+// square with the longest entries, contradicts them, and then types the same one in every cell.
 fn session() -> List<(Text, Text)> {
   entries = List.filled_by(48, i => "{Int.max_value() - i * i} ").join("")
+  equal_row = "{Int.max_value()}\x1b[C".repeat(8) + "\x1b[D".repeat(7) + "\x1b[B"
   [
     ("\x1b[200~1 2 3 q\x1b[201~", "Numbers have to be typed"),
     ("22 12 18 87 ", "139"),
     ("f", "Every number is whole and distinct"),
     ("sFor Ada\r", "Saved as magic-card-1.svg"),
+    ("c11 11 19 90 f", "only yours repeat"),
+    ("z6\t\x1b[A\x1b[A \tf", "A square may or may not exist"),
     ("z8{entries}", "No freedom left"),
     ("{"\x1b[B".repeat(8)}1\r", "Refused: Total=1 conflicts with A1="),
     ("s\r", "Saved as magic-card-2.svg"),
     ("cf", "Every number is whole and distinct"),
+    ("c{equal_row.repeat(8)}f", "only yours repeat"),
     ("q", "Quit and lose this square?"),
   ]
 }
