@@ -1,5 +1,5 @@
 # Magic Square Workshop
-A number toy for the terminal. Choose which groups of cells must share a total, type a few favorite numbers, and watch the forced cells fill themselves. It can then look for distinct whole numbers for the rest, and save the square as a card.
+A number toy for the terminal. Choose which groups of cells must share a total, type a few favorite numbers, and watch the forced cells fill themselves. It can then look for distinct whole numbers for the rest, and save the square as a card. Your own numbers may repeat, as in `11 11 19 90`: two cells of a searched square are equal only if you typed both.
 
     stet build
     tmp/main        # in a terminal of at least 80 by 24
@@ -31,22 +31,24 @@ These hold at every size, for any shapes and numbers. They're about steps that f
 - A refusal leaves your numbers, your patterns, the found square and the undo history as they were. (A new shape that's refused is then added to the list, unchosen, as a change of its own.)
 - An entry that's accepted replaces just the one in its spot, and erasing one leaves the others.
 - A found square belongs to the puzzle that's on the screen with it, also after any change or undo.
-- The workshop concludes that no square of distinct whole numbers exists only if none does. That covers the quick reasons below the square, and a search that has tried everything. Both are always about the puzzle on the screen.
+- The workshop concludes that no square fits only if there's none whose cells are whole, and equal only where you typed both. That covers the quick reasons below the square, and a search that has tried everything. Both are always about the puzzle on the screen.
 - A search reports that time ran out exactly when the clock that it's given says so, and the words for that leave open whether a square exists.
 - A card is drawn from the finished square of the puzzle on the screen, and that picture is what's saved. The program writes nothing else, and writes only by a call that never replaces a file.
 
 The proofs stop at the workshop's state. Which key does what, reading a number as you type it, and drawing that state on the screen and in the card, are only tested.
 
 ## What's checked at run time
-- Each square that the search finds is checked to fit your choices and have distinct whole numbers, before it's shown. The check is proved to pass just such squares.
+- Each square that the search finds is checked before it's shown: it fits your choices, every cell is whole, and two cells are equal only if you typed both. The check is proved to pass just such squares.
 - Each chosen group is checked to have cells, all on the board and none twice.
 
 ## What's only tested
 - Against a plain model: the count of freedom, on every board and with entries of any size, and the preview, on 3×3 and 4×4.
 - Against the same model, through long sessions of keys on 3×3 and 4×4: the numbers that the screen and the cards show, and that the key which ends a refused entry does nothing more.
-- That an entry is the whole of the number that you typed, on generated keys.
-- That the search finds a square when there's one: against trying every number on 3×3 and 4×4 with small totals, and on puzzles up to 5×5 made from a known square. With the total open it can't try everything, so it may only time out.
+- That an entry is exactly the number that you typed or nothing, on generated keys.
+- That each spot of a quick reason is named or starred at 80 by 24, at every size.
+- When `q` asks, that any key but `y` only goes back, and that a paste enters nothing.
+- That the search finds a square when there's one: against trying every number on 3×3 and 4×4 with small totals, and on puzzles up to 5×5 made from a known square. Some of the 3×3 and 4×4 ones have typed repeats. With the total open it can't try everything, so it may only time out.
 - That searching again finds a different square when there's one, on 3×3.
 - Which cells each built-in pattern has, at every size.
-- By examples: which cells a quick reason names, the other keys, that undo brings back the earlier puzzle, the search's clock, and the card's title and maps.
+- By examples: which cells a quick reason is about, that a typed repeat is never one, the words for a found square, the other keys, that undo brings back the earlier puzzle, the search's clock, and the card's title and maps.
 - That nothing panics, on generated keys.
