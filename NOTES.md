@@ -7,6 +7,9 @@
 5. I'm told that no square fits only when no such square exists, and never because time ran out.
 6. Saving a card never replaces a file that I already have.
 7. What's entered is exactly the number that I typed, or nothing.
+8. A date is entered whole or not at all.
+9. Arranging never loses, adds or alters a number of mine. Each is an entry as many times as before.
+10. I'm told that no arrangement fits only when no placing of my numbers has a square, and never because time ran out.
 
 ## Other rules
 - Whole numbers are 0, 1, 2 and so on. An entry that forces a fraction or a negative number is accepted, with a warning.
@@ -27,6 +30,20 @@
 - What the search found isn't an entry. It goes at the next change, and undo brings it back.
 - Any finished square can be saved, even with repeats, negative numbers or fractions. The card highlights the cells that were typed.
 - The dialog for a card starts with the last title that was typed.
-- `q` asks first if there's an entry, a number being typed, a shape of my own (chosen or not) or a found square. What only undo could bring back doesn't count. During a search, `q` stops it first. It isn't a command while I draw a shape, choose a size or type a title.
+- `q` asks first if there's an entry, a number being typed, a shape of my own (chosen or not) or a found square. What only undo could bring back doesn't count. During a search, `q` stops it first. It isn't a command while I draw a shape, choose a size, or type a title or a date.
 - At that question, `y` quits, and any other key, even `Y`, only goes back to where I was. Ctrl-C always quits at once.
-- A paste anywhere but in a card's title enters nothing and runs no command, and the screen says that numbers have to be typed. It takes away the question about quitting, and never answers it.
+- A paste anywhere but in a card's title or a date enters nothing and runs no command, and the screen says that numbers have to be typed. It takes away the question about quitting, and never answers it.
+
+### Dates
+- `b` starts with an empty text, in which no letter is a command. Text that isn't a date stays, with an example. A date that's accepted or refused ends the question, and the cursor stays where it was.
+- A date is three runs of one or two digits, with one slash, dash, period or space between them, which needn't be the same. Either the first or the last may have four digits. Spaces around it are ignored, and so is the calendar.
+- Its numbers replace my entries from A1 on, in the order written, as one change. Four digits make two numbers, or on 3×3 just the second.
+- A refused date blames only entries that it wouldn't replace, and none if the patterns alone rule it out.
+- The screen suggests `b` while there's no entry and no found square, and when what's typed in a cell reads as a date.
+
+### Arranging
+- `a` searches as `f` does, for 3 seconds in all, but may move the numbers in my cells. The size, the patterns and a typed total stay. With no number typed in a cell, or with a found square on the screen, it's just `f`.
+- It tries placings that move fewer numbers first, and passes over one that's slow to settle, so the screen never calls the moves the fewest. With three numbers on 3×3 and Rows, Columns and Diagonals chosen, they are the fewest. Among placings that move as many, it chooses at random.
+- A number hasn't moved if its cell still has an entry of that value. Up to four moves are named, and more are counted.
+- Success is one change, which one `u` takes back. If my square was finished already and nothing had to move, there's nothing to take back, as with `f`. A failure or a stop changes nothing, not even what undo does.
+- Whenever the screen says that no square fits, or that `f` ran out of time without one, it suggests `a` if I've typed a number in a cell. That never cuts off the reason.
