@@ -5,7 +5,7 @@ import ./draft { Mistake }
 import ./obstacle { Obstacle }
 import ./patterns { Pattern, chosen_groups }
 import ./preview { Shift }
-import ./puzzle { Entry, Puzzle, is_conflict, is_possible, part_is_possible }
+import ./puzzle { Entry, Puzzle, is_conflict }
 import ./search { Outcome, Search }
 import ./square { Square }
 
@@ -22,7 +22,7 @@ pub type Mode =
 pub type Notice =
   | mistyped(Mistake)
   | pasted
-  | entry_refused(entry: Entry, blamed: List<Entry>)
+  | entry_refused(added: List<Entry>, blamed: List<Entry>)
   | pattern_refused(name: Text, blamed: List<Entry>)
   | empty_shape
   | nothing_to_nudge
@@ -77,21 +77,11 @@ pub type App {
 // Says that what the notice tells the user is so, for the puzzle that's on the screen with it.
 spec fn is_true(notice: Notice, puzzle: Puzzle) -> Bool {
   match notice {
-    :entry_refused(entry, blamed) => is_blame_fair(puzzle, entry, blamed)
+    :entry_refused(added, blamed) => puzzle.is_blame_fair(added, blamed)
     :pattern_refused(_, blamed) => every other in blamed { puzzle.entries.has(other) }
     :searched(:blocked(_) | :exhausted) => has_no_completion(puzzle)
     :searched(:found(square)) => square.completes(puzzle) and square.is_allowed(puzzle.entries)
     else => true
-  }
-}
-
-// Says that these are the user's other entries, that they rule out the new one, and that it takes
-// each of them.
-spec fn is_blame_fair(puzzle: Puzzle, entry: Entry, blamed: [Entry]) -> Bool {
-  not is_possible(puzzle.board, puzzle.groups, blamed + [entry]) and every other in blamed {
-    puzzle.entries.has(other)
-      and other.spot != entry.spot
-      and is_possible(puzzle.board, puzzle.groups, blamed.filter(each => each != other) + [entry])
   }
 }
 
@@ -139,7 +129,7 @@ pub fn App.enter_draft(edit self) -> Bool {
   }
 
   value = number else return true
-  @enter(Entry { spot: @cursor(), value })
+  @enter([Entry { spot: @cursor(), value }])
 }
 
 // Changes the entry at the cursor, so that the user can watch the others follow.
@@ -150,40 +140,23 @@ pub fn App.nudge(edit self, step: Int) {
   }
 
   match value.checked_add(step) {
-    some(next) => _ = @enter(Entry { spot: @cursor(), value: next })
+    some(next) => _ = @enter([Entry { spot: @cursor(), value: next }])
     none => @notice = :mistyped(:too_long)
   }
 }
 
-fn App.enter(edit self, entry: Entry) -> Bool {
+// Enters all of these as one change, or returns false and enters none.
+fn App.enter(edit self, added: [Entry]) -> Bool {
   claim if result {
-    @puzzle.board == old @puzzle.board
-      and @puzzle.patterns == old @puzzle.patterns
-      and every other: Entry {
-        @puzzle.entries.has(other)
-          == (other == entry or ((old @puzzle.entries).has(other) and other.spot != entry.spot))
-      }
+    @puzzle.has_gained(old @puzzle, added)
   } else {
     @notice is some(:entry_refused(refused, _))
-      and refused == entry
+      and refused == added
       and identical(self, App { ..old self, notice: @notice })
   }
 
-  next = @puzzle.with_entry(entry) catch conflict {
-    blamed = conflict.entries.filter(other => other != entry)
-    prove every other in blamed {
-      is_possible(@puzzle.board, @puzzle.groups, blamed.filter(each => each != other) + [entry])
-    } by {
-      part_is_possible(
-        @puzzle.board,
-        @puzzle.groups,
-        conflict.entries,
-        other,
-        blamed.filter(each => each != other) + [entry],
-      )
-    }
-
-    @notice = :entry_refused(entry, blamed)
+  next = @puzzle.with_entries(added) catch conflict {
+    @notice = :entry_refused(added, conflict.entries)
     return false
   }
 

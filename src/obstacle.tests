@@ -42,6 +42,6 @@ test "a total can be too small for so many numbers" {
 
 test "the total itself can be forced to be a fraction" {
   shapes = Pattern { name: "Shapes", groups: [[0], [1], [2], [0, 1, 2, 3]], is_chosen: true }
-  puzzle = sample(3).with_patterns([shapes]).with_entry(Entry { spot: 3, value: -1 })
+  puzzle = sample(3).with_patterns([shapes]).with_entries([Entry { spot: 3, value: -1 }])
   expect find(puzzle) == :fraction([9])
 }

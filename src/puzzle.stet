@@ -9,7 +9,7 @@ import ./system { System }
 // A number that the user typed.
 pub data Entry { spot: Spot, value: Int }
 
-// Entries that can't all hold with the chosen patterns, though they could without any one of them.
+// The user's entries that rule out a change, though they wouldn't without any one of them.
 pub data Conflict { entries: List<Entry> }
 
 // What it means for a square of numbers to fit the user's choices.
@@ -39,20 +39,6 @@ pub spec fn is_possible(board: Board, groups: [Group], entries: [Entry]) -> Bool
 pub spec fn is_conflict(board: Board, groups: [Group], entries: [Entry]) -> Bool {
   not is_possible(board, groups, entries)
     and every at in 0..entries.size { is_possible(board, groups, entries.without(at)) }
-}
-
-pub proof fn part_is_possible(
-  board: Board,
-  groups: [Group],
-  conflict: [Entry],
-  left_out: Entry,
-  kept: [Entry],
-) {
-  require is_conflict(board, groups, conflict), conflict.has(left_out)
-  require every entry in kept { conflict.has(entry) and entry != left_out }
-  claim is_possible(board, groups, kept)
-
-  if conflict.find(left_out) is some(at) { prove is_possible(board, groups, conflict.without(at)) }
 }
 
 // A puzzle is never contradictory. Each change makes a new one, or fails with a Conflict.
@@ -96,7 +82,7 @@ pub fn Puzzle.new(board: Board, take patterns: List<Pattern>, take entries: List
 
   groups = chosen_groups(patterns)
   blank = blank_system(board, groups)
-  system = with_entries(blank, entries) else fail Conflict { entries: needed(blank, entries) }
+  system = holding(blank, entries) else fail Conflict { entries: needed(blank, entries) }
   proof system.has_solution()
   Puzzle { board, patterns, groups, entries, system }
 }
@@ -126,7 +112,7 @@ fn blank_system(board: Board, groups: [Group]) -> System {
 }
 
 // Returns none if the entries are contradictory.
-fn with_entries(start: System, entries: [Entry]) -> System? {
+fn holding(start: System, entries: [Entry]) -> System? {
   claim if result is some(system) {
     system.unknown_count == start.unknown_count
       and every entry in entries { entry.spot < start.unknown_count }
@@ -152,23 +138,23 @@ fn with_entries(start: System, entries: [Entry]) -> System? {
 }
 
 // Leaves out each of these contradictory entries that the contradiction doesn't need.
-fn needed(blank: System, entries: [Entry]) -> List<Entry> {
-  proved require every point: Point { not (blank.holds(point) and has_entries(point, entries)) }
-  claim every point: Point { not (blank.holds(point) and has_entries(point, result)) }
+fn needed(start: System, entries: [Entry]) -> List<Entry> {
+  proved require every point: Point { not (start.holds(point) and has_entries(point, entries)) }
+  claim every point: Point { not (start.holds(point) and has_entries(point, result)) }
   claim every entry in result { entries.has(entry) }
-  claim every at in 0..result.size { allows(blank, result.without(at)) }
+  claim every at in 0..result.size { allows(start, result.without(at)) }
 
   var kept = copy entries
   for at in reverse 0..entries.size {
-    invariant every i in at..kept.size { allows(blank, kept.without(i)) }
+    invariant every i in at..kept.size { allows(start, kept.without(i)) }
 
     var others = copy kept
     _ = others.remove(at)
-    if with_entries(blank, others) is some(system) {
+    if holding(start, others) is some(system) {
       proof system.has_solution()
     } else {
-      prove every i in at..others.size { allows(blank, others.without(i)) } by {
-        allows_fewer(blank, kept.without(i + 1), others.without(i))
+      prove every i in at..others.size { allows(start, others.without(i)) } by {
+        allows_fewer(start, kept.without(i + 1), others.without(i))
       }
 
       kept = others
@@ -187,24 +173,35 @@ proof fn allows_fewer(system: System, entries: [Entry], fewer: [Entry]) {
   claim allows(system, fewer)
 }
 
-// Replaces any entry that's already in that spot.
-pub fn Puzzle.with_entry(self, entry: Entry) -> Puzzle {
-  claim if succeeds {
-    result.board == @board and result.patterns == @patterns and every other: Entry {
-      result.entries.has(other)
-        == (other == entry or (@entries.has(other) and other.spot != entry.spot))
-    }
+// Says that the puzzle is `before` with all of these entries, in place of any in their spots.
+pub spec fn Puzzle.has_gained(self, before: Puzzle, added: [Entry]) -> Bool {
+  @board == before.board and @patterns == before.patterns and every entry: Entry {
+    @entries.has(entry)
+      == (added.has(entry) or (before.entries.has(entry) and not is_typed(added, entry.spot)))
   }
+}
 
-  claim if fails Conflict(conflict) {
-    conflict.entries.has(entry)
-      and is_conflict(@board, @groups, conflict.entries)
-      and every other in conflict.entries {
-        other == entry or (@entries.has(other) and other.spot != entry.spot)
-      }
+// Says that the blamed entries are the user's and wouldn't be replaced, that they rule out the new
+// ones, and that it takes each of them.
+pub spec fn Puzzle.is_blame_fair(self, added: [Entry], blamed: [Entry]) -> Bool {
+  not is_possible(@board, @groups, blamed + added) and every other in blamed {
+    @entries.has(other)
+      and not is_typed(added, other.spot)
+      and is_possible(@board, @groups, blamed.filter(each => each != other) + added)
   }
+}
 
-  Puzzle(@board, @patterns, @entries.filter(each => each.spot != entry.spot) + [entry])
+// Replaces any entries that are already in those spots. A Conflict is empty if the patterns alone
+// rule out the new ones.
+pub fn Puzzle.with_entries(self, added: [Entry]) -> Puzzle {
+  claim if succeeds { result.has_gained(self, added) }
+  claim if fails Conflict(conflict) { @is_blame_fair(added, conflict.entries) }
+
+  kept = @entries.filter(entry => not added.any(each => each.spot == entry.spot))
+  start = holding(blank_system(@board, @groups), added) else fail Conflict { entries: [] }
+  system = holding(start, kept) else fail Conflict { entries: needed(start, kept) }
+  proof system.has_solution()
+  Puzzle { ..self, entries: kept + added, system }
 }
 
 pub fn Puzzle.without_entry(self, spot: Spot) -> Puzzle {

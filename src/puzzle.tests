@@ -1,6 +1,6 @@
 import random
 import ./model { Model }
-import ./samples { Recipe, entries, ramanujan_birthday, random_blank, sample }
+import ./samples { Recipe, SmallNumber, entries, ramanujan_birthday, random_blank, sample }
 
 fn Puzzle.shown(self) -> Text {
   List
@@ -34,14 +34,14 @@ test "a birthday and three more numbers give Ramanujan's square" {
 
 test "a conflict leaves out the entries that have no part in it" {
   puzzle = sample(3, "A1=2 B1=7 B2=5")
-  expect puzzle.with_entry(Entry { spot: 8, value: 9 }) fails Conflict {
-    entries: [Entry { spot: 0, .. }, Entry { spot: 4, .. }, Entry { spot: 8, .. }],
+  expect puzzle.with_entries([Entry { spot: 8, value: 9 }]) fails Conflict {
+    entries: [Entry { spot: 0, .. }, Entry { spot: 4, .. }],
   }
 }
 
 test "typing over an entry replaces it, and erasing one opens what it forced" {
   puzzle = sample(3, "B2=5 A1=2")
-  expect puzzle.with_entry(Entry { spot: 0, value: 4 }).shown() == "4 . . . 5 . . . 6 15"
+  expect puzzle.with_entries([Entry { spot: 0, value: 4 }]).shown() == "4 . . . 5 . . . 6 15"
   expect puzzle.without_entry(4).shown() == "2 . . . . . . . . ."
 }
 
@@ -60,25 +60,32 @@ fn expect_as_modeled(puzzle: Puzzle) {
   }
 }
 
-// Types the entry, and checks a refusal against the model.
-fn enter(edit puzzle: Puzzle, entry: Entry) {
-  puzzle = puzzle.with_entry(entry) catch conflict {
+// Adds the entries as one change, and checks a refusal against the model.
+fn enter(edit puzzle: Puzzle, added: [Entry]) {
+  kept = puzzle.entries.filter(entry => added.all(each => each.spot != entry.spot))
+  puzzle = puzzle.with_entries(added) catch conflict {
     blamed = conflict.entries
-    expect blamed.has(entry) and not Model(puzzle.board, puzzle.groups, blamed).is_possible()
+    expect not Model(puzzle.board, puzzle.groups, blamed + added).is_possible()
     for one in blamed {
-      expect one == entry or (puzzle.entries.has(one) and one.spot != entry.spot)
-      expect Model(puzzle.board, puzzle.groups, blamed.filter(other => other != one)).is_possible()
+      others = blamed.filter(other => other != one)
+      expect kept.has(one) and Model(puzzle.board, puzzle.groups, others + added).is_possible()
     }
 
     return
   }
 
-  expect puzzle.typed(entry.spot) == entry.value
+  expect puzzle.entries == kept + added
 }
 
 test "entries are filled in and refused as the model says" (recipe: Recipe) {
   var puzzle = recipe.blank()
-  for entry in recipe.entries(puzzle.board) { enter(edit puzzle, entry) }
+  for entry in recipe.entries(puzzle.board) { enter(edit puzzle, [entry]) }
+  expect_as_modeled(puzzle)
+}
+
+test "so are several entries at once" (recipe: Recipe, row: [SmallNumber; 3]) {
+  var puzzle = recipe.puzzle()
+  enter(edit puzzle, List.filled_by(3, spot => Entry { spot, value: row[spot] }))
   expect_as_modeled(puzzle)
 }
 
@@ -98,7 +105,7 @@ test "so are entries of any size, on every board, until it's full" {
     if rng.chance(0.1) {
       puzzle = puzzle.without_entry(spot)
     } else {
-      enter(edit puzzle, Entry { spot, value })
+      enter(edit puzzle, [Entry { spot, value }])
     }
 
     if rng.chance(0.05) { expect_as_modeled(puzzle) }

@@ -71,7 +71,7 @@ pub fn Recipe.entries(self, board: Board) -> List<Entry> {
 pub fn Recipe.puzzle(self) -> Puzzle {
   var puzzle = @blank()
   for entry in @entries(puzzle.board) {
-    puzzle = puzzle.with_entry(entry) catch _ { continue }
+    puzzle = puzzle.with_entries([entry]) catch _ { continue }
   }
 
   puzzle

@@ -129,7 +129,7 @@ fn small_puzzle(edit rng: Rng, total: Int) -> Puzzle {
   }
 
   for _ in 0..rng.below(4) {
-    puzzle = puzzle.with_entry(Entry { spot: rng.below(9), value: rng.below(10) }) catch _ {
+    puzzle = puzzle.with_entries([Entry { spot: rng.below(9), value: rng.below(10) }]) catch _ {
       continue
     }
   }
@@ -189,7 +189,7 @@ test "so it does when typed numbers repeat, and when forced ones are typed too" 
     for spot in rng.sample(List.filled_by(9, cell => Size(cell)), rng.between(2, 5)) {
       value = puzzle.value(spot)?.to_int() else repeated
       if value >= 0 {
-        puzzle = puzzle.with_entry(Entry { spot, value }) catch _ { continue }
+        puzzle = puzzle.with_entries([Entry { spot, value }]) catch _ { continue }
       }
     }
 
@@ -285,7 +285,7 @@ fn nearly_full(edit rng: Rng, side: Side, cells: [Int], freedom: Size) -> Puzzle
   var puzzle = sample(side)
   for spot in rng.sample(List.filled_by(cells.size, cell => Size(cell)), cells.size) {
     if puzzle.freedom() == freedom { break }
-    next = puzzle.with_entry(Entry { spot, value: cells[spot] }) catch _ {
+    next = puzzle.with_entries([Entry { spot, value: cells[spot] }]) catch _ {
       panic("the square fits")
     }
 

@@ -16,8 +16,8 @@ pub fn notice(app: App, notice: Notice) -> Text {
   match notice {
     :mistyped(made) => "Nothing was entered. {mistake(made)}"
     :pasted => "The paste was ignored. Numbers have to be typed."
-    :entry_refused(entry, blamed) =>
-      "Refused: {entries(board, [entry])} {conflicts_with(board, blamed)}."
+    :entry_refused(added, blamed) =>
+      "Refused: {entries(board, added)} {conflicts_with(board, blamed)}."
     :pattern_refused(name, blamed) => "Not chosen: {name} {conflicts_with(board, blamed)}."
     :nothing_to_nudge => "Only a number that you typed can be nudged."
     :searched(ended) => outcome(app.puzzle, ended, has_square)
