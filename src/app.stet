@@ -1,6 +1,7 @@
 // The state of the workshop, and what the user can do to it. There are no ports here.
 import ./board { Board, Side, Spot }
 import ./completion { has_no_completion }
+import ./date
 import ./draft { Mistake }
 import ./obstacle { Obstacle }
 import ./patterns { Pattern, chosen_groups }
@@ -15,6 +16,7 @@ pub type Mode =
   | patterns(selected: Size)
   | drawing(cells: List<Spot>)
   | sizing
+  | dating(typed: Text)
   | searching(search: Search, started: Duration)
   | titling
 
@@ -22,6 +24,7 @@ pub type Mode =
 pub type Notice =
   | mistyped(Mistake)
   | pasted
+  | not_a_date
   | entry_refused(added: List<Entry>, blamed: List<Entry>)
   | pattern_refused(name: Text, blamed: List<Entry>)
   | empty_shape
@@ -145,6 +148,25 @@ pub fn App.nudge(edit self, step: Int) {
   }
 }
 
+// Enters the date that's being typed. If it isn't one, the text stays to be corrected.
+pub fn App.enter_date(edit self) {
+  // It's entered whole, or not at all.
+  claim if old @mode is :dating(typed) and date.parse(typed) is some(birthday) and @notice is none {
+    @puzzle.has_gained(old @puzzle, birthday.entries(@puzzle.board))
+  } else {
+    @puzzle == old @puzzle and @found == old @found and @history == old @history
+  }
+
+  :dating(typed) = @mode else return
+  birthday = date.parse(typed) else {
+    @notice = :not_a_date
+    return
+  }
+
+  @mode = :numbers
+  _ = @enter(birthday.entries(@puzzle.board))
+}
+
 // Enters all of these as one change, or returns false and enters none.
 fn App.enter(edit self, added: [Entry]) -> Bool {
   claim if result {
@@ -242,7 +264,7 @@ pub fn App.blamed(self) -> List<Entry> {
 
 // Returns the cells that can't all be whole, if that's what the screen says and there are several.
 pub fn App.starred(self) -> List<Spot> {
-  is_told = @notice is none or @notice is some(:searched(:blocked(_)))
+  is_told = (@notice is none and @mode is not :dating(_)) or @notice is some(:searched(:blocked(_)))
   if is_told and @obstacle is some(:fraction(cells)) and cells.size > 1 { cells } else { [] }
 }
 

@@ -6,7 +6,7 @@ import ./board { Side }
 
 pub fn listen(edit app: App) {
   ui.on_event(event => {
-    if event is :paste(_) and app.mode is not :titling {
+    if event is :paste(_) and app.mode is not :titling | :dating(_) {
       app.report_paste()
       return true
     }
@@ -24,6 +24,7 @@ pub fn listen(edit app: App) {
       :patterns(selected) => press_in_patterns(edit app, key, selected)
       :drawing(_) => press_in_drawing(edit app, key)
       :sizing => press_in_sizing(edit app, key)
+      :dating(_) => if key is :escape { app.mode = :numbers }  // The text field has the others.
       :searching(_, _) => press_in_searching(edit app, key)
       :titling => return false  // The dialog has these keys.
     }
@@ -38,7 +39,7 @@ pub fn help(app: App) -> [Str; 2] {
   if app.notice is some(:quit_question) { return ["", "y quit · any other key go back"] }
   match app.mode {
     :numbers => [
-      "arrows move · 0-9 type · Enter accept · Del erase · < > nudge",
+      "arrows move · 0-9 type · Enter OK · Del erase · < > nudge · b date",
       "Tab patterns · n shape · f find · s save · z size · c clear · u undo · q quit",
     ]
     :patterns(_) => [
@@ -47,6 +48,7 @@ pub fn help(app: App) -> [Str; 2] {
     ]
     :drawing(_) => ["arrows move · Space add or remove a cell", "Enter finish · Esc cancel"]
     :sizing => ["3-8 choose a size", "Esc cancel"]
+    :dating(_) => ["type or paste a date", "Enter accept · Esc cancel"]
     :searching(_, _) => ["", "Esc stop · q quit"]
     :titling => ["type a title", "Enter save · Esc cancel"]
   }
@@ -67,6 +69,7 @@ type Command =
   | nudge(Int)
   | list_patterns
   | draw_shape
+  | ask_for_date
   | find
   | save
   | resize
@@ -80,6 +83,7 @@ fn command_for(key: Key) -> Command? {
     :char('<') => :nudge(-1)
     :tab => :list_patterns
     :char('n') => :draw_shape
+    :char('b') => :ask_for_date
     :char('f') => :find
     :char('s') => :save
     :char('z') => :resize
@@ -112,6 +116,7 @@ fn run_command(edit app: App, command: Command) {
     :nudge(step) => app.nudge(step)
     :list_patterns => app.mode = :patterns(0)
     :draw_shape => app.start_shape()
+    :ask_for_date => app.mode = :dating("")
     :find => app.start_search(u64(Random.below(Int.max_value())), ui.elapsed())
     :save => app.start_card()
     :resize => app.mode = :sizing

@@ -21,7 +21,7 @@ pub fn all(app: App) -> List<Tile> {
     :numbers => if app.notice is none and app.found is none {
       for shift in app.shifts { mark_shift(edit tiles[shift.spot], shift) }
     }
-    :sizing | :searching(_, _) | :titling => {}
+    :sizing | :dating(_) | :searching(_, _) | :titling => {}
     :patterns(selected) => if app.notice is none {
       paint(edit tiles, app.puzzle.patterns[selected].groups_to_draw())
     }

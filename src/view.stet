@@ -25,7 +25,7 @@ pub fn show(edit app: App) {
   })
 
   ui.column(padding: (1, 0), () => {
-    status(app)
+    status(edit app)
     for line in keys.help(app) { ui.label(line, style: muted) }
   })
 
@@ -75,8 +75,9 @@ fn list_patterns(edit frame: Frame, app: App) {
 }
 
 // It has a fixed height, so that the square doesn't jump as the words change.
-fn status(app: App) {
+fn status(edit app: App) {
   ui.column(height: :fixed(3), () => {
+    date_field(edit app)
     if app.notice is some(notice) {
       ui.text(words.notice(app, notice), style: Style { color: color_of(notice), bold: true })
     } else if app.mode is :searching(_, started) {
@@ -88,9 +89,21 @@ fn status(app: App) {
       )
     } else {
       ui.text(words.situation(app))
-      if app.obstacle is some(found) {
+      if app.obstacle is some(found) and app.mode is not :dating(_) {
         ui.text(words.obstacle(app.puzzle, found), style: Style { color: :yellow })
       }
+    }
+  })
+}
+
+fn date_field(edit app: App) {
+  if app.mode is not :dating(_) { return }
+  ui.row(gap: 1, () => {
+    ui.label("Date:", style: tiles.typed_style)
+    ui.autofocus("date")
+    if edit app.mode is :dating(typed) and ui.text_input("date", edit typed) {
+      app.enter_date()
+      app.refresh()
     }
   })
 }

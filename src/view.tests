@@ -99,7 +99,8 @@ test "a birthday can have commas or periods between its numbers" {
 // Returns each character that's neither a digit nor a key of the help, and a few that aren't ASCII.
 fn stray_marks() -> List<Text> {
   ascii = List.filled_by(95, i => "{Char(u8(' ' + i))}")
-  ascii.filter(mark => not "0123456789 <>nfszcuq".contains(mark)) + ["−", "½", "٣", "年", "\u{301}"]
+  ascii.filter(mark => not "0123456789 <>bnfszcuq".contains(mark))
+    + ["−", "½", "٣", "年", "\u{301}"]
 }
 
 // These are Home, End, Insert, Page Up and F5.
@@ -272,6 +273,79 @@ test "a card's title can be pasted" {
   var user = User {}
   expect not user.press("{lo_shu}s{paste("For q 50")}").contains("have to be typed")
   expect user.press("\r").contains("Saved as") and saved_card(1).contains(">For q 50<")
+}
+
+// Returns the entries in reading order, as in "A1=22 Total=139".
+fn User.entries(self) -> Text {
+  puzzle = @app.puzzle
+  puzzle.entries
+    .sorted_by(entry => entry.spot)
+    .map(entry => "{puzzle.board.name(entry.spot)}={entry.value}")
+    .join(" ")
+}
+
+fn entries_after(keys: Str) -> Text {
+  var user = User {}
+  _ = user.press(keys)
+  user.entries()
+}
+
+const broken_diagonals = "\t{down}{down}{down} \t"
+
+test "a date fills the top row as one change" {
+  var user = User {}
+  blank = user.press("")
+  screen = user.press("b22/12/1887\r")
+  expect screen.contains("1 22↑ 12 18 87") and screen.contains("Total 139")
+  expect user.entries() == "A1=22 B1=12 C1=18 D1=87" and user.press("u") == blank
+  expect entries_after("b2005-03-09\r") == "A1=20 B1=5 C1=3 D1=9"
+  expect entries_after("b09.03.05\r") == "A1=9 B1=3 C1=5"
+  expect entries_after("z3b{paste(each("22 12 1887", " 22 12 1887\n"))}\r") == "A1=22 B1=12 C1=87"
+  expect entries_after("z5b22/12/1887\r") == "A1=22 B1=12 C1=18 D1=87"
+}
+
+test "a date replaces the entries in its cells, and leaves the others" {
+  expect entries_after("1 2 3 4 5b09.03.05\r") == "A1=9 B1=3 C1=5 D1=4 A2=5"
+}
+
+test "what isn't a date enters nothing, and stays to be corrected" {
+  var user = User {}
+  typed = each("22/12", "22/12/887", "22/1887/12", "1887/12/1887", "-22/12/1887", "22 Dec 1887")
+  screen = user.press("b{typed}\r")
+  expect screen.contains("Date: {typed} Nothing was entered.")
+    and screen.contains("as in 22/12/1887")
+  expect user.entries() == ""
+  _ = user.press("{backspace.repeat(typed.size - 1)}/2/3\r")
+  expect user.entries() == if typed[0] == '-' { "" } else { "A1={typed[..1]} B1=2 C1=3" }
+}
+
+test "letters aren't commands in a date, Esc cancels it, and it starts empty" {
+  var user = User {}
+  before = user.press("7{up}")
+  expect user.press("bqyucfab\t{down}\r").contains("Date: qyucfab ") and not user.session.has_quit()
+  expect user.press(escape) == before
+  expect user.press("b").contains("Date: Type a birthday")
+  expect user.press("1/2/3\rb").contains("Date: Type a birthday")
+}
+
+test "a date is refused whole, and only for entries that it wouldn't replace" {
+  var user = User {}
+  _ = user.press("1 2 3 4{down.repeat(4)}10\rb4/3/0201\r")
+  expect user.entries() == "A1=4 B1=3 C1=2 D1=1 Total=10"
+  screen = user.press("b22/12/1887\r")
+  expect screen.contains("Refused: the date conflicts with Total=10.")
+  expect screen.contains("Total 10 conflict") and user.app.blamed().size == 1
+  expect user.entries() == "A1=4 B1=3 C1=2 D1=1 Total=10"
+  _ = user.press("u")
+  expect user.entries() == "A1=1 B1=2 C1=3 D1=4 Total=10"
+}
+
+test "no entry is blamed for a date that the patterns alone rule out" {
+  var user = User {}
+  _ = user.press("z3{broken_diagonals}{each("", "{down}5{up}")}")
+  entries = user.entries()
+  expect user.press("b22/12/1887\r").contains("the date conflicts with the chosen patterns alone.")
+  expect user.entries() == entries
 }
 
 test "nothing is saved for an open square, or after Esc" {
@@ -529,6 +603,7 @@ const all_keys = [
   right,
   backspace,
   escape,
+  "b",
   "n",
   "z",
   "c",

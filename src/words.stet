@@ -16,8 +16,10 @@ pub fn notice(app: App, notice: Notice) -> Text {
   match notice {
     :mistyped(made) => "Nothing was entered. {mistake(made)}"
     :pasted => "The paste was ignored. Numbers have to be typed."
-    :entry_refused(added, blamed) =>
-      "Refused: {entries(board, added)} {conflicts_with(board, blamed)}."
+    :not_a_date => "Nothing was entered. A date has three numbers, as in 22/12/1887 or 2005-03-09."
+    :entry_refused([entry], blamed) =>
+      "Refused: {entries(board, [entry])} {conflicts_with(board, blamed)}."
+    :entry_refused(_, blamed) => "Refused: the date {conflicts_with(board, blamed)}."
     :pattern_refused(name, blamed) => "Not chosen: {name} {conflicts_with(board, blamed)}."
     :nothing_to_nudge => "Only a number that you typed can be nudged."
     :searched(ended) => outcome(app.puzzle, ended, has_square)
@@ -80,6 +82,7 @@ pub fn situation(app: App) -> Text {
     :numbers => cursor(app)
     :patterns(selected) => pattern(app.puzzle.board, app.puzzle.patterns[selected])
     :drawing(cells) => "Pick the cells that must add up to the total. You have {cells.size}."
+    :dating(_) => "Type a birthday, and its numbers go in the top row."
     :searching(_, _) => "Looking for distinct whole numbers…"
     :titling => "The card goes in the folder that you started the workshop in."
     :sizing => "How many rows, from 3 to 8? This starts a new square, and u brings this one back."
