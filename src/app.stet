@@ -368,12 +368,13 @@ pub fn App.start_card(edit self) {
   if @square() is none { @notice = :unfinished } else { @mode = :titling }
 }
 
+pub fn App.is_blank(self) -> Bool {
+  @puzzle.entries.is_empty() and @draft.is_empty() and @found is none
+}
+
 // Says whether quitting would lose something.
 pub fn App.has_work(self) -> Bool {
-  not @puzzle.entries.is_empty()
-    or not @draft.is_empty()
-    or @puzzle.patterns.any(pattern => pattern.is_own)
-    or @found is not none
+  not @is_blank() or @puzzle.patterns.any(pattern => pattern.is_own)
 }
 
 pub fn App.ask_to_quit(edit self) { @notice = :quit_question }

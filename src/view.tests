@@ -348,6 +348,20 @@ test "no entry is blamed for a date that the patterns alone rule out" {
   expect user.entries() == entries
 }
 
+test "a blank square suggests b" {
+  expect screen_after(each("", "z8", "22 c", "z3{broken_diagonals}")).contains("Press b to type")
+  expect not screen_after(each("2", "22 ")).contains("Press b")
+}
+
+test "so does a date that's typed into a cell, which enters nothing" {
+  var user = User {}
+  expect user.press(each("22/12/1887", "2005-03-09", "9.3.05"))
+    .contains("Esc and then b to type a date.")
+  screen = user.press(each("\r", "b"))
+  expect screen.contains("Nothing was entered.") and screen.contains("Press b to type a date.")
+  expect user.entries() == "" and user.press("b").contains("Date:")
+}
+
 test "nothing is saved for an open square, or after Esc" {
   expect screen_after("22s").contains("needs a finished square")
   expect not screen_after("{lo_shu}sHello{escape}").contains("Title of the card")

@@ -14,6 +14,7 @@ pub fn notice(app: App, notice: Notice) -> Text {
   board = app.puzzle.board
   has_square = app.found is not none
   match notice {
+    :mistyped(:date) => "Nothing was entered. {mistake(:date)} Press b to type a date."
     :mistyped(made) => "Nothing was entered. {mistake(made)}"
     :pasted => "The paste was ignored. Numbers have to be typed."
     :not_a_date => "Nothing was entered. A date has three numbers, as in 22/12/1887 or 2005-03-09."
@@ -35,8 +36,8 @@ pub fn notice(app: App, notice: Notice) -> Text {
 }
 
 table mistake(made: Mistake) -> Str {
-  :too_long   => "That's more digits than an entry can have."
-  :stray_mark => "An entry can only have digits and a sign in front."
+  :too_long            => "That's more digits than an entry can have."
+  :stray_mark or :date => "An entry can only have digits and a sign in front."
 }
 
 fn outcome(puzzle: Puzzle, ended: Outcome, has_square: Bool) -> Text {
@@ -79,6 +80,7 @@ fn in_words(items: [Text]) -> Text {
 // Describes what the user is looking at.
 pub fn situation(app: App) -> Text {
   match app.mode {
+    :numbers if app.is_blank() => "{cursor(app)} Press b to type a birthday."
     :numbers => cursor(app)
     :patterns(selected) => pattern(app.puzzle.board, app.puzzle.patterns[selected])
     :drawing(cells) => "Pick the cells that must add up to the total. You have {cells.size}."
@@ -106,6 +108,10 @@ fn cursor(app: App) -> Text {
   name = app.puzzle.board.name(spot)
   if not app.draft.is_empty() {
     _ = draft.number(app.draft) catch made {
+      if made is :date {
+        return "{mistake(made)} Press Esc and then b to type a date."
+      }
+
       return "{mistake(made)} Backspace corrects it, and Esc drops it."
     }
 
