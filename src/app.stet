@@ -231,10 +231,7 @@ pub fn App.undo(edit self) {
 }
 
 pub fn App.clear_entries(edit self) {
-  @change_to(Puzzle(@puzzle.board, @puzzle.patterns, []) catch _ {
-    panic("there's no entry to conflict")
-  })
-
+  @change_to(@puzzle.without_entries())
   (@row, @column) = (0, 0)
 }
 

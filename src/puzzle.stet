@@ -214,6 +214,12 @@ pub fn Puzzle.without_entry(self, spot: Spot) -> Puzzle {
   }
 }
 
+pub fn Puzzle.without_entries(self) -> Puzzle {
+  claim result.board == @board and result.patterns == @patterns and result.entries.is_empty()
+
+  Puzzle(@board, @patterns, []) catch _ { panic("there's no entry to conflict") }
+}
+
 pub fn Puzzle.with_patterns(self, take patterns: List<Pattern>) -> Puzzle {
   claim if succeeds {
     result.board == @board and result.patterns == old patterns and result.entries == @entries

@@ -19,24 +19,27 @@ pub type Outcome =
   | out_of_time
   | too_large
 
-pub type Search { rng: Rng, unwanted: List<Int>?, round: Size = 0 }
+pub type Search { rng: Rng, unwanted: List<Int>?, pub readonly attempts: Size, round: Size = 0 }
 
 // If an earlier search found a square for the same puzzle, this one looks for a different one.
-pub fn Search.new(seed: u64, earlier: Square? = none) -> Search {
+// With fewer `attempts` in a round, it goes through its windows sooner.
+pub fn Search.new(seed: u64, earlier: Square? = none, attempts: Size = full_attempts) -> Search {
   unwanted = earlier.map(
     square => square.values.map(
       value => value.to_int() else panic("a search finds machine integers")
     )
   )
-  Search { rng: random.new(seed), unwanted }
+  Search { rng: random.new(seed), unwanted, attempts }
 }
 
-const effort_per_round = 600_000
-const effort_per_attempt = 20_000
+pub const full_attempts = 30
+pub const effort_per_attempt = 20_000
 
 // How wide each round's window is, as a percentage of the narrowest that could do. A round that
 // tries everything comes after these, and then they start again.
 const stretches = [100, 100, 100, 100, 100, 100, 110, 120, 135, 150, 200, 300, 500, 1000, 5000]
+
+pub fn Search.has_tried_each_window(self) -> Bool { @round > stretches.size }
 
 // Runs one round, and returns none if the search should go on.
 pub fn Search.advance(edit self, puzzle: Puzzle, elapsed: Duration) -> Outcome? {
@@ -66,7 +69,7 @@ pub fn Search.advance(edit self, puzzle: Puzzle, elapsed: Duration) -> Outcome? 
   }
 
   window = try whole_window(puzzle, plan)
-  var attempt = Attempt(puzzle, window, 4 * effort_per_round, @rng.next(), @unwanted)
+  var attempt = Attempt(puzzle, window, 4 * @attempts * effort_per_attempt, @rng.next(), @unwanted)
   match attempt.run(proof_only(puzzle), plan) {
     :found(numbers) => :found(completed(puzzle, numbers))
     :exhausted if @unwanted is none => {
@@ -82,7 +85,7 @@ pub fn Search.advance(edit self, puzzle: Puzzle, elapsed: Duration) -> Outcome? 
 fn Search.sample(edit self, puzzle: Puzzle, plan: Plan, window: Window) -> Outcome? {
   proved require plan.suits(puzzle)
 
-  for _ in 0..effort_per_round / effort_per_attempt {
+  for _ in 0..@attempts {
     var attempt = Attempt(puzzle, window, effort_per_attempt, @rng.next(), @unwanted)
     match attempt.run(proof_only(puzzle), plan) {
       :found(numbers) => return :found(completed(puzzle, numbers))
