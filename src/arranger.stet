@@ -2,6 +2,7 @@
 // gives each placing a short search of its own, and works in rounds as that does.
 import random { Rng }
 import ./completion { has_allowed_cells }
+import ./last_choice
 import ./placings { Placings, is_placing }
 import ./point { Point }
 import ./puzzle { Entry, Puzzle, fits }
@@ -119,7 +120,10 @@ fn Arranger.continue_trial(edit self, elapsed: Duration) -> Ending? {
     some(:blocked(_) | :exhausted) => {}
     none if not trial.search.has_tried_each_window() => return none
     none if @placings.moves == 0 and elapsed < time_in_place => return none
-    none | some(:too_large | :out_of_time) => @has_passed_over = true
+    none | some(:too_large | :out_of_time) => {
+      if last_choice.finish(trial.puzzle) is some(square) { return :found(trial.puzzle, square) }
+      @has_passed_over = true
+    }
   }
 
   @trial = none

@@ -80,3 +80,80 @@ test "a placing that's passed over isn't ruled out" {
 test "a search that's cut short says only that" {
   expect ending(sample(3, "A1=3 B1=3 C1=49"), rounds: 1) is :out_of_time
 }
+
+// Returns each 3×3 square of whole numbers with no more than this in the middle, repeats and all.
+fn small_squares(max_middle: Int) -> List<List<Int>> {
+  var squares = List<List<Int>>()
+  for middle in 0..=max_middle {
+    for a in 0..=2 * middle {
+      for b in 0..=2 * middle {
+        top = [a, b, 3 * middle - a - b][..] + [4 * middle - 2 * a - b]
+        cells = top + [middle] + top.reversed().map(opposite => 2 * middle - opposite)
+        if cells.all(cell => cell >= 0) and Set.of(cells).size >= 7 { squares.push(cells) }
+      }
+    }
+  }
+
+  squares
+}
+
+// Looks for the three typed numbers in each of the squares.
+fn fewest_moves(puzzle: Puzzle, squares: [List<Int>]) -> Size? {
+  typed = puzzle.entries.filter(entry => entry.spot < 9)
+  var counts = List<Size>()
+  for cells in squares {
+    if not typed.all(entry => cells.has(entry.value)) { continue }
+    if puzzle.typed(9) is some(total) and total != 3 * cells[4] { continue }
+    mine = List
+      .filled_by(9, spot => Entry { spot, value: cells[spot] })
+      .filter(cell => typed.any(entry => entry.value == cell.value))
+    if Set.of(cells).size - Set.of(typed.map(entry => entry.value)).size == 6
+        and mine.map(cell => cell.value).sorted() == typed_numbers(puzzle) {
+      counts.push(typed.count(entry => not mine.has(entry)))
+    }
+  }
+
+  counts.min()
+}
+
+test "three numbers on 3×3 move as few as in any square that has them" {
+  set_time_limit(120s)
+  squares = small_squares(30)
+  var rng = random.new(333), seen = Map<Text, Int>()
+  for _ in 0..800 {
+    cells = rng.sample(List.filled_by(9, cell => Size(cell)), 3)
+    var typed = cells.map(spot => Entry { spot, value: rng.below(12) })
+    if rng.chance(0.5) {
+      // If the total calls for one of the numbers in the middle, all three may have to move.
+      middle = if rng.chance(0.7) { typed[0].value } else { rng.between(4, 9) }
+      typed.push(Entry { spot: 9, value: 3 * middle })
+    }
+
+    puzzle = sample(3).with_entries(typed) catch _ { continue }
+    ended = ending(puzzle, seed: rng.next())
+    match fewest_moves(puzzle, squares) {
+      some(count) => {
+        expect moves_made(puzzle, ended) == count
+        seen.increment("{count} moved")
+      }
+      none => {
+        expect ended is :impossible
+        seen.increment("impossible")
+      }
+    }
+  }
+
+  for name in ["0 moved", "1 moved", "2 moved", "3 moved", "impossible"] {
+    expect (seen.get(name) else 0) >= 3
+  }
+}
+
+test "so they do if they leave a free choice, and are too large for a search to settle" {
+  middle = each(1_000_000_000, 1 << 50, 1 << 61)
+  high = 2 * middle - 1
+
+  // The first has just two squares, the second leaves the total open, and the third has none.
+  expect moves_for(sample(3, "A1=1 B2={middle} C3={high}")) == 0
+  expect moves_for(sample(3, "A1={middle} C2={high} B3=1")) == 0
+  expect moves_for(sample(3, "A1=0 B2={middle} C3={2 * middle}")) == 2
+}

@@ -1,0 +1,44 @@
+// Finishes a 3×3 square that has one free choice left, however large its numbers are. A search can
+// miss such a square, and arranging three numbers mustn't pass over any.
+import ./puzzle { Entry, Puzzle }
+import ./square { Square }
+import ./system { Formula }
+
+// With rows, columns and diagonals, at least every second number makes all of the cells whole, and
+// each of the 36 pairs of cells that can differ is equal for at most one number.
+const tries = 2 * (36 + 1)
+
+// Returns none for any other puzzle, so that rules nothing out.
+pub fn finish(puzzle: Puzzle) -> Square? {
+  claim if result is some(square) {
+    square.completes(puzzle) and square.is_allowed(puzzle.entries)
+  }
+
+  if puzzle.board.side != 3 { return none }
+  [spot] = puzzle.system.free_unknowns() else return none
+  var lowest = 0
+  for cell in 0..puzzle.board.cell_count() {
+    lowest = max(lowest, try least_choice(puzzle.system.formula(cell)))
+  }
+
+  for extra in 0..tries {
+    entry = Entry { spot, value: try lowest.checked_add(extra) }
+    full = Puzzle(puzzle.board, puzzle.patterns, puzzle.entries + [entry]) catch _ {
+      panic("the spot is open")
+    }
+
+    square = Square.of(full) else panic("there's no freedom left")
+    if square.has_allowed_numbers(puzzle) { return square }
+  }
+
+  none
+}
+
+// Returns the whole number below which the free choice is too small for this cell, or none if
+// that's more than an entry can be.
+fn least_choice(formula: Formula) -> Int? {
+  [term] = formula.terms else return 0
+  if term.factor.sign() < 0 or formula.constant.sign() >= 0 { return 0 }
+  least = formula.constant.neg().div_rounded(term.factor, :ceiling) else panic("a factor isn't 0")
+  least.to_int()
+}
