@@ -1,10 +1,12 @@
 // The state of the workshop, and what the user can do to it. There are no ports here.
+import ./arranger { Arranger, Ending, has_no_arrangement, is_rearranged }
 import ./board { Board, Side, Spot }
 import ./completion { has_no_completion }
 import ./date
 import ./draft { Mistake }
 import ./obstacle { Obstacle }
 import ./patterns { Pattern, chosen_groups }
+import ./placings { Move, moves_between }
 import ./preview { Shift }
 import ./puzzle { Entry, Puzzle, is_conflict }
 import ./search { Outcome, Search }
@@ -17,8 +19,10 @@ pub type Mode =
   | drawing(cells: List<Spot>)
   | sizing
   | dating(typed: Text)
-  | searching(search: Search, started: Duration)
+  | searching(job: Job, started: Duration)
   | titling
+
+pub type Job = completing(Search) | arranging(Arranger)
 
 // What the last key led to. The next key clears it.
 pub type Notice =
@@ -32,11 +36,15 @@ pub type Notice =
   | nothing_to_undo
   | searched(Outcome)
   | search_stopped
+  | arranged(List<Move>)
+  | not_arranged(Setback)
   | unfinished
   | saved(file_name: Text)
   | not_saved(reason: Text)
   // The next key answers this, and does nothing else.
   | quit_question
+
+pub type Setback = impossible | out_of_time | stopped
 
 // What undo goes back to. A whole Puzzle would take far more memory.
 type Snapshot { board: Board, patterns: List<Pattern>, entries: List<Entry>, found: Square? }
@@ -70,9 +78,9 @@ pub type App {
   }
   claim if @obstacle is not none { has_no_completion(@puzzle) }
   claim if @notice is some(notice) { is_true(notice, @puzzle) }
-  // A refused entry changes nothing.
+  // A refused entry changes nothing, and nor does arranging that fails or is stopped.
   claim every method {
-    if @notice is some(:entry_refused(_, _)) {
+    if @notice is some(:entry_refused(_, _) | :not_arranged(_)) {
       @puzzle == old @puzzle and @found == old @found and @history == old @history
     }
   }
@@ -84,6 +92,7 @@ spec fn is_true(notice: Notice, puzzle: Puzzle) -> Bool {
     :pattern_refused(_, blamed) => every other in blamed { puzzle.entries.has(other) }
     :searched(:blocked(_) | :exhausted) => has_no_completion(puzzle)
     :searched(:found(square)) => square.completes(puzzle) and square.is_allowed(puzzle.entries)
+    :not_arranged(:impossible) => has_no_arrangement(puzzle)
     else => true
   }
 }
@@ -261,7 +270,8 @@ pub fn App.blamed(self) -> List<Entry> {
 
 // Returns the cells that can't all be whole, if that's what the screen says and there are several.
 pub fn App.starred(self) -> List<Spot> {
-  is_told = (@notice is none and @mode is not :dating(_)) or @notice is some(:searched(:blocked(_)))
+  is_told = (@notice is none and @mode is not :dating(_) | :searching(_, _))
+    or @notice is some(:searched(:blocked(_)))
   if is_told and @obstacle is some(:fraction(cells)) and cells.size > 1 { cells } else { [] }
 }
 
@@ -335,22 +345,56 @@ pub fn App.remove_shape(edit self, at: Size) {
 
 // With a found square on the screen, it looks for another.
 pub fn App.start_search(edit self, seed: u64, now: Duration) {
-  @mode = :searching(Search(seed, @found), now)
+  @mode = :searching(:completing(Search(seed, @found)), now)
+}
+
+// With no number to move, or with a found square on the screen, it's a plain search.
+pub fn App.start_arranging(edit self, seed: u64, now: Duration) {
+  if @found is not none or not @puzzle.has_typed_cell() { return @start_search(seed, now) }
+  @mode = :searching(:arranging(Arranger(@puzzle, seed)), now)
 }
 
 // Runs a round of the search, if there's one. `now` is on the same clock as its `started`.
 pub fn App.advance_search(edit self, now: Duration) {
-  :searching(search, started) = edit @mode else return
-  outcome = search.advance(@puzzle, now - started) else return
-  if outcome is :found(square) and @square() != square { @change_to(@puzzle, square) }
+  // No search loses, adds or alters a number, and nothing changes until it ends.
+  claim @puzzle == old @puzzle or is_rearranged(@puzzle, old @puzzle)
+  claim if @mode is :searching(_, _) { identical(self, App { ..old self, mode: @mode }) }
+
+  :searching(job, started) = edit @mode else return
+  match edit job {
+    :completing(search) => {
+      outcome = search.advance(@puzzle, now - started) else return
+      if outcome is :found(square) and @square() != square { @change_to(@puzzle, square) }
+      @notice = :searched(outcome)
+    }
+    :arranging(arranger) => {
+      if arranger.puzzle != @puzzle { panic("the puzzle changed during a search") }
+      @end_arranging(arranger.advance(now - started) else return)
+    }
+  }
 
   @mode = :numbers
-  @notice = :searched(outcome)
+}
+
+fn App.end_arranging(edit self, ending: Ending) {
+  proved require ending.is_true_of(@puzzle)
+
+  @notice = match ending {
+    :found(arranged, square) => {
+      moves = moves_between(@puzzle.entries, arranged.entries)
+      if @square() != square or not moves.is_empty() { @change_to(arranged, square) }
+      @refresh()
+      :arranged(moves)
+    }
+    :impossible => :not_arranged(:impossible)
+    :out_of_time => :not_arranged(:out_of_time)
+  }
 }
 
 pub fn App.stop_search(edit self) {
+  is_arranging = @mode is :searching(:arranging(_), _)
   @mode = :numbers
-  @notice = :search_stopped
+  @notice = if is_arranging { :not_arranged(:stopped) } else { :search_stopped }
 }
 
 // Returns the square on the screen, if it's finished.

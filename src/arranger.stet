@@ -34,6 +34,16 @@ pub spec fn has_no_arrangement(puzzle: Puzzle) -> Bool {
   every placed: List<Entry> { not is_arrangement(placed, puzzle) }
 }
 
+pub spec fn Ending.is_true_of(self, puzzle: Puzzle) -> Bool {
+  match self {
+    :found(arranged, square) => is_rearranged(arranged, puzzle)
+      and square.completes(arranged)
+      and square.is_allowed(arranged.entries)
+    :impossible => has_no_arrangement(puzzle)
+    :out_of_time => true
+  }
+}
+
 // The placing that's being searched.
 type Trial { puzzle: Puzzle, search: Search }
 
@@ -71,12 +81,7 @@ const effort_per_round = full_attempts * effort_per_attempt
 pub fn Arranger.advance(edit self, elapsed: Duration) -> Ending? {
   claim @puzzle == old @puzzle
   claim (result is some(:out_of_time)) == (elapsed >= time_limit)
-  claim if result is some(:impossible) { has_no_arrangement(@puzzle) }
-  claim if result is some(:found(arranged, square)) {
-    is_rearranged(arranged, @puzzle)
-      and square.completes(arranged)
-      and square.is_allowed(arranged.entries)
-  }
+  claim if result is some(ending) { ending.is_true_of(@puzzle) }
 
   if elapsed >= time_limit { return :out_of_time }
 

@@ -39,7 +39,7 @@ pub fn help(app: App) -> [Str; 2] {
   if app.notice is some(:quit_question) { return ["", "y quit · any other key go back"] }
   match app.mode {
     :numbers => [
-      "arrows move · 0-9 type · Enter OK · Del erase · < > nudge · b date",
+      "arrows move · 0-9 type · Enter OK · Del erase · < > nudge · b date · a arrange",
       "Tab patterns · n shape · f find · s save · z size · c clear · u undo · q quit",
     ]
     :patterns(_) => [
@@ -71,6 +71,7 @@ type Command =
   | draw_shape
   | ask_for_date
   | find
+  | arrange
   | save
   | resize
   | clear
@@ -85,6 +86,7 @@ fn command_for(key: Key) -> Command? {
     :char('n') => :draw_shape
     :char('b') => :ask_for_date
     :char('f') => :find
+    :char('a') => :arrange
     :char('s') => :save
     :char('z') => :resize
     :char('c') => :clear
@@ -117,13 +119,16 @@ fn run_command(edit app: App, command: Command) {
     :list_patterns => app.mode = :patterns(0)
     :draw_shape => app.start_shape()
     :ask_for_date => app.mode = :dating("")
-    :find => app.start_search(u64(Random.below(Int.max_value())), ui.elapsed())
+    :find => app.start_search(new_seed(), ui.elapsed())
+    :arrange => app.start_arranging(new_seed(), ui.elapsed())
     :save => app.start_card()
     :resize => app.mode = :sizing
     :clear => app.clear_entries()
     :undo => app.undo()
   }
 }
+
+fn new_seed() -> u64 { u64(Random.below(Int.max_value())) }
 
 fn press_in_patterns(edit app: App, key: Key, selected: Size) {
   count = app.puzzle.patterns.size

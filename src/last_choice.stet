@@ -23,10 +23,7 @@ pub fn finish(puzzle: Puzzle) -> Square? {
 
   for extra in 0..tries {
     entry = Entry { spot, value: try lowest.checked_add(extra) }
-    full = Puzzle(puzzle.board, puzzle.patterns, puzzle.entries + [entry]) catch _ {
-      panic("the spot is open")
-    }
-
+    full = puzzle.with_entries([entry]) catch _ { panic("the spot is open") }
     square = Square.of(full) else panic("there's no freedom left")
     if square.has_allowed_numbers(puzzle) { return square }
   }

@@ -1,7 +1,7 @@
 // Each way to put the user's numbers in cells, starting with those that move the fewest. There are
 // far too many to list, so they come one at a time.
 import random { Rng }
-import ./board { Board }
+import ./board { Board, Spot }
 import ./puzzle { Entry, is_typed }
 
 // Says that these are the first of the typed numbers, each in a spot of its own. A total stays the
@@ -119,4 +119,19 @@ spec fn forced_moves(start: [Entry], typed: [Entry]) -> Int {
   at = typed.size - 1
   must_move = if at < start.size { start[at].spot != home.spot } else { is_typed(start, home.spot) }
   forced_moves(start, typed[..at]) + Int(must_move)
+}
+
+pub data Move { value: Int, from: Spot, to: Spot }
+
+// Returns the moves in reading order. A number hasn't moved if its cell still has an entry of that
+// value, even if that's another of the same.
+pub fn moves_between(typed: [Entry], placed: [Entry]) -> List<Move> {
+  var arrivals = placed.filter(entry => not typed.has(entry))
+  var moves = List<Move>()
+  for left in typed.filter(entry => not placed.has(entry)).sorted_by(entry => entry.spot) {
+    at = arrivals.find_where(entry => entry.value == left.value) else panic("no number is lost")
+    moves.push(Move { value: left.value, from: left.spot, to: arrivals.remove(at).spot })
+  }
+
+  moves
 }

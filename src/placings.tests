@@ -33,3 +33,10 @@ test "on a full board, the placings after the first trade two numbers" {
 
   expect counts.size > 10 and counts[0] == 0 and counts[1..].all(count => count == 2)
 }
+
+test "a number hasn't moved if an equal one takes its cell" {
+  typed = entries(small, "B1=1 A1=1 C1=7")
+  expect moves_between(typed, entries(small, "A1=1 B1=1 C1=7")).is_empty()
+  expect moves_between(typed, entries(small, "C1=1 B1=1 A1=7"))
+    == [Move { value: 1, from: 0, to: 2 }, Move { value: 7, from: 2, to: 0 }]
+}

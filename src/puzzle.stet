@@ -249,6 +249,8 @@ pub fn Puzzle.may_be_equal(self, first: Spot, second: Spot) -> Bool {
   @typed(first) is not none and @typed(second) is not none
 }
 
+pub fn Puzzle.has_typed_cell(self) -> Bool { @entries.any(entry => entry.spot != @board.total()) }
+
 // Says whether the user typed the same number in two cells. The total isn't a cell.
 pub fn Puzzle.has_typed_repeat(self) -> Bool {
   numbers = @entries.filter(entry => entry.spot != @board.total()).map(entry => entry.value)

@@ -24,12 +24,15 @@ pub type Search { rng: Rng, unwanted: List<Int>?, pub readonly attempts: Size, r
 // If an earlier search found a square for the same puzzle, this one looks for a different one.
 // With fewer `attempts` in a round, it goes through its windows sooner.
 pub fn Search.new(seed: u64, earlier: Square? = none, attempts: Size = full_attempts) -> Search {
-  unwanted = earlier.map(
-    square => square.values.map(
-      value => value.to_int() else panic("a search finds machine integers")
-    )
-  )
+  unwanted = if earlier is some(square) { machine_numbers(square) } else { none }
   Search { rng: random.new(seed), unwanted, attempts }
+}
+
+// Returns none if a number is so large that no attempt could come upon this square.
+fn machine_numbers(square: Square) -> List<Int>? {
+  var numbers = List<Int>()
+  for value in square.values { numbers.push(try value.to_int()) }
+  numbers
 }
 
 pub const full_attempts = 30

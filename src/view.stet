@@ -109,10 +109,11 @@ fn date_field(edit app: App) {
 }
 
 table color_of(notice: Notice) -> Color {
-  :saved(_) or :searched(:found(_)) => :green
+  :saved(_) or :searched(:found(_)) or :arranged(_) => :green
   :search_stopped or :searched(:out_of_time) or :searched(:too_large) => :yellow
-  :quit_question                    => :yellow
-  else                              => :red
+  :not_arranged(:out_of_time) or :not_arranged(:stopped) => :yellow
+  :quit_question => :yellow
+  else           => :red
 }
 
 fn card_dialog(edit app: App) {

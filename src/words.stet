@@ -1,14 +1,17 @@
 // The sentences below the square.
-import ./app { App, Notice }
+import ./app { App, Notice, Setback }
 import ./board { Board, Spot }
 import ./draft { Mistake }
 import ./obstacle { Obstacle }
 import ./patterns { Pattern }
+import ./placings { Move }
 import ./puzzle { Entry, Puzzle }
 import ./search { Outcome }
 
 // A longer list of spots has no room, so it's counted, and the square has to mark them.
 const max_named = 8
+
+const max_named_moves = 4
 
 pub fn notice(app: App, notice: Notice) -> Text {
   board = app.puzzle.board
@@ -26,6 +29,8 @@ pub fn notice(app: App, notice: Notice) -> Text {
     :searched(ended) => outcome(app.puzzle, ended, has_square)
     :search_stopped if has_square => "Stopped. Another square may still exist."
     :search_stopped => "Stopped. A square may still exist."
+    :arranged(made) => "{moves(board, made)} {found_numbers(app.puzzle)} Press s to save a card."
+    :not_arranged(met) => setback(met)
     :unfinished => "A card needs a finished square. Type more numbers, or press f to find some."
     :saved(file_name) => "Saved as {file_name}, which any web browser can show or print."
     :not_saved(reason) => "The card wasn't saved: {reason}"
@@ -47,9 +52,7 @@ fn outcome(puzzle: Puzzle, ended: Outcome, has_square: Bool) -> Text {
   }
 
   match ended {
-    :found(_) if puzzle.has_typed_repeat() =>
-      "Every number is whole, and only yours repeat. Press s to save a card, or f to search again."
-    :found(_) => "Every number is whole and distinct. Press s to save a card, or f to search again."
+    :found(_) => "{found_numbers(puzzle)} Press s to save a card, or f to search again."
     :blocked(found) => obstacle(puzzle, found)
     :exhausted => "{none_fits(puzzle)}: every possibility was tried."
     :out_of_time if has_square =>
@@ -57,6 +60,32 @@ fn outcome(puzzle: Puzzle, ended: Outcome, has_square: Bool) -> Text {
     :out_of_time =>
       "Time ran out. A square may or may not exist. Press f to try again, or choose fewer patterns."
     :too_large => "These numbers are too large to search with. A square may still exist."
+  }
+}
+
+fn found_numbers(puzzle: Puzzle) -> Str {
+  if puzzle.has_typed_repeat() {
+    "Every number is whole, and only yours repeat."
+  } else {
+    "Every number is whole and distinct."
+  }
+}
+
+fn moves(board: Board, made: [Move]) -> Text {
+  if made.is_empty() { return "Nothing had to move." }
+  if made.size > max_named_moves { return "Moved {made.size} numbers." }
+  named = made.map(move => "{move.value} from {board.name(move.from)} to {board.name(move.to)}")
+  "Moved {in_words(named)}."
+}
+
+fn setback(met: Setback) -> Str {
+  claim result.contains("No arrangement") == (met is :impossible)
+  claim met is :impossible or result.contains("may or may not exist")
+
+  match met {
+    :impossible => "No arrangement fits: every placing of your numbers was ruled out."
+    :out_of_time => "Time ran out. An arrangement may or may not exist. Press a to try again, or choose fewer patterns."
+    :stopped => "Stopped. An arrangement may or may not exist."
   }
 }
 
@@ -85,7 +114,8 @@ pub fn situation(app: App) -> Text {
     :patterns(selected) => pattern(app.puzzle.board, app.puzzle.patterns[selected])
     :drawing(cells) => "Pick the cells that must add up to the total. You have {cells.size}."
     :dating(_) => "Type a birthday, and its numbers go in the top row."
-    :searching(_, _) => "Looking for distinct whole numbers…"
+    :searching(:arranging(_), _) => "Looking for an arrangement of your numbers…"
+    :searching(:completing(_), _) => "Looking for distinct whole numbers…"
     :titling => "The card goes in the folder that you started the workshop in."
     :sizing => "How many rows, from 3 to 8? This starts a new square, and u brings this one back."
   }
