@@ -13,20 +13,28 @@ import ./words
 const sidebar_width = 26
 const default_title = "A magic square for you"
 const muted = Style { dim: true }
+const warning_style = Style { color: :yellow }
+const status_rows = 3
 
 // This runs again after every key or timer, so the state only changes inside a handler.
 pub fn show(edit app: App) {
   keys.listen(edit app)
   if app.mode is :searching(_, _) and ui.every("search", 1ms) { app.advance_search(ui.elapsed()) }
 
-  ui.row(height: :fill, () => {
-    ui.canvas((edit frame) => grid.draw(edit frame, app.puzzle.board, tiles.all(app)))
-    ui.column(width: :fixed(sidebar_width), () => sidebar(app))
-  })
+  ui.with_size((columns, _) => {
+    width = max(columns - 2, 1)
+    ui.row(height: :fill, () => {
+      ui.canvas((edit frame) => grid.draw(edit frame, app.puzzle.board, tiles.all(app)))
+      ui.column(width: :fixed(sidebar_width), () => {
+        sidebar(app)
+        if is_crowded(app, width) { ui.text(words.advice(app), style: warning_style) }
+      })
+    })
 
-  ui.column(padding: (1, 0), () => {
-    status(edit app)
-    for line in keys.help(app) { ui.label(line, style: muted) }
+    ui.column(padding: (1, 0), () => {
+      status(edit app, width)
+      for line in keys.help(app) { ui.label(line, style: muted) }
+    })
   })
 
   if app.mode is :titling { card_dialog(edit app) }
@@ -75,8 +83,8 @@ fn list_patterns(edit frame: Frame, app: App) {
 }
 
 // It has a fixed height, so that the square doesn't jump as the words change.
-fn status(edit app: App) {
-  ui.column(height: :fixed(3), () => {
+fn status(edit app: App, width: Size) {
+  ui.column(height: :fixed(status_rows), () => {
     date_field(edit app)
     if app.notice is some(notice) {
       ui.text(words.notice(app, notice), style: Style { color: color_of(notice), bold: true })
@@ -87,13 +95,27 @@ fn status(edit app: App) {
         Size(search.time_limit.ms()),
         width: :fixed(40),
       )
+    } else if words.warning(app) is some(reason) {
+      warning = if is_crowded(app, width) { reason } else { "{reason} {words.advice(app)}" }
+      room = max(status_rows - row_count(warning, width), 0)
+      ui.column(height: :at_most(room), () => ui.text(words.situation(app)))
+      ui.text(warning, style: warning_style)
     } else {
       ui.text(words.situation(app))
-      if app.obstacle is some(found) and app.mode is not :dating(_) {
-        ui.text(words.obstacle(app.puzzle, found), style: Style { color: :yellow })
-      }
     }
   })
+}
+
+// Says whether the advice has no room after the warning, so that it has to go in the sidebar.
+fn is_crowded(app: App, width: Size) -> Bool {
+  reason = words.warning(app) else return false
+  advice = words.advice(app)
+  rows = row_count(words.situation(app), width) + row_count("{reason} {advice}", width)
+  not advice.is_empty() and rows > status_rows
+}
+
+fn row_count(text: Str, width: Size) -> Size {
+  tui.wrap([Run { text: text.trim_end(), style: Style {} }], width).size
 }
 
 fn date_field(edit app: App) {

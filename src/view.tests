@@ -537,6 +537,62 @@ test "a search says why there's no square" {
   expect user.wait(1ms).contains("B1 and B2 have to be equal") and user.app.mode is :numbers
 }
 
+const suggestion = "a to arrange your numbers."
+
+test "a dead end suggests a, if there's a number to move" {
+  var user = User {}
+  warned = user.press("z3b22/12/1887\r")
+  expect warned.contains(
+    "No square of distinct whole numbers fits: A2 is a fraction. Press {suggestion}"
+  )
+  expect user.search().contains("A2 is a fraction. Press {suggestion}")
+  _ = user.press("z490 1 2 3 ")
+  expect user.search().contains("every possibility was tried. Press {suggestion}")
+  _ = user.press("c22 12 18 87f")
+  expect user.wait(search.time_limit).contains("fewer patterns. Press {suggestion}")
+}
+
+test "nothing else suggests a" {
+  var user = User {}
+  screens = [
+    user.press("z3{down.repeat(3)}16\r"),
+    user.search(),
+    user.press("z422 "),
+    user.search(),
+  ]
+  expect screens[0].contains("No square") and not screens.any(screen => screen.contains(suggestion))
+  _ = user.press("f")
+  late = user.wait(search.time_limit)
+  expect late.contains("Time ran out.") and not late.contains(suggestion)
+}
+
+test "a is suggested with the whole of a reason, at every size and whatever else is shown" {
+  set_time_limit(120s)
+  side = each(3..=8)
+  var rng = random.new(u64(side))
+  for count in 1..=min((side * side - 1) / 3, 9) {
+    var user = user_with_halves(edit rng, side, count)
+    _ = user.press("{up.repeat(side)}{left.repeat(side)}")
+    spare = List
+        .filled_by(side * side, cell => cell)
+        .first_where(cell => not user.app.puzzle.groups.any(group => group.has(cell)))
+      else panic("a cell is in no shape")
+    _ = user.press("{down.repeat(spare / side)}{right.repeat(spare % side)}7\r")
+    for keys in ["", "123456789012", "1/", "1/2/3", "\t{up}", "\t{down.repeat(7)}", "n ", "z"] {
+      screen = user.press(keys)
+      reason = words.warning(user.app) else panic("there's no warning")
+      expect screen.contains(reason) and screen.contains("a to arrange your")
+      _ = user.press(escape)
+    }
+  }
+}
+
+test "the suggestion doesn't cut off the other words either" {
+  screen = screen_after("z3b22/12/1887\r\t{up}")
+  expect screen.contains("hard to have both.") and screen.contains("A2 is a fraction.")
+  expect screen.contains(suggestion)
+}
+
 test "both lines of keys fit on the screen" {
   screen = screen_after(each("", "z8"))
   expect screen.contains("b date · a arrange Tab patterns") and screen.ends_with("q quit")

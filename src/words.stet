@@ -26,6 +26,8 @@ pub fn notice(app: App, notice: Notice) -> Text {
     :entry_refused(_, blamed) => "Refused: the date {conflicts_with(board, blamed)}."
     :pattern_refused(name, blamed) => "Not chosen: {name} {conflicts_with(board, blamed)}."
     :nothing_to_nudge => "Only a number that you typed can be nudged."
+    :searched(ended) if is_dead_end(ended, has_square) =>
+      "{outcome(app.puzzle, ended, has_square)} {advice(app)}"
     :searched(ended) => outcome(app.puzzle, ended, has_square)
     :search_stopped if has_square => "Stopped. Another square may still exist."
     :search_stopped => "Stopped. A square may still exist."
@@ -61,6 +63,17 @@ fn outcome(puzzle: Puzzle, ended: Outcome, has_square: Bool) -> Text {
       "Time ran out. A square may or may not exist. Press f to try again, or choose fewer patterns."
     :too_large => "These numbers are too large to search with. A square may still exist."
   }
+}
+
+fn is_dead_end(ended: Outcome, has_square: Bool) -> Bool {
+  ended is :blocked(_) | :exhausted or (ended is :out_of_time and not has_square)
+}
+
+// Returns what to try at a dead end, which is nothing if there's no number to move.
+pub fn advice(app: App) -> Str {
+  if not app.puzzle.has_typed_cell() { return "" }
+  if app.mode is :numbers { return "Press a to arrange your numbers." }
+  "Back in the square, press a to arrange your numbers."
 }
 
 fn found_numbers(puzzle: Puzzle) -> Str {
@@ -175,7 +188,13 @@ fn spots(board: Board, listed: [Spot]) -> Text {
   in_words(listed.sorted().map(spot => board.name(spot)))
 }
 
-pub fn obstacle(puzzle: Puzzle, found: Obstacle) -> Text {
+// Returns the quick reason that no square fits, if there's one to show below the situation.
+pub fn warning(app: App) -> Text? {
+  if not app.shows_warning() { return none }
+  obstacle(app.puzzle, try app.obstacle)
+}
+
+fn obstacle(puzzle: Puzzle, found: Obstacle) -> Text {
   board = puzzle.board
   reason: Text = match found {
     :negative(cell) => "{board.name(cell)} is negative"
