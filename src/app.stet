@@ -386,7 +386,7 @@ fn App.end_arranging(edit self, ending: Ending) {
   @notice = match ending {
     :found(arranged, square) => {
       moves = moves_between(@puzzle.entries, arranged.entries)
-      if @square() != square or not moves.is_empty() { @change_to(arranged, square) }
+      @change_to(arranged, square)
       @refresh()
       :arranged(moves)
     }

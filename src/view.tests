@@ -656,6 +656,12 @@ test "a moves a number for Broken diagonals, and none without them" {
   expect user.search("a").count(" from ") == 1 and not user.expect_right_numbers().has(none)
 }
 
+test "u after a keeps my date, even if its square was finished already" {
+  var user = User {}
+  before = user.press("z3b2/7/1906\r")
+  expect user.search("a").contains("Nothing had to move.") and user.press("u") == before
+}
+
 test "a keeps both of a repeated number" {
   var user = User {}
   _ = user.press("b1/1/2000\r")
