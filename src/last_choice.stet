@@ -16,6 +16,8 @@ pub fn finish(puzzle: Puzzle) -> Square? {
 
   if puzzle.board.side != 3 { return none }
   [spot] = puzzle.system.free_unknowns() else return none
+  if puzzle.typed(spot) is not none { panic("a typed spot isn't free") }
+
   var lowest = 0
   for cell in 0..puzzle.board.cell_count() {
     lowest = max(lowest, try least_choice(puzzle.system.formula(cell)))

@@ -83,12 +83,43 @@ pub fn Placings.step(edit self, edit rng: Rng) -> List<Entry>? {
 
 // Returns each way to place the next number that allows for so few moves.
 fn extensions(start: [Entry], board: Board, typed: [Entry], moves: Size) -> List<List<Entry>> {
+  proved require is_start(start, board, typed) and start.size < typed.size
+  claim every longer in result { is_start(longer, board, typed) }
+  claim every placed: List<Entry> {
+    if is_placing(placed, board, typed)
+        and start.is_prefix_of(placed)
+        and forced_moves(placed, typed) <= moves {
+      result.has(placed[..start.size + 1])
+    }
+  }
+
   next = typed[start.size]
   var found = List<List<Entry>>()
   for spot in 0..board.spot_count() {
+    invariant every longer in found { is_start(longer, board, typed) }
+    invariant every placed: List<Entry> {
+      if is_placing(placed, board, typed)
+          and start.is_prefix_of(placed)
+          and forced_moves(placed, typed) <= moves
+          and placed[start.size].spot < spot {
+        found.has(placed[..start.size + 1])
+      }
+    }
+
     is_right_kind = (spot == board.total()) == (next.spot == board.total())
     if not is_right_kind or start.any(entry => entry.spot == spot) { continue }
     longer = start + [Entry { spot, value: next.value }]
+    prove every placed: List<Entry> {
+      if is_placing(placed, board, typed)
+          and start.is_prefix_of(placed)
+          and placed[start.size].spot == spot {
+        longer == placed[..start.size + 1]
+          and forced_moves(longer, typed) <= forced_moves(placed, typed)
+      }
+    } by {
+      moves_only_grow(longer, placed, typed)
+    }
+
     if least_moves(longer, typed) <= moves { found.push(longer) }
   }
 
@@ -119,6 +150,15 @@ spec fn forced_moves(start: [Entry], typed: [Entry]) -> Int {
   at = typed.size - 1
   must_move = if at < start.size { start[at].spot != home.spot } else { is_typed(start, home.spot) }
   forced_moves(start, typed[..at]) + Int(must_move)
+}
+
+proof fn moves_only_grow(start: [Entry], placed: [Entry], typed: [Entry]) {
+  require start.is_prefix_of(placed),
+    placed.all_distinct(entry => entry.spot),
+    typed.size <= placed.size
+  claim forced_moves(start, typed) <= forced_moves(placed, typed)
+
+  if typed.size > 0 { moves_only_grow(start, placed, typed[..typed.size - 1]) }
 }
 
 pub data Move { value: Int, from: Spot, to: Spot }

@@ -199,7 +199,19 @@ pub fn Puzzle.with_entries(self, added: [Entry]) -> Puzzle {
 
   kept = @entries.filter(entry => not added.any(each => each.spot == entry.spot))
   start = holding(blank_system(@board, @groups), added) else fail Conflict { entries: [] }
-  system = holding(start, kept) else fail Conflict { entries: needed(start, kept) }
+  system = holding(start, kept) else {
+    blamed = needed(start, kept)
+    prove every other in blamed {
+      is_possible(@board, @groups, blamed.filter(each => each != other) + added)
+    } by {
+      if blamed.find(other) is some(at) {
+        allows_fewer(start, blamed.without(at), blamed.filter(each => each != other))
+      }
+    }
+
+    fail Conflict { entries: blamed }
+  }
+
   proof system.has_solution()
   Puzzle { ..self, entries: kept + added, system }
 }
