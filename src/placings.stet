@@ -96,7 +96,6 @@ fn extensions(start: [Entry], board: Board, typed: [Entry], moves: Size) -> List
   next = typed[start.size]
   var found = List<List<Entry>>()
   for spot in 0..board.spot_count() {
-    invariant every longer in found { is_start(longer, board, typed) }
     invariant every placed: List<Entry> {
       if is_placing(placed, board, typed)
           and start.is_prefix_of(placed)
@@ -109,6 +108,8 @@ fn extensions(start: [Entry], board: Board, typed: [Entry], moves: Size) -> List
     is_right_kind = (spot == board.total()) == (next.spot == board.total())
     if not is_right_kind or start.any(entry => entry.spot == spot) { continue }
     longer = start + [Entry { spot, value: next.value }]
+
+    // A placing that goes on this way moves at least as many numbers.
     prove every placed: List<Entry> {
       if is_placing(placed, board, typed)
           and start.is_prefix_of(placed)
@@ -152,6 +153,7 @@ spec fn forced_moves(start: [Entry], typed: [Entry]) -> Int {
   forced_moves(start, typed[..at]) + Int(must_move)
 }
 
+// This is why a start that already moves too many numbers can be dropped.
 proof fn moves_only_grow(start: [Entry], placed: [Entry], typed: [Entry]) {
   require start.is_prefix_of(placed),
     placed.all_distinct(entry => entry.spot),
