@@ -16,6 +16,7 @@ fn wait_for(terminal: net.Conn, edit screen: tui.Pane, text: Str) {
 
 // Returns keys to type, each with what the screen then shows. The second half fills the largest
 // square with the longest entries, contradicts them, and then types the same one in every cell.
+// Last it makes them all negative, which leaves the most to arrange.
 fn session() -> List<(Text, Text)> {
   entries = List.filled_by(48, i => "{Int.max_value() - i * i} ").join("")
   equal_row = "{Int.max_value()}\x1b[C".repeat(8) + "\x1b[D".repeat(7) + "\x1b[B"
@@ -26,11 +27,21 @@ fn session() -> List<(Text, Text)> {
     ("sFor Ada\r", "Saved as magic-card-1.svg"),
     ("c11 11 19 90 f", "only yours repeat"),
     ("z6\t\x1b[A\x1b[A \tf", "A square may or may not exist"),
+    ("b22/12/1887\ra", "Looking for an arrangement"),
+    ("", "Time ran out. An arrangement may or may not exist"),
+    ("z3b\x1b[200~22 12 1887\x1b[201~\r", "Press a to arrange"),
+    ("a", "Moved "),
+    ("z3b3/3/1949\ra", "No arrangement fits"),
     ("z8{entries}", "No freedom left"),
+    ("a", "Nothing had to move"),
     ("{"\x1b[B".repeat(8)}1\r", "Refused: Total=1 conflicts with A1="),
     ("s\r", "Saved as magic-card-2.svg"),
     ("cf", "Every number is whole and distinct"),
     ("c{equal_row.repeat(8)}f", "only yours repeat"),
+    ("b1/2/3\r", "Refused: the date conflicts with"),
+    ("c{equal_row.replace("9223", "-9223").repeat(8)}a", "Looking for an arrangement"),
+    ("\x1b", "Stopped. An arrangement may or may not exist"),
+    ("a", "Time ran out. An arrangement may or may not exist"),
     ("q", "Quit and lose this square?"),
   ]
 }
