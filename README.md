@@ -4,32 +4,40 @@ A number toy for the terminal. Choose which groups of cells must share a total, 
     stet build
     tmp/main        # in a terminal of at least 80 by 24
 
-For a birthday of 22 December 1887, type `22 12 18 87` and Enter. The total becomes 139. Press `f` to find the rest, then `s`, a title and Enter. The card is saved as magic-card-1.svg in the current folder, for any web browser to show or print.
+For a birthday of 22 December 1887, press `b`, type `22/12/1887` and Enter. The top row becomes 22 12 18 87, and the total 139. Press `f` to find the rest, then `s`, a title and Enter. The card is saved as magic-card-1.svg in the current folder, for any web browser to show or print.
+
+On 3×3 that birthday has no square in the top row. Press `a`, and the workshop moves your numbers until one fits, and says how, as in "Moved 22 from A1 to C2". One `u` takes that back.
 
 | Key | What it does |
 |-|-|
 | Arrows | Move. The total is below the last row, and can be typed too |
 | `0`-`9`, `-` | Type a number, with any minus first. Enter or Space accepts it and goes to the next open cell |
+| `b` | Type or paste a date, such as `22/12/1887`, `2005-03-09` or `9.3.05`, for the top row. A year of four digits makes two numbers, or on 3×3 just the second |
 | Backspace, Del | Erase |
 | `<` `>` | Lower or raise your number by 1 |
 | Tab | Go to the list of patterns, where Space chooses one and Del removes a shape |
 | `n` | Draw a shape of your own |
 | `f` | Search for up to 3 seconds. Press it again to look for a different square |
+| `a` | Search as `f` does, but move your numbers to other cells if that helps. It prefers to move fewer, and keeps a total that you typed |
 | `s` | Save a card |
 | `z`, `c`, `u`, `q` | Start over at a size from 3×3 to 8×8, clear the numbers, undo, quit. If there's a square to lose, `q` asks first, and `y` quits |
 
 Arrows in the cells preview what happens if the number at the cursor goes up by 1. In an open cell, `↓1` means that it has to go down by 1, and `(↓1)` that this is one of several ways to make room. A `*` marks cells that can't all be whole.
 
-A search can run out of time on a puzzle that has no square, such as 6×6 with Corner blocks. So a time-out means that a square may or may not exist. Try again, or choose fewer patterns.
+A search can run out of time on a puzzle that has no square, such as 6×6 with Corner blocks. So a time-out means that a square may or may not exist. Try again, or choose fewer patterns. The same goes for `a`, which may also pass over a placing that's slow to settle, and so move more numbers than it had to.
 
 ## What's proved
 These hold at every size, for any shapes and numbers. They're about steps that finish, so they don't rule out a panic. They take Stet's libraries on trust, such as its big integers.
 
 - In a finished square, every chosen group adds up to exactly the total, and your numbers are in their places.
 - A cell fills itself exactly when your choices allow only one number there, and with that number.
-- An entry or a pattern is refused exactly when no square fits, even with fractions. The entries that are blamed are yours. Together with your change they rule out every square, and none of them is blamed needlessly.
+- An entry, a date or a pattern is refused exactly when no square fits, even with fractions. The entries that are blamed are yours, and not ones that the change would replace. Together with your change they rule out every square, and none of them is blamed needlessly.
 - A refusal leaves your numbers, your patterns, the found square and the undo history as they were. (A new shape that's refused is then added to the list, unchosen, as a change of its own.)
 - An entry that's accepted replaces just the one in its spot, and erasing one leaves the others.
+- A date is entered whole or not at all. If it's accepted, its numbers replace just the entries in their cells. Otherwise your numbers, the found square and the undo history stay as they were. Reading those numbers from your text is only tested.
+- Arranging never loses, adds or alters a number of yours: each is an entry as many times as before, in a cell of its own. The size, the patterns and a total that you typed stay.
+- Arranging that fails or is stopped leaves your numbers, your patterns, the found square and the undo history as they were.
+- The workshop concludes that no arrangement fits only if no placing of your numbers has a square. Once time has run out it reports just that, and the words for a time-out or a stop leave open whether one exists.
 - A found square belongs to the puzzle that's on the screen with it, also after any change or undo.
 - The workshop concludes that no square fits only if there's none whose cells are whole, and equal only where you typed both. That covers the quick reasons below the square, and a search that has tried everything. Both are always about the puzzle on the screen.
 - A search reports that time ran out exactly when the clock that it's given says so, and the words for that leave open whether a square exists.
@@ -39,6 +47,7 @@ The proofs stop at the workshop's state. Which key does what, reading a number a
 
 ## What's checked at run time
 - Each square that the search finds is checked before it's shown: it fits your choices, every cell is whole, and two cells are equal only if you typed both. The check is proved to pass just such squares.
+- In each round of arranging, the puzzle is checked to be the one that it started from.
 - Each chosen group is checked to have cells, all on the board and none twice.
 
 ## What's only tested
@@ -46,8 +55,11 @@ The proofs stop at the workshop's state. Which key does what, reading a number a
 - Against the same model, through long sessions of keys on 3×3 and 4×4: the numbers that the screen and the cards show, and that the key which ends a refused entry does nothing more.
 - That an entry is exactly the number that you typed or nothing, on generated keys.
 - That each spot of a quick reason is named or starred at 80 by 24, at every size.
-- When `q` asks, that any key but `y` only goes back, and that a paste enters nothing.
+- When `q` asks, that any key but `y` only goes back, and that a paste outside a title or a date enters nothing.
 - That the search finds a square when there's one: against trying every number on 3×3 and 4×4 with small totals, and on puzzles up to 5×5 made from a known square. Some of the 3×3 and 4×4 ones have typed repeats. With the total open it can't try everything, so it may only time out.
+- That `a` finds an arrangement when there's one, and how many numbers it moves: with three small numbers on 3×3, against every square, that they're the fewest. For larger numbers and boards, by examples.
+- Which texts are dates and which numbers they give, the words for the moves, and that one `u` takes back a date or an arrangement.
+- When the screen suggests `a` or `b`, and that the reason beside `a` is whole at 80 by 24, at every size.
 - That searching again finds a different square when there's one, on 3×3.
 - Which cells each built-in pattern has, at every size.
 - By examples: which cells a quick reason is about, that a typed repeat is never one, the words for a found square, the other keys, that undo brings back the earlier puzzle, the search's clock, and the card's title and maps.
