@@ -354,6 +354,8 @@ pub fn App.start_search(edit self, seed: u64, now: Duration) {
 
 // With no number to move, or with a found square on the screen, it's a plain search.
 pub fn App.start_arranging(edit self, seed: u64, now: Duration) {
+  claim identical(self, App { ..old self, mode: @mode })
+
   if @found is not none or not @puzzle.has_typed_cell() { return @start_search(seed, now) }
   @mode = :searching(:arranging(Arranger(@puzzle, seed)), now)
 }
