@@ -1,4 +1,7 @@
 # Notes
+## Open questions
+- Should the patterns flip with the square? The ticket for `t` says that my choice of patterns stays, and that a found square flips and stays on the screen. With Rows but not Columns, Columns but not Rows, or a lopsided shape of my own, the flipped numbers may not add up, which rule 1 forbids. For now the patterns stay, and just such a flip is refused. If Rows and Columns traded places and shapes flipped too, none would be.
+
 ## Rules that always hold
 1. Every group I chose adds up to exactly the same total in a finished square, and on its card.
 2. A cell fills itself exactly when my choices force it, and with the number that they force.
@@ -10,6 +13,8 @@
 8. A date is entered whole or not at all.
 9. Arranging never loses, adds or alters a number of mine. Each is an entry as many times as before.
 10. I'm told that no arrangement fits only when no placing of my numbers has a square, and never because time ran out.
+11. Flipping never loses, adds or alters a number of mine.
+12. Pressing `t` twice leaves me with the square that I had.
 
 ## Other rules
 - Whole numbers are 0, 1, 2 and so on. An entry that forces a fraction or a negative number is accepted, with a warning.
@@ -27,7 +32,7 @@
 - The search can only try every possibility when the total is known.
 - A time-out with no found square on the screen says that one may or may not exist, and suggests trying again or choosing fewer patterns.
 - Searching again passes over the square on the screen, but may come back to an earlier one. If there's no other, time runs out and the square stays.
-- What the search found isn't an entry. It goes at the next change, and undo brings it back.
+- What the search found isn't an entry. It goes at the next change other than a flip, and undo brings it back.
 - Any finished square can be saved, even with repeats, negative numbers or fractions. The card highlights the cells that were typed.
 - The dialog for a card starts with the last title that was typed.
 - `q` asks first if there's an entry, a number being typed, a shape of my own (chosen or not) or a found square. What only undo could bring back doesn't count. During a search, `q` stops it first. It isn't a command while I draw a shape, choose a size, or type a title or a date.
@@ -47,3 +52,10 @@
 - A number hasn't moved if its cell still has an entry of that value. Up to four moves are named, and more are counted.
 - Success is one change, which one `u` takes back, even if my square was finished already and nothing had to move. A failure or a stop changes nothing, not even what undo does.
 - Whenever the screen says that no square fits, or that `f` ran out of time without one, it suggests `a` if I've typed a number in a cell. That never cuts off the reason. If it has no room after the reason, it goes in the sidebar. A reason of two lines leaves one for the words above it.
+
+### Flipping
+- `t` makes each row the column of the same number. My entries and a found square move, with no new search. The size, a typed total, the cursor and the patterns stay, and so do the cells of my shapes.
+- A total that I didn't type is whatever the flipped numbers force. With Rows alone, a flipped date leaves it open.
+- A flip is one change, which one `u` takes back, even if no number had to move.
+- A flip is refused, and changes nothing, if my flipped entries would contradict the chosen patterns. The entries to blame are named and marked where they still are.
+- It's also refused if a found square would no longer add up, since dropping that square would break rule 12.
