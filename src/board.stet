@@ -19,6 +19,11 @@ pub fn Board.total(self) -> Spot { @cell_count() }
 
 pub fn Board.spot_count(self) -> Size { @cell_count() + 1 }
 
+// Returns the spot that trades places with this one when rows become columns. The total stays.
+pub fn Board.flipped(self, spot: Spot) -> Spot {
+  if spot < @cell_count() { @cell(spot % @side, spot / @side) } else { spot }
+}
+
 pub spec fn Board.is_group(self, cells: [Spot]) -> Bool {
   cells.size > 0
     and cells.all_distinct(cell => cell)
@@ -45,3 +50,6 @@ pub fn Board.name(self, spot: Spot) -> Text {
 
 expect [0, 1, 4, 15, 16].map(spot => Board { side: 4 }.name(spot))
   == ["A1", "B1", "A2", "D4", "Total"]
+
+expect [0, 1, 4, 7, 13, 15, 16].map(spot => Board { side: 4 }.flipped(spot))
+  == [0, 4, 1, 13, 7, 15, 16]

@@ -61,3 +61,14 @@ pub fn Model.is_possible(self) -> Bool { @rank(@spot_count) == @rank(@spot_count
 pub fn Model.freedom(self) -> Size { @spot_count - @rank(@spot_count) }
 
 pub fn Model.is_forced(self, spot: Spot) -> Bool { @fixing(spot, 0).freedom() == @freedom() }
+
+// Returns the entries with their rows and columns traded. The total has neither.
+pub fn transposed(board: Board, entries: [Entry]) -> List<Entry> {
+  var spots = List<Spot>()
+  for row in 0..board.side {
+    for column in 0..board.side { spots.push(column * board.side + row) }
+  }
+
+  spots.push(board.total())
+  entries.map(entry => Entry { spot: spots[entry.spot], value: entry.value })
+}

@@ -25,6 +25,14 @@ test "every group is on the board, and names no cell twice" {
   }
 }
 
+test "a flip trades Rows and Columns, and leaves each other pattern with the groups that it had" {
+  board = Board { side: each(3..=8) }
+  groups = built_in(board).map(pattern => pattern.groups.map(group => group.sorted()).sorted())
+  flipped =
+    groups.map(had => had.map(group => group.map(cell => board.flipped(cell)).sorted()).sorted())
+  expect flipped == [groups[1], groups[0]][..] + groups[2..]
+}
+
 // Returns the cells whose row and column pass the test.
 fn cells_where(side: Side, is_in: fn(Int, Int) -> Bool) -> Group {
   List.filled_by(side * side, cell => Size(cell)).filter(cell => is_in(cell / side, cell % side))

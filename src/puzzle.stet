@@ -245,6 +245,19 @@ pub fn Puzzle.with_patterns(self, take patterns: List<Pattern>) -> Puzzle {
   Puzzle(@board, patterns, @entries)
 }
 
+// Returns the same numbers, each in the spot that a flip takes it to.
+pub fn flipped_entries(board: Board, entries: [Entry]) -> List<Entry> {
+  entries.map(entry => Entry { ..entry, spot: board.flipped(entry.spot) })
+}
+
+// The patterns stay where they are, so they may rule out the flipped entries. A Conflict has its
+// entries in the spots that they had before.
+pub fn Puzzle.flipped(self) -> Puzzle {
+  Puzzle(@board, @patterns, flipped_entries(@board, @entries)) catch conflict {
+    fail Conflict { entries: flipped_entries(@board, conflict.entries) }
+  }
+}
+
 pub fn Puzzle.typed(self, spot: Spot) -> Int? {
   claim match result {
     some(value) => @entries.has(Entry { spot, value })

@@ -1,5 +1,5 @@
 import random
-import ./model { Model }
+import ./model { Model, transposed }
 import ./samples { Recipe, SmallNumber, entries, ramanujan_birthday, random_blank, sample }
 
 fn Puzzle.shown(self) -> Text {
@@ -112,4 +112,31 @@ test "so are entries of any size, on every board, until it's full" {
   }
 
   expect_as_modeled(puzzle)
+}
+
+test "a flip trades each entry's row and column, and leaves the total" {
+  expect sample(4, "A1=1 B1=2 D2=3 C3=4 Total=34").flipped().entries
+    == entries(Board { side: 4 }, "A1=1 A2=2 B4=3 C3=4 Total=34")
+  expect sample(3, "A1=2 B1=7 C1=6").flipped().shown() == "2 9 4 7 5 3 6 1 8 15"
+}
+
+test "a flip is made or refused as the model says, and a second one undoes it" (recipe: Recipe) {
+  puzzle = recipe.puzzle()
+  (board, groups) = (puzzle.board, puzzle.groups)
+  flipped = puzzle.flipped() catch conflict {
+    blamed = conflict.entries
+    expect not Model(board, groups, transposed(board, blamed)).is_possible()
+    for one in blamed {
+      others = transposed(board, blamed.filter(other => other != one))
+      expect puzzle.entries.has(one) and Model(board, groups, others).is_possible()
+    }
+
+    return
+  }
+
+  expect flipped.entries == transposed(board, puzzle.entries)
+    and flipped.patterns == puzzle.patterns
+  expect_as_modeled(flipped)
+  again = flipped.flipped()
+  expect again.entries == puzzle.entries and again.shown() == puzzle.shown()
 }
