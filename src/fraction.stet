@@ -48,6 +48,13 @@ pub fn Fraction.is_integer(self) -> Bool {
   @denominator.to_int() == 1
 }
 
+pub fn Fraction.plus(self, other: Fraction) -> Fraction {
+  Fraction(
+    @numerator.mul(other.denominator).add(other.numerator.mul(@denominator)),
+    @denominator.mul(other.denominator),
+  )
+}
+
 pub fn Fraction.divided_by(self, other: Fraction) -> Fraction {
   Fraction(@numerator.mul(other.denominator), @denominator.mul(other.numerator))
 }

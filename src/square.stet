@@ -1,5 +1,5 @@
 // A finished square.
-import ./board { Board, Group }
+import ./board { Board, Group, Spot }
 import ./divisors { divides }
 import ./fraction { Fraction }
 import ./point { Point }
@@ -61,6 +61,22 @@ pub fn Square.of(puzzle: Puzzle) -> Square? {
 }
 
 pub fn Square.total(self) -> Fraction { @values[@board.total()] }
+
+// The groups stay where they are, so this returns none if one of them would no longer add up.
+pub fn Square.flipped(self) -> Square? {
+  values = List.filled_by(@values.size, spot => @values[@board.flipped(spot)])
+  for group in @groups {
+    if not adds_up(values, group, @board.total()) { return none }
+  }
+
+  Square { ..self, values }
+}
+
+fn adds_up(values: [Fraction], group: [Spot], total: Spot) -> Bool {
+  var sum = Fraction.of(0)
+  for cell in group { sum = sum.plus(values[cell]) }
+  sum == values[total]
+}
 
 // Says that each cell is one of 0, 1, 2 and so on, and that two are equal only if both were typed.
 pub spec fn Square.is_allowed(self, entries: [Entry]) -> Bool {

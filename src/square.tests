@@ -1,4 +1,5 @@
-import ./samples { sample }
+import ./model { Model, transposed }
+import ./samples { Recipe, sample }
 
 fn is_accepted(typed: Str) -> Bool {
   puzzle = sample(3, typed)
@@ -15,4 +16,32 @@ test is_accepted {
   "A1=5 B1=5 C1=8 B3=7"      => false
   "A1=5 B1=5 C1=8 C3=7"      => false
   "A1=5 B1=5 C1=8 B3=7 C3=7" => true
+}
+
+fn flipped_numbers(typed: Str) -> Text? {
+  square = Square.of(sample(3, typed)) else panic("it isn't finished")
+  (try square.flipped()).values.map(value => "{value}").join(" ")
+}
+
+test flipped_numbers {
+  "A1=2 B1=7 C1=6"    => "2 9 4 7 5 3 6 1 8 15"
+  "A1=22 B1=12 C1=87" => "22 316/3 -19/3 12 121/3 206/3 87 -74/3 176/3 121"
+}
+
+test "a square flips just if its groups still add up, and then flips back" (recipe: Recipe) {
+  var puzzle = recipe.puzzle()
+  while puzzle.system.free_unknowns().first() is some(spot) {
+    puzzle = puzzle.with_entries([Entry { spot, value: spot * spot }])
+  }
+
+  square = Square.of(puzzle) else panic("there's no freedom left")
+  spots = List.filled_by(square.values.size, spot => Entry { spot, value: 0 })
+  moved = transposed(puzzle.board, spots).map(entry => entry.spot)
+  var model = Model(puzzle.board, puzzle.groups, [])
+  for spot, value in square.values { model = model.fixing_fraction(moved[spot], value) }
+  expect (square.flipped() is not none) == model.is_possible()
+
+  flipped = square.flipped() else return
+  for spot, value in square.values { expect flipped.values[moved[spot]] == value }
+  expect flipped.flipped() == square
 }
