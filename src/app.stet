@@ -38,6 +38,9 @@ pub type Notice =
   | search_stopped
   | arranged(List<Move>)
   | not_arranged(Setback)
+  | flipped
+  | flip_refused(blamed: List<Entry>)
+  | found_would_not_fit
   | unfinished
   | saved(file_name: Text)
   | not_saved(reason: Text)
@@ -57,7 +60,7 @@ type Snapshot { board: Board, patterns: List<Pattern>, entries: List<Entry>, fou
 
 pub type App {
   pub readonly puzzle: Puzzle = Puzzle.blank(Board { side: 4 }),
-  // The completion that the last search found, until the puzzle changes.
+  // The completion that the last search found, until the puzzle changes. It follows a flip.
   pub readonly found: Square? = none,
   // These are frozen because the screen copies the App for each key.
   history: List<Frozen<Snapshot>> = [],
@@ -78,9 +81,10 @@ pub type App {
   }
   claim if @obstacle is not none { has_no_completion(@puzzle) }
   claim if @notice is some(notice) { is_true(notice, @puzzle) }
-  // A refused entry changes nothing, and nor does arranging that fails or is stopped.
+  // A refused entry or flip changes nothing, and nor does arranging that fails or is stopped.
   claim every method {
-    if @notice is some(:entry_refused(_, _) | :not_arranged(_)) {
+    if @notice
+        is some(:entry_refused(_, _) | :flip_refused(_) | :found_would_not_fit | :not_arranged(_)) {
       @puzzle == old @puzzle and @found == old @found and @history == old @history
     }
   }
@@ -239,6 +243,24 @@ pub fn App.undo(edit self) {
   if @mode is :patterns(selected) { @mode = :patterns(min(selected, @puzzle.patterns.size - 1)) }
 }
 
+// Makes the rows the columns. The patterns stay, and if they rule that out, nothing changes.
+pub fn App.flip(edit self) {
+  next = @puzzle.flipped() catch conflict {
+    @notice = :flip_refused(conflict.entries)
+    return
+  }
+
+  // To drop a found square that no longer fits would lose it, as a second flip can't bring it back.
+  found = if @found is some(square) { square.flipped() } else { none }
+  if @found is not none and found is none {
+    @notice = :found_would_not_fit
+    return
+  }
+
+  @change_to(next, found)
+  @notice = :flipped
+}
+
 pub fn App.clear_entries(edit self) {
   @change_to(@puzzle.without_entries())
   (@row, @column) = (0, 0)
@@ -263,7 +285,7 @@ pub fn App.go_to_next_open_spot(edit self) {
 // Returns the entries that stood in the way of the last key.
 pub fn App.blamed(self) -> List<Entry> {
   match @notice {
-    some(:entry_refused(_, blamed) | :pattern_refused(_, blamed)) => blamed
+    some(:entry_refused(_, blamed) | :pattern_refused(_, blamed) | :flip_refused(blamed)) => blamed
     else => []
   }
 }

@@ -38,9 +38,10 @@ pub fn listen(edit app: App) {
 pub fn help(app: App) -> [Str; 2] {
   if app.notice is some(:quit_question) { return ["", "y quit · any other key go back"] }
   match app.mode {
+    // At 80 columns, these have no room for dots between them.
     :numbers => [
-      "arrows move · 0-9 type · Enter OK · Del erase · < > nudge · b date · a arrange",
-      "Tab patterns · n shape · f find · s save · z size · c clear · u undo · q quit",
+      "arrows move  0-9 type  Enter OK  Del erase  < > nudge  b date  a arrange",
+      "t flip  Tab patterns  n shape  f find  s save  z size  c clear  u undo  q quit",
     ]
     :patterns(_) => [
       "↑↓ select · Space choose or drop · n new shape · Del remove a shape",
@@ -72,6 +73,7 @@ type Command =
   | ask_for_date
   | find
   | arrange
+  | flip
   | save
   | resize
   | clear
@@ -87,6 +89,7 @@ fn command_for(key: Key) -> Command? {
     :char('b') => :ask_for_date
     :char('f') => :find
     :char('a') => :arrange
+    :char('t') => :flip
     :char('s') => :save
     :char('z') => :resize
     :char('c') => :clear
@@ -121,6 +124,7 @@ fn run_command(edit app: App, command: Command) {
     :ask_for_date => app.mode = :dating("")
     :find => app.start_search(new_seed(), ui.elapsed())
     :arrange => app.start_arranging(new_seed(), ui.elapsed())
+    :flip => app.flip()
     :save => app.start_card()
     :resize => app.mode = :sizing
     :clear => app.clear_entries()

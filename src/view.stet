@@ -131,7 +131,7 @@ fn date_field(edit app: App) {
 }
 
 table color_of(notice: Notice) -> Color {
-  :saved(_) or :searched(:found(_)) or :arranged(_) => :green
+  :saved(_) or :searched(:found(_)) or :arranged(_) or :flipped => :green
   :search_stopped or :searched(:out_of_time) or :searched(:too_large) => :yellow
   :not_arranged(:out_of_time) or :not_arranged(:stopped) => :yellow
   :quit_question => :yellow

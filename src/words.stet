@@ -33,6 +33,9 @@ pub fn notice(app: App, notice: Notice) -> Text {
     :search_stopped => "Stopped. A square may still exist."
     :arranged(made) => "{moves(board, made)} {found_numbers(app.puzzle)} Press s to save a card."
     :not_arranged(met) => setback(met)
+    :flipped => "The square was flipped, so its rows are now its columns."
+    :flip_refused(blamed) => "Not flipped: once flipped, these would conflict with the chosen patterns: {entries(board, blamed)}."
+    :found_would_not_fit => "Not flipped: the found square would no longer add up, since the chosen patterns don't flip with it."
     :unfinished => "A card needs a finished square. Type more numbers, or press f to find some."
     :saved(file_name) => "Saved as {file_name}, which any web browser can show or print."
     :not_saved(reason) => "The card wasn't saved: {reason}"
