@@ -1,7 +1,7 @@
 // A Session runs the view with no terminal.
 import random
 import system { FakeDisk }
-import ./model { Model }
+import ./model { Model, transposed }
 import ./obstacle
 import ./placings { Move }
 import ./puzzle { Entry }
@@ -1148,6 +1148,40 @@ fn User.expect_right_entry(edit self, value: Int, key: Str) -> Bool {
   false
 }
 
+// Presses t, and checks that a second one brings the square back. Returns false if the model says
+// that the flip is refused.
+fn User.expect_right_flip(edit self) -> Bool {
+  (before, numbers) = (copy @app, @numbers())
+  puzzle = before.puzzle
+  entries = transposed(puzzle.board, puzzle.entries)
+  moved = transposed(puzzle.board, List.filled_by(numbers.size, spot => Entry { spot, value: 0 }))
+  var model = Model(puzzle.board, puzzle.groups, entries)
+  for spot, number in numbers {
+    if before.found is not none and number is some(text) {
+      model = with_number(model, moved[spot].spot, text)
+    }
+  }
+
+  screen = @press("t")
+  expect @app.puzzle.patterns == puzzle.patterns and @app.cursor() == before.cursor()
+  if not model.is_possible() {
+    expect screen.contains("Not flipped") and @app.puzzle == puzzle and @numbers() == numbers
+    return false
+  }
+
+  expect screen.contains(was_flipped) and @app.puzzle.entries == entries
+  flipped = @expect_right_numbers()
+  for spot, number in numbers {
+    expect before.found is none or flipped[moved[spot].spot] == number
+  }
+
+  expect @press("t").contains(was_flipped) and @numbers() == numbers
+  expect @app.puzzle.entries == puzzle.entries and @app.found == before.found
+  _ = @press("u")
+  expect @numbers() == flipped
+  true
+}
+
 // Returns keys that move the cursor or change the puzzle, and end back at the numbers.
 fn some_command(edit rng: random.Rng) -> Text {
   arrows = [up, down, left, right]
@@ -1165,7 +1199,7 @@ test "through a long session, the screen and the cards agree with the model" {
   set_time_limit(120s)
   var rng = random.new(each(1..=3)), user = User {}, seen = Map<Text, Int>()
   _ = user.press("z3")
-  for _ in 0..400 {
+  for _ in 0..600 {
     screen = match rng.below(10) {
       0..=3 => {
         key = ["\r", "\t", "c", "u", "f", "s", "z", "n", ">", up][rng.below(10)]
@@ -1188,10 +1222,17 @@ test "through a long session, the screen and the cards agree with the model" {
 
     if screen.contains("Moved ") { seen.increment("moved") }
     if user.app.found is not none { seen.increment("found") }
+    if rng.chance(0.2) {
+      seen.increment(if user.expect_right_flip() { "flipped" } else { "not flipped" })
+    }
+
     numbers = user.expect_right_numbers()
     if rng.chance(0.3) and user.expect_right_card(numbers) { seen.increment("saved") }
   }
 
-  for name in ["refused", "ruled out", "found", "saved"] { expect (seen.get(name) else 0) >= 10 }
-  expect seen.has("moved")
+  for name in ["refused", "ruled out", "found", "saved", "flipped"] {
+    expect (seen.get(name) else 0) >= 10
+  }
+
+  expect seen.has("moved") and seen.has("not flipped")
 }

@@ -24,6 +24,7 @@ fn session() -> List<(Text, Text)> {
     ("\x1b[200~1 2 3 q\x1b[201~", "Numbers have to be typed"),
     ("22 12 18 87 ", "139"),
     ("f", "Every number is whole and distinct"),
+    ("t", "The square was flipped"),
     ("sFor Ada\r", "Saved as magic-card-1.svg"),
     ("c11 11 19 90 f", "only yours repeat"),
     ("z6\t\x1b[A\x1b[A \tf", "A square may or may not exist"),
@@ -34,10 +35,16 @@ fn session() -> List<(Text, Text)> {
     ("z3b3/3/1949\ra", "No arrangement fits"),
     ("z8{entries}", "No freedom left"),
     ("a", "Nothing had to move"),
+    ("t", "The square was flipped"),
+    ("u", "The numbers that were found stay"),
     ("{"\x1b[B".repeat(8)}1\r", "Refused: Total=1 conflicts with A1="),
     ("s\r", "Saved as magic-card-2.svg"),
     ("cf", "Every number is whole and distinct"),
-    ("c{equal_row.repeat(8)}f", "only yours repeat"),
+    ("t", "The square was flipped"),
+    ("\t\x1b[B \tf", "Every number is whole and distinct"),
+    ("t", "Not flipped: the found square"),
+    ("\t\x1b[B \tc{equal_row.repeat(8)}f", "only yours repeat"),
+    ("t", "The square was flipped"),
     ("b1/2/3\r", "Refused: the date conflicts with"),
     ("c{equal_row.replace("9223", "-9223").repeat(8)}a", "Looking for an arrangement"),
     ("\x1b", "Stopped. An arrangement may or may not exist"),
