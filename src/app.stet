@@ -96,6 +96,7 @@ spec fn is_true(notice: Notice, puzzle: Puzzle) -> Bool {
     :pattern_refused(_, blamed) => every other in blamed { puzzle.entries.has(other) }
     :searched(:blocked(_) | :exhausted) => has_no_completion(puzzle)
     :searched(:found(square)) => square.completes(puzzle) and square.is_allowed(puzzle.entries)
+    :flip_refused(blamed) => puzzle.rules_out_flip(blamed)
     :not_arranged(:impossible) => has_no_arrangement(puzzle)
     else => true
   }
@@ -245,6 +246,19 @@ pub fn App.undo(edit self) {
 
 // Makes the rows the columns. The patterns stay, and if they rule that out, nothing changes.
 pub fn App.flip(edit self) {
+  claim if @notice is some(:flipped) {
+    @puzzle.is_flip_of(old @puzzle)
+      and (@row, @column) == (old @row, old @column)
+      and match old @found {
+        some(before) => @found is some(after) and after.is_flip_of(before)
+        none => @found is none
+      }
+  } else {
+    identical(self, App { ..old self, notice: @notice })
+      and (@notice is some(:flip_refused(_))
+        or (@notice is some(:found_would_not_fit) and @found is some(kept) and kept.is_lopsided()))
+  }
+
   next = @puzzle.flipped() catch conflict {
     @notice = :flip_refused(conflict.entries)
     return
@@ -257,8 +271,34 @@ pub fn App.flip(edit self) {
     return
   }
 
+  prove if found is some(after) { after.completes(next) and after.is_allowed(next.entries) } by {
+    if found is some(after) and @found is some(before) { after.follows_flip(before, next, @puzzle) }
+  }
+
   @change_to(next, found)
   @notice = :flipped
+}
+
+// Nothing calls this. Its claim is that two flips leave the square that there was, whether or not
+// the first is refused.
+pub fn is_back_after_two_flips(start: App) -> Bool {
+  claim result
+
+  var app = copy start
+  app.flip()
+  spec between = app
+  app.flip()
+  prove app.puzzle.entries == start.puzzle.entries and app.found == start.found by {
+    if between.notice is some(:flipped) {
+      between.puzzle.flips_back(start.puzzle)
+      if between.found is some(after) and start.found is some(before) { after.flips_back(before) }
+    }
+  }
+
+  app.puzzle.board == start.puzzle.board
+    and app.puzzle.patterns == start.puzzle.patterns
+    and app.puzzle.entries == start.puzzle.entries
+    and app.found == start.found
 }
 
 pub fn App.clear_entries(edit self) {

@@ -21,7 +21,30 @@ pub fn Board.spot_count(self) -> Size { @cell_count() + 1 }
 
 // Returns the spot that trades places with this one when rows become columns. The total stays.
 pub fn Board.flipped(self, spot: Spot) -> Spot {
+  claim result == @opposite(spot)
+
   if spot < @cell_count() { @cell(spot % @side, spot / @side) } else { spot }
+}
+
+// Where a flip takes a spot, in the terms of the claims.
+pub spec fn Board.opposite(self, spot: Int) -> Int {
+  claim every row in 0..@side {
+    every column in 0..@side {
+      if spot == row * @side + column { result == column * @side + row }
+    }
+  } by {
+    cases @side
+  }
+
+  claim if 0 <= spot < @side * @side { 0 <= result < @side * @side } else { result == spot } by {
+    cases @side
+  }
+
+  if 0 <= spot < @side * @side { spot % @side * @side + spot / @side } else { spot }
+}
+
+pub proof fn Board.flips_back(self) {
+  claim every spot: Int { @opposite(@opposite(spot)) == spot } by { cases @side }
 }
 
 pub spec fn Board.is_group(self, cells: [Spot]) -> Bool {

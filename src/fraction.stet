@@ -48,7 +48,41 @@ pub fn Fraction.is_integer(self) -> Bool {
   @denominator.to_int() == 1
 }
 
+pub spec fn Fraction.is_sum_of(self, first: Fraction, second: Fraction) -> Bool {
+  @equals(
+    first.numerator.value() * second.denominator.value()
+      + second.numerator.value() * first.denominator.value(),
+    first.denominator.value() * second.denominator.value(),
+  )
+}
+
+// Over one denominator, it's the numerators that add up.
+pub proof fn Fraction.adds_over(
+  self,
+  other: Fraction,
+  sum: Fraction,
+  first: Int,
+  second: Int,
+  denominator: Int,
+) {
+  require sum.is_sum_of(self, other)
+  claim if @equals(first, denominator) and other.equals(second, denominator) {
+    sum.equals(first + second, denominator)
+  }
+
+  if @equals(first, denominator) and other.equals(second, denominator) {
+    (a, b) = (@numerator.value(), @denominator.value())
+    (c, d) = (other.numerator.value(), other.denominator.value())
+    (top, bottom) = (sum.numerator.value(), sum.denominator.value())
+    prove (a * d + c * b) * denominator == (first + second) * (b * d)
+    prove (top * denominator) * (b * d) == ((first + second) * bottom) * (b * d)
+    prove b * d > 0
+  }
+}
+
 pub fn Fraction.plus(self, other: Fraction) -> Fraction {
+  claim result.is_sum_of(self, other)
+
   Fraction(
     @numerator.mul(other.denominator).add(other.numerator.mul(@denominator)),
     @denominator.mul(other.denominator),

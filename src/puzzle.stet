@@ -245,17 +245,53 @@ pub fn Puzzle.with_patterns(self, take patterns: List<Pattern>) -> Puzzle {
   Puzzle(@board, patterns, @entries)
 }
 
-// Returns the same numbers, each in the spot that a flip takes it to.
-pub fn flipped_entries(board: Board, entries: [Entry]) -> List<Entry> {
+// Says that these are the numbers of `before` and no others, each where a flip takes it.
+pub spec fn are_flipped_entries(entries: [Entry], board: Board, before: [Entry]) -> Bool {
+  entries.size == before.size and every at, entry in entries {
+    entry.value == before[at].value and entry.spot == board.opposite(before[at].spot)
+  }
+}
+
+pub spec fn Puzzle.is_flip_of(self, before: Puzzle) -> Bool {
+  @board == before.board
+    and @patterns == before.patterns
+    and are_flipped_entries(@entries, @board, before.entries)
+}
+
+// Says that the blamed entries are the user's, that no square has them once they're flipped, and
+// that it takes each of them.
+pub spec fn Puzzle.rules_out_flip(self, blamed: [Entry]) -> Bool {
+  (every entry in blamed { @entries.has(entry) }) and any flipped: List<Entry> {
+    are_flipped_entries(flipped, @board, blamed) and is_conflict(@board, @groups, flipped)
+  }
+}
+
+fn flipped_entries(board: Board, entries: [Entry]) -> List<Entry> {
+  claim are_flipped_entries(result, board, entries)
+
   entries.map(entry => Entry { ..entry, spot: board.flipped(entry.spot) })
 }
 
 // The patterns stay where they are, so they may rule out the flipped entries. A Conflict has its
 // entries in the spots that they had before.
 pub fn Puzzle.flipped(self) -> Puzzle {
+  claim if succeeds { result.is_flip_of(self) }
+  claim if fails Conflict(conflict) { @rules_out_flip(conflict.entries) }
+
+  proof @board.flips_back()
   Puzzle(@board, @patterns, flipped_entries(@board, @entries)) catch conflict {
     fail Conflict { entries: flipped_entries(@board, conflict.entries) }
   }
+}
+
+pub proof fn Puzzle.flips_back(self, before: Puzzle) {
+  require @is_flip_of(before)
+  claim every blamed: List<Entry> { not @rules_out_flip(blamed) }
+  claim every entries: List<Entry> {
+    if are_flipped_entries(entries, @board, @entries) { entries == before.entries }
+  }
+
+  @board.flips_back()
 }
 
 pub fn Puzzle.typed(self, spot: Spot) -> Int? {

@@ -1,9 +1,11 @@
 // A finished square.
+part proofs/flips
+
 import ./board { Board, Group, Spot }
 import ./divisors { divides }
 import ./fraction { Fraction }
 import ./point { Point }
-import ./puzzle { Entry, Puzzle, has_entries, is_typed, shares_total }
+import ./puzzle { Entry, Puzzle, are_flipped_entries, has_entries, is_typed, shares_total }
 
 // `values` has a number for each spot.
 pub type Square {
@@ -62,8 +64,34 @@ pub fn Square.of(puzzle: Puzzle) -> Square? {
 
 pub fn Square.total(self) -> Fraction { @values[@board.total()] }
 
+// Says that these are the numbers of `before`, each where a flip takes it.
+spec fn are_flipped(values: [Fraction], board: Board, before: [Fraction]) -> Bool {
+  values.size == before.size
+    and every spot, value in values { before.get(board.opposite(spot)) == value }
+}
+
+pub spec fn Square.is_flip_of(self, before: Square) -> Bool {
+  @board == before.board
+    and @groups == before.groups
+    and are_flipped(@values, @board, before.values)
+}
+
+// Says that a flip would leave a group that doesn't add up to the total.
+pub spec fn Square.is_lopsided(self) -> Bool {
+  any values: List<Fraction> {
+    are_flipped(values, @board, @values) and every point: Point {
+      if is_written_as(values, point) { not shares_total(point, @board, @groups) }
+    }
+  }
+}
+
 // The groups stay where they are, so this returns none if one of them would no longer add up.
 pub fn Square.flipped(self) -> Square? {
+  claim match result {
+    some(square) => square.is_flip_of(self)
+    none => @is_lopsided()
+  }
+
   values = List.filled_by(@values.size, spot => @values[@board.flipped(spot)])
   for group in @groups {
     if not adds_up(values, group, @board.total()) { return none }
@@ -73,9 +101,40 @@ pub fn Square.flipped(self) -> Square? {
 }
 
 fn adds_up(values: [Fraction], group: [Spot], total: Spot) -> Bool {
+  claim every point: Point {
+    if is_written_as(values, point) {
+      result == (group.sum(cell => point.at(cell)) == point.at(total))
+    }
+  }
+
   var sum = Fraction.of(0)
-  for cell in group { sum = sum.plus(values[cell]) }
-  sum == values[total]
+  for done, cell in group {
+    invariant every point: Point {
+      if is_written_as(values, point) {
+        sum.equals(group[..done].sum(each => point.at(each)), point.denominator)
+      }
+    }
+
+    spec before = sum
+    sum = sum.plus(values[cell])
+    prove every point: Point {
+      if is_written_as(values, point) {
+        sum.equals(group[..done].sum(each => point.at(each)) + point.at(cell), point.denominator)
+      }
+    } by {
+      before.adds_over(
+        values[cell],
+        sum,
+        group[..done].sum(each => point.at(each)),
+        point.at(cell),
+        point.denominator,
+      )
+    }
+  }
+
+  expected = values[total]
+  proof sum.equals_by_value(expected)
+  sum == expected
 }
 
 // Says that each cell is one of 0, 1, 2 and so on, and that two are equal only if both were typed.
