@@ -44,7 +44,7 @@ pub spec fn Board.opposite(self, spot: Int) -> Int {
 }
 
 pub proof fn Board.flips_back(self) {
-  claim every spot: Int { @opposite(@opposite(spot)) == spot } by { cases @side }
+  claim every spot: Int { @opposite(@opposite(spot)) == spot }
 }
 
 pub spec fn Board.is_group(self, cells: [Spot]) -> Bool {

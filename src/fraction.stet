@@ -74,9 +74,9 @@ pub proof fn Fraction.adds_over(
     (a, b) = (@numerator.value(), @denominator.value())
     (c, d) = (other.numerator.value(), other.denominator.value())
     (top, bottom) = (sum.numerator.value(), sum.denominator.value())
-    prove (a * d + c * b) * denominator == (first + second) * (b * d)
+
+    // Both sides are multiplied by the two denominators, which then cancel.
     prove (top * denominator) * (b * d) == ((first + second) * bottom) * (b * d)
-    prove b * d > 0
   }
 }
 

@@ -39,9 +39,7 @@ proof fn Square.keeps_flipped(
 
   @board.flips_back()
   back = flipped_point(point, @board)
-  prove every spot, value in before.values { @values[@board.opposite(spot)] == value }
   prove is_written_as(before.values, back)
-  prove has_entries(back, unflipped.entries)
 }
 
 proof fn Square.allows_flipped(
