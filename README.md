@@ -8,6 +8,8 @@ For a birthday of 22 December 1887, press `b`, type `22/12/1887` and Enter. The 
 
 On 3×3 that birthday has no square in the top row. Press `a`, and the workshop moves your numbers until one fits, and says how, as in "Moved 22 from A1 to C2". One `u` takes that back.
 
+For a birthday down the left side, press `t`. Each row becomes a column, and a square that was found flips with your numbers. The patterns don't flip. So with only one of Rows and Columns, or with a lopsided shape, a flip is refused if the numbers would no longer add up.
+
 | Key | What it does |
 |-|-|
 | Arrows | Move. The total is below the last row, and can be typed too |
@@ -19,6 +21,7 @@ On 3×3 that birthday has no square in the top row. Press `a`, and the workshop 
 | `n` | Draw a shape of your own |
 | `f` | Search for up to 3 seconds. Press it again to look for a different square |
 | `a` | Search as `f` does, but move your numbers to other cells if that helps. It prefers to move fewer, and keeps a total that you typed |
+| `t` | Flip the square, so that the top row runs down the left side. Press it again to flip it back |
 | `s` | Save a card |
 | `z`, `c`, `u`, `q` | Start over at a size from 3×3 to 8×8, clear the numbers, undo, quit. If there's a square to lose, `q` asks first, and `y` quits |
 
@@ -38,6 +41,9 @@ These hold at every size, for any shapes and numbers. They're about steps that f
 - Arranging never loses, adds or alters a number of yours: each is an entry as many times as before, in a cell of its own. The size, the patterns and a total that you typed stay.
 - Arranging that fails or is stopped leaves your numbers, your patterns, the found square and the undo history as they were.
 - The workshop concludes that no arrangement fits only if no placing of your numbers has a square. Once time has run out it reports just that, and the words for a time-out or a stop leave open whether one exists.
+- Flipping never loses, adds or alters a number of yours. Each entry, and each number of a found square, trades its row and column. The size, the patterns, the cursor and a total that you typed stay.
+- Flipping twice leaves your numbers, your patterns and the found square as they were.
+- A flip is refused only if no square has the flipped entries, or if a chosen group of the found square would no longer add up. Then nothing changes. Any entries that are blamed are yours, and none of them is blamed needlessly.
 - A found square belongs to the puzzle that's on the screen with it, also after any change or undo.
 - The workshop concludes that no square fits only if there's none whose cells are whole, and equal only where you typed both. That covers the quick reasons below the square, and a search that has tried everything. Both are always about the puzzle on the screen.
 - A search reports that time ran out exactly when the clock that it's given says so, and the words for that leave open whether a square exists.
@@ -58,7 +64,8 @@ The proofs stop at the workshop's state. Which key does what, reading a number a
 - When `q` asks, that any key but `y` only goes back, and that a paste outside a title or a date enters nothing.
 - That the search finds a square when there's one: against trying every number on 3×3 and 4×4 with small totals, and on puzzles up to 5×5 made from a known square. Some of the 3×3 and 4×4 ones have typed repeats. With the total open it can't try everything, so it may only time out.
 - That `a` finds an arrangement when there's one, and how many numbers it moves: with three small numbers on 3×3, against every square, that they're the fewest. For larger numbers and boards, by examples.
-- Which texts are dates and which numbers they give, the words for the moves, and that one `u` takes back a date or an arrangement.
+- Which texts are dates and which numbers they give, the words for the moves, and that one `u` takes back a date, an arrangement or a flip.
+- That a flip leaves each built-in pattern with the same groups, except that Rows and Columns trade theirs, at every size. So with both or neither of those, and no shape chosen, it's never refused.
 - When the screen suggests `a` or `b`, and that the reason beside `a` is whole at 80 by 24, at every size.
 - That searching again finds a different square when there's one, on 3×3.
 - Which cells each built-in pattern has, at every size.
