@@ -30,26 +30,36 @@ Arrows in the cells preview what happens if the number at the cursor goes up by 
 A search can run out of time on a puzzle that has no square, such as 6×6 with Corner blocks. So a time-out means that a square may or may not exist. Try again, or choose fewer patterns. The same goes for `a`, which may also pass over a placing that's slow to settle, and so move more numbers than it had to.
 
 ## What's proved
-These hold at every size, for any shapes and numbers. They're about steps that finish, so they don't rule out a panic. They take Stet's libraries on trust, such as its big integers.
+These hold at every size, for any shapes and numbers. They don't rule out a crash, and they take Stet's libraries on trust, such as its big integers.
 
+The proofs are about what the workshop holds, and not how you reach it or see it. These are only tested: what each key does and to which cell, reading a number or a date from your text, which cells a date goes in, which cells each built-in pattern has, and drawing the screen and the card.
+
+### Entering numbers
 - In a finished square, every chosen group adds up to exactly the total, and your numbers are in their places.
 - A cell fills itself exactly when your choices allow only one number there, and with that number.
-- An entry, a date or a pattern is refused exactly when no square fits, even with fractions. The entries that are blamed are yours, and not ones that the change would replace. Together with your change they rule out every square, and none of them is blamed needlessly.
+- An entry, a date or a pattern is refused exactly when the groups could no longer share a total, even with fractions, negative numbers or repeats.
+- The entries that a refusal blames are yours, and not ones that the change would replace. They really do conflict with your change, and wouldn't if any one were left out.
 - A refusal leaves your numbers, your patterns, the found square and the undo history as they were. (A new shape that's refused is then added to the list, unchosen, as a change of its own.)
-- An entry that's accepted replaces just the one in its spot, and erasing one leaves the others.
-- A date is entered whole or not at all. If it's accepted, its numbers replace just the entries in their cells. Otherwise your numbers, the found square and the undo history stay as they were. Reading those numbers from your text is only tested.
+- Entering or erasing a number leaves your other numbers as they were.
+- A date is entered whole or not at all, and replaces only the entries in the cells that it fills.
+
+### Searching and arranging
+Here a square *fits* if it also has only whole numbers (0, 1, 2 and so on) in its cells, and two are equal only where you typed both. That `f` or `a` finds one when there is one is only tested.
+
+- The workshop concludes that no square fits only if none fits the puzzle on the screen. That goes for the warning below the square, and for a search that has tried everything. The reason that a warning gives, and the cells that it names, are only tested.
+- It concludes that no arrangement fits only if no square fits, whichever cells your numbers are moved to.
+- `f` and `a` report a time-out exactly when their timer says that time is up. The timer itself is only tested. The words for a time-out, or for stopping `a`, leave open whether a square exists.
+- A found square is never out of date. After any change or undo, it's either gone or fits your current numbers and patterns.
 - Arranging never loses, adds or alters a number of yours: each is an entry as many times as before, in a cell of its own. The size, the patterns and a total that you typed stay.
 - Arranging that fails or is stopped leaves your numbers, your patterns, the found square and the undo history as they were.
-- The workshop concludes that no arrangement fits only if no placing of your numbers has a square. Once time has run out it reports just that, and the words for a time-out or a stop leave open whether one exists.
+
+### Flipping
 - Flipping never loses, adds or alters a number of yours. Each entry, and each number of a found square, trades its row and column. The size, the patterns, the cursor and a total that you typed stay.
 - Flipping twice leaves your numbers, your patterns and the found square as they were.
-- A flip is refused only if no square has the flipped entries, or if a chosen group of the found square would no longer add up. Then nothing changes. Any entries that are blamed are yours, and none of them is blamed needlessly.
-- A found square belongs to the puzzle that's on the screen with it, also after any change or undo.
-- The workshop concludes that no square fits only if there's none whose cells are whole, and equal only where you typed both. That covers the quick reasons below the square, and a search that has tried everything. Both are always about the puzzle on the screen.
-- A search reports that time ran out exactly when the clock that it's given says so, and the words for that leave open whether a square exists.
-- A card is drawn from the finished square of the puzzle on the screen, and that picture is what's saved. The program writes nothing else, and writes only by a call that never replaces a file.
+- A flip is refused only if your flipped entries would contradict the chosen patterns, or if a chosen group of the found square would no longer add up. Then nothing changes. Any entries that are blamed are yours, and the conflict needs each of them.
 
-The proofs stop at the workshop's state. Which key does what, reading a number as you type it, and drawing that state on the screen and in the card, are only tested.
+### Saving
+- A card is made from the finished square that's on the screen. The program writes no other file, and never replaces one.
 
 ## What's checked at run time
 - Each square that the search finds is checked before it's shown: it fits your choices, every cell is whole, and two cells are equal only if you typed both. The check is proved to pass just such squares.
@@ -64,7 +74,7 @@ The proofs stop at the workshop's state. Which key does what, reading a number a
 - When `q` asks, that any key but `y` only goes back, and that a paste outside a title or a date enters nothing.
 - That the search finds a square when there's one: against trying every number on 3×3 and 4×4 with small totals, and on puzzles up to 5×5 made from a known square. Some of the 3×3 and 4×4 ones have typed repeats. With the total open it can't try everything, so it may only time out.
 - That `a` finds an arrangement when there's one, and how many numbers it moves: with three small numbers on 3×3, against every square, that they're the fewest. For larger numbers and boards, by examples.
-- Which texts are dates and which numbers they give, the words for the moves, and that one `u` takes back a date, an arrangement or a flip.
+- Which texts are dates, which numbers they give and where those go, the words for the moves, and that one `u` takes back a date, an arrangement or a flip.
 - That a flip leaves each built-in pattern with the same groups, except that Rows and Columns trade theirs, at every size. So with both or neither of those, and no shape chosen, it's never refused.
 - When the screen suggests `a` or `b`, and that the reason beside `a` is whole at 80 by 24, at every size.
 - That searching again finds a different square when there's one, on 3×3.
