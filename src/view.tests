@@ -857,6 +857,46 @@ test "a found square flips under lopsided patterns, if it still adds up" {
   expect user.press("t").contains(was_flipped) and not user.expect_right_numbers().has(none)
 }
 
+test "a new date takes away the last one, and after u that's the last one again" {
+  var user = User {}
+  _ = user.press("b22/12/1887\rb9.3.05\r")
+  expect user.entries() == "A1=9 B1=3 C1=5"
+  expect user.numbers()[3] is none and user.numbers()[16] is none
+  _ = user.press("u")
+  expect user.entries() == "A1=22 B1=12 C1=18 D1=87"
+  _ = user.press("b1.2.03\r")
+  expect user.entries() == "A1=1 B1=2 C1=3" and user.numbers()[3] is none
+}
+
+test "it does so wherever t or a has moved the last one" {
+  var user = User {}
+  expect user.press("b22/12/1887\rtb9/3/2005\r").contains("Total 37")
+  expect user.cells() == "9 3 20 5 . . . . . . . . . . . ."
+  _ = user.press("z3b22/12/1887\r")
+  expect user.search("a").contains("Moved ")
+  _ = user.press("b2/7/6\r")
+  expect user.cells() == "2 7 6 9 5 1 4 3 8" and user.entries() == "A1=2 B1=7 C1=6"
+}
+
+test "a number that I typed or nudged isn't the date's" {
+  changes = "{down}{down}{right}50{up}{up}{right}{right}>"
+  expect entries_after("b22/12/1887\r{changes}b9.3.05\r") == "A1=9 B1=3 C1=5 D1=88 B3=50"
+  expect entries_after("{right.repeat(3)}7b9.3.05\rb1.2.03\r") == "A1=1 B1=2 C1=3 D1=7"
+
+  // Nor is it if it has the date's value again.
+  same = each("87\r", "><", "{backspace}87\r")
+  expect entries_after("b22/12/1887\r{right.repeat(3)}{same}b9.3.05\r") == "A1=9 B1=3 C1=5 D1=87"
+}
+
+test "a refused date leaves the last one, and doesn't blame it" {
+  var user = User {}
+  _ = user.press("{down.repeat(4)}139\rb22/12/1887\r")
+  expect user.press("b9/3/2005\r").contains("Refused: the date conflicts with Total=139.")
+  expect user.entries() == "A1=22 B1=12 C1=18 D1=87 Total=139"
+  _ = user.press("b9.3.05\r")
+  expect user.entries() == "A1=9 B1=3 C1=5 Total=139" and user.numbers()[3] == "122"
+}
+
 const question = "Quit and lose this square?"
 
 test "q asks before it loses a found square, and then y quits" {
