@@ -1276,3 +1276,133 @@ test "through a long session, the screen and the cards agree with the model" {
 
   expect seen.has("moved") and seen.has("not flipped")
 }
+
+// A plain account of which entries are the last date's, and which are the user's others.
+data Owners { dated: List<Entry> = [], others: List<Entry> = [] }
+
+fn Owners.all(self) -> List<Entry> { (@dated + @others).sorted_by(entry => entry.spot) }
+
+// Follows a key that typed, nudged or erased the number in a spot.
+fn Owners.retyped(self, spot: Size, number: Int?) -> Owners {
+  var others = @others.filter(entry => entry.spot != spot)
+  if number is some(value) { others.push(Entry { spot, value }) }
+  Owners { dated: @dated.filter(entry => entry.spot != spot), others }
+}
+
+// Returns none if equal numbers moved, of which either may be the date's.
+fn Owners.arranged(self, placed: [Entry]) -> Owners? {
+  left_behind = Owners {
+    dated: @dated.filter(entry => not placed.has(entry)),
+    others: @others.filter(entry => not placed.has(entry)),
+  }
+
+  var next = Owners {}
+  for entry in placed {
+    is_dated = if @all().has(entry) {
+      @dated.has(entry)
+    } else {
+      could_be = left_behind.dated.any(each => each.value == entry.value)
+      if could_be and left_behind.others.any(each => each.value == entry.value) { return none }
+      could_be
+    }
+
+    if is_dated { next.dated.push(entry) } else { next.others.push(entry) }
+  }
+
+  next
+}
+
+// Enters a date of small numbers. Returns none if the model says that it's refused.
+fn User.expect_right_date(edit self, edit rng: random.Rng, owners: Owners) -> Owners? {
+  puzzle = copy @app.puzzle
+  var numbers = List.filled_by(3, _ => rng.between(1, 12))
+  var text = "{numbers[0]}/{numbers[1]}/{numbers[2]}"
+  if rng.chance(0.5) {
+    text = "{numbers[0]}/{numbers[1]}/{1900 + numbers[2]}"
+    if puzzle.board.side > 3 { numbers.insert(2, 19) }
+  }
+
+  dated = List.filled_by(numbers.size, spot => Entry { spot, value: numbers[spot] })
+  others = owners.others.filter(entry => entry.spot >= dated.size)
+  is_possible = Model(puzzle.board, puzzle.groups, others + dated).is_possible()
+  expect @press("b{text}\r").contains("Refused") == not is_possible
+  if is_possible { return Owners { dated, others } }
+
+  blamed = @app.blamed()
+  expect blamed.all(entry => others.has(entry))
+  expect not Model(puzzle.board, puzzle.groups, blamed + dated).is_possible()
+  none
+}
+
+// Makes some change other than a date, and returns none if there's nothing more to undo after it.
+fn User.change_something(edit self, edit rng: random.Rng, owners: Owners) -> Owners? {
+  board = @app.puzzle.board
+  spot = Size(rng.below(if rng.chance(0.5) { board.side } else { board.spot_count() }))
+  _ = @press("{up.repeat(board.side)}{left.repeat(board.side)}")
+  _ = @press("{down.repeat(spot / board.side)}{right.repeat(spot % board.side)}")
+  typed = @app.puzzle.typed(spot)
+  match rng.below(14) {
+    0..=2 => {
+      value = if rng.chance(0.5) { typed else 7 } else { rng.between(1, 30) }
+      if @press("{value}\r").contains("Refused") { none } else { owners.retyped(spot, value) }
+    }
+    3 => if @press(">").contains("Refused") { none } else { owners.retyped(spot, (try typed) + 1) }
+    4 => {
+      _ = @press(backspace)
+      if typed is none { none } else { owners.retyped(spot, none) }
+    }
+    5..=7 => {
+      if not @press("t").contains(was_flipped) { return none }
+      Owners { dated: transposed(board, owners.dated), others: transposed(board, owners.others) }
+    }
+    8..=11 => {
+      found = copy @app.found
+      _ = @press(if rng.chance(0.8) { "a" } else { "f" })
+      for _ in 0..3 { _ = @wait(1s) }
+      if @app.found == found { return none }
+      next = owners.arranged(@app.puzzle.entries)
+      if next is none { _ = @press("u") }
+      next
+    }
+    12 => {
+      is_refused = @press("\t{down.repeat(rng.below(3))} ").contains("Not chosen")
+      _ = @press("\t")
+      if is_refused { none } else { owners }
+    }
+    else => {
+      _ = @press(["c", "z3", "z4", "z5"][rng.below(4)])
+      Owners {}
+    }
+  }
+}
+
+test "whatever came between, a date leaves just its numbers and my others outside its cells" {
+  set_time_limit(120s)
+  var rng = random.new(each(1..=3)), user = User {}, seen = Map<Text, Int>()
+  var owners = Owners {}, past = List<Owners>()
+  for _ in 0..500 {
+    var next: Owners? = none
+    match rng.below(10) {
+      0..=2 => {
+        next = user.expect_right_date(edit rng, owners)
+        if next is none { seen.increment("refused") }
+        if next is some(after) and owners.dated.any(entry => entry.spot >= after.dated.size) {
+          seen.increment("taken away")
+        }
+      }
+      3 => {
+        _ = user.press("u")
+        owners = past.pop() else owners
+      }
+      else => {
+        next = user.change_something(edit rng, owners)
+        if user.app.notice is some(:arranged([_, ..])) { seen.increment("moved") }
+      }
+    }
+
+    if next is some(after) { past.push(replace(edit owners, after)) }
+    expect user.app.puzzle.entries.sorted_by(entry => entry.spot) == owners.all()
+  }
+
+  for name in ["refused", "taken away", "moved"] { expect (seen.get(name) else 0) >= 5 }
+}
