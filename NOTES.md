@@ -10,7 +10,7 @@
 5. I'm told that no square fits only when no such square exists, and never because time ran out.
 6. Saving a card never replaces a file that I already have.
 7. What's entered is exactly the number that I typed, or nothing.
-8. A date is entered whole or not at all.
+8. A date is entered whole or not at all. After one is accepted, my entries are just its numbers and my others outside its cells, with nothing left of an earlier date.
 9. Arranging never loses, adds or alters a number of mine. Each is an entry as many times as before.
 10. I'm told that no arrangement fits only when no placing of my numbers has a square, and never because time ran out.
 11. Flipping never loses, adds or alters a number of mine.
@@ -43,7 +43,9 @@
 - `b` starts with an empty text, in which no letter is a command. Text that isn't a date stays, with an example. A date that's accepted or refused ends the question, and the cursor stays where it was.
 - A date is three runs of one or two digits, with one slash, dash, period or space between them, which needn't be the same. Either the first or the last may have four digits. Spaces around it are ignored, and so is the calendar.
 - Its numbers replace my entries from A1 on, in the order written, as one change. Four digits make two numbers, or on 3×3 just the second.
-- A refused date blames only entries that it wouldn't replace, and none if the patterns alone rule it out.
+- A number that I type over or nudge stops being the date's, even if it ends up with the same value. If that change is refused, it's still the date's. If `a` moves equal numbers, either may count as the date's.
+- After `u`, the last date is the one that it was before the undone change.
+- A refused date leaves the last one. It blames only entries that would have stayed, and none if the patterns alone rule it out.
 - The screen suggests `b` while there's no entry and no found square, and when what's typed in a cell reads as a date.
 
 ### Arranging

@@ -6,6 +6,8 @@ A number toy for the terminal. Choose which groups of cells must share a total, 
 
 For a birthday of 22 December 1887, press `b`, type `22/12/1887` and Enter. The top row becomes 22 12 18 87, and the total 139. Press `f` to find the rest, then `s`, a title and Enter. The card is saved as magic-card-1.svg in the current folder, for any web browser to show or print.
 
+A new date takes away what's left of the last one, wherever `t` or `a` has moved it. A number that you've since typed over or nudged is no longer the date's. Like your other entries, it stays unless the new date fills its cell.
+
 On 3×3 that birthday has no square in the top row. Press `a`, and the workshop moves your numbers until one fits, and says how, as in "Moved 22 from A1 to C2". One `u` takes that back.
 
 For a birthday down the left side, press `t`. Each row becomes a column, and a square that was found flips with your numbers. The patterns don't flip. So with only one of Rows and Columns, or with a lopsided shape, a flip is refused if the numbers would no longer add up.
@@ -41,7 +43,8 @@ The proofs are about what the workshop holds, and not how you reach it or see it
 - The entries that a refusal blames are yours, and not ones that the change would replace. They really do conflict with your change, and wouldn't if any one were left out.
 - A refusal leaves your numbers, your patterns, the found square and the undo history as they were. (A new shape that's refused is then added to the list, unchosen, as a change of its own.)
 - Entering or erasing a number leaves your other numbers as they were.
-- A date is entered whole or not at all, and replaces only the entries in the cells that it fills.
+- A date is entered whole or not at all. It replaces the entries in the cells that it fills, and those that the workshop holds to be left of the last date, and no others. A refused date blames none of those.
+- The entries that it holds to be the last date's are always on the square. They start as just that date's numbers, follow a flip, and lose just the one that you type over or nudge. That they follow `a` and undo, and last through other changes, is only tested.
 
 ### Searching and arranging
 Here a square *fits* if it also has only whole numbers (0, 1, 2 and so on) in its cells, and two are equal only where you typed both. That `f` or `a` finds one when there is one is only tested.
@@ -69,6 +72,7 @@ Here a square *fits* if it also has only whole numbers (0, 1, 2 and so on) in it
 ## What's only tested
 - Against a plain model: the count of freedom, on every board and with entries of any size, and the preview, on 3×3 and 4×4.
 - Against the same model, through long sessions of keys on 3×3 and 4×4: the numbers that the screen and the cards show, and that the key which ends a refused entry does nothing more.
+- Against a model of whose entries are whose, through long sessions on 3×3 to 5×5: that a date leaves just its numbers and your others outside its cells, whatever came between.
 - That an entry is exactly the number that you typed or nothing, on generated keys.
 - That each spot of a quick reason is named or starred at 80 by 24, at every size.
 - When `q` asks, that any key but `y` only goes back, and that a paste outside a title or a date enters nothing.

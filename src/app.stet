@@ -6,9 +6,9 @@ import ./date
 import ./draft { Mistake }
 import ./obstacle { Obstacle }
 import ./patterns { Pattern, chosen_groups }
-import ./placings { Move, moves_between }
+import ./placings { Move, after_moves, moves_between }
 import ./preview { Shift }
-import ./puzzle { Entry, Puzzle, is_conflict }
+import ./puzzle { Entry, Puzzle, are_flipped_entries, flipped_entries, is_conflict, is_typed }
 import ./search { Outcome, Search }
 import ./square { Square }
 
@@ -50,7 +50,14 @@ pub type Notice =
 pub type Setback = impossible | out_of_time | stopped
 
 // What undo goes back to. A whole Puzzle would take far more memory.
-type Snapshot { board: Board, patterns: List<Pattern>, entries: List<Entry>, found: Square? }
+type Snapshot {
+  board: Board,
+  patterns: List<Pattern>,
+  entries: List<Entry>,
+  last_date: List<Entry>,
+  found: Square?,
+}
+  claim every entry in @last_date { @entries.has(entry) }
   claim if @found is some(square) {
     square.board == @board
       and square.groups == chosen_groups(@patterns)
@@ -60,6 +67,8 @@ type Snapshot { board: Board, patterns: List<Pattern>, entries: List<Entry>, fou
 
 pub type App {
   pub readonly puzzle: Puzzle = Puzzle.blank(Board { side: 4 }),
+  // The entries that are left of the last date, wherever they've moved. The next date drops them.
+  last_date: List<Entry> = [],
   // The completion that the last search found, until the puzzle changes. It follows a flip.
   pub readonly found: Square? = none,
   // These are frozen because the screen copies the App for each key.
@@ -76,6 +85,7 @@ pub type App {
   pub readonly shifts: List<Shift> = [],
   pub readonly obstacle: Obstacle? = none,
 }
+  claim every entry in @last_date { @puzzle.entries.has(entry) }
   claim if @found is some(square) {
     square.completes(@puzzle) and square.is_allowed(@puzzle.entries)
   }
@@ -85,7 +95,10 @@ pub type App {
   claim every method {
     if @notice
         is some(:entry_refused(_, _) | :flip_refused(_) | :found_would_not_fit | :not_arranged(_)) {
-      @puzzle == old @puzzle and @found == old @found and @history == old @history
+      @puzzle == old @puzzle
+        and @last_date == old @last_date
+        and @found == old @found
+        and @history == old @history
     }
   }
 
@@ -128,8 +141,9 @@ pub fn App.move(edit self, down: Int, right: Int) {
 
 // Erases the last character that was typed, or else the entry at the cursor.
 pub fn App.erase(edit self) {
-  if @draft.pop() is none and @puzzle.typed(@cursor()) is not none {
-    @change_to(@puzzle.without_entry(@cursor()))
+  spot = @cursor()
+  if @draft.pop() is none and @puzzle.typed(spot) is not none {
+    @change_to(@puzzle.without_entry(spot), @last_date.filter(entry => entry.spot != spot))
   }
 }
 
@@ -162,13 +176,22 @@ pub fn App.nudge(edit self, step: Int) {
   }
 }
 
-// Enters the date that's being typed. If it isn't one, the text stays to be corrected.
+// Enters the date that's being typed, in place of the last one. If it isn't a date, the text stays
+// to be corrected.
 pub fn App.enter_date(edit self) {
   // It's entered whole, or not at all.
   claim if old @mode is :dating(typed) and date.parse(typed) is some(birthday) and @notice is none {
-    @puzzle.has_gained(old @puzzle, birthday.entries(@puzzle.board))
+    @last_date == birthday.entries(@puzzle.board)
+      and @puzzle.has_gained(old @puzzle, @last_date, old @last_date)
   } else {
-    @puzzle == old @puzzle and @found == old @found and @history == old @history
+    @puzzle == old @puzzle
+      and @last_date == old @last_date
+      and @found == old @found
+      and @history == old @history
+  }
+
+  claim if old @mode is :dating(_) and @notice is some(:entry_refused(_, blamed)) {
+    every other in blamed { not @last_date.has(other) }
   }
 
   :dating(typed) = @mode else return
@@ -178,47 +201,66 @@ pub fn App.enter_date(edit self) {
   }
 
   @mode = :numbers
-  _ = @enter(birthday.entries(@puzzle.board))
+  added = birthday.entries(@puzzle.board)
+  if @enter(added, dropped: @last_date) { @last_date = added }
 }
 
 // Enters all of these as one change, or returns false and enters none.
-fn App.enter(edit self, added: [Entry]) -> Bool {
+fn App.enter(edit self, added: [Entry], dropped: [Entry] = []) -> Bool {
   claim if result {
-    @puzzle.has_gained(old @puzzle, added)
+    @puzzle.has_gained(old @puzzle, added, dropped) and every entry: Entry {
+      // A number that's typed over is no longer the date's, even if its value is the same.
+      @last_date.has(entry)
+        == ((old @last_date).has(entry)
+          and not dropped.has(entry)
+          and not is_typed(added, entry.spot))
+    }
   } else {
-    @notice is some(:entry_refused(refused, _))
+    @notice is some(:entry_refused(refused, blamed))
       and refused == added
+      and (every other in blamed { not dropped.has(other) })
       and identical(self, App { ..old self, notice: @notice })
   }
 
-  next = @puzzle.with_entries(added) catch conflict {
+  next = @puzzle.with_entries(added, dropped) catch conflict {
     @notice = :entry_refused(added, conflict.entries)
     return false
   }
 
-  @change_to(next)
+  @change_to(next, @last_date.filter(entry => next.entries.has(entry) and not added.has(entry)))
   true
 }
 
-fn App.change_to(edit self, take next: Puzzle, take found: Square? = none) {
+fn App.change_to(
+  edit self,
+  take next: Puzzle,
+  take last_date: List<Entry>,
+  take found: Square? = none,
+) {
+  proved require every entry in last_date { next.entries.has(entry) }
   proved require if found is some(square) {
     square.completes(next) and square.is_allowed(next.entries)
   }
 
-  claim @puzzle == old next and @found == old found and @notice is none
+  claim @puzzle == old next
+    and @last_date == old last_date
+    and @found == old found
+    and @notice is none
 
   snapshot = Snapshot {
     board: @puzzle.board,
     patterns: @puzzle.patterns,
     entries: @puzzle.entries,
+    last_date: @last_date,
     found: @found,
   }
 
   @history.push(Frozen.of(snapshot))
-  @show(next, found)
+  @show(next, last_date, found)
 }
 
-fn App.show(edit self, take next: Puzzle, take found: Square?) {
+fn App.show(edit self, take next: Puzzle, take last_date: List<Entry>, take found: Square?) {
+  proved require every entry in last_date { next.entries.has(entry) }
   proved require if found is some(square) {
     square.completes(next) and square.is_allowed(next.entries)
   }
@@ -226,6 +268,7 @@ fn App.show(edit self, take next: Puzzle, take found: Square?) {
   if next.board != @puzzle.board { (@row, @column) = (0, 0) }
   @obstacle = obstacle.find(next)
   @puzzle = next
+  @last_date = last_date
   @found = found
   @notice = none
 }
@@ -240,7 +283,7 @@ pub fn App.undo(edit self) {
     panic("it was a puzzle before")
   }
 
-  @show(before, last.found)
+  @show(before, last.last_date, last.found)
   if @mode is :patterns(selected) { @mode = :patterns(min(selected, @puzzle.patterns.size - 1)) }
 }
 
@@ -248,6 +291,7 @@ pub fn App.undo(edit self) {
 pub fn App.flip(edit self) {
   claim if @notice is some(:flipped) {
     @puzzle.is_flip_of(old @puzzle)
+      and are_flipped_entries(@last_date, @puzzle.board, old @last_date)
       and (@row, @column) == (old @row, old @column)
       and match old @found {
         some(before) => @found is some(after) and after.is_flip_of(before)
@@ -275,7 +319,7 @@ pub fn App.flip(edit self) {
     if found is some(after) and @found is some(before) { after.follows_flip(before, next, @puzzle) }
   }
 
-  @change_to(next, found)
+  @change_to(next, flipped_entries(next.board, @last_date), found)
   @notice = :flipped
 }
 
@@ -302,12 +346,12 @@ pub fn is_back_after_two_flips(start: App) -> Bool {
 }
 
 pub fn App.clear_entries(edit self) {
-  @change_to(@puzzle.without_entries())
+  @change_to(@puzzle.without_entries(), last_date: [])
   (@row, @column) = (0, 0)
 }
 
 pub fn App.start_over(edit self, side: Side) {
-  @change_to(Puzzle.blank(Board { side }))
+  @change_to(Puzzle.blank(Board { side }), last_date: [])
   (@row, @column, @mode) = (0, 0, :numbers)
 }
 
@@ -364,7 +408,7 @@ fn App.choose(edit self, patterns: [Pattern], changed: Str) -> Bool {
     return false
   }
 
-  @change_to(next)
+  @change_to(next, @last_date)
   true
 }
 
@@ -432,7 +476,10 @@ pub fn App.advance_search(edit self, now: Duration) {
   match edit job {
     :completing(search) => {
       outcome = search.advance(@puzzle, now - started) else return
-      if outcome is :found(square) and @square() != square { @change_to(@puzzle, square) }
+      if outcome is :found(square) and @square() != square {
+        @change_to(@puzzle, @last_date, square)
+      }
+
       @notice = :searched(outcome)
     }
     :arranging(arranger) => {
@@ -450,7 +497,7 @@ fn App.end_arranging(edit self, ending: Ending) {
   @notice = match ending {
     :found(arranged, square) => {
       moves = moves_between(@puzzle.entries, arranged.entries)
-      @change_to(arranged, square)
+      @change_to(arranged, after_moves(@last_date, moves, arranged.entries), square)
       @refresh()
       :arranged(moves)
     }

@@ -177,3 +177,10 @@ pub fn moves_between(typed: [Entry], placed: [Entry]) -> List<Move> {
 
   moves
 }
+
+// Returns the entries of `placed` that some of the typed ones have become by these moves.
+pub fn after_moves(followed: [Entry], moves: [Move], placed: [Entry]) -> List<Entry> {
+  spots =
+    followed.map(entry => moves.first_where(move => move.from == entry.spot)?.to else entry.spot)
+  placed.filter(entry => spots.has(entry.spot))
+}

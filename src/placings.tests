@@ -40,3 +40,9 @@ test "a number hasn't moved if an equal one takes its cell" {
   expect moves_between(typed, entries(small, "C1=1 B1=1 A1=7"))
     == [Move { value: 1, from: 0, to: 2 }, Move { value: 7, from: 2, to: 0 }]
 }
+
+test "an entry is followed as the moves say, even if it traded cells with an equal one" {
+  (typed, placed) = (entries(small, "A1=1 B1=1 C1=7 A2=9"), entries(small, "B1=1 A1=1 A2=7 C3=9"))
+  expect after_moves(entries(small, "A1=1 C1=7"), moves_between(typed, placed), placed)
+    == entries(small, "A1=1 A2=7")
+}

@@ -173,11 +173,12 @@ proof fn allows_fewer(system: System, entries: [Entry], fewer: [Entry]) {
   claim allows(system, fewer)
 }
 
-// Says that the puzzle is `before` with all of these entries, in place of any in their spots.
-pub spec fn Puzzle.has_gained(self, before: Puzzle, added: [Entry]) -> Bool {
+// Says that the puzzle is `before` with all of the added entries, in place of the dropped ones and
+// of any in their spots.
+pub spec fn Puzzle.has_gained(self, before: Puzzle, added: [Entry], dropped: [Entry]) -> Bool {
   @board == before.board and @patterns == before.patterns and every entry: Entry {
-    @entries.has(entry)
-      == (added.has(entry) or (before.entries.has(entry) and not is_typed(added, entry.spot)))
+    stays = before.entries.has(entry) and not dropped.has(entry) and not is_typed(added, entry.spot)
+    @entries.has(entry) == (added.has(entry) or stays)
   }
 }
 
@@ -191,13 +192,18 @@ pub spec fn Puzzle.is_blame_fair(self, added: [Entry], blamed: [Entry]) -> Bool 
   }
 }
 
-// Replaces any entries that are already in those spots. A Conflict is empty if the patterns alone
-// rule out the new ones.
-pub fn Puzzle.with_entries(self, added: [Entry]) -> Puzzle {
-  claim if succeeds { result.has_gained(self, added) }
-  claim if fails Conflict(conflict) { @is_blame_fair(added, conflict.entries) }
+// Replaces the dropped entries, and any that are already in those spots. A Conflict is empty if the
+// patterns alone rule out the new ones.
+pub fn Puzzle.with_entries(self, added: [Entry], dropped: [Entry] = []) -> Puzzle {
+  claim if succeeds { result.has_gained(self, added, dropped) }
+  claim if fails Conflict(conflict) {
+    @is_blame_fair(added, conflict.entries)
+      and every other in conflict.entries { not dropped.has(other) }
+  }
 
-  kept = @entries.filter(entry => not added.any(each => each.spot == entry.spot))
+  kept = @entries.filter(
+    entry => not dropped.has(entry) and not added.any(each => each.spot == entry.spot)
+  )
   start = holding(blank_system(@board, @groups), added) else fail Conflict { entries: [] }
   system = holding(start, kept) else {
     blamed = needed(start, kept)
@@ -266,7 +272,7 @@ pub spec fn Puzzle.rules_out_flip(self, blamed: [Entry]) -> Bool {
   }
 }
 
-fn flipped_entries(board: Board, entries: [Entry]) -> List<Entry> {
+pub fn flipped_entries(board: Board, entries: [Entry]) -> List<Entry> {
   claim are_flipped_entries(result, board, entries)
 
   entries.map(entry => Entry { ..entry, spot: board.flipped(entry.spot) })

@@ -1370,7 +1370,7 @@ fn User.change_something(edit self, edit rng: random.Rng, owners: Owners) -> Own
       if is_refused { none } else { owners }
     }
     else => {
-      _ = @press(["c", "z3", "z4", "z5"][rng.below(4)])
+      _ = @press(["c", "z3", "z3", "z3", "z4", "z5"][rng.below(6)])
       Owners {}
     }
   }
@@ -1380,7 +1380,7 @@ test "whatever came between, a date leaves just its numbers and my others outsid
   set_time_limit(120s)
   var rng = random.new(each(1..=3)), user = User {}, seen = Map<Text, Int>()
   var owners = Owners {}, past = List<Owners>()
-  for _ in 0..500 {
+  for _ in 0..1000 {
     var next: Owners? = none
     match rng.below(10) {
       0..=2 => {
