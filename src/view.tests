@@ -13,6 +13,7 @@ const down = "\x1b[B"
 const right = "\x1b[C"
 const left = "\x1b[D"
 const backspace = "\x7f"
+const ctrl_h = "\x08"  // This is what Backspace sends on some terminals.
 const escape = "\x1b"
 
 type User { app: App = App.new(), session: ui.Session = ui.Session.new((80, 24)) }
@@ -91,6 +92,14 @@ test "a minus is a sign only in front of a number" {
 test "Backspace erases a minus, wherever it is" {
   expect screen_after("22-{backspace}\r{left}").contains("A1 is your 22.")
   expect screen_after("--{backspace}5 {left}").contains("A1 is your -5.")
+}
+
+test "either kind of Backspace erases in the square" {
+  var user = User {}
+  key = each(backspace, ctrl_h)
+  expect user.press("23{key}2\r{left}").contains("A1 is your 22.")
+  expect user.press(key).contains("A1 is open.")
+  expect user.press("22-{key}\r{left}").contains("A1 is your 22.")
 }
 
 test "a birthday can have commas or periods between its numbers" {
