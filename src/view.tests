@@ -1012,6 +1012,33 @@ test "no keys in any window make it panic" (choices: List<u8>, columns: u8, rows
   }
 }
 
+test "both kinds of Backspace do the same, wherever they're pressed" (choices: List<u8>) {
+  // These lead to each mode, to a notice and to the question about quitting.
+  start = each(
+    "22",
+    "22{up}",
+    "22{up}u",
+    "n \r\t{up}",
+    "n ",
+    "z",
+    "b",
+    "b1/2\r",
+    "f",
+    "{lo_shu}sHi",
+    "22q",
+  )
+  var usual = User {}, other = User {}
+  expect usual.press(start) == other.press(start)
+  for choice in choices.first_items(10) {
+    expect usual.press(backspace) == other.press(ctrl_h)
+
+    // Enter would save a card for each user, under different names.
+    key = all_keys[choice % all_keys.size]
+    if key == "\r" and usual.app.mode is :titling { continue }
+    expect usual.press(key) == other.press(key)
+  }
+}
+
 test "a pattern whose groups aren't as long as a row comes with a hint" {
   expect screen_after("z6\t{up}").contains("hard to have both")
   expect not screen_after("\t{up}").contains("hard to have both")
