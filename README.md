@@ -17,7 +17,7 @@ For a birthday down the left side, press `t`. Each row becomes a column, and a s
 | Arrows | Move. The total is below the last row, and can be typed too |
 | `0`-`9`, `-` | Type a number, with any minus first. Enter or Space accepts it and goes to the next open cell |
 | `b` | Type or paste a date, such as `22/12/1887`, `2005-03-09` or `9.3.05`, for the top row. A year of four digits makes two numbers, or on 3×3 just the second |
-| Backspace, Del | Erase |
+| Backspace, Del | Erase. Ctrl-H is Backspace too, since some terminals send it for that key |
 | `<` `>` | Lower or raise your number by 1 |
 | Tab | Go to the list of patterns, where Space chooses one and Del removes a shape |
 | `n` | Draw a shape of your own |
@@ -75,6 +75,7 @@ Here a square *fits* if it also has only whole numbers (0, 1, 2 and so on) in it
 - Against a model of whose entries are whose, through long sessions on 3×3 to 5×5: that a date leaves just its numbers and your others outside its cells, whatever came between.
 - That an entry is exactly the number that you typed or nothing, on generated keys.
 - That each spot of a quick reason is named or starred at 80 by 24, at every size.
+- That both kinds of Backspace do the same in every mode, on generated keys.
 - When `q` asks, that any key but `y` only goes back, and that a paste outside a title or a date enters nothing.
 - That the search finds a square when there's one: against trying every number on 3×3 and 4×4 with small totals, and on puzzles up to 5×5 made from a known square. Some of the 3×3 and 4×4 ones have typed repeats. With the total open it can't try everything, so it may only time out.
 - That `a` finds an arrangement when there's one, and how many numbers it moves: with three small numbers on 3×3, against every square, that they're the fewest. For larger numbers and boards, by examples.

@@ -1,6 +1,6 @@
 // What each key does.
 import extra/term_ui as ui
-import extra/tui { Key }
+import extra/tui { Event, Key }
 import ./app { App }
 import ./board { Side }
 
@@ -17,7 +17,7 @@ pub fn listen(edit app: App) {
       return mods is :plain  // Ctrl-C and Ctrl-Z still have to reach the event loop.
     }
 
-    :key(key, :plain) = event else return false
+    key = plain_key(event) else return false
     app.clear_notice()
     match app.mode {
       :numbers => press_in_numbers(edit app, key)
@@ -32,6 +32,13 @@ pub fn listen(edit app: App) {
     app.refresh()
     true
   })
+}
+
+// Some terminals send Backspace as Ctrl-H, which the text fields take for it too.
+table plain_key(event: Event) -> Key? {
+  :key(key, :plain)       => key
+  :key(:char('h'), :ctrl) => :backspace
+  else                    => none
 }
 
 // Returns two lines that list the keys.

@@ -22,7 +22,7 @@ fn session() -> List<(Text, Text)> {
   equal_row = "{Int.max_value()}\x1b[C".repeat(8) + "\x1b[D".repeat(7) + "\x1b[B"
   [
     ("\x1b[200~1 2 3 q\x1b[201~", "Numbers have to be typed"),
-    ("22 12 18 87 ", "139"),
+    ("23\x082 12 18 88\x7f7 ", "139"),
     ("f", "Every number is whole and distinct"),
     ("t", "The square was flipped"),
     ("sFor Ada\r", "Saved as magic-card-1.svg"),
