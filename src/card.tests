@@ -1,3 +1,5 @@
+import ./patterns { Pattern }
+import ./puzzle { Entry, Puzzle }
 import ./samples { sample }
 
 fn card(typed: Str, title: Str = "") -> Text {
@@ -35,3 +37,34 @@ test "a title can't break the picture, and a long one wraps" {
 }
 
 test "an open square has no card" { expect Square.of(sample(3, "B2=5 A1=2")) is none }
+
+// Returns the card of a square of zeros, which fits any groups.
+fn card_of_zeros(blank: Puzzle) -> Text {
+  zeros = List.filled_by(blank.board.spot_count(), spot => Entry { spot, value: 0 })
+  svg(Square.of(blank.with_entries(zeros)) else panic("it isn't finished"), "", [])
+}
+
+// Returns the cells that each map marks, in reading order.
+fn maps_on(picture: Str, board: Board) -> List<Group> {
+  cells = List.filled_by(board.cell_count(), cell => Spot(cell))
+  picture.lines()
+    .filter(
+      line => line.starts_with("<rect") and not line.contains("stroke") and not line.contains(paper)
+    )
+    .chunks(cells.size)
+    .map(map => cells.filter(cell => map[cell].contains(red)))
+}
+
+fn expect_groups(blank: Puzzle, count: Size) {
+  picture = card_of_zeros(blank)
+  maps = maps_on(picture, blank.board)
+  expect picture.contains("Each of these {count} groups adds up")
+  expect maps.size == count and Set.of(maps).size == count
+}
+
+test "a group that two patterns have is counted and drawn once" {
+  expect_groups(sample(4, "", ["Corners", "Center", "Corner blocks"]), 16)
+  expect_groups(sample(4, "", ["Center", "Corner blocks", "Every 2×2 block"]), 19)
+  top_row = Pattern { name: "Shape", groups: [[0, 1, 2, 3]], is_chosen: true }
+  expect_groups(sample(4).with_patterns(sample(4).patterns + [top_row]), 10)
+}

@@ -270,6 +270,14 @@ test "a finished square is saved under a name that's free" {
   expect saved_card(3).contains(">For q 50<") and saved_card(3).contains("adds up to 15")
 }
 
+test "a found square's card counts a group once, though two patterns have it" {
+  var user = User {}
+  _ = user.press("\t{up} {up} {up} \t")
+  _ = user.search()
+  expect user.press("s\r").contains("Saved as")
+  expect saved_card(1).contains("Each of these 19 groups adds up to 34")
+}
+
 fn paste(text: Str) -> Text { "\x1b[200~{text}\x1b[201~" }
 
 test "a paste enters nothing and runs no command, and the screen says so" {
