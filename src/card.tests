@@ -1,6 +1,7 @@
+import random
 import ./patterns { Pattern }
 import ./puzzle { Entry, Puzzle }
-import ./samples { sample }
+import ./samples { random_blank, sample }
 
 fn card(typed: Str, title: Str = "") -> Text {
   puzzle = sample(3, typed)
@@ -67,4 +68,38 @@ test "a group that two patterns have is counted and drawn once" {
   expect_groups(sample(4, "", ["Center", "Corner blocks", "Every 2×2 block"]), 19)
   top_row = Pattern { name: "Shape", groups: [[0, 1, 2, 3]], is_chosen: true }
   expect_groups(sample(4).with_patterns(sample(4).patterns + [top_row]), 10)
+}
+
+test "a card counts and draws each chosen group exactly once, where it first comes" {
+  side = each(3..=8)
+  var rng = random.new(u64(side))
+  for _ in 0..12 {
+    var patterns = copy random_blank(edit rng, side).patterns
+
+    // These shapes have the cells of another group, which may not be chosen, in any order.
+    for _ in 0..rng.below(4) {
+      var cells =
+        rng.choice(patterns.flat_map(pattern => pattern.groups)) else panic("there are rows")
+      rng.shuffle(edit cells)
+      patterns.push(Pattern { name: "Shape", groups: [cells], is_chosen: true })
+    }
+
+    blank = sample(side).with_patterns(patterns)
+    var expected = List<Group>()
+    for group in blank.groups {
+      is_drawn =
+        expected.any(other => other.size == group.size and other.all(cell => group.has(cell)))
+      if not is_drawn { expected.push(group.sorted()) }
+    }
+
+    picture = card_of_zeros(blank)
+    expect maps_on(picture, blank.board) == expected
+    expect picture.contains("This group adds up") == (expected.size == 1)
+    expect picture.contains("Each of these {expected.size} groups") == (expected.size > 1)
+  }
+}
+
+test "two shapes of the same cells are one group" {
+  shape = Pattern { name: "Shape", groups: [[0, 4]], is_chosen: true }
+  expect card_of_zeros(sample(3).with_patterns([shape, shape])).contains("This group adds up")
 }
