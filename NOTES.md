@@ -15,6 +15,7 @@
 10. I'm told that no arrangement fits only when no placing of my numbers has a square, and never because time ran out.
 11. Flipping never loses, adds or alters a number of mine.
 12. Pressing `t` twice leaves me with the square that I had.
+13. A card counts and draws each chosen group exactly once.
 
 ## Other rules
 - Whole numbers are 0, 1, 2 and so on. An entry that forces a fraction or a negative number is accepted, with a warning.
@@ -34,6 +35,7 @@
 - Searching again passes over the square on the screen, but may come back to an earlier one. If there's no other, time runs out and the square stays.
 - What the search found isn't an entry. It goes at the next change other than a flip, and undo brings it back.
 - Any finished square can be saved, even with repeats, negative numbers or fractions. The card highlights the cells that were typed.
+- Groups with the same cells, even my own shapes, are one group on a card. Its map is where it first comes in the list of patterns.
 - The dialog for a card starts with the last title that was typed.
 - `q` asks first if there's an entry, a number being typed, a shape of my own (chosen or not) or a found square. What only undo could bring back doesn't count. During a search, `q` stops it first. It isn't a command while I draw a shape, choose a size, or type a title or a date.
 - At that question, `y` quits, and any other key, even `Y`, only goes back to where I was. Ctrl-C always quits at once.

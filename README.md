@@ -84,5 +84,6 @@ Here a square *fits* if it also has only whole numbers (0, 1, 2 and so on) in it
 - When the screen suggests `a` or `b`, and that the reason beside `a` is whole at 80 by 24, at every size.
 - That searching again finds a different square when there's one, on 3×3.
 - Which cells each built-in pattern has, at every size.
-- By examples: which cells a quick reason is about, that a typed repeat is never one, the words for a found square, the other keys, that undo brings back the earlier puzzle, the search's clock, and the card's title and maps.
+- That a card counts and draws each chosen group exactly once, even if several patterns or shapes have it, at every size.
+- By examples: which cells a quick reason is about, that a typed repeat is never one, the words for a found square, the other keys, that undo brings back the earlier puzzle, the search's clock, and the card's title.
 - That nothing panics, on generated keys.

@@ -29,9 +29,10 @@ pub fn svg(square: Square, title: Str, favorites: [Spot]) -> Text {
   }
 
   page.add_grid(square, favorites)
-  if not square.groups.is_empty() {
-    page.add_line(caption(square), 22)
-    for groups in square.groups.chunks(maps_per_row) { page.add_maps(square.board, groups) }
+  groups = distinct(square.groups)
+  if not groups.is_empty() {
+    page.add_line(caption(square, groups.size), 22)
+    for row in groups.chunks(maps_per_row) { page.add_maps(square.board, row) }
   }
 
   height = page.top + margin - map_gap
@@ -56,8 +57,10 @@ fn printable(text: Str) -> Text {
   kept
 }
 
-fn caption(square: Square) -> Text {
-  count = square.groups.size
+// Groups with the same cells are one group, which stays where it first comes.
+fn distinct(groups: [Group]) -> List<Group> { Set.of(groups.map(group => group.sorted())).keys() }
+
+fn caption(square: Square, count: Size) -> Text {
   subject = if count == 1 { "This group" } else { "Each of these {count} groups" }
   "{subject} adds up to {square.total()}"
 }
