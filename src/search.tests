@@ -59,6 +59,10 @@ test "a square that needs a 0 is found with the total open" {
   expect solved(sample(3, "A1=3 B1=4")) == [3, 4, 8, 10, 5, 0, 2, 6, 7]
 }
 
+test "a long birthday beside a small number is completed on 3×3" {
+  _ = solved(sample(3, "A1=7 B1={each(19871222, 221287)}"))
+}
+
 test "a square that's already finished is its own completion, however large its numbers" {
   _ = solved(sample(3, "A1=1000000000000000002 B1=1000000000000000007 C1=1000000000000000006"))
 }
