@@ -3,8 +3,8 @@ import ./patterns { Pattern, built_in }
 import ./samples { ramanujan_birthday, sample }
 
 // Gives the search this many rounds before its time is up.
-fn outcome(puzzle: Puzzle, rounds: Int = 16) -> Outcome {
-  var search = Search(7)
+fn outcome(puzzle: Puzzle, rounds: Int = 16, start: Search = Search(7)) -> Outcome {
+  var search = copy start
   for round in 0..=rounds {
     if search.advance(puzzle, time_limit * round / rounds) is some(ended) { return ended }
   }
@@ -309,5 +309,46 @@ test "so is one with an open total and little freedom, however low or high its n
     step = rng.between(1, 3)
     cells = ordinary.map(number => least + (number - 1) * step)
     _ = solved(nearly_full(edit rng, side, cells, rng.between(1, 2)))
+  }
+}
+
+// Every ordinary 3×3 square is its middle, plus or minus two steps. Here they and the least cell
+// each have any count of digits, so that some pairs of cells leave very few squares.
+fn spread_square(edit rng: Rng) -> List<Int> {
+  [least, a, b] =
+    List.filled_by(3, _ => rng.below(10.pow(rng.between(0, 8)))) else panic("there are three")
+  (p, q) = (if rng.chance(0.5) { a } else { -a }, if rng.chance(0.5) { b } else { -b })
+  [-q, p + q, -p, q - p, 0, p - q, p, -p - q, q][..].map(offset => least + a + b + offset)
+}
+
+test "any two cells of a 3×3 square are completed, with numbers of up to eight digits" {
+  set_time_limit(120s)
+  first: Size = each(0..8)
+  var rng = random.new(u64(first))
+  for second in first + 1..9 {
+    var count = 0
+    while count < 25 {
+      cells = spread_square(edit rng)
+      if Set.of(cells).size < 9 or max(cells[first], cells[second]) > 99_999_999 { continue }
+      count += 1
+      puzzle =
+        sample(3).with_entries([first, second][..].map(spot => Entry { spot, value: cells[spot] }))
+
+      // One attempt in a round makes this quick, and leaves less to luck.
+      _ = completion(puzzle, outcome(puzzle, start: Search(rng.next(), attempts: 1)))
+    }
+  }
+}
+
+test "searching again finds another of the few squares around a long birthday" {
+  // The first has eight squares. The second has two, and its total is known.
+  puzzle = sample(3, each("A1=7 B1=19871222", "A1=1 B2=19871222"))
+  var earlier: Square? = none
+  for _ in 0..3 {
+    ended = outcome(puzzle, start: Search(7, earlier, attempts: 1))
+    _ = completion(puzzle, ended)
+    :found(square) = ended else panic("it found nothing")
+    expect earlier != square
+    earlier = square
   }
 }
