@@ -30,6 +30,7 @@
 - Each spot of a quick reason is named or marked, at 80 by 24 and every size. Cells that can't all be whole have a star while the reason shows, and are named too if there are at most eight.
 - Center is the middle four cells, or a cross of five if the side is odd. Corner blocks are 2×2 at every size.
 - The search prefers numbers that are small and close together, and tries without 0 first. It declines numbers above 2^48, and says that a square may still exist.
+- On 3×3 with Rows, Columns and Diagonals, `f` finds a square for any two numbers of up to eight digits, in any two cells, that have one. If only a few squares fit, the one that it finds may have a 0.
 - The search can only try every possibility when the total is known.
 - A time-out with no found square on the screen says that one may or may not exist, and suggests trying again or choosing fewer patterns.
 - Searching again passes over the square on the screen, but may come back to an earlier one. If there's no other, time runs out and the square stays.

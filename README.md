@@ -78,6 +78,7 @@ Here a square *fits* if it also has only whole numbers (0, 1, 2 and so on) in it
 - That both kinds of Backspace do the same in every mode, on generated keys.
 - When `q` asks, that any key but `y` only goes back, and that a paste outside a title or a date enters nothing.
 - That the search finds a square when there's one: against trying every number on 3×3 and 4×4 with small totals, and on puzzles up to 5×5 made from a known square. Some of the 3×3 and 4×4 ones have typed repeats. With the total open it can't try everything, so it may only time out.
+- That on 3×3 with Rows, Columns and Diagonals it finds a square for two numbers of up to eight digits that have one, in each pair of cells, on puzzles made from a known square.
 - That `a` finds an arrangement when there's one, and how many numbers it moves: with three small numbers on 3×3, against every square, that they're the fewest. For larger numbers and boards, by examples.
 - Which texts are dates, which numbers they give and where those go, the words for the moves, and that one `u` takes back a date, an arrangement or a flip.
 - That a flip leaves each built-in pattern with the same groups, except that Rows and Columns trade theirs, at every size. So with both or neither of those, and no shape chosen, it's never refused.

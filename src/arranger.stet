@@ -125,10 +125,10 @@ fn Arranger.continue_trial(edit self, elapsed: Duration) -> Ending? {
     some(:blocked(_) | :exhausted) => {}
     none if not trial.search.has_tried_each_window() => return none
     none if @placings.moves == 0 and elapsed < time_in_place => return none
-    none | some(:too_large | :out_of_time) => {
-      if last_choice.finish(trial.puzzle) is some(square) { return :found(trial.puzzle, square) }
-      @has_passed_over = true
-    }
+    // The search declines such numbers before it gets as far as the last choice.
+    some(:too_large) if last_choice.finish(trial.puzzle) is some(square) =>
+      return :found(trial.puzzle, square)
+    none | some(:too_large | :out_of_time) => @has_passed_over = true
   }
 
   @trial = none

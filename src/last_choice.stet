@@ -1,15 +1,17 @@
-// Finishes a 3×3 square that has one free choice left, however large its numbers are. A search can
-// miss such a square, and arranging three numbers mustn't pass over any.
+// Finishes a 3×3 square that has one free choice left, however large its numbers are. Very few
+// choices may work, so that trying numbers from a window misses them.
 import ./puzzle { Entry, Puzzle }
 import ./square { Square }
 import ./system { Formula }
 
-// With rows, columns and diagonals, at least every second number makes all of the cells whole, and
-// each of the 36 pairs of cells that can differ is equal for at most one number.
-const tries = 2 * (36 + 1)
+// With rows, columns and diagonals, at least every fourth number makes all of the cells whole. At
+// most eight of those make two cells equal, and one is unwanted, so 40 tries would do. The rest are
+// for other patterns.
+const tries = 74
 
-// Returns none for any other puzzle, so that rules nothing out.
-pub fn finish(puzzle: Puzzle) -> Square? {
+// Passes over the square that has the unwanted numbers. Returns none for any other kind of puzzle,
+// so that rules nothing out.
+pub fn finish(puzzle: Puzzle, unwanted: List<Int>? = none) -> Square? {
   claim if result is some(square) {
     square.completes(puzzle) and square.is_allowed(puzzle.entries)
   }
@@ -25,6 +27,7 @@ pub fn finish(puzzle: Puzzle) -> Square? {
 
   for extra in 0..tries {
     entry = Entry { spot, value: try lowest.checked_add(extra) }
+    if unwanted is some(numbers) and numbers[spot] == entry.value { continue }
     full = puzzle.with_entries([entry]) catch _ { panic("the spot is open") }
     square = Square.of(full) else panic("there's no freedom left")
     if square.has_allowed_numbers(puzzle) { return square }

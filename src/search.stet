@@ -3,6 +3,7 @@
 import random { Rng }
 import ./attempt { Attempt, Window }
 import ./completion { capped_is_enough, has_no_completion }
+import ./last_choice
 import ./obstacle { Obstacle }
 import ./plan { Plan }
 import ./puzzle { Entry, Puzzle }
@@ -71,17 +72,22 @@ pub fn Search.advance(edit self, puzzle: Puzzle, elapsed: Duration) -> Outcome? 
     return @sample(puzzle, plan, likely_window(puzzle, plan, stretches[phase]))
   }
 
-  window = try whole_window(puzzle, plan)
-  var attempt = Attempt(puzzle, window, 4 * @attempts * effort_per_attempt, @rng.next(), @unwanted)
-  match attempt.run(proof_only(puzzle), plan) {
-    :found(numbers) => :found(completed(puzzle, numbers))
-    :exhausted if @unwanted is none => {
-      proof capped_is_enough(puzzle, puzzle.board.cell_count(), window.high)
-      :exhausted
+  if whole_window(puzzle, plan) is some(window) {
+    effort = 4 * @attempts * effort_per_attempt
+    var attempt = Attempt(puzzle, window, effort, @rng.next(), @unwanted)
+    match attempt.run(proof_only(puzzle), plan) {
+      :found(numbers) => return :found(completed(puzzle, numbers))
+      :exhausted if @unwanted is none => {
+        proof capped_is_enough(puzzle, puzzle.board.cell_count(), window.high)
+        return :exhausted
+      }
+      // There may be no other square, but the unwanted one is a completion.
+      :exhausted | :gave_up => {}
     }
-    // There may be no other square, but the unwanted one is a completion.
-    :exhausted | :gave_up => none
   }
+
+  // This comes last, because the windows prefer numbers that are close together and have no 0.
+  :found(try last_choice.finish(puzzle, @unwanted))
 }
 
 // An attempt that starts badly can take very long to find out, so many short ones do better.

@@ -33,6 +33,7 @@ fn session() -> List<(Text, Text)> {
     ("z3b\x1b[200~22 12 1887\x1b[201~\r", "Press a to arrange"),
     ("a", "Moved "),
     ("z3b3/3/1949\ra", "No arrangement fits"),
+    ("z37 19871222f", "Every number is whole and distinct"),
     ("z8{entries}", "No freedom left"),
     ("a", "Nothing had to move"),
     ("t", "The square was flipped"),
