@@ -666,6 +666,24 @@ test "a says so if no arrangement fits, and changes nothing" {
   expect user.press("u") == blank
 }
 
+test "with a negative number of mine, a isn't suggested, and says at once why it can't help" {
+  var user = User {}
+  _ = user.press(each("-5 1 2 ", "z8-5 1 2 3 4 5 6 "))
+  earlier = user.entries()
+  before = user.press(if user.app.puzzle.board.side == 4 { "3 " } else { "7 " })
+  expect before.contains("A1 is negative.") and not before.contains(suggestion)
+  expect user.press("a").contains("No arrangement fits because -5 is negative.")
+  expect user.press(idle_keys[0]) == before
+  _ = user.press("u")
+  expect user.entries() == earlier
+}
+
+test "a negative number that's only forced still suggests a" {
+  var user = User {}
+  expect user.press("z31 2 30 ").contains("is negative. Press {suggestion}")
+  expect user.press("a").contains("Looking for an arrangement")
+}
+
 test "a moves a number for Broken diagonals, and none without them" {
   var user = User {}
   _ = user.press("b22/12/1887\r")
