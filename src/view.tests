@@ -1468,3 +1468,47 @@ test "whatever came between, a date leaves just its numbers and my others outsid
 
   for name in ["refused", "taken away", "moved"] { expect (seen.get(name) else 0) >= 5 }
 }
+
+test "a is suggested, and searches, just when none of my cells is negative" {
+  set_time_limit(120s)
+  side = each(3..=8)
+  var rng = random.new(u64(side)), seen = Map<Text, Int>()
+  for _ in 0..40 {
+    var user = User {}
+    _ = user.press("z{side}\t{down.repeat(rng.below(8))} \t")
+    for _ in 0..rng.between(1, 5) {
+      // This may be the total, which isn't a cell, or be typed over a negative number.
+      row = if rng.chance(0.3) { side } else { rng.below(side) }
+      _ = user.press(
+        "{up.repeat(side)}{left.repeat(side)}{down.repeat(row)}{right.repeat(rng.below(side))}"
+      )
+      _ = user.press("{rng.between(-3, 9)}{if rng.chance(0.2) { "<" } else { "\r" }}")
+    }
+
+    puzzle = copy user.app.puzzle
+    numbers = puzzle.entries.filter(entry => entry.spot < side * side).map(entry => entry.value)
+    negatives = numbers.filter(number => number < 0)
+    can_help = not numbers.is_empty() and negatives.is_empty()
+    for keys in ["", "1/", "\t{up}", "n ", "z", "f"] {
+      _ = user.press(keys)
+      screen = user.wait(1ms)
+      is_dead_end = screen.contains("No square")
+      expect screen.contains("a to arrange your") == (is_dead_end and can_help)
+      if is_dead_end and can_help { seen.increment("suggested") }
+      _ = user.press(escape)
+    }
+
+    screen = user.press("a")
+    if negatives.is_empty() {
+      expect user.app.mode is :searching(_, _)
+    } else {
+      expect negatives.any(
+        number => screen.contains("No arrangement fits because {number} is negative.")
+      )
+      expect user.app.mode is :numbers and user.app.puzzle == puzzle
+      seen.increment("negative")
+    }
+  }
+
+  expect seen.has("suggested") and seen.has("negative")
+}
