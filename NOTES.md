@@ -53,10 +53,11 @@
 
 ### Arranging
 - `a` searches as `f` does, for 3 seconds in all, but may move the numbers in my cells. The size, the patterns and a typed total stay. With no number typed in a cell, or with a found square on the screen, it's just `f`.
+- While a cell has a negative number that I typed, `a` doesn't search. It says at once that no arrangement fits because of that number, the first in reading order. A negative total, or a negative number that's only forced, doesn't count.
 - It tries placings that move fewer numbers first, and passes over one that's slow to settle, so the screen never calls the moves the fewest. With three numbers on 3×3 and Rows, Columns and Diagonals chosen, they are the fewest. Among placings that move as many, it chooses at random.
 - A number hasn't moved if its cell still has an entry of that value. Up to four moves are named, and more are counted.
 - Success is one change, which one `u` takes back, even if my square was finished already and nothing had to move. A failure or a stop changes nothing, not even what undo does.
-- Whenever the screen says that no square fits, or that `f` ran out of time without one, it suggests `a` if I've typed a number in a cell. That never cuts off the reason. If it has no room after the reason, it goes in the sidebar. A reason of two lines leaves one for the words above it.
+- Whenever the screen says that no square fits, or that `f` ran out of time without one, it suggests `a` if I've typed a number in a cell, and none of those is negative. That never cuts off the reason. If it has no room after the reason, it goes in the sidebar. A reason of two lines leaves one for the words above it.
 
 ### Flipping
 - `t` makes each row the column of the same number. My entries and a found square move, with no new search. The size, a typed total, the cursor and the patterns stay, and so do the cells of my shapes.

@@ -8,7 +8,7 @@ For a birthday of 22 December 1887, press `b`, type `22/12/1887` and Enter. The 
 
 A new date takes away what's left of the last one, wherever `t` or `a` has moved it. A number that you've since typed over or nudged is no longer the date's. Like your other entries, it stays unless the new date fills its cell.
 
-On 3×3 that birthday has no square in the top row. Press `a`, and the workshop moves your numbers until one fits, and says how, as in "Moved 22 from A1 to C2". One `u` takes that back.
+On 3×3 that birthday has no square in the top row. Press `a`, and the workshop moves your numbers until one fits, and says how, as in "Moved 22 from A1 to C2". One `u` takes that back. If you've typed a negative number in a cell, no arrangement can fit, and `a` says so at once.
 
 For a birthday down the left side, press `t`. Each row becomes a column, and a square that was found flips with your numbers. The patterns don't flip. So with only one of Rows and Columns, or with a lopsided shape, a flip is refused if the numbers would no longer add up.
 
@@ -51,6 +51,7 @@ Here a square *fits* if it also has only whole numbers (0, 1, 2 and so on) in it
 
 - The workshop concludes that no square fits only if none fits the puzzle on the screen. That goes for the warning below the square, and for a search that has tried everything. The reason that a warning gives, and the cells that it names, are only tested.
 - It concludes that no arrangement fits only if no square fits, whichever cells your numbers are moved to.
+- `a` blames a negative number, without searching, exactly when you've typed one in a cell, and the number that it blames is one of those.
 - `f` and `a` report a time-out exactly when their timer says that time is up. The timer itself is only tested. The words for a time-out, or for stopping `a`, leave open whether a square exists.
 - A found square is never out of date. After any change or undo, it's either gone or fits your current numbers and patterns.
 - Arranging never loses, adds or alters a number of yours: each is an entry as many times as before, in a cell of its own. The size, the patterns and a total that you typed stay.

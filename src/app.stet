@@ -47,7 +47,7 @@ pub type Notice =
   // The next key answers this, and does nothing else.
   | quit_question
 
-pub type Setback = impossible | out_of_time | stopped
+pub type Setback = impossible | negative(Int) | out_of_time | stopped
 
 // What undo goes back to. A whole Puzzle would take far more memory.
 type Snapshot {
@@ -111,6 +111,7 @@ spec fn is_true(notice: Notice, puzzle: Puzzle) -> Bool {
     :searched(:found(square)) => square.completes(puzzle) and square.is_allowed(puzzle.entries)
     :flip_refused(blamed) => puzzle.rules_out_flip(blamed)
     :not_arranged(:impossible) => has_no_arrangement(puzzle)
+    :not_arranged(:negative(number)) => puzzle.has_negative(number) and has_no_arrangement(puzzle)
     else => true
   }
 }
@@ -460,7 +461,18 @@ pub fn App.start_search(edit self, seed: u64, now: Duration) {
 
 // With no number to move, or with a found square on the screen, it's a plain search.
 pub fn App.start_arranging(edit self, seed: u64, now: Duration) {
-  claim identical(self, App { ..old self, mode: @mode })
+  claim if any number: Int { @puzzle.has_negative(number) } {
+    @notice is some(:not_arranged(:negative(_)))
+      and identical(self, App { ..old self, notice: @notice })
+  } else {
+    identical(self, App { ..old self, mode: @mode })
+  }
+
+  // No cell can have a negative number, so there's nothing to search for.
+  if @puzzle.typed_negative() is some(number) {
+    @notice = :not_arranged(:negative(number))
+    return
+  }
 
   if @found is not none or not @puzzle.has_typed_cell() { return @start_search(seed, now) }
   @mode = :searching(:arranging(Arranger(@puzzle, seed)), now)

@@ -318,6 +318,24 @@ pub fn Puzzle.may_be_equal(self, first: Spot, second: Spot) -> Bool {
 
 pub fn Puzzle.has_typed_cell(self) -> Bool { @entries.any(entry => entry.spot != @board.total()) }
 
+// Returns the first negative number that the user typed in a cell, in reading order.
+pub fn Puzzle.typed_negative(self) -> Int? {
+  claim match result {
+    some(number) => @has_negative(number)
+    none => every number: Int { not @has_negative(number) }
+  }
+
+  negatives = @entries.filter(entry => entry.spot != @board.total() and entry.value < 0)
+  negatives.min_by(entry => entry.spot)?.value
+}
+
+// Says that the number is negative, and that the user typed it in a cell.
+pub spec fn Puzzle.has_negative(self, number: Int) -> Bool {
+  number < 0 and any entry in @entries {
+    entry.spot < @board.side * @board.side and entry.value == number
+  }
+}
+
 // Says whether the user typed the same number in two cells. The total isn't a cell.
 pub fn Puzzle.has_typed_repeat(self) -> Bool {
   numbers = @entries.filter(entry => entry.spot != @board.total()).map(entry => entry.value)

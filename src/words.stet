@@ -72,9 +72,10 @@ fn is_dead_end(ended: Outcome, has_square: Bool) -> Bool {
   ended is :blocked(_) | :exhausted or (ended is :out_of_time and not has_square)
 }
 
-// Returns what to try at a dead end, which is nothing if there's no number to move.
+// Returns what to try at a dead end, which is nothing if there's no number to move, or one that no
+// cell can have.
 pub fn advice(app: App) -> Str {
-  if not app.puzzle.has_typed_cell() { return "" }
+  if not app.puzzle.has_typed_cell() or app.puzzle.typed_negative() is not none { return "" }
   if app.mode is :numbers { return "Press a to arrange your numbers." }
   "Back in the square, press a to arrange your numbers."
 }
@@ -94,12 +95,13 @@ fn moves(board: Board, made: [Move]) -> Text {
   "Moved {in_words(named)}."
 }
 
-fn setback(met: Setback) -> Str {
-  claim result.contains("No arrangement") == (met is :impossible)
-  claim met is :impossible or result.contains("may or may not exist")
+fn setback(met: Setback) -> Text {
+  claim result.contains("No arrangement") == (met is :impossible | :negative(_))
+  claim met is :impossible | :negative(_) or result.contains("may or may not exist")
 
   match met {
     :impossible => "No arrangement fits: every placing of your numbers was ruled out."
+    :negative(number) => "No arrangement fits because {number} is negative."
     :out_of_time => "Time ran out. An arrangement may or may not exist. Press a to try again, or choose fewer patterns."
     :stopped => "Stopped. An arrangement may or may not exist."
   }

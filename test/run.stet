@@ -16,7 +16,8 @@ fn wait_for(terminal: net.Conn, edit screen: tui.Pane, text: Str) {
 
 // Returns keys to type, each with what the screen then shows. The second half fills the largest
 // square with the longest entries, contradicts them, and then types the same one in every cell.
-// Last it makes them all negative, which leaves the most to arrange.
+// Last it makes them all negative, and then fills every cell but one, which leaves the most to
+// arrange.
 fn session() -> List<(Text, Text)> {
   entries = List.filled_by(48, i => "{Int.max_value() - i * i} ").join("")
   equal_row = "{Int.max_value()}\x1b[C".repeat(8) + "\x1b[D".repeat(7) + "\x1b[B"
@@ -47,7 +48,8 @@ fn session() -> List<(Text, Text)> {
     ("\t\x1b[B \tc{equal_row.repeat(8)}f", "only yours repeat"),
     ("t", "The square was flipped"),
     ("b1/2/3\r", "Refused: the date conflicts with"),
-    ("c{equal_row.replace("9223", "-9223").repeat(8)}a", "Looking for an arrangement"),
+    ("c{equal_row.replace("9223", "-9223").repeat(8)}a", "because -{Int.max_value()} is negative"),
+    ("c{equal_row.repeat(8)}\x1b[A\x7fa", "Looking for an arrangement"),
     ("\x1b", "Stopped. An arrangement may or may not exist"),
     ("a", "Time ran out. An arrangement may or may not exist"),
     ("q", "Quit and lose this square?"),
