@@ -1,6 +1,6 @@
 # Notes
 ## Open questions
-- Should the patterns flip with the square? The ticket for `t` says that my choice of patterns stays, and that a found square flips and stays on the screen. With Rows but not Columns, Columns but not Rows, or a lopsided shape of my own, the flipped numbers may not add up, which rule 1 forbids. For now the patterns stay, and just such a flip is refused. If Rows and Columns traded places and shapes flipped too, none would be.
+None.
 
 ## Rules that always hold
 1. Every group I chose adds up to exactly the same total in a finished square, and on its card.
