@@ -6,11 +6,11 @@ A number toy for the terminal. Choose which groups of cells must share a total, 
 
 For a birthday of 22 December 1887, press `b`, type `22/12/1887` and Enter. The top row becomes 22 12 18 87, and the total 139. Press `f` to find the rest, then `s`, a title and Enter. The card is saved as magic-card-1.svg in the current folder, for any web browser to show or print.
 
-A new date takes away what's left of the last one, wherever `t` or `a` has moved it. A number that you've since typed over or nudged is no longer the date's. Like your other entries, it stays unless the new date fills its cell.
-
 On 3×3 that birthday has no square in the top row. Press `a`, and the workshop moves your numbers until one fits, and says how, as in "Moved 22 from A1 to C2". One `u` takes that back. If you've typed a negative number in a cell, no arrangement can fit, and `a` says so at once.
 
 For a birthday down the left side, press `t`. Each row becomes a column, and a square that was found flips with your numbers. The patterns don't flip. So with only one of Rows and Columns, or with a lopsided shape, a flip is refused if the numbers would no longer add up.
+
+A new date takes away what's left of the last one, wherever `t` or `a` has moved it. A number that you've since typed over or nudged is no longer the date's. Like your other entries, it stays unless the new date fills its cell.
 
 | Key | What it does |
 |-|-|
@@ -79,7 +79,7 @@ Here a square *fits* if it also has only whole numbers (0, 1, 2 and so on) in it
 - That both kinds of Backspace do the same in every mode, on generated keys.
 - When `q` asks, that any key but `y` only goes back, and that a paste outside a title or a date enters nothing.
 - That the search finds a square when there's one: against trying every number on 3×3 and 4×4 with small totals, and on puzzles up to 5×5 made from a known square. Some of the 3×3 and 4×4 ones have typed repeats. With the total open it can't try everything, so it may only time out.
-- That on 3×3 with Rows, Columns and Diagonals it finds a square for two numbers of up to eight digits that have one, in each pair of cells, on puzzles made from a known square.
+- That on 3×3 with Rows, Columns and Diagonals, `f` finds a square for two numbers of up to eight digits that have one, in each pair of cells, on puzzles made from a known square.
 - That `a` finds an arrangement when there's one, and how many numbers it moves: with three small numbers on 3×3, against every square, that they're the fewest. For larger numbers and boards, by examples.
 - Which texts are dates, which numbers they give and where those go, the words for the moves, and that one `u` takes back a date, an arrangement or a flip.
 - That a flip leaves each built-in pattern with the same groups, except that Rows and Columns trade theirs, at every size. So with both or neither of those, and no shape chosen, it's never refused.
