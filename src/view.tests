@@ -1,37 +1,16 @@
-// A Session runs the view with no terminal.
 import random
 import system { FakeDisk }
+import /test/keyboard { backspace, ctrl_h, down, escape, idle_keys, left, paste, right, up }
 import ./model { Model, transposed }
 import ./obstacle
 import ./placings { Move }
 import ./puzzle { Entry }
+import ./screen/user {
+  User, cells_on, entries_after, lo_shu, only_yours, question, saved_card, screen_after, suggestion,
+  was_flipped, with_number,
+}
 
 with Fs, Disk, FileInfo, FileControl = FakeDisk.new()
-
-const up = "\x1b[A"
-const down = "\x1b[B"
-const right = "\x1b[C"
-const left = "\x1b[D"
-const backspace = "\x7f"
-const ctrl_h = "\x08"  // This is what Backspace sends on some terminals.
-const escape = "\x1b"
-
-type User { app: App = App.new(), session: ui.Session = ui.Session.new((80, 24)) }
-
-fn User.frame(edit self) -> Frame {
-  @session.render((edit provider) => with ui.View = edit provider { show(edit @app) })
-}
-
-// Returns the words on the screen after these keys, without the lines and the spacing.
-fn User.press(edit self, keys: Str) -> Text {
-  @session.send_keys(keys, uses_alt: false)
-  @frame().text().replace("│", " ").words().list().join(" ")
-}
-
-fn screen_after(keys: Str) -> Text {
-  var user = User {}
-  user.press(keys)
-}
 
 test "a birthday in the top row forces the total" {
   expect screen_after("").contains("8 free choices left")
@@ -112,9 +91,6 @@ fn stray_marks() -> List<Text> {
   ascii.filter(mark => not "0123456789 <>abnftszcuq".contains(mark))
     + ["−", "½", "٣", "年", "\u{301}"]
 }
-
-// These are Home, End, Insert, Page Up and F5.
-const idle_keys = ["\x1b[H", "\x1b[F", "\x1b[2~", "\x1b[5~", "\x1b[15~"]
 
 test "an entry is the whole of what was typed, or else nothing changes and the screen says so" {
   var rng = random.new(163), user = User {}, seen = Map<Text, Int>()
@@ -255,12 +231,6 @@ test "a nudge can't overflow" {
   expect screen_after("{Int.max_value()}>").contains("more digits")
 }
 
-const lo_shu = "z32 7 6 "
-
-fn saved_card(number: Int) -> Text {
-  (Fs.files.get("magic-card-{number}.svg") else panic("it wasn't saved")).utf8_lossy()
-}
-
 test "a finished square is saved under a name that's free" {
   Fs.files["magic-card-1.svg"] = copy "precious".bytes
   var user = User {}
@@ -278,8 +248,6 @@ test "a found square's card counts a group once, though two patterns have it" {
   expect saved_card(1).contains("Each of these 19 groups adds up to 34")
 }
 
-fn paste(text: Str) -> Text { "\x1b[200~{text}\x1b[201~" }
-
 test "a paste enters nothing and runs no command, and the screen says so" {
   var user = User {}
   before = user.press(each("", "5 7", "\t", "n ", "z", "f", "5a"))
@@ -291,21 +259,6 @@ test "a card's title can be pasted" {
   var user = User {}
   expect not user.press("{lo_shu}s{paste("For q 50")}").contains("have to be typed")
   expect user.press("\r").contains("Saved as") and saved_card(1).contains(">For q 50<")
-}
-
-// Returns the entries in reading order, as in "A1=22 Total=139".
-fn User.entries(self) -> Text {
-  puzzle = @app.puzzle
-  puzzle.entries
-    .sorted_by(entry => entry.spot)
-    .map(entry => "{puzzle.board.name(entry.spot)}={entry.value}")
-    .join(" ")
-}
-
-fn entries_after(keys: Str) -> Text {
-  var user = User {}
-  _ = user.press(keys)
-  user.entries()
 }
 
 const broken_diagonals = "\t{down}{down}{down} \t"
@@ -403,12 +356,6 @@ test "the screen warns as soon as distinct whole numbers are ruled out" {
   expect screen.contains("16/3") and screen.contains("B2 is a fraction")
 }
 
-// Returns the words on the screen after this much time, in which a search gets one round.
-fn User.wait(edit self, time: Duration) -> Text {
-  @session.advance(time)
-  @press("")
-}
-
 test "a search completes the birthday square, and that's what the card shows" {
   var user = User {}
   expect user.press("22 12 18 87f").contains("Looking for")
@@ -432,15 +379,6 @@ test "a found square goes when the puzzle changes, and comes back with undo" {
     expect user.app.found == found and found is not none
   }
 }
-
-// Presses the key, and gives its search up to 50 rounds.
-fn User.search(edit self, key: Str = "f") -> Text {
-  var screen = @press(key)
-  while @app.mode is :searching(_, _) { screen = @wait(search.time_limit / 50) }
-  screen
-}
-
-const only_yours = "Every number is whole, and only yours repeat."
 
 test "a birthday that repeats a number is completed and saved" {
   var user = User {}
@@ -554,8 +492,6 @@ test "a search says why there's no square" {
   expect user.wait(1ms).contains("B1 and B2 have to be equal") and user.app.mode is :numbers
 }
 
-const suggestion = "a to arrange your numbers."
-
 test "a dead end suggests a, if there's a number to move" {
   var user = User {}
   warned = user.press("z3b22/12/1887\r")
@@ -615,10 +551,6 @@ test "both lines of keys fit on the screen" {
   first = "arrows move 0-9 type Enter OK Del erase < > nudge b date a arrange"
   second = "t flip Tab patterns n shape f find s save z size c clear u undo q quit"
   expect screen.ends_with("{first} {second}") and not screen.contains("Enlarge")
-}
-
-fn User.cells(edit self) -> Text {
-  @numbers()[..@app.puzzle.board.cell_count()].map(number => number else ".").join(" ")
 }
 
 test "a moves one number of a 3×3 birthday, the card has mine, and one u takes it back" {
@@ -753,8 +685,6 @@ test "four moves are named, however long their numbers, and more are counted" {
   expect rows.size <= 3 and notice.contains("from C1 to C3 and {Int.max_value()} from D1 to D3.")
   expect words.notice(user.app, :arranged(moves)).starts_with("Moved 5 numbers.")
 }
-
-const was_flipped = "The square was flipped"
 
 test "t puts a date down the side, and one u puts it back" {
   var user = User {}
@@ -932,8 +862,6 @@ test "a refused date leaves the last one, and doesn't blame it" {
   expect user.entries() == "A1=9 B1=3 C1=5 Total=139" and user.numbers()[3] == "122"
 }
 
-const question = "Quit and lose this square?"
-
 test "q asks before it loses a found square, and then y quits" {
   var user = User {}
   _ = user.press("22 12 18 87")
@@ -1076,35 +1004,6 @@ test "choosing a pattern fills cells in plain sight" {
   expect user.press(" ").contains("2 ▐88▌ ▐17▌")
 }
 
-// Reads what each spot shows off the screen, as the user would.
-fn User.tiles(edit self) -> List<Text> {
-  side = @app.puzzle.board.side
-  screen = @frame().text()
-  var tiles = List<Text>()
-  for line in screen.lines() {
-    parts = line.split_text("│").list()
-    if parts[0].trim().to_int() is not none {
-      tiles.extend(parts[1..side + 1].map(part => copy part.trim()))
-    }
-
-    if line.starts_with("    Total ") {
-      tiles.push(line.words().get(1) else panic("the total is blank"))
-    }
-  }
-
-  expect tiles.size == side * side + 1
-  tiles
-}
-
-// Returns each spot's number, which is none for an open spot.
-fn User.numbers(edit self) -> List<Text?> {
-  @tiles().map(tile => if tile[0] is '-' | '0'..='9' {
-    tile.trim_suffix("↑").trim_suffix("↓")
-  } else {
-    none
-  })
-}
-
 // Returns the spots that the reason below the square names, and those that have a star.
 fn User.pointed_out(edit self) -> List<Size> {
   board = @app.puzzle.board
@@ -1160,70 +1059,6 @@ test "each spot of a reason is named or marked, at every size and whatever else 
       _ = user.press(escape)
     }
   }
-}
-
-fn with_number(model: Model, spot: Size, number: Str) -> Model {
-  (top, bottom) = number.cut('/')
-  model.fixing(
-    spot,
-    top.to_int() else panic("{number} is cut short"),
-    (bottom else "1").to_int() else panic("{number} is cut short"),
-  )
-}
-
-// Checks the numbers on the screen against the model, and returns them.
-fn User.expect_right_numbers(edit self) -> List<Text?> {
-  numbers = @numbers()
-  puzzle = @app.puzzle
-  model = Model(puzzle.board, puzzle.groups, puzzle.entries)
-  var shown = copy model
-  for spot, number in numbers {
-    expect (number is not none) == (@app.found is not none or model.is_forced(spot))
-    if number is some(text) { shown = with_number(shown, spot, text) }
-  }
-
-  expect shown.is_possible()
-  if @app.found is not none {
-    cells = numbers[..numbers.size - 1].filter_map(number => (try number).to_u64())
-    expect cells.size == puzzle.board.cell_count()
-    for cell, number in cells {
-      expect puzzle.typed(cell) is not none or cells.count(each => each == number) == 1
-    }
-  }
-
-  numbers
-}
-
-// Returns the card's cells in reading order, each with a star if it's highlighted.
-fn cells_on(picture: Str) -> List<Text> {
-  lines = picture.lines()
-  List.filled_by(lines.size, at => at).filter(at => lines[at].contains("dy='0.35em'")).map(at => {
-    number = (lines[at].cut('>').1 else panic("it's an element")).trim_suffix("</text>")
-    if lines[at - 1].contains("fill='white'") { copy number } else { "{number}*" }
-  })
-}
-
-// Presses s, and checks that a card is saved just if the square is finished, and has that square.
-fn User.expect_right_card(edit self, numbers: [Text?]) -> Bool {
-  before = copy Fs.files
-  if numbers.has(none) {
-    expect @press("s").contains("needs a finished square") and Fs.files == before
-    return false
-  }
-
-  expect @press("s\r").contains("Saved as") and Fs.files.size == before.size + 1
-  expect before.all((name, bytes) => Fs.files.get(name) == bytes)
-  picture = saved_card(Fs.files.size)
-  puzzle = @app.puzzle
-  var shown = numbers.filter_map(number => number)
-  total = shown.pop() else panic("there's a total")
-  for entry in puzzle.entries {
-    if entry.spot < shown.size { shown[entry.spot].add("*") }
-  }
-
-  expect cells_on(picture) == shown
-  expect picture.contains(" adds up to {total}<") == not puzzle.groups.is_empty()
-  true
 }
 
 // Types a number and a key that accepts it. Returns false if the model says that it's refused.
