@@ -1,13 +1,16 @@
 import random
 import system { FakeDisk }
-import /test/keyboard { backspace, ctrl_h, down, escape, idle_keys, left, paste, right, up }
+import /test/keyboard {
+  backspace, ctrl_h, down, draw_shape, escape, go_to, idle_key, idle_keys, left, paste, right,
+  select, select_at, select_last, toggle, up,
+}
 import ./model { Model, transposed }
 import ./obstacle
 import ./placings { Move }
 import ./puzzle { Entry }
 import ./screen/user {
-  User, cells_on, entries_after, lo_shu, only_yours, question, saved_card, screen_after, suggestion,
-  was_flipped, with_number,
+  User, cells_on, entries_after, lo_shu, no_patterns, only_yours, question, ramanujan_patterns,
+  rows_alone, saved_card, screen_after, suggestion, was_flipped, with_number,
 }
 
 with Fs, Disk, FileInfo, FileControl = FakeDisk.new()
@@ -23,7 +26,7 @@ test "a contradictory entry is refused, and the entries in its way are named and
   var user = User {}
   _ = user.press("22 12 18 87 5 ")
   before = user.app.puzzle.entries
-  screen = user.press("{down.repeat(4)}100\r")
+  screen = user.press("{go_to("Total")}100\r")
   expect screen.contains("Refused: Total=100 conflicts with A1=22, B1=12, C1=18 and D1=87.")
   expect screen.contains("conflict conflict conflict conflict")
   expect user.app.puzzle.entries == before and not user.press(up).contains("conflict")
@@ -151,14 +154,14 @@ test "a small window says so" {
 
 test "a selected pattern is drawn on the square, and choosing it uses up freedom" {
   var user = User {}
-  expect user.press("\t{up}{up}").contains("1 ▐a▌ ▐a▌ ▐b▌ ▐b▌")
+  expect user.press(select("Corner blocks")).contains("1 ▐a▌ ▐a▌ ▐b▌ ▐b▌")
   screen = user.press(" ")
   expect screen.contains("[x] Corner blocks") and screen.contains("7 free choices left")
   expect user.press(" ").contains("8 free choices left")
 }
 
 test "a pattern that contradicts the entries isn't chosen" {
-  screen = screen_after("1 2{down}{left}3 4{down.repeat(4)}11 \t{up}{up} ")
+  screen = screen_after("1 2{go_to("A2")}3 4{go_to("Total")}11 {select("Corner blocks")} ")
   expect screen.contains(
     "Not chosen: Corner blocks conflicts with A1=1, B1=2, A2=3, B2=4 and Total=11."
   )
@@ -170,41 +173,41 @@ test "a shape of one's own shares the total until it's removed" {
   expect user.press("n\r").contains("at least one cell")
   expect user.press(" {right} {right}  \r").contains("[x] Shape 1")
   expect user.press("{left}{left}20 30 ").contains("Total 50")
-  screen = user.press("\t{up}{backspace}{backspace}\t")
+  screen = user.press("{select("Shape 1")}{backspace}{backspace}\t")
   expect screen.contains("Total (↑1)")
     and not screen.contains("Shape 1")
     and screen.contains("Every 2×2")
 }
 
 test "a shape that conflicts is kept for later" {
-  screen = screen_after("1{down.repeat(4)}9{up.repeat(4)}n \r")
+  screen = screen_after("1{go_to("Total")}9{draw_shape("A1")}")
   expect screen.contains("Shape 1 conflicts with A1=1 and Total=9.")
     and screen.contains("[ ] Shape 1")
 }
 
 test "the total can't be part of a shape" {
   var user = User {}
-  _ = user.press("{down.repeat(4)}n{down} \r")
+  _ = user.press("{go_to("Total")}n{down} \r")
   expect user.app.puzzle.groups.last() == [12]
 }
 
 test "a long list of shapes scrolls" {
-  expect screen_after("{"n \r".repeat(12)}\t{up}").contains("[x] Shape 12")
+  expect screen_after("{"n \r".repeat(12)}{select_last}").contains("[x] Shape 12")
 }
 
 test "another size starts over, and undo brings the old square back" {
   var user = User {}
-  before = user.press("22 12 n \r{left}{left}")
+  before = user.press("22 12 {draw_shape("C1")}{go_to("A1")}")
   expect user.press("z29").contains("How many rows")
   screen = user.press("8")
   expect screen.contains("A B C D E F G H") and screen.contains("48 free choices left")
-  _ = user.press(down.repeat(8))
+  _ = user.press(go_to("Total"))
   expect user.press("u") == before
 }
 
 test "undo goes back through every change" {
   var user = User {}
-  expect user.press("22 12 \t \tc").contains("[ ] Rows")
+  expect user.press("22 12 {toggle(["Rows"])}c").contains("[ ] Rows")
   expect user.app.puzzle.entries.is_empty()
   expect user.press("u").contains("A1 is your 22") and user.app.puzzle.entries.size == 2
   expect user.press("u").contains("[x] Rows")
@@ -213,12 +216,13 @@ test "undo goes back through every change" {
 }
 
 test "undo can take away the shape that's selected" {
-  expect screen_after("n \r\t{up}u").contains("Every 2×2 block: 9 groups")
+  expect screen_after("{draw_shape("A1")}{select("Shape 1")}u")
+    .contains("Every 2×2 block: 9 groups")
 }
 
 test "the screen previews what moves with the cursor, and a nudge does just that" {
   var user = User {}
-  open = user.press("z3{down}{right}5{up}{left}")
+  open = user.press("z3{go_to("B2")}5{go_to("A1")}")
   expect open.contains("1 ↑1 · (↓1)") and open.contains("C3 must move with it.")
   typed = user.press("2{right}7{right}{left}")
   expect typed.contains("1 2 7↑ 6↓") and typed.contains("2 9↓ 5 1↑")
@@ -242,7 +246,7 @@ test "a finished square is saved under a name that's free" {
 
 test "a found square's card counts a group once, though two patterns have it" {
   var user = User {}
-  _ = user.press("\t{up} {up} {up} \t")
+  _ = user.press(toggle(["Center", "Corner blocks", "Every 2×2 block"]))
   _ = user.search()
   expect user.press("s\r").contains("Saved as")
   expect saved_card(1).contains("Each of these 19 groups adds up to 34")
@@ -252,7 +256,7 @@ test "a paste enters nothing and runs no command, and the screen says so" {
   var user = User {}
   before = user.press(each("", "5 7", "\t", "n ", "z", "f", "5a"))
   expect user.press(paste("22 12 18 87 q")).contains("Numbers have to be typed.")
-  expect not user.session.has_quit() and user.press(idle_keys[0]) == before
+  expect not user.session.has_quit() and user.press(idle_key) == before
 }
 
 test "a card's title can be pasted" {
@@ -260,8 +264,6 @@ test "a card's title can be pasted" {
   expect not user.press("{lo_shu}s{paste("For q 50")}").contains("have to be typed")
   expect user.press("\r").contains("Saved as") and saved_card(1).contains(">For q 50<")
 }
-
-const broken_diagonals = "\t{down}{down}{down} \t"
 
 test "a date fills the top row as one change" {
   var user = User {}
@@ -301,7 +303,7 @@ test "letters aren't commands in a date, Esc cancels it, and it starts empty" {
 
 test "a date is refused whole, and only for entries that it wouldn't replace" {
   var user = User {}
-  _ = user.press("1 2 3 4{down.repeat(4)}10\rb4/3/0201\r")
+  _ = user.press("1 2 3 4{go_to("Total")}10\rb4/3/0201\r")
   expect user.entries() == "A1=4 B1=3 C1=2 D1=1 Total=10"
   screen = user.press("b22/12/1887\r")
   expect screen.contains("Refused: the date conflicts with Total=10.")
@@ -313,14 +315,15 @@ test "a date is refused whole, and only for entries that it wouldn't replace" {
 
 test "no entry is blamed for a date that the patterns alone rule out" {
   var user = User {}
-  _ = user.press("z3{broken_diagonals}{each("", "{down}5{up}")}")
+  _ = user.press("z3{toggle(["Broken diagonals"])}{each("", "{down}5{up}")}")
   entries = user.entries()
   expect user.press("b22/12/1887\r").contains("the date conflicts with the chosen patterns alone.")
   expect user.entries() == entries
 }
 
 test "a blank square suggests b" {
-  expect screen_after(each("", "z8", "22 c", "z3{broken_diagonals}")).contains("Press b to type")
+  expect screen_after(each("", "z8", "22 c", "z3{toggle(["Broken diagonals"])}"))
+    .contains("Press b to type")
   expect not screen_after(each("2", "22 ")).contains("Press b")
 }
 
@@ -352,7 +355,7 @@ test "the screen warns as soon as distinct whole numbers are ruled out" {
   expect user.press("z34 5 6 ")
     .contains("No square of distinct whole numbers fits: B1 and B2 have to be equal.")
   expect not user.press("u").contains("No square")
-  screen = user.press("z3{down.repeat(3)}16 ")
+  screen = user.press("z3{go_to("Total")}16 ")
   expect screen.contains("16/3") and screen.contains("B2 is a fraction")
 }
 
@@ -372,17 +375,17 @@ test "a found square goes when the puzzle changes, and comes back with undo" {
   _ = user.press("22 12 18 87f")
   _ = user.wait(1ms)
   found = user.app.found
-  for change in [">", backspace, "5 ", "c", "z4", "\t{up} \t"] {
+  for change in [">", backspace, "5 ", "c", "z4", toggle(["Every 2×2 block"])] {
     _ = user.press(change)
     expect user.app.found is none
-    _ = user.press("u{up.repeat(4)}{left.repeat(4)}")
+    _ = user.press("u{go_to("A1")}")
     expect user.app.found == found and found is not none
   }
 }
 
 test "a birthday that repeats a number is completed and saved" {
   var user = User {}
-  typed = user.press("11 11 19 90 {each("", "\t{down.repeat(4)} {down} {down} \t")}")
+  typed = user.press("11 11 19 90 {each("", ramanujan_patterns)}")
   expect typed.contains("Total 131") and not typed.contains("No square")
   screen = user.search()
   expect screen.contains(only_yours) and not screen.contains("distinct")
@@ -395,14 +398,14 @@ test "forced cells may be equal once both are typed" {
   warning = "No square fits: B3 and C3 have to be equal."
   expect user.press("z35 5 8 ").contains(warning)
   expect user.numbers()[3..9] == ["9", "6", "3", "4", "7", "7"]
-  expect user.press("{down}{down}{left}7 ").contains(warning) and user.search().contains(warning)
+  expect user.press("{go_to("B3")}7 ").contains(warning) and user.search().contains(warning)
   expect not user.press("{right}7 ").contains("No square") and user.search().contains(only_yours)
   expect user.press(backspace).contains(warning)
 }
 
 test "a typed repeat is never the reason that no square fits" {
   var user = User {}
-  expect not user.press("z3\t{down} {down} \t3 3 3 ").contains("No square")
+  expect not user.press("z3{rows_alone}3 3 3 ").contains("No square")
   expect user.search().contains(only_yours)
   _ = user.press("z41 1 20 0 ")
   expect user.search().contains("No square fits: the total is too small.")
@@ -412,7 +415,7 @@ test "a typed repeat is never the reason that no square fits" {
 
 test "a total that equals a cell isn't a repeat" {
   var user = User {}
-  _ = user.press("\t {down} {down} \t7{down.repeat(4)}7 ")
+  _ = user.press("{no_patterns}7{go_to("Total")}7 ")
   expect user.search().contains("Every number is whole and distinct")
 }
 
@@ -445,13 +448,14 @@ test "searching again finds another square just when there's one" {
 
   // The second cell leaves the total open, and the middle one decides it.
   cell = each(1, 4)
-  way_there = "{right}{down.repeat(cell / 3)}"
   var user = User {}, seen = Set<Size>()
   for a in 0..10 {
     for b in 0..10 {
       count = squares_starting(a).count(cells => cells[cell] == b)
       if count == 0 { continue }
-      _ = user.press("z3{a}{way_there}{b} ")
+      _ = user.press("z3{a} ")
+      user.move_to(cell)
+      _ = user.press("{b} ")
       _ = user.search()
       for _ in 0..2 {
         before = user.app.found
@@ -480,7 +484,7 @@ test "a search that times out or is stopped doesn't say that there's no square" 
 
 test "a time-out on a puzzle that has no square suggests fewer patterns" {
   var user = User {}
-  _ = user.press("z6\t{up}{up} \t")
+  _ = user.press("z6{toggle(["Corner blocks"])}")
   expect user.search().contains(
     "Time ran out. A square may or may not exist. Press f to try again, or choose fewer patterns."
   )
@@ -508,7 +512,7 @@ test "a dead end suggests a, if there's a number to move" {
 test "nothing else suggests a" {
   var user = User {}
   screens = [
-    user.press("z3{down.repeat(3)}16\r"),
+    user.press("z3{go_to("Total")}16\r"),
     user.search(),
     user.press("z422 "),
     user.search(),
@@ -525,13 +529,22 @@ test "a is suggested with the whole of a reason, at every size and whatever else
   var rng = random.new(u64(side))
   for count in 1..=min((side * side - 1) / 3, 9) {
     var user = user_with_halves(edit rng, side, count)
-    _ = user.press("{up.repeat(side)}{left.repeat(side)}")
     spare = List
         .filled_by(side * side, cell => cell)
         .first_where(cell => not user.app.puzzle.groups.any(group => group.has(cell)))
       else panic("a cell is in no shape")
-    _ = user.press("{down.repeat(spare / side)}{right.repeat(spare % side)}7\r")
-    for keys in ["", "123456789012", "1/", "1/2/3", "\t{up}", "\t{down.repeat(7)}", "n ", "z"] {
+    user.move_to(spare)
+    _ = user.press("7\r")
+    for keys in [
+      "",
+      "123456789012",
+      "1/",
+      "1/2/3",
+      select_last,
+      select("Every 2×2 block"),
+      "n ",
+      "z",
+    ] {
       screen = user.press(keys)
       reason = words.warning(user.app) else panic("there's no warning")
       expect screen.contains(reason) and screen.contains("a to arrange your")
@@ -541,7 +554,7 @@ test "a is suggested with the whole of a reason, at every size and whatever else
 }
 
 test "the suggestion doesn't cut off the other words either" {
-  screen = screen_after("z3b22/12/1887\r\t{up}")
+  screen = screen_after("z3b22/12/1887\r{select("Every 2×2 block")}")
   expect screen.contains("hard to have both.") and screen.contains("A2 is a fraction.")
   expect screen.contains(suggestion)
 }
@@ -605,7 +618,7 @@ test "with a negative number of mine, a isn't suggested, and says at once why it
   before = user.press(if user.app.puzzle.board.side == 4 { "3 " } else { "7 " })
   expect before.contains("A1 is negative.") and not before.contains(suggestion)
   expect user.press("a").contains("No arrangement fits because -5 is negative.")
-  expect user.press(idle_keys[0]) == before
+  expect user.press(idle_key) == before
   _ = user.press("u")
   expect user.entries() == earlier
 }
@@ -621,7 +634,7 @@ test "a moves a number for Broken diagonals, and none without them" {
   _ = user.press("b22/12/1887\r")
   expect user.search("a").contains("Nothing had to move. Every number is whole and distinct.")
   expect user.entries() == "A1=22 B1=12 C1=18 D1=87" and user.app.found is not none
-  _ = user.press("u{broken_diagonals}")
+  _ = user.press("u{toggle(["Broken diagonals"])}")
   expect user.search("a").count(" from ") == 1 and not user.expect_right_numbers().has(none)
 }
 
@@ -641,21 +654,21 @@ test "a keeps both of a repeated number" {
 
 test "a keeps a total that I typed" {
   var user = User {}
-  _ = user.press("z35{down.repeat(3)}15\r")
+  _ = user.press("z35{go_to("Total")}15\r")
   expect user.search("a").contains("Moved 5 from A1 to B2.") and user.entries() == "B2=5 Total=15"
-  _ = user.press("z35{down.repeat(3)}16\r")
+  _ = user.press("z35{go_to("Total")}16\r")
   expect user.search("a").contains("No arrangement fits") and user.entries() == "A1=5 Total=16"
 }
 
 test "arranging that times out or is stopped changes nothing, and rules nothing out" {
   set_time_limit(120s)
   var user = User {}
-  blank = user.press("z{each(6, 8)}\t{up}{up} \t")
+  blank = user.press("z{each(6, 8)}{toggle(["Corner blocks"])}")
   before = user.press("b22/12/1887\r")
   expect user.press("a").contains("Looking for an arrangement")
   for _ in 0..3 { _ = user.wait(600ms) }
   expect user.wait(1200ms).contains("Time ran out. An arrangement may or may not exist.")
-  expect user.press(idle_keys[0]) == before
+  expect user.press(idle_key) == before
   expect user.press("a{escape}").contains("Stopped. An arrangement may or may not exist.")
   expect user.press("aq").contains(question) and user.press("n") == before
   expect user.press("u") == blank
@@ -663,7 +676,7 @@ test "arranging that times out or is stopped changes nothing, and rules nothing 
 
 test "with no number in a cell, or with a found square, a is just f" {
   var user = User {}
-  _ = user.press(each("", "{down.repeat(4)}34\r", "b22/12/1887\r"))
+  _ = user.press(each("", "{go_to("Total")}34\r", "b22/12/1887\r"))
   if user.app.puzzle.has_typed_cell() { _ = user.search("a") }
   (entries, first) = (user.entries(), user.app.found)
   expect user.search("a").contains("or f to search again")
@@ -704,7 +717,7 @@ test "forced cells flip with my entries, and a second t flips them back" {
   expect user.cells() == "2 9 4 7 5 3 6 1 8" and user.entries() == "A1=2 A2=7 A3=6"
   _ = user.press("t")
   expect user.cells() == "2 7 6 9 5 1 4 3 8" and user.entries() == "A1=2 B1=7 C1=6"
-  expect user.press(idle_keys[0]) == before
+  expect user.press(idle_key) == before
 }
 
 test "a found square flips with no new search, and that's what the card shows" {
@@ -728,8 +741,8 @@ test "a found square flips with no new search, and that's what the card shows" {
 
 test "Ramanujan's square flips, and keeps its six patterns" {
   var user = User {}
-  _ = user.press("\t{down.repeat(4)} {down} {down} \tb22/12/1887\r")
-  _ = user.press("{down}88{right}17{right}9{down}{left}{left}10\r")
+  _ = user.press("{ramanujan_patterns}b22/12/1887\r")
+  _ = user.press("{go_to("A2")}88{right}17{right}9{go_to("A3")}10\r")
   patterns = user.app.puzzle.patterns
   expect user.cells() == "22 12 18 87 88 17 9 25 10 24 89 16 19 86 23 11"
   expect user.press("t").count("[x]") == 6 and user.app.puzzle.patterns == patterns
@@ -752,14 +765,14 @@ test "so is the preview" {
 
 test "t first accepts the number that's being typed, and leaves the cursor and my total" {
   var user = User {}
-  _ = user.press("z5{down.repeat(5)}65{up.repeat(4)}{right.repeat(4)}7t")
-  expect user.entries() == "B5=7 Total=65" and user.press(idle_keys[0]).contains("E2 is open.")
+  _ = user.press("z5{go_to("Total")}65{go_to("E2")}7t")
+  expect user.entries() == "B5=7 Total=65" and user.press(idle_key).contains("E2 is open.")
   expect user.press("1.5t").contains("Nothing was entered.") and user.entries() == "B5=7 Total=65"
 }
 
 test "a flip is one change, even if no number moves" {
-  nine = "{down}{down}{right}{right}9"
-  expect entries_after("z8{nine}{up}{up}{right.repeat(5)}5t") == "C3=9 A8=5"
+  nine = "{go_to("C3")}9"
+  expect entries_after("z8{nine}{go_to("H1")}5t") == "C3=9 A8=5"
   var user = User {}
   expect user.press("z8{nine}t").contains(was_flipped) and user.entries() == "C3=9"
   expect user.press("u").contains("C3 is your 9.") and user.press("u").contains("C3 is open.")
@@ -779,45 +792,43 @@ test "t does nothing wherever else a doesn't" {
   expect user.press("t") == before and user.entries() == "A1=22 B1=12"
 }
 
-const rows_alone = "\t{down} {down} \t"
-
 test "lopsided patterns stay as they are, and force what the flipped numbers give" {
   var user = User {}
-  before = user.press("{rows_alone}n {right} {right} {right} \rb22/12/1887\r")
+  before = user.press("{rows_alone}{draw_shape("A1 B1 C1 D1")}b22/12/1887\r")
   patterns = user.app.puzzle.patterns
   expect user.press("t").contains(was_flipped) and user.app.puzzle.patterns == patterns
   expect user.entries() == "A1=22 A2=12 A3=18 A4=87" and user.expect_right_numbers()[16] is none
-  expect user.press("t{idle_keys[0]}") == before
+  expect user.press("t{idle_key}") == before
 }
 
 test "a flip that contradicts the patterns is refused, with the entries marked where they are" {
   var user = User {}
-  _ = user.press("z3{each(rows_alone, "\t {down} {down} \tn {right} {right} \r{left}{left}")}")
-  earlier = user.press("1{down}2{down}3{right}{right}9{down}")
+  _ = user.press("z3{each(rows_alone, "{no_patterns}{draw_shape("A1 B1 C1")}{go_to("A1")}")}")
+  earlier = user.press("1{down}2{down}3{go_to("C3")}9{down}")
   before = user.press("15{down}")
   screen = user.press("t")
   expect screen.contains("Not flipped:") and screen.contains("A1=1, A2=2, A3=3 and Total=15.")
   expect screen.count("conflict") == 5 and not screen.contains(was_flipped)
-  expect user.press(idle_keys[0]) == before and user.press("u") == earlier
+  expect user.press(idle_key) == before and user.press("u") == earlier
 }
 
 test "a flip is refused if the found square would no longer add up, and that square stays" {
   var user = User {}
 
-  // This is A1, B2 and C2, so it would take the same number in B3 as in C2.
-  shape = "n {down}{right} {right} \r"
+  // This would take the same number in B3 as in C2.
+  shape = draw_shape("A1 B2 C2")
   unsearched = user.press("{each(rows_alone, shape)}b22/12/1887\r")
   expect user.search().contains("Every number is whole and distinct")
-  before = user.press(idle_keys[0])
+  before = user.press(idle_key)
   expect user.press("t").contains("Not flipped: the found square would no longer add up")
-  expect user.press(idle_keys[0]) == before and user.expect_right_card(user.expect_right_numbers())
+  expect user.press(idle_key) == before and user.expect_right_card(user.expect_right_numbers())
   expect user.press("u") == unsearched and user.press("t").contains(was_flipped)
 }
 
 test "a found square flips under lopsided patterns, if it still adds up" {
   var user = User {}
   _ = user.press("z34 9 ")
-  _ = user.press("n{left}{left} {right} {right} \r")
+  _ = user.press(draw_shape("A1 B1 C1"))
   _ = user.search()
   expect user.press("t").contains(was_flipped) and not user.expect_right_numbers().has(none)
 }
@@ -844,18 +855,18 @@ test "it does so wherever t or a has moved the last one" {
 }
 
 test "a number that I typed or nudged isn't the date's" {
-  changes = "{down}{down}{right}50{up}{up}{right}{right}>"
+  changes = "{go_to("B3")}50{go_to("D1")}>"
   expect entries_after("b22/12/1887\r{changes}b9.3.05\r") == "A1=9 B1=3 C1=5 D1=88 B3=50"
-  expect entries_after("{right.repeat(3)}7b9.3.05\rb1.2.03\r") == "A1=1 B1=2 C1=3 D1=7"
+  expect entries_after("{go_to("D1")}7b9.3.05\rb1.2.03\r") == "A1=1 B1=2 C1=3 D1=7"
 
   // Nor is it if it has the date's value again.
   same = each("87\r", "><", "{backspace}87\r")
-  expect entries_after("b22/12/1887\r{right.repeat(3)}{same}b9.3.05\r") == "A1=9 B1=3 C1=5 D1=87"
+  expect entries_after("b22/12/1887\r{go_to("D1")}{same}b9.3.05\r") == "A1=9 B1=3 C1=5 D1=87"
 }
 
 test "a refused date leaves the last one, and doesn't blame it" {
   var user = User {}
-  _ = user.press("{down.repeat(4)}139\rb22/12/1887\r")
+  _ = user.press("{go_to("Total")}139\rb22/12/1887\r")
   expect user.press("b9/3/2005\r").contains("Refused: the date conflicts with Total=139.")
   expect user.entries() == "A1=22 B1=12 C1=18 D1=87 Total=139"
   _ = user.press("b9.3.05\r")
@@ -883,7 +894,7 @@ test "the question keeps the number that's being typed" {
 
 test "with nothing to lose, q quits at once" {
   var user = User {}
-  _ = user.press("{each("", "\t", "\t \t", "z5", "22{escape}", "22 c", "f")}q")
+  _ = user.press("{each("", "\t", toggle(["Rows"]), "z5", "22{escape}", "22 c", "f")}q")
   expect user.session.has_quit()
 }
 
@@ -893,11 +904,18 @@ const modified_keys = ["\x1b[Z", "\x1b[1;5C", "\x19"]
 test "with anything to lose q asks, and any key but y only goes back" {
   // These make an entry, a total, a number being typed, a shape, an unchosen one and a found
   // square.
-  work = each("22 ", "{down.repeat(4)}34 ", "-", "n \r", "n \r\t{up} ", "f")
+  work = each(
+    "22 ",
+    "{go_to("Total")}34 ",
+    "-",
+    draw_shape("A1"),
+    "{draw_shape("A1")}{select("Shape 1")} ",
+    "f",
+  )
   var user = User {}
   _ = user.press(work)
   _ = user.wait(1ms)
-  screen = user.press(idle_keys[0])
+  screen = user.press(idle_key)
   for key in all_keys[..] + idle_keys[..] + modified_keys[..] + ["Y"] {
     expect user.press("q").contains(question)
     expect user.press(key) == screen and not user.session.has_quit()
@@ -972,7 +990,7 @@ test "both kinds of Backspace do the same, wherever they're pressed" (choices: L
     "22",
     "22{up}",
     "22{up}u",
-    "n \r\t{up}",
+    "{draw_shape("A1")}{select("Shape 1")}",
     "n ",
     "z",
     "b",
@@ -994,13 +1012,13 @@ test "both kinds of Backspace do the same, wherever they're pressed" (choices: L
 }
 
 test "a pattern whose groups aren't as long as a row comes with a hint" {
-  expect screen_after("z6\t{up}").contains("hard to have both")
-  expect not screen_after("\t{up}").contains("hard to have both")
+  expect screen_after("z6{select("Every 2×2 block")}").contains("hard to have both")
+  expect not screen_after(select("Every 2×2 block")).contains("hard to have both")
 }
 
 test "choosing a pattern fills cells in plain sight" {
   var user = User {}
-  expect user.press("22 12 18 87 88 \t{up}{up}").contains("2 ▐88▌ ▐a▌")
+  expect user.press("22 12 18 87 88 {select("Corner blocks")}").contains("2 ▐88▌ ▐a▌")
   expect user.press(" ").contains("2 ▐88▌ ▐17▌")
 }
 
@@ -1018,7 +1036,7 @@ fn User.pointed_out(edit self) -> List<Size> {
 
 test "a reason about nine spots shows which they are" {
   var user = User {}
-  _ = user.press("z6\t{down.repeat(3)} \t{down.repeat(6)}201\r")
+  _ = user.press("z6{toggle(["Broken diagonals"])}{go_to("Total")}201\r")
   some(:fraction(spots)) = copy user.app.obstacle else panic("they can all be whole")
   expect spots.size == 9 and user.pointed_out() == spots.sorted()
   expect user.press("").contains("9 starred spots can't all be whole.")
@@ -1029,7 +1047,7 @@ test "a reason about nine spots shows which they are" {
 // sets of that many, and any two of them make a shape.
 fn user_with_halves(edit rng: random.Rng, side: Size, count: Size) -> User {
   var user = User {}
-  _ = user.press("z{side}\t {down} {down} \t{down.repeat(side)}9999\r")
+  _ = user.press("z{side}{no_patterns}{go_to("Total", side)}9999\r")
   cells = rng.sample(List.filled_by(side * side, cell => Size(cell)), 3 * count)
   for left_out in cells.chunks(count) {
     user.app.mode = :drawing(cells.filter(cell => not left_out.has(cell)))
@@ -1050,10 +1068,8 @@ test "each spot of a reason is named or marked, at every size and whatever else 
     expect spots.size == count and user.pointed_out() == spots.sorted()
 
     // The cursor is on one of them, with the preview, a number, a mistake, a shape or a question.
-    spot = spots[rng.below(count)]
-    _ = user.press("{up.repeat(side)}{left.repeat(side)}")
-    _ = user.press("{down.repeat(spot / side)}{right.repeat(spot % side)}")
-    for keys in ["", "123456789012", "1/", "\t{up}", "n ", "z"] {
+    user.move_to(spots[rng.below(count)])
+    for keys in ["", "123456789012", "1/", select_last, "n ", "z"] {
       _ = user.press(keys)
       expect user.pointed_out() == spots.sorted()
       _ = user.press(escape)
@@ -1123,7 +1139,7 @@ fn User.expect_right_flip(edit self) -> Bool {
 fn some_command(edit rng: random.Rng) -> Text {
   arrows = [up, down, left, right]
   match rng.below(12) {
-    0 => "\t{down.repeat(rng.below(10))}{if rng.chance(0.8) { " " } else { backspace }}\t"
+    0 => "{select_at(rng.below(10))}{if rng.chance(0.8) { " " } else { backspace }}\t"
     1 => "n{List.filled_by(rng.between(1, 4), _ => " {arrows[rng.below(2) * 2 + 1]}").join("")} \r{escape}"
     2 => ["c", "z3", "z3", "z4"][rng.below(4)]
     3 | 4 => "u"
@@ -1235,8 +1251,7 @@ fn User.expect_right_date(edit self, edit rng: random.Rng, owners: Owners) -> Ow
 fn User.change_something(edit self, edit rng: random.Rng, owners: Owners) -> Owners? {
   board = @app.puzzle.board
   spot = Size(rng.below(if rng.chance(0.5) { board.side } else { board.spot_count() }))
-  _ = @press("{up.repeat(board.side)}{left.repeat(board.side)}")
-  _ = @press("{down.repeat(spot / board.side)}{right.repeat(spot % board.side)}")
+  @move_to(spot)
   typed = @app.puzzle.typed(spot)
   match rng.below(14) {
     0..=2 => {
@@ -1262,7 +1277,7 @@ fn User.change_something(edit self, edit rng: random.Rng, owners: Owners) -> Own
       next
     }
     12 => {
-      is_refused = @press("\t{down.repeat(rng.below(3))} ").contains("Not chosen")
+      is_refused = @press("{select_at(rng.below(3))} ").contains("Not chosen")
       _ = @press("\t")
       if is_refused { none } else { owners }
     }
@@ -1310,13 +1325,12 @@ test "a is suggested, and searches, just when none of my cells is negative" {
   var rng = random.new(u64(side)), seen = Map<Text, Int>()
   for _ in 0..40 {
     var user = User {}
-    _ = user.press("z{side}\t{down.repeat(rng.below(8))} \t")
+    _ = user.press("z{side}{select_at(rng.below(8))} \t")
     for _ in 0..rng.between(1, 5) {
       // This may be the total, which isn't a cell, or be typed over a negative number.
       row = if rng.chance(0.3) { side } else { rng.below(side) }
-      _ = user.press(
-        "{up.repeat(side)}{left.repeat(side)}{down.repeat(row)}{right.repeat(rng.below(side))}"
-      )
+      column = rng.below(side)
+      user.move_to(if row == side { side * side } else { row * side + column })
       _ = user.press("{rng.between(-3, 9)}{if rng.chance(0.2) { "<" } else { "\r" }}")
     }
 
@@ -1324,7 +1338,7 @@ test "a is suggested, and searches, just when none of my cells is negative" {
     numbers = puzzle.entries.filter(entry => entry.spot < side * side).map(entry => entry.value)
     negatives = numbers.filter(number => number < 0)
     can_help = not numbers.is_empty() and negatives.is_empty()
-    for keys in ["", "1/", "\t{up}", "n ", "z", "f"] {
+    for keys in ["", "1/", select_last, "n ", "z", "f"] {
       _ = user.press(keys)
       screen = user.wait(1ms)
       is_dead_end = screen.contains("No square")

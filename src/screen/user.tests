@@ -3,14 +3,21 @@ import system { FakeDisk }
 import extra/term_ui as ui
 import extra/tui { Frame }
 import /src/app { App }
+import /src/board { Spot }
 import /src/model { Model }
 import /src/search
 import /src/view
+import /test/keyboard { go_to, toggle }
 
 with Fs, Disk, FileInfo, FileControl = FakeDisk.new()
 
 // These keys make a finished 3×3 square.
 pub const lo_shu = "z32 7 6 "
+
+// These keys change the patterns of a fresh square.
+pub const no_patterns = toggle(["Rows", "Columns", "Diagonals"])
+pub const rows_alone = toggle(["Columns", "Diagonals"])
+pub const ramanujan_patterns = toggle(["Corners", "Center", "Corner blocks"])
 
 // The tests of several subjects look for these words.
 pub const only_yours = "Every number is whole, and only yours repeat."
@@ -29,6 +36,11 @@ fn User.frame(edit self) -> Frame {
 pub fn User.press(edit self, keys: Str) -> Text {
   @session.send_keys(keys, uses_alt: false)
   @frame().text().replace("│", " ").words().list().join(" ")
+}
+
+pub fn User.move_to(edit self, spot: Spot) {
+  board = @app.puzzle.board
+  _ = @press(go_to(board.name(spot), board.side))
 }
 
 // Returns the words on the screen after this much time, in which a search gets one round.
