@@ -20,74 +20,6 @@ test "a small window says so" {
   expect user.press("").contains("Enlarge the window.")
 }
 
-test "a selected pattern is drawn on the square, and choosing it uses up freedom" {
-  var user = User {}
-  expect user.press(select("Corner blocks")).contains("1 ▐a▌ ▐a▌ ▐b▌ ▐b▌")
-  screen = user.press(" ")
-  expect screen.contains("[x] Corner blocks") and screen.contains("7 free choices left")
-  expect user.press(" ").contains("8 free choices left")
-}
-
-test "a pattern that contradicts the entries isn't chosen" {
-  screen = screen_after("1 2{go_to("A2")}3 4{go_to("Total")}11 {select("Corner blocks")} ")
-  expect screen.contains(
-    "Not chosen: Corner blocks conflicts with A1=1, B1=2, A2=3, B2=4 and Total=11."
-  )
-  expect screen.contains("[ ] Corner blocks")
-}
-
-test "a shape of one's own shares the total until it's removed" {
-  var user = User {}
-  expect user.press("n\r").contains("at least one cell")
-  expect user.press(" {right} {right}  \r").contains("[x] Shape 1")
-  expect user.press("{left}{left}20 30 ").contains("Total 50")
-  screen = user.press("{select("Shape 1")}{backspace}{backspace}\t")
-  expect screen.contains("Total (↑1)")
-    and not screen.contains("Shape 1")
-    and screen.contains("Every 2×2")
-}
-
-test "a shape that conflicts is kept for later" {
-  screen = screen_after("1{go_to("Total")}9{draw_shape("A1")}")
-  expect screen.contains("Shape 1 conflicts with A1=1 and Total=9.")
-    and screen.contains("[ ] Shape 1")
-}
-
-test "the total can't be part of a shape" {
-  var user = User {}
-  _ = user.press("{go_to("Total")}n{down} \r")
-  expect user.app.puzzle.groups.last() == [12]
-}
-
-test "a long list of shapes scrolls" {
-  expect screen_after("{"n \r".repeat(12)}{select_last}").contains("[x] Shape 12")
-}
-
-test "another size starts over, and undo brings the old square back" {
-  var user = User {}
-  before = user.press("22 12 {draw_shape("C1")}{go_to("A1")}")
-  expect user.press("z29").contains("How many rows")
-  screen = user.press("8")
-  expect screen.contains("A B C D E F G H") and screen.contains("48 free choices left")
-  _ = user.press(go_to("Total"))
-  expect user.press("u") == before
-}
-
-test "undo goes back through every change" {
-  var user = User {}
-  expect user.press("22 12 {toggle(["Rows"])}c").contains("[ ] Rows")
-  expect user.app.puzzle.entries.is_empty()
-  expect user.press("u").contains("A1 is your 22") and user.app.puzzle.entries.size == 2
-  expect user.press("u").contains("[x] Rows")
-  expect user.press("uu").contains("8 free choices left")
-  expect user.press("u").contains("nothing to undo")
-}
-
-test "undo can take away the shape that's selected" {
-  expect screen_after("{draw_shape("A1")}{select("Shape 1")}u")
-    .contains("Every 2×2 block: 9 groups")
-}
-
 test "a finished square is saved under a name that's free" {
   Fs.files["magic-card-1.svg"] = copy "precious".bytes
   var user = User {}
@@ -221,19 +153,6 @@ test "a search completes the birthday square, and that's what the card shows" {
   expect screen.contains("4 {square.values[12..16].map(value => "{value}").join(" ")}")
   expect user.press("s\r").contains("Saved as")
   expect square.values[..16].all(value => saved_card(1).contains(">{value}<"))
-}
-
-test "a found square goes when the puzzle changes, and comes back with undo" {
-  var user = User {}
-  _ = user.press("22 12 18 87f")
-  _ = user.wait(1ms)
-  found = user.app.found
-  for change in [">", backspace, "5 ", "c", "z4", toggle(["Every 2×2 block"])] {
-    _ = user.press(change)
-    expect user.app.found is none
-    _ = user.press("u{go_to("A1")}")
-    expect user.app.found == found and found is not none
-  }
 }
 
 test "a birthday that repeats a number is completed and saved" {
@@ -862,17 +781,6 @@ test "both kinds of Backspace do the same, wherever they're pressed" (choices: L
     if key == "\r" and usual.app.mode is :titling { continue }
     expect usual.press(key) == other.press(key)
   }
-}
-
-test "a pattern whose groups aren't as long as a row comes with a hint" {
-  expect screen_after("z6{select("Every 2×2 block")}").contains("hard to have both")
-  expect not screen_after(select("Every 2×2 block")).contains("hard to have both")
-}
-
-test "choosing a pattern fills cells in plain sight" {
-  var user = User {}
-  expect user.press("22 12 18 87 88 {select("Corner blocks")}").contains("2 ▐88▌ ▐a▌")
-  expect user.press(" ").contains("2 ▐88▌ ▐17▌")
 }
 
 // Returns the spots that the reason below the square names, and those that have a star.

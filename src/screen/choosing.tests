@@ -1,0 +1,57 @@
+// Choosing patterns, and drawing and removing shapes.
+import /test/keyboard { backspace, down, draw_shape, go_to, left, right, select, select_last }
+import ./user { User, screen_after }
+
+test "a selected pattern is drawn on the square, and choosing it uses up freedom" {
+  var user = User {}
+  expect user.press(select("Corner blocks")).contains("1 ▐a▌ ▐a▌ ▐b▌ ▐b▌")
+  screen = user.press(" ")
+  expect screen.contains("[x] Corner blocks") and screen.contains("7 free choices left")
+  expect user.press(" ").contains("8 free choices left")
+}
+
+test "choosing a pattern fills cells in plain sight" {
+  var user = User {}
+  expect user.press("22 12 18 87 88 {select("Corner blocks")}").contains("2 ▐88▌ ▐a▌")
+  expect user.press(" ").contains("2 ▐88▌ ▐17▌")
+}
+
+test "a pattern whose groups aren't as long as a row comes with a hint" {
+  expect screen_after("z6{select("Every 2×2 block")}").contains("hard to have both")
+  expect not screen_after(select("Every 2×2 block")).contains("hard to have both")
+}
+
+test "a pattern that contradicts the entries isn't chosen" {
+  screen = screen_after("1 2{go_to("A2")}3 4{go_to("Total")}11 {select("Corner blocks")} ")
+  expect screen.contains(
+    "Not chosen: Corner blocks conflicts with A1=1, B1=2, A2=3, B2=4 and Total=11."
+  )
+  expect screen.contains("[ ] Corner blocks")
+}
+
+test "a shape of one's own shares the total until it's removed" {
+  var user = User {}
+  expect user.press("n\r").contains("at least one cell")
+  expect user.press(" {right} {right}  \r").contains("[x] Shape 1")
+  expect user.press("{left}{left}20 30 ").contains("Total 50")
+  screen = user.press("{select("Shape 1")}{backspace}{backspace}\t")
+  expect screen.contains("Total (↑1)")
+    and not screen.contains("Shape 1")
+    and screen.contains("Every 2×2")
+}
+
+test "a shape that conflicts is kept for later" {
+  screen = screen_after("1{go_to("Total")}9{draw_shape("A1")}")
+  expect screen.contains("Shape 1 conflicts with A1=1 and Total=9.")
+    and screen.contains("[ ] Shape 1")
+}
+
+test "the total can't be part of a shape" {
+  var user = User {}
+  _ = user.press("{go_to("Total")}n{down} \r")
+  expect user.app.puzzle.groups.last() == [12]
+}
+
+test "a long list of shapes scrolls" {
+  expect screen_after("{"n \r".repeat(12)}{select_last}").contains("[x] Shape 12")
+}
