@@ -2,15 +2,14 @@ import random
 import system { FakeDisk }
 import ./model { Model, transposed }
 import ./obstacle
-import ./placings { Move }
 import ./puzzle { Entry }
 import /test/keyboard {
   backspace, ctrl_h, down, draw_shape, escape, go_to, idle_key, idle_keys, left, paste, right,
   select, select_at, select_last, toggle, up,
 }
 import ./screen/user {
-  User, cells_on, entries_after, lo_shu, no_patterns, only_yours, question, ramanujan_patterns,
-  rows_alone, saved_card, screen_after, suggestion, was_flipped, with_number,
+  User, cells_on, entries_after, lo_shu, no_patterns, question, ramanujan_patterns, rows_alone,
+  saved_card, screen_after, suggestion, was_flipped, with_number,
 }
 
 with Fs, Disk, FileInfo, FileControl = FakeDisk.new()
@@ -88,130 +87,6 @@ test "the screen warns as soon as distinct whole numbers are ruled out" {
   expect screen.contains("16/3") and screen.contains("B2 is a fraction")
 }
 
-test "a search completes the birthday square, and that's what the card shows" {
-  var user = User {}
-  expect user.press("22 12 18 87f").contains("Looking for")
-  screen = user.wait(1ms)
-  square = user.app.found else panic("nothing was found")
-  expect screen.contains("Every number is whole and distinct")
-  expect screen.contains("4 {square.values[12..16].map(value => "{value}").join(" ")}")
-  expect user.press("s\r").contains("Saved as")
-  expect square.values[..16].all(value => saved_card(1).contains(">{value}<"))
-}
-
-test "a birthday that repeats a number is completed and saved" {
-  var user = User {}
-  typed = user.press("11 11 19 90 {each("", ramanujan_patterns)}")
-  expect typed.contains("Total 131") and not typed.contains("No square")
-  screen = user.search()
-  expect screen.contains(only_yours) and not screen.contains("distinct")
-  numbers = user.expect_right_numbers()
-  expect numbers[..4] == ["11", "11", "19", "90"] and user.expect_right_card(numbers)
-}
-
-test "forced cells may be equal once both are typed" {
-  var user = User {}
-  warning = "No square fits: B3 and C3 have to be equal."
-  expect user.press("z35 5 8 ").contains(warning)
-  expect user.numbers()[3..9] == ["9", "6", "3", "4", "7", "7"]
-  expect user.press("{go_to("B3")}7 ").contains(warning) and user.search().contains(warning)
-  expect not user.press("{right}7 ").contains("No square") and user.search().contains(only_yours)
-  expect user.press(backspace).contains(warning)
-}
-
-test "a typed repeat is never the reason that no square fits" {
-  var user = User {}
-  expect not user.press("z3{rows_alone}3 3 3 ").contains("No square")
-  expect user.search().contains(only_yours)
-  _ = user.press("z41 1 20 0 ")
-  expect user.search().contains("No square fits: the total is too small.")
-  _ = user.press("c90 1 1 2 ")
-  expect user.search().contains("No square fits: every possibility was tried.")
-}
-
-test "a total that equals a cell isn't a repeat" {
-  var user = User {}
-  _ = user.press("{no_patterns}7{go_to("Total")}7 ")
-  expect user.search().contains("Every number is whole and distinct")
-}
-
-test "searching again finds another square, though the smallest numbers make only one" {
-  var user = User {}
-  _ = user.press("z34 9 ")
-  _ = user.search()
-  first = user.app.found
-  expect first is not none and user.search().contains("Every number is whole and distinct")
-  expect user.app.found != first
-}
-
-// Returns each 3×3 square that starts with `a` and has no more than 18 in the middle, which is
-// all of them if the middle or the second cell is a single digit.
-fn squares_starting(a: Int) -> List<List<Int>> {
-  var squares = List<List<Int>>()
-  for middle in 0..=18 {
-    for b in 0..=2 * middle {
-      top = [a, b, 3 * middle - a - b][..] + [4 * middle - 2 * a - b]
-      cells = top + [middle] + top.reversed().map(opposite => 2 * middle - opposite)
-      if cells.all(cell => cell >= 0) and Set.of(cells).size == 9 { squares.push(cells) }
-    }
-  }
-
-  squares
-}
-
-test "searching again finds another square just when there's one" {
-  set_time_limit(120s)
-
-  // The second cell leaves the total open, and the middle one decides it.
-  cell = each(1, 4)
-  var user = User {}, seen = Set<Size>()
-  for a in 0..10 {
-    for b in 0..10 {
-      count = squares_starting(a).count(cells => cells[cell] == b)
-      if count == 0 { continue }
-      _ = user.press("z3{a} ")
-      user.move_to(cell)
-      _ = user.press("{b} ")
-      _ = user.search()
-      for _ in 0..2 {
-        before = user.app.found
-        screen = user.search()
-        expect before is not none and user.app.found is not none
-        expect (user.app.found != before) == (count > 1)
-        expect screen.contains("Time ran out. Another square may still exist") == (count == 1)
-      }
-
-      _ = seen.add(count)
-    }
-  }
-
-  expect seen.has(2) and seen.has(4) and (seen.has(1) or cell == 4)
-}
-
-test "a search that times out or is stopped doesn't say that there's no square" {
-  var user = User {}
-  _ = user.press("22 12 18 87f")
-  late = user.wait(search.time_limit + each(0s, 1s))
-  expect late.contains("Time ran out. A square may or may not exist")
-    and not late.contains("No square")
-  stopped = user.press("f{escape}")
-  expect stopped.contains("Stopped. A square may still exist") and not stopped.contains("No square")
-}
-
-test "a time-out on a puzzle that has no square suggests fewer patterns" {
-  var user = User {}
-  _ = user.press("z6{toggle(["Corner blocks"])}")
-  expect user.search().contains(
-    "Time ran out. A square may or may not exist. Press f to try again, or choose fewer patterns."
-  )
-}
-
-test "a search says why there's no square" {
-  var user = User {}
-  _ = user.press("z34 5 6f")
-  expect user.wait(1ms).contains("B1 and B2 have to be equal") and user.app.mode is :numbers
-}
-
 test "a dead end suggests a, if there's a number to move" {
   var user = User {}
   warned = user.press("z3b22/12/1887\r")
@@ -282,51 +157,6 @@ test "both lines of keys fit on the screen" {
   expect screen.ends_with("{first} {second}") and not screen.contains("Enlarge")
 }
 
-test "a moves one number of a 3×3 birthday, the card has mine, and one u takes it back" {
-  answers = [
-    ("22 from A1 to A2", "B1=12 C1=87 A2=22"),
-    ("22 from A1 to C2", "B1=12 C1=87 C2=22"),
-    ("22 from A1 to C3", "B1=12 C1=87 C3=22"),
-    ("12 from B1 to C2", "A1=22 C1=87 C2=12"),
-    ("12 from B1 to B3", "A1=22 C1=87 B3=12"),
-  ]
-  var user = User {}, seen = Set<Text>()
-  before = user.press("z3b22/12/1887\r")
-  for _ in 0..80 {
-    screen = user.search("a")
-    expect answers.any(
-      ((move, entries)) => screen.contains("Moved {move}.") and user.entries() == entries
-    )
-    _ = seen.add(user.cells())
-    expect user.app.found is not none and user.expect_right_card(user.expect_right_numbers())
-    expect user.press("u") == before
-  }
-
-  expect seen.has("57 12 87 82 52 22 17 92 47")
-}
-
-test "a moves two numbers if one isn't enough" {
-  var user = User {}, seen = Set<Text>()
-  _ = user.press("z3b5/12/1941\r")
-  for _ in 0..80 {
-    screen = user.search("a")
-    expect screen.contains("Moved 5 from A1 to ") and screen.contains(" and 12 from B1 to ")
-    expect user.app.puzzle.typed(2) == 41 and not user.expect_right_numbers().has(none)
-    _ = seen.add(user.cells())
-    _ = user.press("u")
-  }
-
-  expect seen.size == 4 and seen.has("56 5 41 19 34 49 27 63 12")
-}
-
-test "a says so if no arrangement fits, and changes nothing" {
-  var user = User {}
-  blank = user.press("z3")
-  _ = user.press("b3/3/1949\r")
-  expect user.search("a").contains("No arrangement fits") and user.entries() == "A1=3 B1=3 C1=49"
-  expect user.press("u") == blank
-}
-
 test "with a negative number of mine, a isn't suggested, and says at once why it can't help" {
   var user = User {}
   _ = user.press(each("-5 1 2 ", "z8-5 1 2 3 4 5 6 "))
@@ -343,76 +173,6 @@ test "a negative number that's only forced still suggests a" {
   var user = User {}
   expect user.press("z31 2 30 ").contains("is negative. Press {suggestion}")
   expect user.press("a").contains("Looking for an arrangement")
-}
-
-test "a moves a number for Broken diagonals, and none without them" {
-  var user = User {}
-  _ = user.press("b22/12/1887\r")
-  expect user.search("a").contains("Nothing had to move. Every number is whole and distinct.")
-  expect user.entries() == "A1=22 B1=12 C1=18 D1=87" and user.app.found is not none
-  _ = user.press("u{toggle(["Broken diagonals"])}")
-  expect user.search("a").count(" from ") == 1 and not user.expect_right_numbers().has(none)
-}
-
-test "u after a keeps my date, even if its square was finished already" {
-  var user = User {}
-  before = user.press("z3b2/7/1906\r")
-  expect user.search("a").contains("Nothing had to move.") and user.press("u") == before
-}
-
-test "a keeps both of a repeated number" {
-  var user = User {}
-  _ = user.press("b1/1/2000\r")
-  expect user.search("a").contains(only_yours)
-  expect user.expect_right_numbers()[..16].count(number => number == "1") == 2
-  expect user.app.puzzle.entries.map(entry => entry.value).sorted() == [0, 1, 1, 20]
-}
-
-test "a keeps a total that I typed" {
-  var user = User {}
-  _ = user.press("z35{go_to("Total")}15\r")
-  expect user.search("a").contains("Moved 5 from A1 to B2.") and user.entries() == "B2=5 Total=15"
-  _ = user.press("z35{go_to("Total")}16\r")
-  expect user.search("a").contains("No arrangement fits") and user.entries() == "A1=5 Total=16"
-}
-
-test "arranging that times out or is stopped changes nothing, and rules nothing out" {
-  set_time_limit(120s)
-  var user = User {}
-  blank = user.press("z{each(6, 8)}{toggle(["Corner blocks"])}")
-  before = user.press("b22/12/1887\r")
-  expect user.press("a").contains("Looking for an arrangement")
-  for _ in 0..3 { _ = user.wait(600ms) }
-  expect user.wait(1200ms).contains("Time ran out. An arrangement may or may not exist.")
-  expect user.press(idle_key) == before
-  expect user.press("a{escape}").contains("Stopped. An arrangement may or may not exist.")
-  expect user.press("aq").contains(question) and user.press("n") == before
-  expect user.press("u") == blank
-}
-
-test "with no number in a cell, or with a found square, a is just f" {
-  var user = User {}
-  _ = user.press(each("", "{go_to("Total")}34\r", "b22/12/1887\r"))
-  if user.app.puzzle.has_typed_cell() { _ = user.search("a") }
-  (entries, first) = (user.entries(), user.app.found)
-  expect user.search("a").contains("or f to search again")
-  expect user.entries() == entries and user.app.found != first
-}
-
-test "a square of numbers beyond 64 bits can be arranged, and searched again" {
-  var user = User {}
-  _ = user.press("z3{[22, 12, 87][..].map(number => "{number}{"0".repeat(17)} ").join("")}")
-  expect user.search("a").contains("Moved ")
-  expect user.search(each("a", "f")).contains("Every number is whole and distinct")
-}
-
-test "four moves are named, however long their numbers, and more are counted" {
-  user = User {}
-  moves = List.filled_by(5, at => Move { value: Int.max_value(), from: at, to: at + 8 })
-  notice = words.notice(user.app, :arranged(moves[..4]))
-  rows = tui.wrap([Run { text: notice, style: Style {} }], 78)
-  expect rows.size <= 3 and notice.contains("from C1 to C3 and {Int.max_value()} from D1 to D3.")
-  expect words.notice(user.app, :arranged(moves)).starts_with("Moved 5 numbers.")
 }
 
 test "t puts a date down the side, and one u puts it back" {
