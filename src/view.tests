@@ -5,7 +5,7 @@ import ./obstacle
 import ./puzzle { Entry }
 import /test/keyboard {
   backspace, ctrl_h, down, draw_shape, escape, go_to, idle_key, idle_keys, left, paste, right,
-  select, select_at, select_last, toggle, up,
+  select, select_at, toggle, up,
 }
 import ./screen/user {
   User, cells_on, entries_after, lo_shu, no_patterns, question, ramanujan_patterns, rows_alone,
@@ -49,21 +49,6 @@ test "a card's title can be pasted" {
   expect user.press("\r").contains("Saved as") and saved_card(1).contains(">For q 50<")
 }
 
-test "a blank square suggests b" {
-  expect screen_after(each("", "z8", "22 c", "z3{toggle(["Broken diagonals"])}"))
-    .contains("Press b to type")
-  expect not screen_after(each("2", "22 ")).contains("Press b")
-}
-
-test "so does a date that's typed into a cell, which enters nothing" {
-  var user = User {}
-  expect user.press(each("22/12/1887", "2005-03-09", "9.3.05"))
-    .contains("Esc and then b to type a date.")
-  screen = user.press(each("\r", "b"))
-  expect screen.contains("Nothing was entered.") and screen.contains("Press b to type a date.")
-  expect user.entries() == "" and user.press("b").contains("Date:")
-}
-
 test "nothing is saved for an open square, or after Esc" {
   expect screen_after("22s").contains("needs a finished square")
   expect not screen_after("{lo_shu}sHello{escape}").contains("Title of the card")
@@ -78,101 +63,11 @@ test "a card that can't be saved is reported, and can be saved later" {
   expect user.press("s\r").contains("Saved as") and saved_card(1).contains(">Hello<")
 }
 
-test "the screen warns as soon as distinct whole numbers are ruled out" {
-  var user = User {}
-  expect user.press("z34 5 6 ")
-    .contains("No square of distinct whole numbers fits: B1 and B2 have to be equal.")
-  expect not user.press("u").contains("No square")
-  screen = user.press("z3{go_to("Total")}16 ")
-  expect screen.contains("16/3") and screen.contains("B2 is a fraction")
-}
-
-test "a dead end suggests a, if there's a number to move" {
-  var user = User {}
-  warned = user.press("z3b22/12/1887\r")
-  expect warned.contains(
-    "No square of distinct whole numbers fits: A2 is a fraction. Press {suggestion}"
-  )
-  expect user.search().contains("A2 is a fraction. Press {suggestion}")
-  _ = user.press("z490 1 2 3 ")
-  expect user.search().contains("every possibility was tried. Press {suggestion}")
-  _ = user.press("c22 12 18 87f")
-  expect user.wait(search.time_limit).contains("fewer patterns. Press {suggestion}")
-}
-
-test "nothing else suggests a" {
-  var user = User {}
-  screens = [
-    user.press("z3{go_to("Total")}16\r"),
-    user.search(),
-    user.press("z422 "),
-    user.search(),
-  ]
-  expect screens[0].contains("No square") and not screens.any(screen => screen.contains(suggestion))
-  _ = user.press("f")
-  late = user.wait(search.time_limit)
-  expect late.contains("Time ran out.") and not late.contains(suggestion)
-}
-
-test "a is suggested with the whole of a reason, at every size and whatever else is shown" {
-  set_time_limit(120s)
-  side = each(3..=8)
-  var rng = random.new(u64(side))
-  for count in 1..=min((side * side - 1) / 3, 9) {
-    var user = user_with_halves(edit rng, side, count)
-    spare = List
-        .filled_by(side * side, cell => cell)
-        .first_where(cell => not user.app.puzzle.groups.any(group => group.has(cell)))
-      else panic("a cell is in no shape")
-    user.move_to(spare)
-    _ = user.press("7\r")
-    for keys in [
-      "",
-      "123456789012",
-      "1/",
-      "1/2/3",
-      select_last,
-      select("Every 2×2 block"),
-      "n ",
-      "z",
-    ] {
-      screen = user.press(keys)
-      reason = words.warning(user.app) else panic("there's no warning")
-      expect screen.contains(reason) and screen.contains("a to arrange your")
-      _ = user.press(escape)
-    }
-  }
-}
-
-test "the suggestion doesn't cut off the other words either" {
-  screen = screen_after("z3b22/12/1887\r{select("Every 2×2 block")}")
-  expect screen.contains("hard to have both.") and screen.contains("A2 is a fraction.")
-  expect screen.contains(suggestion)
-}
-
 test "both lines of keys fit on the screen" {
   screen = screen_after(each("", "z8"))
   first = "arrows move 0-9 type Enter OK Del erase < > nudge b date a arrange"
   second = "t flip Tab patterns n shape f find s save z size c clear u undo q quit"
   expect screen.ends_with("{first} {second}") and not screen.contains("Enlarge")
-}
-
-test "with a negative number of mine, a isn't suggested, and says at once why it can't help" {
-  var user = User {}
-  _ = user.press(each("-5 1 2 ", "z8-5 1 2 3 4 5 6 "))
-  earlier = user.entries()
-  before = user.press(if user.app.puzzle.board.side == 4 { "3 " } else { "7 " })
-  expect before.contains("A1 is negative.") and not before.contains(suggestion)
-  expect user.press("a").contains("No arrangement fits because -5 is negative.")
-  expect user.press(idle_key) == before
-  _ = user.press("u")
-  expect user.entries() == earlier
-}
-
-test "a negative number that's only forced still suggests a" {
-  var user = User {}
-  expect user.press("z31 2 30 ").contains("is negative. Press {suggestion}")
-  expect user.press("a").contains("Looking for an arrangement")
 }
 
 test "t puts a date down the side, and one u puts it back" {
@@ -447,61 +342,6 @@ test "both kinds of Backspace do the same, wherever they're pressed" (choices: L
   }
 }
 
-// Returns the spots that the reason below the square names, and those that have a star.
-fn User.pointed_out(edit self) -> List<Size> {
-  board = @app.puzzle.board
-  screen = @press("")
-  reason = screen.cut_text(" fits: ").1 else ""
-  names = reason.replace("…", " ").replace(",", " ").words().map(word => copy word)
-  shown = @tiles()
-  List
-    .filled_by(board.spot_count(), spot => Size(spot))
-    .filter(spot => names.has(board.name(spot)) or shown[spot].starts_with("*"))
-}
-
-test "a reason about nine spots shows which they are" {
-  var user = User {}
-  _ = user.press("z6{toggle(["Broken diagonals"])}{go_to("Total")}201\r")
-  some(:fraction(spots)) = copy user.app.obstacle else panic("they can all be whole")
-  expect spots.size == 9 and user.pointed_out() == spots.sorted()
-  expect user.press("").contains("9 starred spots can't all be whole.")
-  expect user.press("s").contains("needs a finished square") and user.pointed_out().is_empty()
-}
-
-// Returns a user whose puzzle needs `count` cells to add up to half of an odd total. It has three
-// sets of that many, and any two of them make a shape.
-fn user_with_halves(edit rng: random.Rng, side: Size, count: Size) -> User {
-  var user = User {}
-  _ = user.press("z{side}{no_patterns}{go_to("Total", side)}9999\r")
-  cells = rng.sample(List.filled_by(side * side, cell => Size(cell)), 3 * count)
-  for left_out in cells.chunks(count) {
-    user.app.mode = :drawing(cells.filter(cell => not left_out.has(cell)))
-    _ = user.press("\r")
-  }
-
-  user
-}
-
-test "each spot of a reason is named or marked, at every size and whatever else is shown" {
-  set_time_limit(120s)
-  side = each(3..=8)
-  var rng = random.new(u64(side))
-  for count in 1..=side * side / 3 {
-    var user = user_with_halves(edit rng, side, count)
-    some(:fraction(spots)) = copy user.app.obstacle else panic("they can all be whole")
-    _ = user.search()
-    expect spots.size == count and user.pointed_out() == spots.sorted()
-
-    // The cursor is on one of them, with the preview, a number, a mistake, a shape or a question.
-    user.move_to(spots[rng.below(count)])
-    for keys in ["", "123456789012", "1/", select_last, "n ", "z"] {
-      _ = user.press(keys)
-      expect user.pointed_out() == spots.sorted()
-      _ = user.press(escape)
-    }
-  }
-}
-
 // Types a number and a key that accepts it. Returns false if the model says that it's refused.
 fn User.expect_right_entry(edit self, value: Int, key: Str) -> Bool {
   before = copy @app
@@ -613,47 +453,4 @@ test "through a long session, the screen and the cards agree with the model" {
   }
 
   expect seen.has("moved") and seen.has("not flipped")
-}
-
-test "a is suggested, and searches, just when none of my cells is negative" {
-  set_time_limit(120s)
-  side = each(3..=8)
-  var rng = random.new(u64(side)), seen = Map<Text, Int>()
-  for _ in 0..40 {
-    var user = User {}
-    _ = user.press("z{side}{select_at(rng.below(8))} \t")
-    for _ in 0..rng.between(1, 5) {
-      // This may be the total, which isn't a cell, or be typed over a negative number.
-      row = if rng.chance(0.3) { side } else { rng.below(side) }
-      column = rng.below(side)
-      user.move_to(if row == side { side * side } else { row * side + column })
-      _ = user.press("{rng.between(-3, 9)}{if rng.chance(0.2) { "<" } else { "\r" }}")
-    }
-
-    puzzle = copy user.app.puzzle
-    numbers = puzzle.entries.filter(entry => entry.spot < side * side).map(entry => entry.value)
-    negatives = numbers.filter(number => number < 0)
-    can_help = not numbers.is_empty() and negatives.is_empty()
-    for keys in ["", "1/", select_last, "n ", "z", "f"] {
-      _ = user.press(keys)
-      screen = user.wait(1ms)
-      is_dead_end = screen.contains("No square")
-      expect screen.contains("a to arrange your") == (is_dead_end and can_help)
-      if is_dead_end and can_help { seen.increment("suggested") }
-      _ = user.press(escape)
-    }
-
-    screen = user.press("a")
-    if negatives.is_empty() {
-      expect user.app.mode is :searching(_, _)
-    } else {
-      expect negatives.any(
-        number => screen.contains("No arrangement fits because {number} is negative.")
-      )
-      expect user.app.mode is :numbers and user.app.puzzle == puzzle
-      seen.increment("negative")
-    }
-  }
-
-  expect seen.has("suggested") and seen.has("negative")
 }

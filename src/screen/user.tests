@@ -1,4 +1,5 @@
 // A user at the workshop, who presses keys and reads the screen. The tests in this folder share it.
+import random
 import system { FakeDisk }
 import extra/term_ui as ui
 import extra/tui { Frame }
@@ -59,6 +60,20 @@ pub fn User.search(edit self, key: Str = "f") -> Text {
 pub fn screen_after(keys: Str) -> Text {
   var user = User {}
   user.press(keys)
+}
+
+// Returns a user whose puzzle needs `count` cells to add up to half of an odd total. It has three
+// sets of that many, and any two of them make a shape.
+pub fn user_with_halves(edit rng: random.Rng, side: Size, count: Size) -> User {
+  var user = User {}
+  _ = user.press("z{side}{no_patterns}{go_to("Total", side)}9999\r")
+  cells = rng.sample(List.filled_by(side * side, cell => Size(cell)), 3 * count)
+  for left_out in cells.chunks(count) {
+    user.app.mode = :drawing(cells.filter(cell => not left_out.has(cell)))
+    _ = user.press("\r")
+  }
+
+  user
 }
 
 // Returns the entries in reading order, as in "A1=22 Total=139".
