@@ -8,7 +8,7 @@ import /src/board { Spot }
 import /src/model { Model }
 import /src/search
 import /src/view
-import /test/keyboard { go_to, toggle }
+import /test/keyboard { backspace, down, escape, go_to, left, right, toggle, up }
 
 with Fs, Disk, FileInfo, FileControl = FakeDisk.new()
 
@@ -19,6 +19,41 @@ pub const lo_shu = "z32 7 6 "
 pub const no_patterns = toggle(["Rows", "Columns", "Diagonals"])
 pub const rows_alone = toggle(["Columns", "Diagonals"])
 pub const ramanujan_patterns = toggle(["Corners", "Center", "Corner blocks"])
+
+// Every kind of key that does something, and a few that have no place in a number.
+pub const all_keys = [
+  "0",
+  "1",
+  "7",
+  "3",
+  "4",
+  "-",
+  " ",
+  " ",
+  "\r",
+  "\t",
+  up,
+  down,
+  left,
+  right,
+  backspace,
+  escape,
+  "a",
+  "b",
+  "n",
+  "z",
+  "c",
+  "u",
+  "f",
+  "t",
+  "s",
+  "q",
+  "<",
+  ">",
+  ".",
+  "年",
+  "\u{301}",
+]
 
 // The tests of several subjects look for these words.
 pub const only_yours = "Every number is whole, and only yours repeat."
