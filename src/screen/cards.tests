@@ -20,6 +20,11 @@ test "a card's title can be pasted" {
   expect user.press("\r").contains("Saved as") and saved_card(1).contains(">For q 50<")
 }
 
+test "a title of only spaces gives the usual one" {
+  expect screen_after("{lo_shu}s   \r").contains("Saved as")
+  expect saved_card(1).contains(">A magic square for you<")
+}
+
 test "a found square's card counts a group once, though two patterns have it" {
   var user = User {}
   _ = user.press(toggle(["Center", "Corner blocks", "Every 2×2 block"]))

@@ -1,5 +1,7 @@
 // Choosing patterns, and drawing and removing shapes.
-import /test/keyboard { backspace, down, draw_shape, go_to, left, right, select, select_last }
+import /test/keyboard {
+  backspace, down, draw_shape, escape, go_to, left, right, select, select_last,
+}
 import ./user { User, screen_after }
 
 test "a selected pattern is drawn on the square, and choosing it uses up freedom" {
@@ -8,6 +10,17 @@ test "a selected pattern is drawn on the square, and choosing it uses up freedom
   screen = user.press(" ")
   expect screen.contains("[x] Corner blocks") and screen.contains("7 free choices left")
   expect user.press(" ").contains("8 free choices left")
+}
+
+test "the screen describes the selected pattern, Enter chooses it, and Left goes back" {
+  var user = User {}
+  expect user.press(select_last)
+    .contains("Every 2×2 block: 9 groups that needn't add up to the total. Not all are drawn.")
+  screen = user.press("\r")
+  expect screen.contains(
+    "Every 2×2 block: 9 groups that must add up to the total. Not all are drawn."
+  )
+  expect screen.contains("5 free choices left") and user.press(left).contains("A1 is open.")
 }
 
 test "choosing a pattern fills cells in plain sight" {
@@ -38,6 +51,27 @@ test "a shape of one's own shares the total until it's removed" {
   expect screen.contains("Total (↑1)")
     and not screen.contains("Shape 1")
     and screen.contains("Every 2×2")
+}
+
+test "Space adds a cell to a shape or takes it out, and Esc adds no shape" {
+  var user = User {}
+  expect user.press("n {right} ").contains("You have 2.")
+  expect user.press(" ").contains("You have 1.")
+  screen = user.press(escape)
+  expect not screen.contains("Shape 1") and screen.contains("8 free choices left")
+}
+
+// Reads the names of the chosen shapes off the list, from the top.
+fn User.shape_names(edit self) -> List<Text> {
+  @press("").split_text("[x] Shape ").list()[1..].map(rest => "Shape {rest.cut(' ').0}")
+}
+
+test "a new shape takes the first name that's free, and goes at the end of the list" {
+  var user = User {}
+  _ = user.press("{draw_shape("A1")}{draw_shape("B1")}")
+  expect user.shape_names() == ["Shape 1", "Shape 2"]
+  _ = user.press("{select("Shape 1")}{backspace}\t{draw_shape("C1")}")
+  expect user.shape_names() == ["Shape 2", "Shape 1"]
 }
 
 test "a shape that conflicts is kept for later" {

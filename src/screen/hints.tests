@@ -33,6 +33,14 @@ test "a dead end suggests a, if there's a number to move" {
   expect user.wait(search.time_limit).contains("fewer patterns. Press {suggestion}")
 }
 
+test "in the list of patterns, the hint says to go back to the square, since a does nothing" {
+  var user = User {}
+  listing = user.press("z3b22/12/1887\r\t")
+  expect listing.contains("A2 is a fraction. Back in the square, press {suggestion}")
+  expect user.press("a") == listing
+  expect user.press("\t").contains("A2 is a fraction. Press {suggestion}")
+}
+
 test "a isn't suggested with only a total typed, or beside a found square" {
   var user = User {}
   screens = [
@@ -63,6 +71,11 @@ test "a negative number that's only forced still suggests a" {
   var user = User {}
   expect user.press("z31 2 30 ").contains("is negative. Press {suggestion}")
   expect user.press("a").contains("Looking for an arrangement")
+}
+
+test "a negative total doesn't keep a from being suggested" {
+  screen = screen_after("7{go_to("Total")}-34\r")
+  expect screen.contains("the total is too small. Press {suggestion}")
 }
 
 test "a is suggested, and searches, just when none of my cells is negative" {

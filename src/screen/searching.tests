@@ -2,7 +2,9 @@
 import system { FakeDisk }
 import /src/search
 import /test/keyboard { backspace, escape, go_to, right, toggle }
-import ./user { User, no_patterns, only_yours, ramanujan_patterns, rows_alone, saved_card }
+import ./user {
+  User, no_patterns, only_yours, ramanujan_patterns, rows_alone, saved_card, suggestion,
+}
 
 with Fs, Disk, FileInfo, FileControl = FakeDisk.new()
 
@@ -75,6 +77,23 @@ test "a time-out on a puzzle that has no square suggests fewer patterns" {
   expect user.search().contains(
     "Time ran out. A square may or may not exist. Press f to try again, or choose fewer patterns."
   )
+}
+
+test "numbers that are too large to search with rule nothing out, and don't suggest a" {
+  var user = User {}
+  _ = user.press("281474976710657")
+  screen = user.search()
+  expect screen.contains("These numbers are too large to search with. A square may still exist.")
+  expect not screen.contains(suggestion)
+}
+
+test "stopping the search for another square leaves the one that was found" {
+  var user = User {}
+  expect user.press("z33 4 ").contains("1 free choice left")
+  _ = user.search()
+  expect user.cells() == "3 4 8 10 5 0 2 6 7"
+  expect user.press("f{escape}").contains("Stopped. Another square may still exist.")
+  expect user.cells() == "3 4 8 10 5 0 2 6 7"
 }
 
 test "searching again finds another square, though the smallest numbers make only one" {

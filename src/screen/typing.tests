@@ -2,7 +2,7 @@
 import random
 import /src/puzzle { Entry }
 import /test/keyboard { backspace, ctrl_h, escape, go_to, idle_keys, left, right, up }
-import ./user { User, screen_after }
+import ./user { User, lo_shu, no_patterns, screen_after }
 
 test "a birthday in the top row forces the total" {
   expect screen_after("").contains("8 free choices left")
@@ -86,6 +86,21 @@ test "the screen previews what moves with the cursor, and a nudge does just that
   nudged = user.press(">><")
   expect nudged.contains("1 2 8↑ 5↓") and nudged.contains("2 8↓ 5 2↑")
   expect user.press("{right}>").contains("Only a number that you typed")
+}
+
+test "with no pattern chosen, every spot is a free choice, and a number moves alone" {
+  var user = User {}
+  expect user.press(no_patterns).contains("17 free choices left")
+  expect user.press("7\r").contains("16 free choices left")
+  expect user.press(go_to("A1")).contains("A1 is your 7. It can move alone.")
+}
+
+test "a forced number can be typed too, and then a nudge of it is refused" {
+  var user = User {}
+  expect user.press("{lo_shu}{go_to("B2")}").contains("B2 is forced to be 5.")
+  expect user.press("5\r").contains("B2 is your 5. Your other choices force it too.")
+  expect user.press(">").contains("Refused: B2=6 conflicts with A1=2, B1=7 and C1=6.")
+  expect user.entries() == "A1=2 B1=7 C1=6 B2=5" and user.cells() == "2 7 6 9 5 1 4 3 8"
 }
 
 test "a nudge can't overflow" {
