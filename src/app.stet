@@ -6,11 +6,12 @@ import ./date
 import ./draft { Mistake }
 import ./obstacle { Obstacle }
 import ./patterns { Pattern, chosen_groups }
-import ./placings { Move, after_moves, moves_between }
+import ./placings { Move, moves_between }
 import ./preview { Shift }
-import ./puzzle { Entry, Puzzle, are_flipped_entries, flipped_entries, is_conflict, is_typed }
+import ./puzzle { Entry, Puzzle, is_conflict }
 import ./search { Outcome, Search }
 import ./square { Square }
+import ./work { Snapshot, Work }
 
 // What the keys are working on.
 pub type Mode =
@@ -49,28 +50,8 @@ pub type Notice =
 
 pub type Setback = impossible | negative(Int) | out_of_time | stopped
 
-// What undo goes back to. A whole Puzzle would take far more memory.
-type Snapshot {
-  board: Board,
-  patterns: List<Pattern>,
-  entries: List<Entry>,
-  last_date: List<Entry>,
-  found: Square?,
-}
-  claim every entry in @last_date { @entries.has(entry) }
-  claim if @found is some(square) {
-    square.board == @board
-      and square.groups == chosen_groups(@patterns)
-      and square.keeps(@entries)
-      and square.is_allowed(@entries)
-  }
-
 pub type App {
-  pub readonly puzzle: Puzzle = Puzzle.blank(Board { side: 4 }),
-  // The entries that are left of the last date, wherever they've moved. The next date drops them.
-  last_date: List<Entry> = [],
-  // The completion that the last search found, until the puzzle changes. It follows a flip.
-  pub readonly found: Square? = none,
+  pub readonly work: Work = Work(Puzzle.blank(Board { side: 4 })),
   // These are frozen because the screen copies the App for each key.
   history: List<Frozen<Snapshot>> = [],
   pub mode: Mode = :numbers,
@@ -85,20 +66,13 @@ pub type App {
   pub readonly shifts: List<Shift> = [],
   pub readonly obstacle: Obstacle? = none,
 }
-  claim every entry in @last_date { @puzzle.entries.has(entry) }
-  claim if @found is some(square) {
-    square.completes(@puzzle) and square.is_allowed(@puzzle.entries)
-  }
-  claim if @obstacle is not none { has_no_completion(@puzzle) }
-  claim if @notice is some(notice) { is_true(notice, @puzzle) }
+  claim if @obstacle is not none { has_no_completion(@work.puzzle) }
+  claim if @notice is some(notice) { is_true(notice, @work.puzzle) }
   // A refused entry or flip changes nothing, and nor does arranging that fails or is stopped.
   claim every method {
     if @notice
         is some(:entry_refused(_, _) | :flip_refused(_) | :found_would_not_fit | :not_arranged(_)) {
-      @puzzle == old @puzzle
-        and @last_date == old @last_date
-        and @found == old @found
-        and @history == old @history
+      @work == old @work and @history == old @history
     }
   }
 
@@ -123,18 +97,18 @@ pub fn App.new() -> App {
 }
 
 // Works out what would move with the cursor. Call this after each key.
-pub fn App.refresh(edit self) { @shifts = preview.shifts(@puzzle, @cursor()) }
+pub fn App.refresh(edit self) { @shifts = preview.shifts(@work.puzzle, @cursor()) }
 
 pub fn App.clear_notice(edit self) { @notice = none }
 
 pub fn App.cursor(self) -> Spot {
-  board = @puzzle.board
+  board = @work.puzzle.board
   if @row == board.side { board.total() } else { board.cell(@row, @column) }
 }
 
 // Moves the cursor as far as the edge allows.
 pub fn App.move(edit self, down: Int, right: Int) {
-  side = @puzzle.board.side
+  side = @work.puzzle.board.side
   last_row = if @mode is :drawing(_) { side - 1 } else { side }
   @row = (@row + down).clamp(0, last_row)
   if @row < side { @column = (@column + right).clamp(0, side - 1) }
@@ -143,8 +117,8 @@ pub fn App.move(edit self, down: Int, right: Int) {
 // Erases the last character that was typed, or else the entry at the cursor.
 pub fn App.erase(edit self) {
   spot = @cursor()
-  if @draft.pop() is none and @puzzle.typed(spot) is not none {
-    @change_to(@puzzle.without_entry(spot), @last_date.filter(entry => entry.spot != spot))
+  if @draft.pop() is none and @work.puzzle.typed(spot) is not none {
+    @change_to(@work.without_entry(spot))
   }
 }
 
@@ -161,18 +135,18 @@ pub fn App.enter_draft(edit self) -> Bool {
   }
 
   value = number else return true
-  @enter([Entry { spot: @cursor(), value }])
+  @enter(value)
 }
 
 // Changes the entry at the cursor, so that the user can watch the others follow.
 pub fn App.nudge(edit self, step: Int) {
-  value = @puzzle.typed(@cursor()) else {
+  value = @work.puzzle.typed(@cursor()) else {
     @notice = :nothing_to_nudge
     return
   }
 
   match value.checked_add(step) {
-    some(next) => _ = @enter([Entry { spot: @cursor(), value: next }])
+    some(next) => _ = @enter(next)
     none => @notice = :mistyped(:too_long)
   }
 }
@@ -182,17 +156,18 @@ pub fn App.nudge(edit self, step: Int) {
 pub fn App.enter_date(edit self) {
   // It's entered whole, or not at all.
   claim if old @mode is :dating(typed) and date.parse(typed) is some(birthday) and @notice is none {
-    @last_date == birthday.entries(@puzzle.board)
-      and @puzzle.has_gained(old @puzzle, @last_date, old @last_date)
+    @work.last_date == birthday.entries(@work.puzzle.board)
+      and @work.puzzle.has_gained(old @work.puzzle, @work.last_date, old @work.last_date)
   } else {
-    @puzzle == old @puzzle
-      and @last_date == old @last_date
-      and @found == old @found
-      and @history == old @history
+    @work == old @work and @history == old @history
   }
 
-  claim if old @mode is :dating(_) and @notice is some(:entry_refused(_, blamed)) {
-    every other in blamed { not @last_date.has(other) }
+  // A refusal is about this date, and doesn't blame the last one.
+  claim if old @mode is :dating(typed) and @notice is some(:entry_refused(refused, blamed)) {
+    date.parse(typed) is some(birthday)
+      and refused == birthday.entries(@work.puzzle.board)
+      and (every other in blamed { not @work.last_date.has(other) })
+      and identical(self, App { ..old self, mode: :numbers, notice: @notice })
   }
 
   :dating(typed) = @mode else return
@@ -202,75 +177,48 @@ pub fn App.enter_date(edit self) {
   }
 
   @mode = :numbers
-  added = birthday.entries(@puzzle.board)
-  if @enter(added, dropped: @last_date) { @last_date = added }
+  added = birthday.entries(@work.puzzle.board)
+  next = @work.with_date(added) catch conflict {
+    @notice = :entry_refused(added, conflict.entries)
+    return
+  }
+
+  @change_to(next)
 }
 
-// Enters all of these as one change, or returns false and enters none.
-fn App.enter(edit self, added: [Entry], dropped: [Entry] = []) -> Bool {
+// Enters the number at the cursor. Returns false if it's refused.
+fn App.enter(edit self, value: Int) -> Bool {
+  spec typed = Entry { spot: (old self).cursor(), value }
   claim if result {
-    @puzzle.has_gained(old @puzzle, added, dropped) and every entry: Entry {
-      // A number that's typed over is no longer the date's, even if its value is the same.
-      @last_date.has(entry)
-        == ((old @last_date).has(entry)
-          and not dropped.has(entry)
-          and not is_typed(added, entry.spot))
-    }
+    @work.has_gained_entry(old @work, typed)
   } else {
-    @notice is some(:entry_refused(refused, blamed))
-      and refused == added
-      and (every other in blamed { not dropped.has(other) })
+    @notice is some(:entry_refused([refused], _))
+      and refused == typed
       and identical(self, App { ..old self, notice: @notice })
   }
 
-  next = @puzzle.with_entries(added, dropped) catch conflict {
-    @notice = :entry_refused(added, conflict.entries)
+  entry = Entry { spot: @cursor(), value }
+  next = @work.with_entry(entry) catch conflict {
+    @notice = :entry_refused([entry], conflict.entries)
     return false
   }
 
-  @change_to(next, @last_date.filter(entry => next.entries.has(entry) and not added.has(entry)))
+  @change_to(next)
   true
 }
 
-fn App.change_to(
-  edit self,
-  take next: Puzzle,
-  take last_date: List<Entry>,
-  take found: Square? = none,
-) {
-  proved require every entry in last_date { next.entries.has(entry) }
-  proved require if found is some(square) {
-    square.completes(next) and square.is_allowed(next.entries)
-  }
+// Makes one change, which undo can take back.
+fn App.change_to(edit self, take next: Work) {
+  claim @work == old next and @notice is none
 
-  claim @puzzle == old next
-    and @last_date == old last_date
-    and @found == old found
-    and @notice is none
-
-  snapshot = Snapshot {
-    board: @puzzle.board,
-    patterns: @puzzle.patterns,
-    entries: @puzzle.entries,
-    last_date: @last_date,
-    found: @found,
-  }
-
-  @history.push(Frozen.of(snapshot))
-  @show(next, last_date, found)
+  @history.push(Frozen.of(@work.snapshot()))
+  @set_work(next)
 }
 
-fn App.show(edit self, take next: Puzzle, take last_date: List<Entry>, take found: Square?) {
-  proved require every entry in last_date { next.entries.has(entry) }
-  proved require if found is some(square) {
-    square.completes(next) and square.is_allowed(next.entries)
-  }
-
-  if next.board != @puzzle.board { (@row, @column) = (0, 0) }
-  @obstacle = obstacle.find(next)
-  @puzzle = next
-  @last_date = last_date
-  @found = found
+fn App.set_work(edit self, take next: Work) {
+  if next.puzzle.board != @work.puzzle.board { (@row, @column) = (0, 0) }
+  @obstacle = obstacle.find(next.puzzle)
+  @work = next
   @notice = none
 }
 
@@ -280,47 +228,35 @@ pub fn App.undo(edit self) {
     return
   }
 
-  before = Puzzle(last.board, last.patterns, last.entries) catch _ {
-    panic("it was a puzzle before")
+  @set_work(last.restored())
+  if @mode is :patterns(selected) {
+    @mode = :patterns(min(selected, @work.puzzle.patterns.size - 1))
   }
-
-  @show(before, last.last_date, last.found)
-  if @mode is :patterns(selected) { @mode = :patterns(min(selected, @puzzle.patterns.size - 1)) }
 }
 
 // Makes the rows the columns. The patterns stay, and if they rule that out, nothing changes.
 pub fn App.flip(edit self) {
   claim if @notice is some(:flipped) {
-    @puzzle.is_flip_of(old @puzzle)
-      and are_flipped_entries(@last_date, @puzzle.board, old @last_date)
-      and (@row, @column) == (old @row, old @column)
-      and match old @found {
-        some(before) => @found is some(after) and after.is_flip_of(before)
-        none => @found is none
-      }
+    @work.is_flip_of(old @work) and (@row, @column) == (old @row, old @column)
   } else {
     identical(self, App { ..old self, notice: @notice })
       and (@notice is some(:flip_refused(_))
-        or (@notice is some(:found_would_not_fit) and @found is some(kept) and kept.is_lopsided()))
+        or (@notice is some(:found_would_not_fit)
+          and @work.found is some(kept)
+          and kept.is_lopsided()))
   }
 
-  next = @puzzle.flipped() catch conflict {
+  flipped = @work.flipped() catch conflict {
     @notice = :flip_refused(conflict.entries)
     return
   }
 
-  // To drop a found square that no longer fits would lose it, as a second flip can't bring it back.
-  found = if @found is some(square) { square.flipped() } else { none }
-  if @found is not none and found is none {
+  next = flipped else {
     @notice = :found_would_not_fit
     return
   }
 
-  prove if found is some(after) { after.completes(next) and after.is_allowed(next.entries) } by {
-    if found is some(after) and @found is some(before) { after.follows_flip(before, next, @puzzle) }
-  }
-
-  @change_to(next, flipped_entries(next.board, @last_date), found)
+  @change_to(next)
   @notice = :flipped
 }
 
@@ -333,34 +269,37 @@ pub fn is_back_after_two_flips(start: App) -> Bool {
   app.flip()
   spec between = app
   app.flip()
-  prove app.puzzle.entries == start.puzzle.entries and app.found == start.found by {
+  prove app.work.puzzle.entries == start.work.puzzle.entries
+      and app.work.found == start.work.found by {
     if between.notice is some(:flipped) {
-      between.puzzle.flips_back(start.puzzle)
-      if between.found is some(after) and start.found is some(before) { after.flips_back(before) }
+      between.work.puzzle.flips_back(start.work.puzzle)
+      if between.work.found is some(after) and start.work.found is some(before) {
+        after.flips_back(before)
+      }
     }
   }
 
-  app.puzzle.board == start.puzzle.board
-    and app.puzzle.patterns == start.puzzle.patterns
-    and app.puzzle.entries == start.puzzle.entries
-    and app.found == start.found
+  app.work.puzzle.board == start.work.puzzle.board
+    and app.work.puzzle.patterns == start.work.puzzle.patterns
+    and app.work.puzzle.entries == start.work.puzzle.entries
+    and app.work.found == start.work.found
 }
 
 pub fn App.clear_entries(edit self) {
-  @change_to(@puzzle.without_entries(), last_date: [])
+  @change_to(Work(@work.puzzle.without_entries()))
   (@row, @column) = (0, 0)
 }
 
 pub fn App.start_over(edit self, side: Side) {
-  @change_to(Puzzle.blank(Board { side }), last_date: [])
+  @change_to(Work(Puzzle.blank(Board { side })))
   (@row, @column, @mode) = (0, 0, :numbers)
 }
 
 pub fn App.go_to_next_open_spot(edit self) {
-  board = @puzzle.board
+  board = @work.puzzle.board
   for distance in 1..board.spot_count() {
     spot = (@cursor() + distance) % board.spot_count()
-    if @puzzle.value(spot) is none {
+    if @work.puzzle.value(spot) is none {
       (@row, @column) = (spot / board.side, spot % board.side)
       return
     }
@@ -387,7 +326,7 @@ pub fn App.starred(self) -> List<Spot> {
 }
 
 pub fn App.toggle_pattern(edit self, at: Size) {
-  var patterns = copy @puzzle.patterns
+  var patterns = copy @work.puzzle.patterns
   patterns[at].is_chosen = not patterns[at].is_chosen
   _ = @choose(patterns, patterns[at].name)
 }
@@ -395,21 +334,21 @@ pub fn App.toggle_pattern(edit self, at: Size) {
 // Returns false if the patterns are refused. `changed` names the one that differs.
 fn App.choose(edit self, patterns: [Pattern], changed: Str) -> Bool {
   claim if result {
-    @puzzle.board == old @puzzle.board
-      and @puzzle.patterns == patterns
-      and @puzzle.entries == old @puzzle.entries
+    @work.puzzle.board == old @work.puzzle.board
+      and @work.puzzle.patterns == patterns
+      and @work.puzzle.entries == old @work.puzzle.entries
   } else {
     @notice is some(:pattern_refused(_, blamed))
-      and is_conflict(@puzzle.board, chosen_groups(patterns), blamed)
+      and is_conflict(@work.puzzle.board, chosen_groups(patterns), blamed)
       and identical(self, App { ..old self, notice: @notice })
   }
 
-  next = @puzzle.with_patterns(copy patterns) catch conflict {
+  next = @work.with_patterns(copy patterns) catch conflict {
     @notice = :pattern_refused(changed, conflict.entries)
     return false
   }
 
-  @change_to(next, @last_date)
+  @change_to(next)
   true
 }
 
@@ -434,11 +373,11 @@ pub fn App.finish_shape(edit self) {
   }
 
   var number = 1
-  while @puzzle.patterns.any(pattern => pattern.name == "Shape {number}") { number += 1 }
+  while @work.puzzle.patterns.any(pattern => pattern.name == "Shape {number}") { number += 1 }
   shape = Pattern { name: "Shape {number}", groups: [cells.sorted()], is_own: true }
-  if not @choose(@puzzle.patterns + [Pattern { ..shape, is_chosen: true }], shape.name) {
+  if not @choose(@work.puzzle.patterns + [Pattern { ..shape, is_chosen: true }], shape.name) {
     refusal = @notice
-    _ = @choose(@puzzle.patterns + [shape], shape.name)
+    _ = @choose(@work.puzzle.patterns + [shape], shape.name)
     @notice = refusal
   }
 
@@ -447,8 +386,8 @@ pub fn App.finish_shape(edit self) {
 
 // The built-in patterns stay.
 pub fn App.remove_shape(edit self, at: Size) {
-  if not @puzzle.patterns[at].is_own { return }
-  var patterns = copy @puzzle.patterns
+  if not @work.puzzle.patterns[at].is_own { return }
+  var patterns = copy @work.puzzle.patterns
   removed = patterns.remove(at)
   _ = @choose(patterns, removed.name)
   @mode = :patterns(min(at, patterns.size - 1))
@@ -456,12 +395,12 @@ pub fn App.remove_shape(edit self, at: Size) {
 
 // With a found square on the screen, it looks for another.
 pub fn App.start_search(edit self, seed: u64, now: Duration) {
-  @mode = :searching(:completing(Search(seed, @found)), now)
+  @mode = :searching(:completing(Search(seed, @work.found)), now)
 }
 
 // With no number to move, or with a found square on the screen, it's a plain search.
 pub fn App.start_arranging(edit self, seed: u64, now: Duration) {
-  claim if any number: Int { @puzzle.has_negative(number) } {
+  claim if any number: Int { @work.puzzle.has_negative(number) } {
     @notice is some(:not_arranged(:negative(_)))
       and identical(self, App { ..old self, notice: @notice })
   } else {
@@ -469,33 +408,34 @@ pub fn App.start_arranging(edit self, seed: u64, now: Duration) {
   }
 
   // No cell can have a negative number, so there's nothing to search for.
-  if @puzzle.typed_negative() is some(number) {
+  if @work.puzzle.typed_negative() is some(number) {
     @notice = :not_arranged(:negative(number))
     return
   }
 
-  if @found is not none or not @puzzle.has_typed_cell() { return @start_search(seed, now) }
-  @mode = :searching(:arranging(Arranger(@puzzle, seed)), now)
+  if @work.found is not none or not @work.puzzle.has_typed_cell() {
+    return @start_search(seed, now)
+  }
+
+  @mode = :searching(:arranging(Arranger(@work.puzzle, seed)), now)
 }
 
 // Runs a round of the search, if there's one. `now` is on the same clock as its `started`.
 pub fn App.advance_search(edit self, now: Duration) {
   // No search loses, adds or alters a number, and nothing changes until it ends.
-  claim @puzzle == old @puzzle or is_rearranged(@puzzle, old @puzzle)
+  claim @work.puzzle == old @work.puzzle or is_rearranged(@work.puzzle, old @work.puzzle)
   claim if @mode is :searching(_, _) { identical(self, App { ..old self, mode: @mode }) }
 
   :searching(job, started) = edit @mode else return
   match edit job {
     :completing(search) => {
-      outcome = search.advance(@puzzle, now - started) else return
-      if outcome is :found(square) and @square() != square {
-        @change_to(@puzzle, @last_date, square)
-      }
+      outcome = search.advance(@work.puzzle, now - started) else return
+      if outcome is :found(square) and @square() != square { @change_to(@work.with_found(square)) }
 
       @notice = :searched(outcome)
     }
     :arranging(arranger) => {
-      if arranger.puzzle != @puzzle { panic("the puzzle changed during a search") }
+      if arranger.puzzle != @work.puzzle { panic("the puzzle changed during a search") }
       @end_arranging(arranger.advance(now - started) else return)
     }
   }
@@ -504,12 +444,12 @@ pub fn App.advance_search(edit self, now: Duration) {
 }
 
 fn App.end_arranging(edit self, ending: Ending) {
-  proved require ending.is_true_of(@puzzle)
+  proved require ending.is_true_of(@work.puzzle)
 
   @notice = match ending {
     :found(arranged, square) => {
-      moves = moves_between(@puzzle.entries, arranged.entries)
-      @change_to(arranged, after_moves(@last_date, moves, arranged.entries), square)
+      moves = moves_between(@work.puzzle.entries, arranged.entries)
+      @change_to(@work.rearranged(arranged, moves, square))
       @refresh()
       :arranged(moves)
     }
@@ -526,10 +466,10 @@ pub fn App.stop_search(edit self) {
 
 // Returns the square on the screen, if it's finished.
 pub fn App.square(self) -> Square? {
-  claim if result is some(square) { square.completes(@puzzle) }
-  claim if @found is not none { result == @found }
+  claim if result is some(square) { square.completes(@work.puzzle) }
+  claim if @work.found is not none { result == @work.found }
 
-  @found else Square.of(@puzzle)
+  @work.found else Square.of(@work.puzzle)
 }
 
 pub fn App.start_card(edit self) {
@@ -537,12 +477,11 @@ pub fn App.start_card(edit self) {
 }
 
 pub fn App.is_blank(self) -> Bool {
-  @puzzle.entries.is_empty() and @draft.is_empty() and @found is none
+  @work.puzzle.entries.is_empty() and @draft.is_empty() and @work.found is none
 }
 
-// Says whether quitting would lose something.
-pub fn App.has_work(self) -> Bool {
-  not @is_blank() or @puzzle.patterns.any(pattern => pattern.is_own)
+pub fn App.has_anything_to_lose(self) -> Bool {
+  not @is_blank() or @work.puzzle.patterns.any(pattern => pattern.is_own)
 }
 
 pub fn App.ask_to_quit(edit self) { @notice = :quit_question }

@@ -142,7 +142,7 @@ fn run_command(edit app: App, command: Command) {
 fn new_seed() -> u64 { u64(Random.below(Int.max_value())) }
 
 fn press_in_patterns(edit app: App, key: Key, selected: Size) {
-  count = app.puzzle.patterns.size
+  count = app.work.puzzle.patterns.size
   match key {
     :up => app.mode = :patterns((selected + count - 1) % count)
     :down => app.mode = :patterns((selected + 1) % count)
@@ -187,5 +187,5 @@ fn press_in_searching(edit app: App, key: Key) {
 }
 
 fn quit_or_ask(edit app: App) {
-  if app.has_work() { app.ask_to_quit() } else { ui.quit() }
+  if app.has_anything_to_lose() { app.ask_to_quit() } else { ui.quit() }
 }

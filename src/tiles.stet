@@ -16,14 +16,14 @@ const blamed_style = Style { color: :red, bold: true, underline: true }
 const group_colors: [Color; 6] = [:green, :magenta, :cyan, :yellow, :blue, :red]
 
 pub fn all(app: App) -> List<Tile> {
-  var tiles = List.filled_by(app.puzzle.board.spot_count(), spot => number_tile(app, spot))
+  var tiles = List.filled_by(app.work.puzzle.board.spot_count(), spot => number_tile(app, spot))
   match app.mode {
-    :numbers => if app.notice is none and app.found is none {
+    :numbers => if app.notice is none and app.work.found is none {
       for shift in app.shifts { mark_shift(edit tiles[shift.spot], shift) }
     }
     :sizing | :dating(_) | :searching(_, _) | :titling => {}
     :patterns(selected) => if app.notice is none {
-      paint(edit tiles, app.puzzle.patterns[selected].groups_to_draw())
+      paint(edit tiles, app.work.puzzle.patterns[selected].groups_to_draw())
     }
     :drawing(cells) => paint(edit tiles, [cells])
   }
@@ -79,9 +79,15 @@ fn paint(edit tiles: [Tile], groups: [Group]) {
 }
 
 fn number_tile(app: App, spot: Spot) -> Tile {
-  if app.puzzle.typed(spot) is some(value) { return Tile { text: "{value}", style: typed_style } }
-  if app.puzzle.value(spot) is some(value) { return Tile { text: "{value}", style: forced_style } }
-  if app.found is some(square) {
+  if app.work.puzzle.typed(spot) is some(value) {
+    return Tile { text: "{value}", style: typed_style }
+  }
+
+  if app.work.puzzle.value(spot) is some(value) {
+    return Tile { text: "{value}", style: forced_style }
+  }
+
+  if app.work.found is some(square) {
     return Tile { text: "{square.values[spot]}", style: found_style }
   }
 

@@ -24,7 +24,7 @@ pub fn show(edit app: App) {
   ui.with_size((columns, _) => {
     width = max(columns - 2, 1)
     ui.row(height: :fill, () => {
-      ui.canvas((edit frame) => grid.draw(edit frame, app.puzzle.board, tiles.all(app)))
+      ui.canvas((edit frame) => grid.draw(edit frame, app.work.puzzle.board, tiles.all(app)))
       ui.column(width: :fixed(sidebar_width), () => {
         sidebar(app)
         if is_crowded(app, width) { ui.text(words.advice(app), style: warning_style) }
@@ -48,7 +48,7 @@ fn sidebar(app: App) {
     () => ui.canvas((edit frame) => list_patterns(edit frame, app)),
   )
   ui.panel("Freedom", () => {
-    freedom = app.puzzle.freedom()
+    freedom = app.work.puzzle.freedom()
     ui.label(words.freedom(freedom))
     ui.text("◆".repeat(freedom), style: tiles.typed_style)
   })
@@ -65,7 +65,7 @@ fn sidebar(app: App) {
 }
 
 fn list_patterns(edit frame: Frame, app: App) {
-  patterns = app.puzzle.patterns
+  patterns = app.work.puzzle.patterns
   selected: Size? = if app.mode is :patterns(at) { at } else { none }
   first = if selected is some(at) { max(at + 1 - frame.rows, 0) } else { 0 }
   for at, pattern in patterns {
@@ -152,11 +152,14 @@ fn card_dialog(edit app: App) {
 // Returns the name of the file.
 fn save_card(app: App) -> Text {
   // What's saved is a picture of the square on the screen, which completes the user's puzzle.
-  claim before card.svg(square, _, _) { app.square() == square and square.completes(app.puzzle) }
+  claim before card.svg(square, _, _) {
+    app.square() == square and square.completes(app.work.puzzle)
+  }
+
   claim before card_file.save(picture) { last card.svg returned picture }
 
   square = app.square() else panic("the dialog only opens for a finished square")
   title = if app.card_title.is_blank() { default_title } else { app.card_title[..] }
-  picture = card.svg(square, title, app.puzzle.entries.map(entry => entry.spot))
+  picture = card.svg(square, title, app.work.puzzle.entries.map(entry => entry.spot))
   card_file.save(picture)
 }

@@ -14,8 +14,8 @@ const max_named = 8
 const max_named_moves = 4
 
 pub fn notice(app: App, notice: Notice) -> Text {
-  board = app.puzzle.board
-  has_square = app.found is not none
+  board = app.work.puzzle.board
+  has_square = app.work.found is not none
   match notice {
     :mistyped(:date) => "Nothing was entered. {mistake(:date)} Press b to type a date."
     :mistyped(made) => "Nothing was entered. {mistake(made)}"
@@ -27,11 +27,12 @@ pub fn notice(app: App, notice: Notice) -> Text {
     :pattern_refused(name, blamed) => "Not chosen: {name} {conflicts_with(board, blamed)}."
     :nothing_to_nudge => "Only a number that you typed can be nudged."
     :searched(ended) if is_dead_end(ended, has_square) =>
-      "{outcome(app.puzzle, ended, has_square)} {advice(app)}"
-    :searched(ended) => outcome(app.puzzle, ended, has_square)
+      "{outcome(app.work.puzzle, ended, has_square)} {advice(app)}"
+    :searched(ended) => outcome(app.work.puzzle, ended, has_square)
     :search_stopped if has_square => "Stopped. Another square may still exist."
     :search_stopped => "Stopped. A square may still exist."
-    :arranged(made) => "{moves(board, made)} {found_numbers(app.puzzle)} Press s to save a card."
+    :arranged(made) =>
+      "{moves(board, made)} {found_numbers(app.work.puzzle)} Press s to save a card."
     :not_arranged(met) => setback(met)
     :flipped => "The square was flipped, so its rows are now its columns."
     :flip_refused(blamed) => "Not flipped: once flipped, these would conflict with the chosen patterns: {entries(board, blamed)}."
@@ -75,7 +76,10 @@ fn is_dead_end(ended: Outcome, has_square: Bool) -> Bool {
 // Returns what to try at a dead end, which is nothing if there's no number to move, or one that no
 // cell can have.
 pub fn advice(app: App) -> Str {
-  if not app.puzzle.has_typed_cell() or app.puzzle.typed_negative() is not none { return "" }
+  if not app.work.puzzle.has_typed_cell() or app.work.puzzle.typed_negative() is not none {
+    return ""
+  }
+
   if app.mode is :numbers { return "Press a to arrange your numbers." }
   "Back in the square, press a to arrange your numbers."
 }
@@ -129,7 +133,7 @@ pub fn situation(app: App) -> Text {
   match app.mode {
     :numbers if app.is_blank() => "{cursor(app)} Press b to type a birthday."
     :numbers => cursor(app)
-    :patterns(selected) => pattern(app.puzzle.board, app.puzzle.patterns[selected])
+    :patterns(selected) => pattern(app.work.puzzle.board, app.work.puzzle.patterns[selected])
     :drawing(cells) => "Pick the cells that must add up to the total. You have {cells.size}."
     :dating(_) => "Type a birthday, and its numbers go in the top row."
     :searching(:arranging(_), _) => "Looking for an arrangement of your numbers…"
@@ -153,7 +157,7 @@ fn pattern(board: Board, shown: Pattern) -> Text {
 
 fn cursor(app: App) -> Text {
   spot = app.cursor()
-  name = app.puzzle.board.name(spot)
+  name = app.work.puzzle.board.name(spot)
   if not app.draft.is_empty() {
     _ = draft.number(app.draft) catch made {
       if made is :date {
@@ -166,12 +170,12 @@ fn cursor(app: App) -> Text {
     return "{name}={app.draft}  Enter accepts it, and Esc drops it."
   }
 
-  if app.found is some(square) {
+  if app.work.found is some(square) {
     return "{name} is {square.values[spot]}. The numbers that were found stay until you change something."
   }
 
-  if app.puzzle.typed(spot) is some(value) { return "{name} is your {value}. {movement(app)}" }
-  if app.puzzle.value(spot) is some(value) { return "{name} is forced to be {value}." }
+  if app.work.puzzle.typed(spot) is some(value) { return "{name} is your {value}. {movement(app)}" }
+  if app.work.puzzle.value(spot) is some(value) { return "{name} is forced to be {value}." }
   "{name} is open. {movement(app)}"
 }
 
@@ -185,7 +189,12 @@ fn movement(app: App) -> Text {
   }
 
   rest = if tied.size < others.size { " The parentheses show one way to make room." } else { "" }
-  subject = if tied.size > max_named { "{tied.size} spots" } else { spots(app.puzzle.board, tied) }
+  subject = if tied.size > max_named {
+    "{tied.size} spots"
+  } else {
+    spots(app.work.puzzle.board, tied)
+  }
+
   "{subject} must move with it.{rest}"
 }
 
@@ -196,7 +205,7 @@ fn spots(board: Board, listed: [Spot]) -> Text {
 // Returns the quick reason that no square fits, if there's one to show below the situation.
 pub fn warning(app: App) -> Text? {
   if not app.shows_warning() { return none }
-  obstacle(app.puzzle, try app.obstacle)
+  obstacle(app.work.puzzle, try app.obstacle)
 }
 
 fn obstacle(puzzle: Puzzle, found: Obstacle) -> Text {

@@ -24,7 +24,7 @@ test "a moves one number of a 3×3 birthday, the card has mine, and one u takes 
       ((move, entries)) => screen.contains("Moved {move}.") and user.entries() == entries
     )
     _ = seen.add(user.cells())
-    expect user.app.found is not none and user.expect_right_card(user.expect_right_numbers())
+    expect user.app.work.found is not none and user.expect_right_card(user.expect_right_numbers())
     expect user.press("u") == before
   }
 
@@ -37,7 +37,7 @@ test "a moves two numbers if one isn't enough" {
   for _ in 0..80 {
     screen = user.search("a")
     expect screen.contains("Moved 5 from A1 to ") and screen.contains(" and 12 from B1 to ")
-    expect user.app.puzzle.typed(2) == 41 and not user.expect_right_numbers().has(none)
+    expect user.app.work.puzzle.typed(2) == 41 and not user.expect_right_numbers().has(none)
     _ = seen.add(user.cells())
     _ = user.press("u")
   }
@@ -49,7 +49,7 @@ test "a moves a number for Broken diagonals, and none without them" {
   var user = User {}
   _ = user.press("b22/12/1887\r")
   expect user.search("a").contains("Nothing had to move. Every number is whole and distinct.")
-  expect user.entries() == "A1=22 B1=12 C1=18 D1=87" and user.app.found is not none
+  expect user.entries() == "A1=22 B1=12 C1=18 D1=87" and user.app.work.found is not none
   _ = user.press("u{toggle(["Broken diagonals"])}")
   expect user.search("a").count(" from ") == 1 and not user.expect_right_numbers().has(none)
 }
@@ -65,7 +65,7 @@ test "a keeps both of a repeated number" {
   _ = user.press("b1/1/2000\r")
   expect user.search("a").contains(only_yours)
   expect user.expect_right_numbers()[..16].count(number => number == "1") == 2
-  expect user.app.puzzle.entries.map(entry => entry.value).sorted() == [0, 1, 1, 20]
+  expect user.app.work.puzzle.entries.map(entry => entry.value).sorted() == [0, 1, 1, 20]
 }
 
 test "a keeps a total that I typed" {
@@ -95,10 +95,10 @@ test "four moves are named, however long their numbers, and more are counted" {
 test "with no number in a cell, or with a found square, a is just f" {
   var user = User {}
   _ = user.press(each("", "{go_to("Total")}34\r", "b22/12/1887\r"))
-  if user.app.puzzle.has_typed_cell() { _ = user.search("a") }
-  (entries, first) = (user.entries(), user.app.found)
+  if user.app.work.puzzle.has_typed_cell() { _ = user.search("a") }
+  (entries, first) = (user.entries(), user.app.work.found)
   expect user.search("a").contains("or f to search again")
-  expect user.entries() == entries and user.app.found != first
+  expect user.entries() == entries and user.app.work.found != first
 }
 
 test "a says so if no arrangement fits, and changes nothing" {

@@ -83,7 +83,7 @@ test "a shape that conflicts is kept for later" {
 test "the total can't be part of a shape" {
   var user = User {}
   _ = user.press("{go_to("Total")}n{down} \r")
-  expect user.app.puzzle.groups.last() == [12]
+  expect user.app.work.puzzle.groups.last() == [12]
 }
 
 test "a long list of shapes scrolls" {

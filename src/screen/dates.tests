@@ -138,7 +138,7 @@ fn Owners.arranged(self, placed: [Entry]) -> Owners? {
 
 // Enters a date of small numbers. Returns none if the model says that it's refused.
 fn User.expect_right_date(edit self, edit rng: random.Rng, owners: Owners) -> Owners? {
-  puzzle = copy @app.puzzle
+  puzzle = copy @app.work.puzzle
   var numbers = List.filled_by(3, _ => rng.between(1, 12))
   var text = "{numbers[0]}/{numbers[1]}/{numbers[2]}"
   if rng.chance(0.5) {
@@ -160,10 +160,10 @@ fn User.expect_right_date(edit self, edit rng: random.Rng, owners: Owners) -> Ow
 
 // Makes some change other than a date, and returns none if there's nothing more to undo after it.
 fn User.change_something(edit self, edit rng: random.Rng, owners: Owners) -> Owners? {
-  board = @app.puzzle.board
+  board = @app.work.puzzle.board
   spot = Size(rng.below(if rng.chance(0.5) { board.side } else { board.spot_count() }))
   @move_to(spot)
-  typed = @app.puzzle.typed(spot)
+  typed = @app.work.puzzle.typed(spot)
   match rng.below(14) {
     0..=2 => {
       value = if rng.chance(0.5) { typed else 7 } else { rng.between(1, 30) }
@@ -179,11 +179,11 @@ fn User.change_something(edit self, edit rng: random.Rng, owners: Owners) -> Own
       Owners { dated: transposed(board, owners.dated), others: transposed(board, owners.others) }
     }
     8..=11 => {
-      found = copy @app.found
+      found = copy @app.work.found
       _ = @press(if rng.chance(0.8) { "a" } else { "f" })
       for _ in 0..3 { _ = @wait(1s) }
-      if @app.found == found { return none }
-      next = owners.arranged(@app.puzzle.entries)
+      if @app.work.found == found { return none }
+      next = owners.arranged(@app.work.puzzle.entries)
       if next is none { _ = @press("u") }
       next
     }
@@ -224,7 +224,7 @@ test "whatever came between, a date leaves just its numbers and my others outsid
     }
 
     if next is some(after) { past.push(replace(edit owners, after)) }
-    expect user.app.puzzle.entries.sorted_by(entry => entry.spot) == owners.all()
+    expect user.app.work.puzzle.entries.sorted_by(entry => entry.spot) == owners.all()
   }
 
   for name in ["refused", "taken away", "moved"] { expect (seen.get(name) else 0) >= 5 }

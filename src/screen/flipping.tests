@@ -45,16 +45,16 @@ test "a found square flips with no new search, and that's what the card shows" {
   _ = user.press("u")
   expect user.numbers() == before and user.entries() == "A1=22 B1=12 C1=18 D1=87"
   _ = user.press("t>")
-  expect user.app.found is none
+  expect user.app.work.found is none
 }
 
 test "Ramanujan's square flips, and keeps its six patterns" {
   var user = User {}
   _ = user.press("{ramanujan_patterns}b22/12/1887\r")
   _ = user.press("{go_to("A2")}88{right}17{right}9{go_to("A3")}10\r")
-  patterns = user.app.puzzle.patterns
+  patterns = user.app.work.puzzle.patterns
   expect user.cells() == "22 12 18 87 88 17 9 25 10 24 89 16 19 86 23 11"
-  expect user.press("t").count("[x]") == 6 and user.app.puzzle.patterns == patterns
+  expect user.press("t").count("[x]") == 6 and user.app.work.puzzle.patterns == patterns
   expect user.cells() == "22 88 10 19 12 17 24 86 18 9 89 23 87 25 16 11"
   expect user.entries() == "A1=22 B1=88 C1=10 A2=12 B2=17 A3=18 B3=9 A4=87"
 }
@@ -104,8 +104,8 @@ test "t does nothing in the list of patterns, a shape, the choice of size or a s
 test "lopsided patterns stay as they are, and force what the flipped numbers give" {
   var user = User {}
   before = user.press("{rows_alone}{draw_shape("A1 B1 C1 D1")}b22/12/1887\r")
-  patterns = user.app.puzzle.patterns
-  expect user.press("t").contains(was_flipped) and user.app.puzzle.patterns == patterns
+  patterns = user.app.work.puzzle.patterns
+  expect user.press("t").contains(was_flipped) and user.app.work.puzzle.patterns == patterns
   expect user.entries() == "A1=22 A2=12 A3=18 A4=87" and user.expect_right_numbers()[16] is none
   expect user.press("t{idle_key}") == before
 }

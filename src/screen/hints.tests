@@ -59,7 +59,7 @@ test "with a negative number of mine, a isn't suggested, and says at once why it
   var user = User {}
   _ = user.press(each("-5 1 2 ", "z8-5 1 2 3 4 5 6 "))
   earlier = user.entries()
-  before = user.press(if user.app.puzzle.board.side == 4 { "3 " } else { "7 " })
+  before = user.press(if user.app.work.puzzle.board.side == 4 { "3 " } else { "7 " })
   expect before.contains("A1 is negative.") and not before.contains(suggestion)
   expect user.press("a").contains("No arrangement fits because -5 is negative.")
   expect user.press(idle_key) == before
@@ -93,7 +93,7 @@ test "a is suggested, and searches, just when none of my cells is negative" {
       _ = user.press("{rng.between(-3, 9)}{if rng.chance(0.2) { "<" } else { "\r" }}")
     }
 
-    puzzle = copy user.app.puzzle
+    puzzle = copy user.app.work.puzzle
     numbers = puzzle.entries.filter(entry => entry.spot < side * side).map(entry => entry.value)
     negatives = numbers.filter(number => number < 0)
     can_help = not numbers.is_empty() and negatives.is_empty()
@@ -113,7 +113,7 @@ test "a is suggested, and searches, just when none of my cells is negative" {
       expect negatives.any(
         number => screen.contains("No arrangement fits because {number} is negative.")
       )
-      expect user.app.mode is :numbers and user.app.puzzle == puzzle
+      expect user.app.mode is :numbers and user.app.work.puzzle == puzzle
       seen.increment("negative")
     }
   }
@@ -129,7 +129,7 @@ test "a is suggested with the whole of a reason, at every size and whatever else
     var user = user_with_halves(edit rng, side, count)
     spare = List
         .filled_by(side * side, cell => cell)
-        .first_where(cell => not user.app.puzzle.groups.any(group => group.has(cell)))
+        .first_where(cell => not user.app.work.puzzle.groups.any(group => group.has(cell)))
       else panic("a cell is in no shape")
     user.move_to(spare)
     _ = user.press("7\r")

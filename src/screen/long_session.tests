@@ -13,17 +13,18 @@ with Fs, Disk, FileInfo, FileControl = FakeDisk.new()
 // Types a number and a key that accepts it. Returns false if the model says that it's refused.
 fn User.expect_right_entry(edit self, value: Int, key: Str) -> Bool {
   before = copy @app
-  puzzle = before.puzzle
+  puzzle = before.work.puzzle
   entry = Entry { spot: before.cursor(), value }
   others = puzzle.entries.filter(other => other.spot != entry.spot)
   if Model(puzzle.board, puzzle.groups, others + [entry]).is_possible() {
-    expect not @press("{value}\r").contains("Refused") and @app.puzzle.entries == others + [entry]
+    expect not @press("{value}\r").contains("Refused")
+      and @app.work.puzzle.entries == others + [entry]
     return true
   }
 
   screen = @press("{value}{key}")
   expect screen.contains("Refused: {puzzle.board.name(entry.spot)}={value} conflicts with")
-  expect @app.puzzle == puzzle and @app.found == before.found
+  expect @app.work.puzzle == puzzle and @app.work.found == before.work.found
   expect @app.cursor() == entry.spot and @app.mode is :numbers and @app.draft.is_empty()
   blamed = @app.blamed()
   expect not Model(puzzle.board, puzzle.groups, blamed + [entry]).is_possible()
@@ -38,31 +39,31 @@ fn User.expect_right_entry(edit self, value: Int, key: Str) -> Bool {
 // that the flip is refused.
 fn User.expect_right_flip(edit self) -> Bool {
   (before, numbers) = (copy @app, @numbers())
-  puzzle = before.puzzle
+  puzzle = before.work.puzzle
   entries = transposed(puzzle.board, puzzle.entries)
   moved = transposed(puzzle.board, List.filled_by(numbers.size, spot => Entry { spot, value: 0 }))
   var model = Model(puzzle.board, puzzle.groups, entries)
   for spot, number in numbers {
-    if before.found is not none and number is some(text) {
+    if before.work.found is not none and number is some(text) {
       model = with_number(model, moved[spot].spot, text)
     }
   }
 
   screen = @press("t")
-  expect @app.puzzle.patterns == puzzle.patterns and @app.cursor() == before.cursor()
+  expect @app.work.puzzle.patterns == puzzle.patterns and @app.cursor() == before.cursor()
   if not model.is_possible() {
-    expect screen.contains("Not flipped") and @app.puzzle == puzzle and @numbers() == numbers
+    expect screen.contains("Not flipped") and @app.work.puzzle == puzzle and @numbers() == numbers
     return false
   }
 
-  expect screen.contains(was_flipped) and @app.puzzle.entries == entries
+  expect screen.contains(was_flipped) and @app.work.puzzle.entries == entries
   flipped = @expect_right_numbers()
   for spot, number in numbers {
-    expect before.found is none or flipped[moved[spot].spot] == number
+    expect before.work.found is none or flipped[moved[spot].spot] == number
   }
 
   expect @press("t").contains(was_flipped) and @numbers() == numbers
-  expect @app.puzzle.entries == puzzle.entries and @app.found == before.found
+  expect @app.work.puzzle.entries == puzzle.entries and @app.work.found == before.work.found
   _ = @press("u")
   expect @numbers() == flipped
   true
@@ -100,14 +101,14 @@ test "through a long session, the screen and the cards agree with the model" {
       else => user.press(some_command(edit rng))
     }
 
-    expect user.app.obstacle == obstacle.find(user.app.puzzle)
+    expect user.app.obstacle == obstacle.find(user.app.work.puzzle)
     if screen.contains("No square") {
       expect user.app.obstacle is not none or user.app.notice is some(:searched(:exhausted))
       seen.increment("ruled out")
     }
 
     if screen.contains("Moved ") { seen.increment("moved") }
-    if user.app.found is not none { seen.increment("found") }
+    if user.app.work.found is not none { seen.increment("found") }
     if rng.chance(0.2) {
       seen.increment(if user.expect_right_flip() { "flipped" } else { "not flipped" })
     }

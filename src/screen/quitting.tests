@@ -24,9 +24,9 @@ test "q asks before it loses a found square, and then y quits" {
 
 test "the question about quitting keeps the number that's being typed" {
   var user = User {}
-  expect user.press("22q").contains(question) and user.app.puzzle.entries.is_empty()
+  expect user.press("22q").contains(question) and user.app.work.puzzle.entries.is_empty()
   _ = user.press("{escape}\r")
-  expect user.app.puzzle.entries == [Entry { spot: 0, value: 22 }]
+  expect user.app.work.puzzle.entries == [Entry { spot: 0, value: 22 }]
 }
 
 // These are Shift-Tab, Ctrl-Right and Ctrl-Y.
@@ -63,8 +63,8 @@ test "q stops a search, and then asks" {
   expect user.press("22 12 18 87fq").contains(question)
   expect user.wait(search.time_limit).contains(question)
   _ = user.press("n")
-  expect user.app.mode is :numbers and user.app.found is none
-  expect user.app.puzzle.entries.size == 4
+  expect user.app.mode is :numbers and user.app.work.found is none
+  expect user.app.work.puzzle.entries.size == 4
 }
 
 test "a paste neither asks to quit nor answers the question" {

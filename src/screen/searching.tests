@@ -12,7 +12,7 @@ test "a search completes the birthday square, and that's what the card shows" {
   var user = User {}
   expect user.press("22 12 18 87f").contains("Looking for")
   screen = user.wait(1ms)
-  square = user.app.found else panic("nothing was found")
+  square = user.app.work.found else panic("nothing was found")
   expect screen.contains("Every number is whole and distinct")
   expect screen.contains("4 {square.values[12..16].map(value => "{value}").join(" ")}")
   expect user.press("s\r").contains("Saved as")
@@ -100,9 +100,9 @@ test "searching again finds another square, though the smallest numbers make onl
   var user = User {}
   _ = user.press("z34 9 ")
   _ = user.search()
-  first = user.app.found
+  first = user.app.work.found
   expect first is not none and user.search().contains("Every number is whole and distinct")
-  expect user.app.found != first
+  expect user.app.work.found != first
 }
 
 // Returns each 3×3 square that starts with `a` and has no more than 18 in the middle, which is
@@ -135,10 +135,10 @@ test "searching again finds another square just when there's one" {
       _ = user.press("{b} ")
       _ = user.search()
       for _ in 0..2 {
-        before = user.app.found
+        before = user.app.work.found
         screen = user.search()
-        expect before is not none and user.app.found is not none
-        expect (user.app.found != before) == (count > 1)
+        expect before is not none and user.app.work.found is not none
+        expect (user.app.work.found != before) == (count > 1)
         expect screen.contains("Time ran out. Another square may still exist") == (count == 1)
       }
 

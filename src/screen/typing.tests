@@ -18,11 +18,11 @@ test "a birthday can have commas or periods between its numbers" {
 test "a contradictory entry is refused, and the entries in its way are named and marked" {
   var user = User {}
   _ = user.press("22 12 18 87 5 ")
-  before = user.app.puzzle.entries
+  before = user.app.work.puzzle.entries
   screen = user.press("{go_to("Total")}100\r")
   expect screen.contains("Refused: Total=100 conflicts with A1=22, B1=12, C1=18 and D1=87.")
   expect screen.contains("conflict conflict conflict conflict")
-  expect user.app.puzzle.entries == before and not user.press(up).contains("conflict")
+  expect user.app.work.puzzle.entries == before and not user.press(up).contains("conflict")
 }
 
 test "a number can be corrected, dropped, negated and erased" {
@@ -44,7 +44,7 @@ test "what isn't a number doesn't replace an entry with a piece of itself" {
   var user = User {}
   typed = each("16/3", "1.5", ".5", "1,000", "22/12/1887", "12345678901234567890")
   _ = user.press("7{right}{left}{typed}\r")
-  expect user.app.puzzle.entries == [Entry { spot: 0, value: 7 }]
+  expect user.app.work.puzzle.entries == [Entry { spot: 0, value: 7 }]
 }
 
 test "a mistake shows as it's typed, and can be corrected" {
@@ -60,7 +60,7 @@ test "a minus is a sign only in front of a number" {
   typed = each("22-12-1887", "5-3", "5-", "--5")
   expect user.press(typed).contains("{typed}_")
   screen = user.press(each(" ", "\r"))
-  expect user.app.puzzle.entries.is_empty()
+  expect user.app.work.puzzle.entries.is_empty()
   expect screen.contains("Nothing was entered. An entry can only have digits and a sign in front.")
 }
 
@@ -119,7 +119,7 @@ test "an entry is the whole of what was typed, or else nothing changes and the s
   marks = stray_marks()
   _ = user.press("z3")
   for _ in 0..400 {
-    before = user.app.puzzle.entries
+    before = user.app.work.puzzle.entries
     var typed = if rng.chance(0.2) { "-" } else { "" }
     _ = user.press(typed)
     for _ in 0..[1, 2, 3, 18, 19, 20][rng.below(6)] {
@@ -128,17 +128,17 @@ test "an entry is the whole of what was typed, or else nothing changes and the s
       keys = "{mark}{rng.below(10)}"
       _ = user.press(keys)
       typed.add(keys)
-      expect user.app.puzzle.entries == before
+      expect user.app.work.puzzle.entries == before
     }
 
     screen = user.press(up)  // This accepts it, and stays in A1.
     match typed.to_int() {
       some(value) => {
-        expect user.app.puzzle.entries == [Entry { spot: 0, value }]
+        expect user.app.work.puzzle.entries == [Entry { spot: 0, value }]
         seen.increment("entered")
       }
       none => {
-        expect user.app.puzzle.entries == before and screen.contains("Nothing was entered.")
+        expect user.app.work.puzzle.entries == before and screen.contains("Nothing was entered.")
         seen.increment("declined")
       }
     }
@@ -161,7 +161,7 @@ test "any five keys show as they were typed, and enter that number or nothing" {
 
     is_declined = user.press("\r").contains("Nothing was entered.")
     number = typed.to_int()
-    expect user.app.puzzle.typed(0) == number and user.app.puzzle.entries.size <= 1
+    expect user.app.work.puzzle.typed(0) == number and user.app.work.puzzle.entries.size <= 1
     expect is_declined == (number is none and typed != "" and typed != "-")
   }
 }

@@ -15,8 +15,8 @@ test "another size starts over, and undo brings the old square back" {
 test "undo goes back through every change" {
   var user = User {}
   expect user.press("22 12 {toggle(["Rows"])}c").contains("[ ] Rows")
-  expect user.app.puzzle.entries.is_empty()
-  expect user.press("u").contains("A1 is your 22") and user.app.puzzle.entries.size == 2
+  expect user.app.work.puzzle.entries.is_empty()
+  expect user.press("u").contains("A1 is your 22") and user.app.work.puzzle.entries.size == 2
   expect user.press("u").contains("[x] Rows")
   expect user.press("uu").contains("8 free choices left")
   expect user.press("u").contains("nothing to undo")
@@ -31,11 +31,11 @@ test "a found square goes when the puzzle changes, and comes back with undo" {
   var user = User {}
   _ = user.press("22 12 18 87f")
   _ = user.wait(1ms)
-  found = user.app.found
+  found = user.app.work.found
   for change in [">", backspace, "5 ", "c", "z4", toggle(["Every 2×2 block"])] {
     _ = user.press(change)
-    expect user.app.found is none
+    expect user.app.work.found is none
     _ = user.press("u{go_to("A1")}")
-    expect user.app.found == found and found is not none
+    expect user.app.work.found == found and found is not none
   }
 }

@@ -75,7 +75,7 @@ pub fn User.press(edit self, keys: Str) -> Text {
 }
 
 pub fn User.move_to(edit self, spot: Spot) {
-  board = @app.puzzle.board
+  board = @app.work.puzzle.board
   _ = @press(go_to(board.name(spot), board.side))
 }
 
@@ -113,7 +113,7 @@ pub fn user_with_halves(edit rng: random.Rng, side: Size, count: Size) -> User {
 
 // Returns the entries in reading order, as in "A1=22 Total=139".
 pub fn User.entries(self) -> Text {
-  puzzle = @app.puzzle
+  puzzle = @app.work.puzzle
   puzzle.entries
     .sorted_by(entry => entry.spot)
     .map(entry => "{puzzle.board.name(entry.spot)}={entry.value}")
@@ -128,7 +128,7 @@ pub fn entries_after(keys: Str) -> Text {
 
 // Reads what each spot shows off the screen, as the user would.
 pub fn User.tiles(edit self) -> List<Text> {
-  side = @app.puzzle.board.side
+  side = @app.work.puzzle.board.side
   screen = @frame().text()
   var tiles = List<Text>()
   for line in screen.lines() {
@@ -157,7 +157,7 @@ pub fn User.numbers(edit self) -> List<Text?> {
 
 // Returns the cells in reading order, with a dot for an open one.
 pub fn User.cells(edit self) -> Text {
-  @numbers()[..@app.puzzle.board.cell_count()].map(number => number else ".").join(" ")
+  @numbers()[..@app.work.puzzle.board.cell_count()].map(number => number else ".").join(" ")
 }
 
 // Fixes a spot to a number as the screen writes it, which may be a fraction.
@@ -173,16 +173,16 @@ pub fn with_number(model: Model, spot: Size, number: Str) -> Model {
 // Checks the numbers on the screen against the model, and returns them.
 pub fn User.expect_right_numbers(edit self) -> List<Text?> {
   numbers = @numbers()
-  puzzle = @app.puzzle
+  puzzle = @app.work.puzzle
   model = Model(puzzle.board, puzzle.groups, puzzle.entries)
   var shown = copy model
   for spot, number in numbers {
-    expect (number is not none) == (@app.found is not none or model.is_forced(spot))
+    expect (number is not none) == (@app.work.found is not none or model.is_forced(spot))
     if number is some(text) { shown = with_number(shown, spot, text) }
   }
 
   expect shown.is_possible()
-  if @app.found is not none {
+  if @app.work.found is not none {
     cells = numbers[..numbers.size - 1].filter_map(number => (try number).to_u64())
     expect cells.size == puzzle.board.cell_count()
     for cell, number in cells {
@@ -217,7 +217,7 @@ pub fn User.expect_right_card(edit self, numbers: [Text?]) -> Bool {
   expect @press("s\r").contains("Saved as") and Fs.files.size == before.size + 1
   expect before.all((name, bytes) => Fs.files.get(name) == bytes)
   picture = saved_card(Fs.files.size)
-  puzzle = @app.puzzle
+  puzzle = @app.work.puzzle
   var shown = numbers.filter_map(number => number)
   total = shown.pop() else panic("there's a total")
   for entry in puzzle.entries {

@@ -14,7 +14,7 @@ test "the screen warns as soon as distinct whole numbers are ruled out" {
 
 // Returns the spots that the reason below the square names, and those that have a star.
 fn User.pointed_out(edit self) -> List<Size> {
-  board = @app.puzzle.board
+  board = @app.work.puzzle.board
   screen = @press("")
   reason = screen.cut_text(" fits: ").1 else ""
   names = reason.replace("…", " ").replace(",", " ").words().map(word => copy word)
