@@ -1,4 +1,6 @@
 // The state of the workshop, and what the user can do to it. There are no ports here.
+part proofs/two_flips
+
 import ./arranger { Arranger, Ending, has_no_arrangement, is_rearranged }
 import ./board { Board, Side, Spot }
 import ./completion { has_no_completion }
@@ -258,31 +260,6 @@ pub fn App.flip(edit self) {
 
   @change_to(next)
   @notice = :flipped
-}
-
-// Nothing calls this. Its claim is that two flips leave the square that there was, whether or not
-// the first is refused.
-pub fn is_back_after_two_flips(start: App) -> Bool {
-  claim result
-
-  var app = copy start
-  app.flip()
-  spec between = app
-  app.flip()
-  prove app.work.puzzle.entries == start.work.puzzle.entries
-      and app.work.found == start.work.found by {
-    if between.notice is some(:flipped) {
-      between.work.puzzle.flips_back(start.work.puzzle)
-      if between.work.found is some(after) and start.work.found is some(before) {
-        after.flips_back(before)
-      }
-    }
-  }
-
-  app.work.puzzle.board == start.work.puzzle.board
-    and app.work.puzzle.patterns == start.work.puzzle.patterns
-    and app.work.puzzle.entries == start.work.puzzle.entries
-    and app.work.found == start.work.found
 }
 
 pub fn App.clear_entries(edit self) {
