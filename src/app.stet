@@ -384,17 +384,12 @@ pub fn App.start_arranging(edit self, seed: u64, now: Duration) {
     identical(self, App { ..old self, mode: @mode })
   }
 
-  // No cell can have a negative number, so there's nothing to search for.
-  if @work.puzzle.typed_negative() is some(number) {
-    @notice = :not_arranged(:negative(number))
-    return
+  match arranger.prospect(@work.puzzle) {
+    :negative(number) => @notice = :not_arranged(:negative(number))
+    :may_help if @work.found is none =>
+      @mode = :searching(:arranging(Arranger(@work.puzzle, seed)), now)
+    :may_help | :nothing_to_move => @start_search(seed, now)
   }
-
-  if @work.found is not none or not @work.puzzle.has_typed_cell() {
-    return @start_search(seed, now)
-  }
-
-  @mode = :searching(:arranging(Arranger(@work.puzzle, seed)), now)
 }
 
 // Runs a round of the search, if there's one. `now` is on the same clock as its `started`.

@@ -44,6 +44,18 @@ pub spec fn Ending.is_true_of(self, puzzle: Puzzle) -> Bool {
   }
 }
 
+// Whether arranging could help, as far as that shows without a search.
+pub type Prospect =
+  | may_help
+  | nothing_to_move
+  // No cell can have this number, so no placing has a completion.
+  | negative(Int)
+
+pub fn prospect(puzzle: Puzzle) -> Prospect {
+  if puzzle.typed_negative() is some(number) { return :negative(number) }
+  if puzzle.cell_entries().is_empty() { :nothing_to_move } else { :may_help }
+}
+
 // The placing that's being searched.
 type Trial { puzzle: Puzzle, search: Search }
 

@@ -316,7 +316,10 @@ pub fn Puzzle.may_be_equal(self, first: Spot, second: Spot) -> Bool {
   @typed(first) is not none and @typed(second) is not none
 }
 
-pub fn Puzzle.has_typed_cell(self) -> Bool { @entries.any(entry => entry.spot != @board.total()) }
+// Returns the entries without the total, which isn't a cell.
+pub fn Puzzle.cell_entries(self) -> List<Entry> {
+  @entries.filter(entry => entry.spot != @board.total())
+}
 
 // Returns the first negative number that the user typed in a cell, in reading order.
 pub fn Puzzle.typed_negative(self) -> Int? {
@@ -325,7 +328,7 @@ pub fn Puzzle.typed_negative(self) -> Int? {
     none => every number: Int { not @has_negative(number) }
   }
 
-  negatives = @entries.filter(entry => entry.spot != @board.total() and entry.value < 0)
+  negatives = @cell_entries().filter(entry => entry.value < 0)
   negatives.min_by(entry => entry.spot)?.value
 }
 
@@ -336,9 +339,9 @@ pub spec fn Puzzle.has_negative(self, number: Int) -> Bool {
   }
 }
 
-// Says whether the user typed the same number in two cells. The total isn't a cell.
+// Says whether the user typed the same number in two cells.
 pub fn Puzzle.has_typed_repeat(self) -> Bool {
-  numbers = @entries.filter(entry => entry.spot != @board.total()).map(entry => entry.value)
+  numbers = @cell_entries().map(entry => entry.value)
   Set.of(numbers).size < numbers.size
 }
 

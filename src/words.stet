@@ -1,5 +1,6 @@
 // The sentences below the square.
 import ./app { App, Notice, Setback }
+import ./arranger
 import ./board { Board, Spot }
 import ./draft { Mistake }
 import ./obstacle { Obstacle }
@@ -76,10 +77,7 @@ fn is_dead_end(ended: Outcome, has_square: Bool) -> Bool {
 // Returns what to try at a dead end, which is nothing if there's no number to move, or one that no
 // cell can have.
 pub fn advice(app: App) -> Str {
-  if not app.work.puzzle.has_typed_cell() or app.work.puzzle.typed_negative() is not none {
-    return ""
-  }
-
+  if arranger.prospect(app.work.puzzle) is not :may_help { return "" }
   if app.mode is :numbers { return "Press a to arrange your numbers." }
   "Back in the square, press a to arrange your numbers."
 }

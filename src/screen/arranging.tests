@@ -95,7 +95,7 @@ test "four moves are named, however long their numbers, and more are counted" {
 test "with no number in a cell, or with a found square, a is just f" {
   var user = User {}
   _ = user.press(each("", "{go_to("Total")}34\r", "b22/12/1887\r"))
-  if user.app.work.puzzle.has_typed_cell() { _ = user.search("a") }
+  if user.entries().contains("A1=") { _ = user.search("a") }
   (entries, first) = (user.entries(), user.app.work.found)
   expect user.search("a").contains("or f to search again")
   expect user.entries() == entries and user.app.work.found != first
