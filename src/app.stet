@@ -291,17 +291,6 @@ pub fn App.blamed(self) -> List<Entry> {
   }
 }
 
-// Says whether the words below the square have room for an obstacle, if there's one.
-pub fn App.shows_warning(self) -> Bool {
-  @notice is none and @mode is not :dating(_) | :searching(_, _)
-}
-
-// Returns the cells that can't all be whole, if that's what the screen says and there are several.
-pub fn App.starred(self) -> List<Spot> {
-  is_told = @shows_warning() or @notice is some(:searched(:blocked(_)))
-  if is_told and @obstacle is some(:fraction(cells)) and cells.size > 1 { cells } else { [] }
-}
-
 pub fn App.toggle_pattern(edit self, at: Size) {
   var patterns = copy @work.puzzle.patterns
   patterns[at].is_chosen = not patterns[at].is_chosen

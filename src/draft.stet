@@ -13,6 +13,11 @@ pub fn number(typed: Str) -> Int? {
   }
 }
 
+pub fn mistake(typed: Str) -> Mistake? {
+  _ = number(typed) catch made { return made }
+  none
+}
+
 expect ["", "-", "22", "-007", "22,", "22."].map(typed => number(typed))
   == [none, none, 22, -7, 22, 22]
 

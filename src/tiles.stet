@@ -4,6 +4,7 @@ import ./app { App }
 import ./board { Group, Spot }
 import ./grid { Tile }
 import ./preview { Shift }
+import ./status
 
 pub const typed_style = Style { color: :yellow, bold: true }
 pub const forced_style = Style { color: :cyan }
@@ -36,8 +37,14 @@ pub fn all(app: App) -> List<Tile> {
   if app.mode is not :patterns(_) { mark_cursor(edit tiles[app.cursor()], app.draft) }
 
   // The star goes in front, since a narrow tile loses its end and a low one its note.
-  for cell in app.starred() { tiles[cell].text.insert(0, "*") }
+  for cell in starred(app) { tiles[cell].text.insert(0, "*") }
   tiles
+}
+
+// Returns the cells that can't all be whole, if that's what the screen says and there are several.
+fn starred(app: App) -> List<Spot> {
+  some(:fraction(cells)) = app.obstacle else return []
+  if cells.size > 1 and status.tells_obstacle(app) { cells } else { [] }
 }
 
 // An open spot shows the amount behind an arrow, so that it can't be taken for the spot's number,

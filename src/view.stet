@@ -7,6 +7,7 @@ import ./card_file
 import ./grid
 import ./keys
 import ./search
+import ./status { Warning }
 import ./tiles
 import ./words
 
@@ -14,7 +15,6 @@ const sidebar_width = 26
 const default_title = "A magic square for you"
 const muted = Style { dim: true }
 const warning_style = Style { color: :yellow }
-const status_rows = 3
 
 // This runs again after every key or timer, so the state only changes inside a handler.
 pub fn show(edit app: App) {
@@ -22,17 +22,17 @@ pub fn show(edit app: App) {
   if app.mode is :searching(_, _) and ui.every("search", 1ms) { app.advance_search(ui.elapsed()) }
 
   ui.with_size((columns, _) => {
-    width = max(columns - 2, 1)
+    warning = status.warning(app, width: max(columns - 2, 1))
     ui.row(height: :fill, () => {
       ui.canvas((edit frame) => grid.draw(edit frame, app.work.puzzle.board, tiles.all(app)))
       ui.column(width: :fixed(sidebar_width), () => {
         sidebar(app)
-        if is_crowded(app, width) { ui.text(words.advice(app), style: warning_style) }
+        if warning?.sidebar_hint is some(hint) { ui.text(hint, style: warning_style) }
       })
     })
 
     ui.column(padding: (1, 0), () => {
-      status(edit app, width)
+      status_rows(edit app, warning)
       for line in keys.help(app) { ui.label(line, style: muted) }
     })
   })
@@ -82,40 +82,25 @@ fn list_patterns(edit frame: Frame, app: App) {
   if first + frame.rows < patterns.size { frame.put(frame.columns - 1, frame.rows - 1, "↓", muted) }
 }
 
-// It has a fixed height, so that the square doesn't jump as the words change.
-fn status(edit app: App, width: Size) {
-  ui.column(height: :fixed(status_rows), () => {
+fn status_rows(edit app: App, warning: Warning?) {
+  ui.column(height: :fixed(status.height), () => {
     date_field(edit app)
     if app.notice is some(notice) {
-      ui.text(words.notice(app, notice), style: Style { color: color_of(notice), bold: true })
+      ui.text(status.notice(app, notice), style: Style { color: color_of(notice), bold: true })
     } else if app.mode is :searching(_, started) {
-      ui.label(words.situation(app))
+      ui.label(status.situation(app))
       ui.progress_bar(
         Size((ui.elapsed() - started).ms()),
         Size(search.time_limit.ms()),
         width: :fixed(40),
       )
-    } else if words.warning(app) is some(reason) {
-      warning = if is_crowded(app, width) { reason } else { "{reason} {words.advice(app)}" }
-      room = max(status_rows - row_count(warning, width), 0)
-      ui.column(height: :at_most(room), () => ui.text(words.situation(app)))
-      ui.text(warning, style: warning_style)
+    } else if warning is some(shown) {
+      ui.column(height: :at_most(shown.rows_above), () => ui.text(status.situation(app)))
+      ui.text(shown.text, style: warning_style)
     } else {
-      ui.text(words.situation(app))
+      ui.text(status.situation(app))
     }
   })
-}
-
-// Says whether the advice has no room after the warning, so that it has to go in the sidebar.
-fn is_crowded(app: App, width: Size) -> Bool {
-  reason = words.warning(app) else return false
-  advice = words.advice(app)
-  rows = row_count(words.situation(app), width) + row_count("{reason} {advice}", width)
-  not advice.is_empty() and rows > status_rows
-}
-
-fn row_count(text: Str, width: Size) -> Size {
-  tui.wrap([Run { text: text.trim_end(), style: Style {} }], width).size
 }
 
 fn date_field(edit app: App) {

@@ -1,6 +1,5 @@
-// The sentences below the square.
+// The sentences below the square. status adds the hints that depend on what else is going on.
 import ./app { App, Notice, Setback }
-import ./arranger
 import ./board { Board, Spot }
 import ./draft { Mistake }
 import ./obstacle { Obstacle }
@@ -18,7 +17,6 @@ pub fn notice(app: App, notice: Notice) -> Text {
   board = app.work.puzzle.board
   has_square = app.work.found is not none
   match notice {
-    :mistyped(:date) => "Nothing was entered. {mistake(:date)} Press b to type a date."
     :mistyped(made) => "Nothing was entered. {mistake(made)}"
     :pasted => "The paste was ignored. Numbers have to be typed."
     :not_a_date => "Nothing was entered. A date has three numbers, as in 22/12/1887 or 2005-03-09."
@@ -27,8 +25,6 @@ pub fn notice(app: App, notice: Notice) -> Text {
     :entry_refused(_, blamed) => "Refused: the date {conflicts_with(board, blamed)}."
     :pattern_refused(name, blamed) => "Not chosen: {name} {conflicts_with(board, blamed)}."
     :nothing_to_nudge => "Only a number that you typed can be nudged."
-    :searched(ended) if is_dead_end(ended, has_square) =>
-      "{outcome(app.work.puzzle, ended, has_square)} {advice(app)}"
     :searched(ended) => outcome(app.work.puzzle, ended, has_square)
     :search_stopped if has_square => "Stopped. Another square may still exist."
     :search_stopped => "Stopped. A square may still exist."
@@ -68,18 +64,6 @@ fn outcome(puzzle: Puzzle, ended: Outcome, has_square: Bool) -> Text {
       "Time ran out. A square may or may not exist. Press f to try again, or choose fewer patterns."
     :too_large => "These numbers are too large to search with. A square may still exist."
   }
-}
-
-fn is_dead_end(ended: Outcome, has_square: Bool) -> Bool {
-  ended is :blocked(_) | :exhausted or (ended is :out_of_time and not has_square)
-}
-
-// Returns what to try at a dead end, which is nothing if there's no number to move, or one that no
-// cell can have.
-pub fn advice(app: App) -> Str {
-  if arranger.prospect(app.work.puzzle) is not :may_help { return "" }
-  if app.mode is :numbers { return "Press a to arrange your numbers." }
-  "Back in the square, press a to arrange your numbers."
 }
 
 fn found_numbers(puzzle: Puzzle) -> Str {
@@ -126,10 +110,8 @@ fn in_words(items: [Text]) -> Text {
   "{items[..items.size - 1].join(", ")} and {items[items.size - 1]}"
 }
 
-// Describes what the user is looking at.
 pub fn situation(app: App) -> Text {
   match app.mode {
-    :numbers if app.is_blank() => "{cursor(app)} Press b to type a birthday."
     :numbers => cursor(app)
     :patterns(selected) => pattern(app.work.puzzle.board, app.work.puzzle.patterns[selected])
     :drawing(cells) => "Pick the cells that must add up to the total. You have {cells.size}."
@@ -157,14 +139,7 @@ fn cursor(app: App) -> Text {
   spot = app.cursor()
   name = app.work.puzzle.board.name(spot)
   if not app.draft.is_empty() {
-    _ = draft.number(app.draft) catch made {
-      if made is :date {
-        return "{mistake(made)} Press Esc and then b to type a date."
-      }
-
-      return "{mistake(made)} Backspace corrects it, and Esc drops it."
-    }
-
+    if draft.mistake(app.draft) is some(made) { return mistake(made) }
     return "{name}={app.draft}  Enter accepts it, and Esc drops it."
   }
 
@@ -200,13 +175,7 @@ fn spots(board: Board, listed: [Spot]) -> Text {
   in_words(listed.sorted().map(spot => board.name(spot)))
 }
 
-// Returns the quick reason that no square fits, if there's one to show below the situation.
-pub fn warning(app: App) -> Text? {
-  if not app.shows_warning() { return none }
-  obstacle(app.work.puzzle, try app.obstacle)
-}
-
-fn obstacle(puzzle: Puzzle, found: Obstacle) -> Text {
+pub fn obstacle(puzzle: Puzzle, found: Obstacle) -> Text {
   board = puzzle.board
   reason: Text = match found {
     :negative(cell) => "{board.name(cell)} is negative"

@@ -144,7 +144,8 @@ test "a is suggested with the whole of a reason, at every size and whatever else
       "z",
     ] {
       screen = user.press(keys)
-      reason = words.warning(user.app) else panic("there's no warning")
+      obstacle = user.app.obstacle else panic("there's no warning")
+      reason = words.obstacle(user.app.work.puzzle, obstacle)
       expect screen.contains(reason) and screen.contains("a to arrange your")
       _ = user.press(escape)
     }
