@@ -1,17 +1,16 @@
 // The state of the workshop, and what the user can do to it. There are no ports here.
 part proofs/two_flips
 
-import ./arranger { Arranger, Ending, has_no_arrangement, is_rearranged }
+import ./arranger { Arranger, ArrangerOutcome, has_no_arrangement, is_rearranged }
 import ./board { Board, Side, Spot }
 import ./completion { has_no_completion }
 import ./date
 import ./draft { Mistake }
 import ./obstacle { Obstacle }
 import ./patterns { Pattern, chosen_groups }
-import ./placings { Move, moves_between }
 import ./preview { Shift }
 import ./puzzle { Entry, Puzzle, is_conflict }
-import ./search { Outcome, Search }
+import ./search { Search, SearchOutcome }
 import ./square { Square }
 import ./work { Snapshot, Work }
 
@@ -37,10 +36,8 @@ pub type Notice =
   | empty_shape
   | nothing_to_nudge
   | nothing_to_undo
-  | searched(Outcome)
-  | search_stopped
-  | arranged(List<Move>)
-  | not_arranged(Setback)
+  | search_ended(SearchOutcome)
+  | arranging_ended(ArrangerOutcome)
   | flipped
   | flip_refused(blamed: List<Entry>)
   | found_would_not_fit
@@ -49,8 +46,6 @@ pub type Notice =
   | not_saved(reason: Text)
   // The next key answers this, and does nothing else.
   | quit_question
-
-pub type Setback = impossible | negative(Int) | out_of_time | stopped
 
 pub type App {
   pub readonly work: Work = Work(Puzzle.blank(Board { side: 4 })),
@@ -70,24 +65,31 @@ pub type App {
 }
   claim if @obstacle is not none { has_no_completion(@work.puzzle) }
   claim if @notice is some(notice) { is_true(notice, @work.puzzle) }
-  // A refused entry or flip changes nothing, and nor does arranging that fails or is stopped.
   claim every method {
-    if @notice
-        is some(:entry_refused(_, _) | :flip_refused(_) | :found_would_not_fit | :not_arranged(_)) {
+    if @notice is some(notice) and changes_nothing(notice) {
       @work == old @work and @history == old @history
     }
   }
+
+// A refused entry or flip changes nothing, and nor does arranging that fails or is stopped.
+spec fn changes_nothing(notice: Notice) -> Bool {
+  match notice {
+    :entry_refused(_, _) | :flip_refused(_) | :found_would_not_fit => true
+    :arranging_ended(outcome) => outcome is not :found(_)
+    else => false
+  }
+}
 
 // Says that what the notice tells the user is so, for the puzzle that's on the screen with it.
 spec fn is_true(notice: Notice, puzzle: Puzzle) -> Bool {
   match notice {
     :entry_refused(added, blamed) => puzzle.is_blame_fair(added, blamed)
     :pattern_refused(_, blamed) => every other in blamed { puzzle.entries.has(other) }
-    :searched(:blocked(_) | :exhausted) => has_no_completion(puzzle)
-    :searched(:found(square)) => square.completes(puzzle) and square.is_allowed(puzzle.entries)
+    :search_ended(:blocked(_) | :exhausted) => has_no_completion(puzzle)
+    :search_ended(:found(square)) => square.completes(puzzle) and square.is_allowed(puzzle.entries)
     :flip_refused(blamed) => puzzle.rules_out_flip(blamed)
-    :not_arranged(:impossible) => has_no_arrangement(puzzle)
-    :not_arranged(:negative(number)) => puzzle.has_negative(number) and has_no_arrangement(puzzle)
+    :arranging_ended(:exhausted) => has_no_arrangement(puzzle)
+    :arranging_ended(:blocked(number)) => puzzle.has_negative(number) and has_no_arrangement(puzzle)
     else => true
   }
 }
@@ -367,14 +369,14 @@ pub fn App.start_search(edit self, seed: u64, now: Duration) {
 // With no number to move, or with a found square on the screen, it's a plain search.
 pub fn App.start_arranging(edit self, seed: u64, now: Duration) {
   claim if any number: Int { @work.puzzle.has_negative(number) } {
-    @notice is some(:not_arranged(:negative(_)))
+    @notice is some(:arranging_ended(:blocked(_)))
       and identical(self, App { ..old self, notice: @notice })
   } else {
     identical(self, App { ..old self, mode: @mode })
   }
 
   match arranger.prospect(@work.puzzle) {
-    :negative(number) => @notice = :not_arranged(:negative(number))
+    :negative(number) => @notice = :arranging_ended(:blocked(number))
     :may_help if @work.found is none =>
       @mode = :searching(:arranging(Arranger(@work.puzzle, seed)), now)
     :may_help | :nothing_to_move => @start_search(seed, now)
@@ -393,36 +395,27 @@ pub fn App.advance_search(edit self, now: Duration) {
       outcome = search.advance(@work.puzzle, now - started) else return
       if outcome is :found(square) and @square() != square { @change_to(@work.with_found(square)) }
 
-      @notice = :searched(outcome)
+      @notice = :search_ended(outcome)
     }
     :arranging(arranger) => {
       if arranger.puzzle != @work.puzzle { panic("the puzzle changed during a search") }
-      @end_arranging(arranger.advance(now - started) else return)
+      outcome = arranger.advance(now - started) else return
+      if outcome is :found(arrangement) {
+        @change_to(@work.rearranged(arrangement))
+        @refresh()
+      }
+
+      @notice = :arranging_ended(outcome)
     }
   }
 
   @mode = :numbers
-}
-
-fn App.end_arranging(edit self, ending: Ending) {
-  proved require ending.is_true_of(@work.puzzle)
-
-  @notice = match ending {
-    :found(arranged, square) => {
-      moves = moves_between(@work.puzzle.entries, arranged.entries)
-      @change_to(@work.rearranged(arranged, moves, square))
-      @refresh()
-      :arranged(moves)
-    }
-    :impossible => :not_arranged(:impossible)
-    :out_of_time => :not_arranged(:out_of_time)
-  }
 }
 
 pub fn App.stop_search(edit self) {
   is_arranging = @mode is :searching(:arranging(_), _)
   @mode = :numbers
-  @notice = if is_arranging { :not_arranged(:stopped) } else { :search_stopped }
+  @notice = if is_arranging { :arranging_ended(:stopped) } else { :search_ended(:stopped) }
 }
 
 // Returns the square on the screen, if it's finished.

@@ -3,17 +3,18 @@
 import random { Rng }
 import ./completion { has_allowed_cells }
 import ./last_choice
-import ./placings { Placings, is_placing }
+import ./outcome { Outcome }
+import ./placings { Move, Placings, is_placing, moves_between }
 import ./point { Point }
 import ./puzzle { Entry, Puzzle, fits }
 import ./search { Search, effort_per_attempt, full_attempts, time_limit }
 import ./square { Square }
 
-pub type Ending =
-  | found(arranged: Puzzle, square: Square)
-  // Every placing was ruled out.
-  | impossible
-  | out_of_time
+// The user's puzzle once the moves are made, and a square that completes it.
+pub data Arrangement { moves: List<Move>, puzzle: Puzzle, square: Square }
+
+// What blocks arranging is a negative number that the user typed in a cell.
+pub type ArrangerOutcome = Outcome<Arrangement, Int>
 
 // Says that the puzzle differs from `before` only in which cells the numbers are in.
 pub spec fn is_rearranged(puzzle: Puzzle, before: Puzzle) -> Bool {
@@ -34,14 +35,8 @@ pub spec fn has_no_arrangement(puzzle: Puzzle) -> Bool {
   every placed: List<Entry> { not is_arrangement(placed, puzzle) }
 }
 
-pub spec fn Ending.is_true_of(self, puzzle: Puzzle) -> Bool {
-  match self {
-    :found(arranged, square) => is_rearranged(arranged, puzzle)
-      and square.completes(arranged)
-      and square.is_allowed(arranged.entries)
-    :impossible => has_no_arrangement(puzzle)
-    :out_of_time => true
-  }
+pub spec fn Arrangement.is_complete(self) -> Bool {
+  @square.completes(@puzzle) and @square.is_allowed(@puzzle.entries)
 }
 
 // Whether arranging could help, as far as that shows without a search.
@@ -90,10 +85,15 @@ const time_in_place = 1s
 const effort_per_round = full_attempts * effort_per_attempt
 
 // Runs one round, and returns none if the search should go on.
-pub fn Arranger.advance(edit self, elapsed: Duration) -> Ending? {
+pub fn Arranger.advance(edit self, elapsed: Duration) -> ArrangerOutcome? {
   claim @puzzle == old @puzzle
   claim (result is some(:out_of_time)) == (elapsed >= time_limit)
-  claim if result is some(ending) { ending.is_true_of(@puzzle) }
+  claim match result {
+    some(:found(found)) => is_rearranged(found.puzzle, @puzzle) and found.is_complete()
+    some(:exhausted) => has_no_arrangement(@puzzle)
+    some(:blocked(_) | :too_large | :stopped) => false
+    some(:out_of_time) | none => true
+  }
 
   if elapsed >= time_limit { return :out_of_time }
 
@@ -103,7 +103,7 @@ pub fn Arranger.advance(edit self, elapsed: Duration) -> Ending? {
   var effort = 0
   while effort < effort_per_round {
     if @trial is not none {
-      if @continue_trial(elapsed) is some(found) { return found }
+      if @continue_trial(elapsed) is some(found) { return :found(found) }
       effort += solving_effort
       if @trial is some(trial) { effort += trial.search.attempts * effort_per_attempt }
     } else if not @placings.is_done() {
@@ -117,7 +117,7 @@ pub fn Arranger.advance(edit self, elapsed: Duration) -> Ending? {
       @placings = Placings(@puzzle.board, @puzzle.entries)
       (@attempts, @has_passed_over) = (full_attempts, false)
     } else {
-      return :impossible
+      return :exhausted
     }
   }
 
@@ -130,19 +130,23 @@ fn start_trial(puzzle: Puzzle, placed: [Entry], take search: Search) -> Trial? {
 }
 
 // Drops the trial once it's ruled out, or has had its turn.
-fn Arranger.continue_trial(edit self, elapsed: Duration) -> Ending? {
+fn Arranger.continue_trial(edit self, elapsed: Duration) -> Arrangement? {
   edit trial = @trial else return none
   match trial.search.advance(trial.puzzle, elapsed) {
-    some(:found(square)) => return :found(trial.puzzle, square)
+    some(:found(square)) => return arrangement(@puzzle, trial.puzzle, square)
     some(:blocked(_) | :exhausted) => {}
     none if not trial.search.has_tried_each_window() => return none
     none if @placings.moves == 0 and elapsed < time_in_place => return none
     // The search declines such numbers before it gets as far as the last choice.
     some(:too_large) if last_choice.finish(trial.puzzle) is some(square) =>
-      return :found(trial.puzzle, square)
-    none | some(:too_large | :out_of_time) => @has_passed_over = true
+      return arrangement(@puzzle, trial.puzzle, square)
+    none | some(:too_large | :out_of_time | :stopped) => @has_passed_over = true
   }
 
   @trial = none
   none
+}
+
+fn arrangement(before: Puzzle, take puzzle: Puzzle, take square: Square) -> Arrangement {
+  Arrangement { moves: moves_between(before.entries, puzzle.entries), puzzle, square }
 }

@@ -1,7 +1,7 @@
 import ./samples { ramanujan_birthday, sample }
 
 // Gives the search this many rounds before its time is up.
-fn ending(puzzle: Puzzle, rounds: Int = 300, seed: u64 = 7) -> Ending {
+fn ending(puzzle: Puzzle, rounds: Int = 300, seed: u64 = 7) -> ArrangerOutcome {
   var arranger = Arranger(puzzle, seed)
   for round in 0..=rounds {
     if arranger.advance(time_limit * round / rounds) is some(ended) { return ended }
@@ -11,8 +11,9 @@ fn ending(puzzle: Puzzle, rounds: Int = 300, seed: u64 = 7) -> Ending {
 }
 
 // Checks what was found by plain sums, and returns how many numbers moved.
-fn moves_made(puzzle: Puzzle, ended: Ending) -> Size {
-  :found(arranged, square) = ended else panic("it found nothing")
+fn moves_made(puzzle: Puzzle, ended: ArrangerOutcome) -> Size {
+  :found(found) = ended else panic("it found nothing")
+  (arranged, square) = (found.puzzle, found.square)
   numbers = square.values.map(value => value.numerator.to_i128() else panic("it's far too large"))
   total = puzzle.board.total()
   expect square.values.all(value => value.is_integer())
@@ -58,15 +59,15 @@ test "most birthdays have an arrangement on 4×4 with Broken diagonals" {
     typed = "A1={rng.between(1, 31)} B1={rng.between(1, 12)} C1={year / 100} D1={year % 100}"
     puzzle = sample(4, typed, ["Broken diagonals"])
     ended = ending(puzzle, rounds: 60)
-    if ended is :found(_, _) and moves_made(puzzle, ended) <= 1 { found += 1 }
+    if ended is :found(_) and moves_made(puzzle, ended) <= 1 { found += 1 }
   }
 
   expect found >= 35
 }
 
 test "it says that there's none once it has ruled out every placing" {
-  expect ending(sample(3, each("A1=3 B1=3 C1=49", "A1=5 Total=16", "A1=-1"))) is :impossible
-  expect ending(sample(4, "A1=35 Total=34")) is :impossible
+  expect ending(sample(3, each("A1=3 B1=3 C1=49", "A1=5 Total=16", "A1=-1"))) is :exhausted
+  expect ending(sample(4, "A1=35 Total=34")) is :exhausted
 }
 
 test "a placing that's passed over isn't ruled out" {
@@ -137,7 +138,7 @@ test "three numbers on 3×3 move as few as in any square that has them" {
         seen.increment("{count} moved")
       }
       none => {
-        expect ended is :impossible
+        expect ended is :exhausted
         seen.increment("impossible")
       }
     }

@@ -5,20 +5,14 @@ import ./attempt { Attempt, Window }
 import ./completion { capped_is_enough, has_no_completion }
 import ./last_choice
 import ./obstacle { Obstacle }
+import ./outcome { Outcome }
 import ./plan { Plan }
 import ./puzzle { Entry, Puzzle }
 import ./square { Square }
 
 pub const time_limit = 3s
 
-pub type Outcome =
-  | found(Square)
-  // These two mean that there's no completion.
-  | blocked(Obstacle)
-  | exhausted
-  // These two mean that there may be one.
-  | out_of_time
-  | too_large
+pub type SearchOutcome = Outcome<Square, Obstacle>
 
 pub type Search { rng: Rng, unwanted: List<Int>?, pub readonly attempts: Size, round: Size = 0 }
 
@@ -46,7 +40,7 @@ const stretches = [100, 100, 100, 100, 100, 100, 110, 120, 135, 150, 200, 300, 5
 pub fn Search.has_tried_each_window(self) -> Bool { @round > stretches.size }
 
 // Runs one round, and returns none if the search should go on.
-pub fn Search.advance(edit self, puzzle: Puzzle, elapsed: Duration) -> Outcome? {
+pub fn Search.advance(edit self, puzzle: Puzzle, elapsed: Duration) -> SearchOutcome? {
   claim (result is some(:out_of_time)) == (elapsed >= time_limit)
   claim if result is some(:found(square)) {
     square.completes(puzzle) and square.is_allowed(puzzle.entries)
@@ -91,7 +85,7 @@ pub fn Search.advance(edit self, puzzle: Puzzle, elapsed: Duration) -> Outcome? 
 }
 
 // An attempt that starts badly can take very long to find out, so many short ones do better.
-fn Search.sample(edit self, puzzle: Puzzle, plan: Plan, window: Window) -> Outcome? {
+fn Search.sample(edit self, puzzle: Puzzle, plan: Plan, window: Window) -> SearchOutcome? {
   proved require plan.suits(puzzle)
 
   for _ in 0..@attempts {

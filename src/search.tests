@@ -3,7 +3,7 @@ import ./patterns { Pattern, built_in }
 import ./samples { ramanujan_birthday, sample }
 
 // Gives the search this many rounds before its time is up.
-fn outcome(puzzle: Puzzle, rounds: Int = 16, start: Search = Search(7)) -> Outcome {
+fn outcome(puzzle: Puzzle, rounds: Int = 16, start: Search = Search(7)) -> SearchOutcome {
   var search = copy start
   for round in 0..=rounds {
     if search.advance(puzzle, time_limit * round / rounds) is some(ended) { return ended }
@@ -13,7 +13,7 @@ fn outcome(puzzle: Puzzle, rounds: Int = 16, start: Search = Search(7)) -> Outco
 }
 
 // Checks what was found by plain sums, and returns its cells.
-fn completion(puzzle: Puzzle, ended: Outcome) -> List<Int> {
+fn completion(puzzle: Puzzle, ended: SearchOutcome) -> List<Int> {
   :found(square) = ended else panic("it found nothing")
   numbers = square.values.map(value => value.to_int() else panic("it isn't an integer"))
   cells = copy numbers[..numbers.size - 1]

@@ -13,8 +13,8 @@ pub const height = 3
 pub fn notice(app: App, notice: Notice) -> Text {
   hint = match notice {
     :mistyped(mistake) => remedy(mistake, is_typing: false)
-    :searched(:blocked(_) | :exhausted) => arranging_hint(app)
-    :searched(:out_of_time) if app.work.found is none => arranging_hint(app)
+    :search_ended(:blocked(_) | :exhausted) => arranging_hint(app)
+    :search_ended(:out_of_time) if app.work.found is none => arranging_hint(app)
     else => none
   }
 
@@ -55,7 +55,7 @@ pub fn warning(app: App, width: Size) -> Warning? {
 
 // Says whether the rows give the app's obstacle, if it has one, as a warning or after a search.
 pub fn tells_obstacle(app: App) -> Bool {
-  has_room_for_warning(app) or app.notice is some(:searched(:blocked(_)))
+  has_room_for_warning(app) or app.notice is some(:search_ended(:blocked(_)))
 }
 
 fn has_room_for_warning(app: App) -> Bool {

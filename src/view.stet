@@ -6,6 +6,7 @@ import ./card
 import ./card_file
 import ./grid
 import ./keys
+import ./outcome { Outcome }
 import ./search
 import ./status { Warning }
 import ./tiles
@@ -116,11 +117,19 @@ fn date_field(edit app: App) {
 }
 
 table color_of(notice: Notice) -> Color {
-  :saved(_) or :searched(:found(_)) or :arranged(_) or :flipped => :green
-  :search_stopped or :searched(:out_of_time) or :searched(:too_large) => :yellow
-  :not_arranged(:out_of_time) or :not_arranged(:stopped) => :yellow
-  :quit_question => :yellow
-  else           => :red
+  :search_ended(outcome)    => outcome_color(outcome)
+  :arranging_ended(outcome) => outcome_color(outcome)
+  :saved(_) or :flipped     => :green
+  :quit_question            => :yellow
+  else                      => :red
+}
+
+fn outcome_color<Find, Reason>(outcome: Outcome<Find, Reason>) -> Color {
+  match outcome {
+    :found(_) => :green
+    :blocked(_) | :exhausted => :red
+    :out_of_time | :too_large | :stopped => :yellow
+  }
 }
 
 fn card_dialog(edit app: App) {

@@ -1,12 +1,13 @@
 // The sentences below the square. status adds the hints that depend on what else is going on.
-import ./app { App, Notice, Setback }
+import ./app { App, Notice }
+import ./arranger { ArrangerOutcome }
 import ./board { Board, Spot }
 import ./draft { Mistake }
 import ./obstacle { Obstacle }
 import ./patterns { Pattern }
 import ./placings { Move }
 import ./puzzle { Entry, Puzzle }
-import ./search { Outcome }
+import ./search { SearchOutcome }
 
 // A longer list of spots has no room, so it's counted, and the square has to mark them.
 const max_named = 8
@@ -25,12 +26,8 @@ pub fn notice(app: App, notice: Notice) -> Text {
     :entry_refused(_, blamed) => "Refused: the date {conflicts_with(board, blamed)}."
     :pattern_refused(name, blamed) => "Not chosen: {name} {conflicts_with(board, blamed)}."
     :nothing_to_nudge => "Only a number that you typed can be nudged."
-    :searched(ended) => outcome(app.work.puzzle, ended, has_square)
-    :search_stopped if has_square => "Stopped. Another square may still exist."
-    :search_stopped => "Stopped. A square may still exist."
-    :arranged(made) =>
-      "{moves(board, made)} {found_numbers(app.work.puzzle)} Press s to save a card."
-    :not_arranged(met) => setback(met)
+    :search_ended(outcome) => search_outcome(app.work.puzzle, outcome, has_square)
+    :arranging_ended(outcome) => arranger_outcome(app.work.puzzle, outcome)
     :flipped => "The square was flipped, so its rows are now its columns."
     :flip_refused(blamed) => "Not flipped: once flipped, these would conflict with the chosen patterns: {entries(board, blamed)}."
     :found_would_not_fit => "Not flipped: the found square would no longer add up, since the chosen patterns don't flip with it."
@@ -48,13 +45,13 @@ table mistake(made: Mistake) -> Str {
   :stray_mark or :date => "An entry can only have digits and a sign in front."
 }
 
-fn outcome(puzzle: Puzzle, ended: Outcome, has_square: Bool) -> Text {
-  claim if ended is :out_of_time | :too_large {
+fn search_outcome(puzzle: Puzzle, outcome: SearchOutcome, has_square: Bool) -> Text {
+  claim if outcome is :out_of_time | :too_large | :stopped {
     not result.contains("No square")
       and (result.contains("may still exist") or result.contains("may or may not exist"))
   }
 
-  match ended {
+  match outcome {
     :found(_) => "{found_numbers(puzzle)} Press s to save a card, or f to search again."
     :blocked(found) => obstacle(puzzle, found)
     :exhausted => "{none_fits(puzzle)}: every possibility was tried."
@@ -63,6 +60,25 @@ fn outcome(puzzle: Puzzle, ended: Outcome, has_square: Bool) -> Text {
     :out_of_time =>
       "Time ran out. A square may or may not exist. Press f to try again, or choose fewer patterns."
     :too_large => "These numbers are too large to search with. A square may still exist."
+    :stopped if has_square => "Stopped. Another square may still exist."
+    :stopped => "Stopped. A square may still exist."
+  }
+}
+
+fn arranger_outcome(puzzle: Puzzle, outcome: ArrangerOutcome) -> Text {
+  claim if outcome is not :found(_) {
+    result.contains("No arrangement") == (outcome is :blocked(_) | :exhausted)
+      and (outcome is :blocked(_) | :exhausted or result.contains("may or may not exist"))
+  }
+
+  match outcome {
+    :found(found) =>
+      "{moves(puzzle.board, found.moves)} {found_numbers(puzzle)} Press s to save a card."
+    :blocked(number) => "No arrangement fits because {number} is negative."
+    :exhausted => "No arrangement fits: every placing of your numbers was ruled out."
+    :out_of_time => "Time ran out. An arrangement may or may not exist. Press a to try again, or choose fewer patterns."
+    :too_large => panic("the arranger passes over such a placing, and goes on")
+    :stopped => "Stopped. An arrangement may or may not exist."
   }
 }
 
@@ -79,18 +95,6 @@ fn moves(board: Board, made: [Move]) -> Text {
   if made.size > max_named_moves { return "Moved {made.size} numbers." }
   named = made.map(move => "{move.value} from {board.name(move.from)} to {board.name(move.to)}")
   "Moved {in_words(named)}."
-}
-
-fn setback(met: Setback) -> Text {
-  claim result.contains("No arrangement") == (met is :impossible | :negative(_))
-  claim met is :impossible | :negative(_) or result.contains("may or may not exist")
-
-  match met {
-    :impossible => "No arrangement fits: every placing of your numbers was ruled out."
-    :negative(number) => "No arrangement fits because {number} is negative."
-    :out_of_time => "Time ran out. An arrangement may or may not exist. Press a to try again, or choose fewer patterns."
-    :stopped => "Stopped. An arrangement may or may not exist."
-  }
 }
 
 fn conflicts_with(board: Board, blamed: [Entry]) -> Text {

@@ -1,7 +1,8 @@
 // What the user has made so far, which changes as a whole and is what undo brings back.
+import ./arranger { Arrangement }
 import ./board { Board, Group, Spot }
 import ./patterns { Pattern, chosen_groups }
-import ./placings { Move, after_moves }
+import ./placings { after_moves }
 import ./puzzle { Entry, Puzzle, are_flipped_entries, flipped_entries }
 import ./square { Square }
 
@@ -71,12 +72,11 @@ pub fn Work.with_found(self, take square: Square) -> Work {
   Work { ..self, found: square }
 }
 
-// `moves` lead from this work's entries to those of `arranged`.
-pub fn Work.rearranged(self, take arranged: Puzzle, moves: [Move], take square: Square) -> Work {
-  proved require square.completes(arranged) and square.is_allowed(arranged.entries)
+pub fn Work.rearranged(self, arrangement: Arrangement) -> Work {
+  proved require arrangement.is_complete()
 
-  last_date = after_moves(@last_date, moves, arranged.entries)
-  Work { puzzle: arranged, last_date, found: square }
+  last_date = after_moves(@last_date, arrangement.moves, arrangement.puzzle.entries)
+  Work { puzzle: arrangement.puzzle, last_date, found: arrangement.square }
 }
 
 pub spec fn Work.is_flip_of(self, before: Work) -> Bool {

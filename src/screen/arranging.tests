@@ -1,6 +1,7 @@
 // Moving the user's numbers with a.
 import system { FakeDisk }
 import extra/tui { Run, Style }
+import /src/arranger { Arrangement }
 import /src/placings { Move }
 import /src/words
 import /test/keyboard { escape, go_to, idle_key, toggle }
@@ -83,13 +84,21 @@ test "a square of numbers beyond 64 bits can be arranged, and searched again" {
   expect user.search(each("a", "f")).contains("Every number is whole and distinct")
 }
 
+// Returns the words for an arrangement that makes these moves.
+fn words_for(moves: [Move]) -> Text {
+  var user = User {}
+  _ = user.search()
+  square = user.app.work.found else panic("a blank square has a completion")
+  arrangement = Arrangement { moves: copy moves, puzzle: user.app.work.puzzle, square }
+  words.notice(user.app, :arranging_ended(:found(arrangement)))
+}
+
 test "four moves are named, however long their numbers, and more are counted" {
-  user = User {}
   moves = List.filled_by(5, at => Move { value: Int.max_value(), from: at, to: at + 8 })
-  notice = words.notice(user.app, :arranged(moves[..4]))
+  notice = words_for(moves[..4])
   rows = tui.wrap([Run { text: notice, style: Style {} }], 78)
   expect rows.size <= 3 and notice.contains("from C1 to C3 and {Int.max_value()} from D1 to D3.")
-  expect words.notice(user.app, :arranged(moves)).starts_with("Moved 5 numbers.")
+  expect words_for(moves).starts_with("Moved 5 numbers.")
 }
 
 test "with no number in a cell, or with a found square, a is just f" {

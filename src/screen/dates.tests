@@ -219,7 +219,9 @@ test "whatever came between, a date leaves just its numbers and my others outsid
       }
       else => {
         next = user.change_something(edit rng, owners)
-        if user.app.notice is some(:arranged([_, ..])) { seen.increment("moved") }
+        if user.app.notice is some(:arranging_ended(:found(found))) and not found.moves.is_empty() {
+          seen.increment("moved")
+        }
       }
     }
 

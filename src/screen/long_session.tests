@@ -103,7 +103,7 @@ test "through a long session, the screen and the cards agree with the model" {
 
     expect user.app.obstacle == obstacle.find(user.app.work.puzzle)
     if screen.contains("No square") {
-      expect user.app.obstacle is not none or user.app.notice is some(:searched(:exhausted))
+      expect user.app.obstacle is not none or user.app.notice is some(:search_ended(:exhausted))
       seen.increment("ruled out")
     }
 
