@@ -2,7 +2,6 @@
 // gives each placing a short search of its own, and works in rounds as that does.
 import random { Rng }
 import ./completion { has_allowed_cells }
-import ./last_choice
 import ./outcome { Outcome }
 import ./placings { Move, Placings, is_placing, moves_between }
 import ./point { Point }
@@ -111,7 +110,7 @@ pub fn Arranger.advance(edit self, elapsed: Duration) -> ArrangerOutcome? {
       placed = @placings.step(edit @rng) else continue
       effort += solving_effort
       attempts = if @placings.moves == 0 { full_attempts } else { @attempts }
-      @trial = start_trial(@puzzle, placed, Search(@rng.next(), attempts: attempts))
+      @trial = start_trial(@puzzle, placed, Search.for_placing(@rng.next(), attempts))
     } else if @has_passed_over {
       // There's time left, so go through them again and try harder.
       @placings = Placings(@puzzle.board, @puzzle.entries)
@@ -137,9 +136,6 @@ fn Arranger.continue_trial(edit self, elapsed: Duration) -> Arrangement? {
     some(:blocked(_) | :exhausted) => {}
     none if not trial.search.has_tried_each_window() => return none
     none if @placings.moves == 0 and elapsed < time_in_place => return none
-    // The search declines such numbers before it gets as far as the last choice.
-    some(:too_large) if last_choice.finish(trial.puzzle) is some(square) =>
-      return arrangement(@puzzle, trial.puzzle, square)
     none | some(:too_large | :out_of_time | :stopped) => @has_passed_over = true
   }
 

@@ -4,14 +4,18 @@ import ./puzzle { Entry, Puzzle }
 import ./square { Square }
 import ./system { Formula }
 
-// With rows, columns and diagonals, at least every fourth number makes all of the cells whole. At
-// most eight of those make two cells equal, and one is unwanted, so 40 tries would do. The rest are
-// for other patterns.
-const tries = 74
+const cell_pairs = 9 * 8 / 2
+
+// Two cells that can differ are equal for at most one choice. So this many reach a square under any
+// patterns for which at least every second choice makes all of the cells whole.
+//
+// With rows, columns and diagonals, only every fourth choice may do that. But then at most eight of
+// those make two cells equal, and one is unwanted, so the first 40 tries are enough.
+const tries = 2 * (cell_pairs + 1)
 
 // Passes over the square that has the unwanted numbers. Returns none for any other kind of puzzle,
 // so that rules nothing out.
-pub fn finish(puzzle: Puzzle, unwanted: List<Int>? = none) -> Square? {
+pub fn finish(puzzle: Puzzle, unwanted: List<Int>?) -> Square? {
   claim if result is some(square) {
     square.completes(puzzle) and square.is_allowed(puzzle.entries)
   }

@@ -14,13 +14,26 @@ pub const time_limit = 3s
 
 pub type SearchOutcome = Outcome<Square, Obstacle>
 
-pub type Search { rng: Rng, unwanted: List<Int>?, pub readonly attempts: Size, round: Size = 0 }
+pub type Search {
+  rng: Rng,
+  unwanted: List<Int>?,
+  pub readonly attempts: Size,
+  // Whether it still tries the last choice if the numbers are too large for its attempts.
+  tries_large_numbers: Bool = false,
+  round: Size = 0,
+}
 
 // If an earlier search found a square for the same puzzle, this one looks for a different one.
 // With fewer `attempts` in a round, it goes through its windows sooner.
 pub fn Search.new(seed: u64, earlier: Square? = none, attempts: Size = full_attempts) -> Search {
   unwanted = if earlier is some(square) { machine_numbers(square) } else { none }
   Search { rng: random.new(seed), unwanted, attempts }
+}
+
+// Returns the search that arranging gives each placing, which mustn't pass over a 3×3 square just
+// for the size of its numbers.
+pub fn Search.for_placing(seed: u64, attempts: Size) -> Search {
+  Search { ..Search(seed, attempts: attempts), tries_large_numbers: true }
 }
 
 // Returns none if a number is so large that no attempt could come upon this square.
@@ -58,7 +71,10 @@ pub fn Search.advance(edit self, puzzle: Puzzle, elapsed: Duration) -> SearchOut
   if elapsed >= time_limit { return :out_of_time }
   if obstacle.find(puzzle) is some(found) { return :blocked(found) }
   if Square.of(puzzle) is some(square) { return :found(checked(square, puzzle)) }
-  plan = Plan(puzzle, edit @rng) else return :too_large
+  plan = Plan(puzzle, edit @rng) else {
+    if not @tries_large_numbers { return :too_large }
+    return @try_last_choice(puzzle) else :too_large
+  }
 
   phase = @round % (stretches.size + 1)
   @round += 1
@@ -81,6 +97,10 @@ pub fn Search.advance(edit self, puzzle: Puzzle, elapsed: Duration) -> SearchOut
   }
 
   // This comes last, because the windows prefer numbers that are close together and have no 0.
+  @try_last_choice(puzzle)
+}
+
+fn Search.try_last_choice(self, puzzle: Puzzle) -> SearchOutcome? {
   :found(try last_choice.finish(puzzle, @unwanted))
 }
 

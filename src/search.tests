@@ -67,6 +67,12 @@ test "a square that's already finished is its own completion, however large its 
   _ = solved(sample(3, "A1=1000000000000000002 B1=1000000000000000007 C1=1000000000000000006"))
 }
 
+test "only the search for a placing tries the last choice with numbers that are too large" {
+  puzzle = sample(3, "A1=1 B2={1 << 50}")
+  expect outcome(puzzle) is :too_large
+  _ = completion(puzzle, outcome(puzzle, start: Search.for_placing(7, attempts: 1)))
+}
+
 test "a search that's cut short says only that" {
   puzzle = sample(7, "", ["Broken diagonals"])
   expect outcome(puzzle, rounds: 1) is :out_of_time
