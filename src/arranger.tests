@@ -1,3 +1,4 @@
+import ./plain_squares { expect_fits, small_squares }
 import ./samples { ramanujan_birthday, sample }
 
 // Gives the search this many rounds before its time is up.
@@ -10,20 +11,12 @@ fn ending(puzzle: Puzzle, rounds: Int = 300, seed: u64 = 7) -> ArrangerOutcome {
   panic("it went on past its time")
 }
 
-// Checks what was found by plain sums, and returns how many numbers moved.
+// Checks what was found, and returns how many numbers moved.
 fn moves_made(puzzle: Puzzle, ended: ArrangerOutcome) -> Size {
   :found(found) = ended else panic("it found nothing")
-  (arranged, square) = (found.puzzle, found.square)
-  numbers = square.values.map(value => value.numerator.to_i128() else panic("it's far too large"))
-  total = puzzle.board.total()
-  expect square.values.all(value => value.is_integer())
-  for cell, number in numbers[..total] {
-    expect number >= 0
-      and (arranged.typed(cell) is not none or numbers[..total].count(each => each == number) == 1)
-  }
-
-  expect puzzle.groups.all(group => group.sum(cell => numbers[cell]) == numbers[total])
-  expect arranged.entries.all(entry => numbers[entry.spot] == entry.value)
+  (arranged, total) = (found.puzzle, puzzle.board.total())
+  _ = expect_fits(found.square, arranged)
+  expect arranged.board == puzzle.board and arranged.groups == puzzle.groups
   expect arranged.patterns == puzzle.patterns and arranged.typed(total) == puzzle.typed(total)
   expect typed_numbers(arranged) == typed_numbers(puzzle)
   puzzle.entries.count(entry => not arranged.entries.has(entry))
@@ -82,22 +75,6 @@ test "a search that's cut short says only that" {
   expect ending(sample(3, "A1=3 B1=3 C1=49"), rounds: 1) is :out_of_time
 }
 
-// Returns each 3×3 square of whole numbers with no more than this in the middle, repeats and all.
-fn small_squares(max_middle: Int) -> List<List<Int>> {
-  var squares = List<List<Int>>()
-  for middle in 0..=max_middle {
-    for a in 0..=2 * middle {
-      for b in 0..=2 * middle {
-        top = [a, b, 3 * middle - a - b][..] + [4 * middle - 2 * a - b]
-        cells = top + [middle] + top.reversed().map(opposite => 2 * middle - opposite)
-        if cells.all(cell => cell >= 0) and Set.of(cells).size >= 7 { squares.push(cells) }
-      }
-    }
-  }
-
-  squares
-}
-
 // Looks for the three typed numbers in each of the squares.
 fn fewest_moves(puzzle: Puzzle, squares: [List<Int>]) -> Size? {
   typed = puzzle.entries.filter(entry => entry.spot < 9)
@@ -119,7 +96,7 @@ fn fewest_moves(puzzle: Puzzle, squares: [List<Int>]) -> Size? {
 
 test "three numbers on 3×3 move as few as in any square that has them" {
   set_time_limit(120s)
-  squares = small_squares(30)
+  squares = small_squares(max_middle: 30, min_distinct: 7)
   var rng = random.new(333), seen = Map<Text, Int>()
   for _ in 0..800 {
     cells = rng.sample(List.filled_by(9, cell => Size(cell)), 3)

@@ -62,13 +62,17 @@ pub fn Model.freedom(self) -> Size { @spot_count - @rank(@spot_count) }
 
 pub fn Model.is_forced(self, spot: Spot) -> Bool { @fixing(spot, 0).freedom() == @freedom() }
 
-// Returns the entries with their rows and columns traded. The total has neither.
-pub fn transposed(board: Board, entries: [Entry]) -> List<Entry> {
+// Returns where each spot goes when rows and columns are traded. The total has neither.
+pub fn transposed_spots(board: Board) -> List<Spot> {
   var spots = List<Spot>()
   for row in 0..board.side {
     for column in 0..board.side { spots.push(column * board.side + row) }
   }
 
-  spots.push(board.total())
+  spots + [board.total()]
+}
+
+pub fn transposed(board: Board, entries: [Entry]) -> List<Entry> {
+  spots = transposed_spots(board)
   entries.map(entry => Entry { spot: spots[entry.spot], value: entry.value })
 }

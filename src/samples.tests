@@ -26,12 +26,18 @@ pub fn entries(board: Board, typed: Str) -> List<Entry> {
 
 pub const ramanujan_birthday = "A1=22 B1=12 C1=18 D1=87"
 
-// Returns a board with some of the built-in patterns and a few shapes, and nothing typed.
-pub fn random_blank(edit rng: Rng, side: Side) -> Puzzle {
+// Returns a board with some of the built-in patterns and a few shapes, and nothing typed. Rows,
+// Columns and Diagonals each have the usual chance of being chosen.
+pub fn random_blank(
+  edit rng: Rng,
+  side: Side,
+  usual_chance: F64 = 0.7,
+  other_chance: F64 = 0.15,
+) -> Puzzle {
   board = Board { side }
   var patterns = built_in(board)
   for edit pattern in patterns {
-    pattern.is_chosen = rng.chance(if pattern.is_chosen { 0.7 } else { 0.15 })
+    pattern.is_chosen = rng.chance(if pattern.is_chosen { usual_chance } else { other_chance })
   }
 
   for _ in 0..rng.below(side) {

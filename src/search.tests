@@ -1,6 +1,7 @@
 import ./board { Board, Group, Side }
 import ./patterns { Pattern, built_in }
-import ./samples { ramanujan_birthday, sample }
+import ./plain_squares { expect_fits }
+import ./samples { ramanujan_birthday, random_blank, sample }
 
 // Gives the search this many rounds before its time is up.
 fn outcome(puzzle: Puzzle, rounds: Int = 16, start: Search = Search(7)) -> SearchOutcome {
@@ -12,19 +13,11 @@ fn outcome(puzzle: Puzzle, rounds: Int = 16, start: Search = Search(7)) -> Searc
   panic("it went on past its time")
 }
 
-// Checks what was found by plain sums, and returns its cells.
+// Checks what was found, and returns its cells.
 fn completion(puzzle: Puzzle, ended: SearchOutcome) -> List<Int> {
   :found(square) = ended else panic("it found nothing")
-  numbers = square.values.map(value => value.to_int() else panic("it isn't an integer"))
-  cells = copy numbers[..numbers.size - 1]
-  for cell, number in cells {
-    expect number >= 0
-      and (puzzle.typed(cell) is not none or cells.count(each => each == number) == 1)
-  }
-
-  expect puzzle.entries.all(entry => numbers[entry.spot] == entry.value)
-  expect puzzle.groups.all(group => group.sum(cell => numbers[cell]) == numbers.last())
-  cells
+  numbers = expect_fits(square, puzzle).map(number => Int(number))
+  copy numbers[..numbers.size - 1]
 }
 
 fn solved(puzzle: Puzzle) -> List<Int> { completion(puzzle, outcome(puzzle)) }
@@ -123,19 +116,9 @@ fn can_complete(groups: [Group], total: Int, edit cells: [Int?], at: Size) -> Bo
 }
 
 fn small_puzzle(edit rng: Rng, total: Int) -> Puzzle {
-  board = Board { side: 3 }
-  var patterns = built_in(board)
-  for i, edit pattern in patterns {
-    pattern.is_chosen = rng.chance(if i < 3 { 0.5 } else { 0.08 })
-  }
-
-  for _ in 0..rng.below(3) {
-    cells = rng.sample(List.filled_by(9, cell => Size(cell)), rng.between(2, 4))
-    patterns.push(Pattern { name: "Shape", groups: [cells], is_chosen: true })
-  }
-
-  var puzzle = Puzzle(board, patterns, [Entry { spot: 9, value: total }]) catch _ {
-    Puzzle(board, built_in(board), [Entry { spot: 9, value: total }])
+  blank = random_blank(edit rng, 3, usual_chance: 0.5, other_chance: 0.08)
+  var puzzle = blank.with_entries([Entry { spot: 9, value: total }]) catch _ {
+    sample(3, "Total={total}")
   }
 
   for _ in 0..rng.below(4) {

@@ -1,4 +1,4 @@
-import ./model { Model, transposed }
+import ./model { Model, transposed_spots }
 import ./samples { Recipe, sample }
 
 fn is_accepted(typed: Str) -> Bool {
@@ -35,8 +35,7 @@ test "a square flips just if its groups still add up, and then flips back" (reci
   }
 
   square = Square.of(puzzle) else panic("there's no freedom left")
-  spots = List.filled_by(square.values.size, spot => Entry { spot, value: 0 })
-  moved = transposed(puzzle.board, spots).map(entry => entry.spot)
+  moved = transposed_spots(puzzle.board)
   var model = Model(puzzle.board, puzzle.groups, [])
   for spot, value in square.values { model = model.fixing_fraction(moved[spot], value) }
   expect (square.flipped() is not none) == model.is_possible()

@@ -1,7 +1,7 @@
 // Every kind of key in one long session, against the plain model.
 import random
 import system { FakeDisk }
-import /src/model { Model, transposed }
+import /src/model { Model, transposed, transposed_spots }
 import /src/obstacle
 import /src/puzzle { Entry }
 import /src/search
@@ -41,11 +41,11 @@ fn User.expect_right_flip(edit self) -> Bool {
   (before, numbers) = (copy @app, @numbers())
   puzzle = before.work.puzzle
   entries = transposed(puzzle.board, puzzle.entries)
-  moved = transposed(puzzle.board, List.filled_by(numbers.size, spot => Entry { spot, value: 0 }))
+  moved = transposed_spots(puzzle.board)
   var model = Model(puzzle.board, puzzle.groups, entries)
   for spot, number in numbers {
     if before.work.found is not none and number is some(text) {
-      model = with_number(model, moved[spot].spot, text)
+      model = with_number(model, moved[spot], text)
     }
   }
 
@@ -59,7 +59,7 @@ fn User.expect_right_flip(edit self) -> Bool {
   expect screen.contains(was_flipped) and @app.work.puzzle.entries == entries
   flipped = @expect_right_numbers()
   for spot, number in numbers {
-    expect before.work.found is none or flipped[moved[spot].spot] == number
+    expect before.work.found is none or flipped[moved[spot]] == number
   }
 
   expect @press("t").contains(was_flipped) and @numbers() == numbers

@@ -1,5 +1,6 @@
 // Searching for the rest of the square with f.
 import system { FakeDisk }
+import /src/plain_squares { small_squares }
 import /src/search
 import /test/keyboard { backspace, escape, go_to, right, toggle }
 import ./user {
@@ -105,30 +106,19 @@ test "searching again finds another square, though the smallest numbers make onl
   expect user.app.work.found != first
 }
 
-// Returns each 3×3 square that starts with `a` and has no more than 18 in the middle, which is
-// all of them if the middle or the second cell is a single digit.
-fn squares_starting(a: Int) -> List<List<Int>> {
-  var squares = List<List<Int>>()
-  for middle in 0..=18 {
-    for b in 0..=2 * middle {
-      top = [a, b, 3 * middle - a - b][..] + [4 * middle - 2 * a - b]
-      cells = top + [middle] + top.reversed().map(opposite => 2 * middle - opposite)
-      if cells.all(cell => cell >= 0) and Set.of(cells).size == 9 { squares.push(cells) }
-    }
-  }
-
-  squares
-}
-
 test "searching again finds another square just when there's one" {
   set_time_limit(120s)
+
+  // These are all of the squares that have single digits in the first cell, and in the second or
+  // the middle one.
+  squares = small_squares(max_middle: 18, min_distinct: 9)
 
   // The second cell leaves the total open, and the middle one decides it.
   cell = each(1, 4)
   var user = User {}, seen = Set<Size>()
   for a in 0..10 {
     for b in 0..10 {
-      count = squares_starting(a).count(cells => cells[cell] == b)
+      count = squares.count(cells => cells[0] == a and cells[cell] == b)
       if count == 0 { continue }
       _ = user.press("z3{a} ")
       user.move_to(cell)
