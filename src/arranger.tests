@@ -126,7 +126,7 @@ test "three numbers on 3×3 move as few as in any square that has them" {
   }
 }
 
-test "so they do if they leave a free choice, and are too large for a search to settle" {
+test "as few move if three numbers leave a free choice, and are too large for a search to settle" {
   set_time_limit(120s)
   middle = each(1_000_000_000, 1 << 50, 1 << 61)
   high = 2 * middle - 1

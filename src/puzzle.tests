@@ -83,13 +83,16 @@ test "entries are filled in and refused as the model says" (recipe: Recipe) {
   expect_as_modeled(puzzle)
 }
 
-test "so are several entries at once" (recipe: Recipe, row: [SmallNumber; 3]) {
+test "several entries at once are accepted or refused as the model says" (
+  recipe: Recipe,
+  row: [SmallNumber; 3],
+) {
   var puzzle = recipe.puzzle()
   enter(edit puzzle, List.filled_by(3, spot => Entry { spot, value: row[spot] }))
   expect_as_modeled(puzzle)
 }
 
-test "so are entries of any size, on every board, until it's full" {
+test "entries of any size agree with the model, on every board, until it's full" {
   set_time_limit(120s)
   side = each(3..=8)
   var rng = random.new(u64(10 * side + each(0..2))), puzzle = random_blank(edit rng, side)

@@ -158,7 +158,7 @@ test "it finds a square exactly when trying every number does" {
   for name in ["found", "blocked", "exhausted"] { expect (endings.get(name) else 0) >= 50 }
 }
 
-test "so it does under a birthday in a 4×4 square" {
+test "under a birthday on 4×4, it finds a square exactly when trying every number does" {
   set_time_limit(120s)
   has_repeat = each(false, true)
   var rng = random.new(1887), endings = Map<Text, Int>()
@@ -172,7 +172,7 @@ test "so it does under a birthday in a 4×4 square" {
   for name in ["found", "blocked", "exhausted"] { expect (endings.get(name) else 0) >= 10 }
 }
 
-test "so it does when typed numbers repeat, and when forced ones are typed too" {
+test "with typed repeats and forced numbers, it finds a square just when trying every number does" {
   set_time_limit(120s)
   var rng = random.new(1111), endings = Map<Text, Int>()
   for _ in 0..3000 {
@@ -288,7 +288,7 @@ fn nearly_full(edit rng: Rng, side: Side, cells: [Int], freedom: Size) -> Puzzle
   puzzle
 }
 
-test "so is one with an open total and little freedom, however low or high its numbers lie" {
+test "a puzzle with an open total and little freedom is completed, however low or high it lies" {
   set_time_limit(120s)
   side: Side = each(3..=5)
   least = each(0, 1, 100)
