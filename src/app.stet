@@ -120,6 +120,12 @@ pub fn App.move(edit self, down: Int, right: Int) {
 
 // Erases the last character that was typed, or else the entry at the cursor.
 pub fn App.erase(edit self) {
+  // The other entries stay.
+  claim every entry: Entry {
+    entry.spot == @cursor()
+      or @work.puzzle.entries.has(entry) == (old @work.puzzle.entries).has(entry)
+  }
+
   spot = @cursor()
   if @draft.pop() is none and @work.puzzle.typed(spot) is not none {
     @change_to(@work.without_entry(spot))
@@ -394,7 +400,6 @@ pub fn App.advance_search(edit self, now: Duration) {
     :completing(search) => {
       outcome = search.advance(@work.puzzle, now - started) else return
       if outcome is :found(square) and @square() != square { @change_to(@work.with_found(square)) }
-
       @notice = :search_ended(outcome)
     }
     :arranging(arranger) => {
