@@ -1,5 +1,5 @@
 // What the rows below the square say: the words, each followed by any hint about what to press.
-// When there's a hint, and where it goes, is all decided here.
+// Whether to send the user to a or b, and where that hint goes, is decided here.
 import extra/tui { Run, Style }
 import ./app { App, Notice }
 import ./arranger

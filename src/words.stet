@@ -1,4 +1,4 @@
-// The sentences below the square. status adds the hints that depend on what else is going on.
+// The sentences below the square. The hints that follow some of them are in status.stet.
 import ./app { App, Notice }
 import ./arranger { ArrangerOutcome }
 import ./board { Board, Spot }
