@@ -118,7 +118,7 @@ fn extensions(start: [Entry], board: Board, typed: [Entry], moves: Size) -> List
           and forced_moves(longer, typed) <= forced_moves(placed, typed)
       }
     } by {
-      moves_only_grow(longer, placed, typed)
+      moves_only_grow(longer, placed, typed)  // Placing more numbers never takes a move back.
     }
 
     if least_moves(longer, typed) <= moves { found.push(longer) }
